@@ -56,6 +56,7 @@ fn with_each_option(stems: [Shot], setting: Setting) -> List<Shot> {
   for done, stem in stems {
     invariant shots.all_distinct(shot => shot)
     invariant every shot in shots { shot.size > 0 and stems[..done].has(shot[..shot.size - 1]) }
+
     shots.append(setting.options.map(option => stem + [option.id]))
   }
 

@@ -1,0 +1,83 @@
+// The file name of each shot, as in "aurora_sign-in_dark_phone.png".
+import json { Json }
+import ./kit { Kit, Setting, SettingId }
+import ./shots { Shot, is_combination }
+import ./words { Word, slug }
+
+pub type Format is Json = png | jpg | webp
+
+// `order` is the order of the settings in a name. Any that it leaves out come last.
+pub data Naming is Json { prefix: Text = "", order: List<SettingId> = [], format: Format = :png }
+
+// What all of a kit's names have in common. `positions` says which setting each word comes from.
+pub type Namer {
+  pub readonly settings: List<Setting>,
+  pub readonly positions: List<Int>,
+  start: Text,
+  ending: Text,
+}
+  claim every at in @positions { 0 <= at < @settings.size }
+  claim every at in 0..@settings.size { @positions.has(at) }
+
+pub fn Namer.new(kit: Kit, naming: Naming) -> Namer {
+  claim result.settings == kit.settings
+
+  prefix = slug(naming.prefix)
+  positions = List.filled_by(kit.settings.size, at => at)
+  Namer {
+    settings: kit.settings,
+    positions: positions.sorted_by(
+      at => naming.order.find(kit.settings[at].id) else naming.order.size
+    ),
+    start: if prefix.is_empty() { "" } else { "{prefix}_" },
+    ending: ".{naming.format.name}",
+  }
+}
+
+pub fn Namer.name(self, shot: Shot) -> Text {
+  claim any words: List<Word> {
+    result == @start + joined(words) + @ending and @spells(words, shot)
+  }
+
+  words = @positions.map(at => @settings[at].option(shot[at]).word)
+  prove @spells(words, shot)
+  @start + joined(words) + @ending
+}
+
+spec fn Namer.spells(self, words: [Word], shot: Shot) -> Bool {
+  words.size == @positions.size and every i, at in @positions {
+    any option in @settings[at].options { shot.get(at) == option.id and words[i] == option.word }
+  }
+}
+
+fn joined(words: [Word]) -> Text {
+  match words.size {
+    0 => ""
+    1 => words[0]
+    else => words[0] + "_" + joined(words[1..])
+  }
+}
+
+// No shot can overwrite another's file.
+pub proof fn each_shot_has_its_own_name(namer: Namer, a: Shot, b: Shot) {
+  require is_combination(namer.settings, a), is_combination(namer.settings, b), a != b
+  claim if namer.name(a) returns first and namer.name(b) returns second { first != second }
+
+  prove every x: List<Word> {
+    every y: List<Word> {
+      if namer.spells(x, a) and namer.spells(y, b) { joined(x) != joined(y) }
+    }
+  } by {
+    words_read_back(x, y)
+  }
+}
+
+proof fn words_read_back(a: [Word], b: [Word]) {
+  require a.size == b.size
+  claim if joined(a) == joined(b) { a == b }
+
+  if a.size > 1 {
+    joined_parts_match(a[0], joined(a[1..]), '_', b[0], joined(b[1..]))
+    words_read_back(a[1..], b[1..])
+  }
+}
