@@ -1,6 +1,5 @@
 import ./example { add, example_kit, ids_of }
-
-fn numbered(count: Int) -> List<Text> { List.filled_by(count, n => "{n}") }
+import ./samples { numbered }
 
 test "the example needs 282 of its 324 combinations" {
   kit = example_kit()

@@ -1,0 +1,39 @@
+// Small kits for generated tests.
+import ./example { add }
+import ./kit { Kit }
+import ./switches { Setup }
+
+pub type Few = Int where 1 <= it <= 4
+pub type Pick = Int where 0 <= it <= 15
+pub type Slowness = Int where 0 <= it <= 100
+pub data Shape { size: Few, seconds: Slowness, starts_on: Pick }
+
+// A kit of one to four settings. Each ban is a rule about two options, counted across the kit.
+pub data Sample { first: Shape, others: List<Shape>, bans: List<(Pick, Pick)> }
+
+fn Sample.shapes(self) -> List<Shape> { [@first] + @others.first_items(3).list() }
+
+pub fn Sample.kit(self) -> Kit {
+  var kit = Kit()
+  for at, shape in @shapes() {
+    add(edit kit, "Setting {at}", shape.seconds, numbered(shape.size))
+  }
+
+  ids = kit.settings.flat_map(setting => setting.options.map(option => option.id))
+  for (a, b) in @bans.first_items(3) { kit.put_rule([ids[a % ids.size], ids[b % ids.size]]) }
+  kit
+}
+
+// Some of the settings are left unknown.
+pub fn Sample.setup(self) -> Setup {
+  var setup = Setup()
+  for at, setting in @kit().settings {
+    if setting.options.get(@shapes()[at].starts_on % 5) is some(option) {
+      setup[setting.id] = option.id
+    }
+  }
+
+  setup
+}
+
+pub fn numbered(count: Int) -> List<Text> { List.filled_by(count, n => "{n}") }
