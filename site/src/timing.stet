@@ -41,6 +41,17 @@ pub fn Timing.total(self, route: [Shot]) -> Int {
   total
 }
 
+// As much of the route as fits in the time.
+pub fn Timing.within(self, route: [Shot], seconds: Int) -> List<Shot> {
+  var spent = 0
+  for index, shot in route {
+    spent += @between(@before(route, index), shot) + @shot_seconds
+    if spent > seconds { return route[..index].list() }
+  }
+
+  route.list()
+}
+
 // How often the setting at this position has to be set or changed.
 pub fn Timing.switch_count(self, route: [Shot], at: Int) -> Int {
   var count = 0
