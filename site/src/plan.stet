@@ -1,0 +1,102 @@
+// Which shots to take from here on, and in what order.
+import json { Json }
+import ./checklist { Checklist }
+import ./covering { propose }
+import ./ordering { in_order }
+import ./pairs { Pair, any_shows, left_out, pairs_in, shows }
+import ./shots { Shot, is_required }
+import ./switches { Setup }
+import ./timing { Timing }
+
+pub type Minutes = Int where 1 <= it <= 6000, "Give from 1 to 6,000 minutes."
+
+// With a time limit, the goal is as many pairs as will fit.
+pub type Goal is Json = everything | every_pair | time_limit(Minutes)
+
+// Where a route starts from. `seconds_spent` is the time that has gone since she chose the goal.
+pub data Outset is Json {
+  goal: Goal = :everything,
+  captured: Set<Shot> = Set(),
+  skipped: Set<Shot> = Set(),
+  setup: Setup = Map(),
+  seconds_spent: u32 = 0,
+}
+
+pub fn Outset.is_open(self, shot: Shot) -> Bool {
+  not @captured.has(shot) and not @skipped.has(shot)
+}
+
+pub fn plan(checklist: Checklist, outset: Outset) -> List<Shot> {
+  claim result.all_distinct(shot => shot)
+  claim every shot in result { is_required(checklist.kit, shot) and outset.is_open(shot) }
+  claim if outset.goal == :everything {
+    every shot: Shot {
+      if is_required(checklist.kit, shot) and outset.is_open(shot) { result.has(shot) }
+    }
+  }
+
+  // A pair is only lost if she has skipped every shot that shows it.
+  claim if outset.goal == :every_pair {
+    every shot in checklist.shots {
+      every pair: Pair {
+        if outset.is_open(shot) and shows(shot, pair) {
+          any_shows(result, pair)
+            or any taken in checklist.shots { outset.captured.has(taken) and shows(taken, pair) }
+        }
+      }
+    }
+  }
+
+  timing = Timing(checklist.kit, outset.setup)
+  open = checklist.shots.filter(shot => outset.is_open(shot))
+  match outset.goal {
+    :everything => in_order(timing, open)
+    :every_pair => pair_route(timing, open, checklist.among(outset.captured))
+    :time_limit(minutes) => {
+      timed_route(
+        timing,
+        open,
+        checklist.among(outset.captured),
+        minutes * 60 - outset.seconds_spent,
+      )
+    }
+  }
+}
+
+// A kit with one setting has no pairs, so there's nothing to shorten it by.
+fn has_pairs(timing: Timing) -> Bool { timing.start.size > 1 }
+
+fn pair_route(timing: Timing, open: [Shot], taken: [Shot]) -> List<Shot> {
+  proved require open.all_distinct(shot => shot)
+  claim is_selection(result, open)
+  claim every pair: Pair {
+    if any_shows(open, pair) { any_shows(result, pair) or any_shows(taken, pair) }
+  }
+
+  wanted = left_out(pairs_in(open), taken)
+  route = as_proposed(open, propose(timing, open, wanted, none))
+  is_enough = has_pairs(timing) and left_out(Set.of(wanted), route).is_empty()
+  if is_enough { route } else { in_order(timing, open) }
+}
+
+fn timed_route(timing: Timing, open: [Shot], taken: [Shot], seconds: Int) -> List<Shot> {
+  proved require open.all_distinct(shot => shot)
+  claim is_selection(result, open)
+
+  if not has_pairs(timing) { return timing.within(in_order(timing, open), seconds) }
+  wanted = left_out(pairs_in(open), taken)
+  timing.within(as_proposed(open, propose(timing, open, wanted, seconds)), seconds)
+}
+
+spec fn is_selection(route: [Shot], open: [Shot]) -> Bool {
+  route.all_distinct(shot => shot) and every shot in route { open.has(shot) }
+}
+
+// The open shots that were proposed, in the order that they were proposed.
+fn as_proposed(open: [Shot], proposed: [Shot]) -> List<Shot> {
+  proved require open.all_distinct(shot => shot)
+  claim is_selection(result, open)
+
+  ranks = Set.of(proposed)
+  open.filter(shot => ranks.has(shot)).sorted_by(shot => ranks.position(shot) else 0)
+}

@@ -1,0 +1,51 @@
+import ./example { add, example_kit, ids_of }
+import ./kit { Kit }
+import ./samples { Pick, Sample }
+
+test "two rules can make a pair impossible between them, and it isn't called uncovered" {
+  var kit = Kit()
+  add(edit kit, "Screen", 1, ["Map", "List"])
+  add(edit kit, "Theme", 1, ["Light", "Dark"])
+  add(edit kit, "Device", 1, ["Phone", "Watch"])
+  kit.put_rule(ids_of(kit, ["Map", "Watch"]))
+  kit.put_rule(ids_of(kit, ["Dark", "Phone"]))
+  named: List<Shot> = Checklist(kit).uncovered([]).map(pair => [pair.first, pair.second])
+  expect named.size == 12 - 3 and not named.has(ids_of(kit, ["Map", "Dark"]))
+}
+
+test "a pair run needs each of its shots, given what's captured" (
+  sample: Sample,
+  picks: List<Pick>,
+) {
+  checklist = Checklist(sample.kit()) catch _ { return }
+  if checklist.pairs.is_empty() { return }
+  taken = picks.map(pick => checklist.shots[pick % checklist.shots.size])
+  route =
+    plan(checklist, Outset { goal: :every_pair, captured: Set.of(taken), setup: sample.setup() })
+  expect checklist.uncovered(taken + route).is_empty()
+  for shot in route {
+    expect not checklist.uncovered(taken + route.filter(other => other != shot)).is_empty()
+  }
+}
+
+test "skipping every Arabic shot loses Arabic's pairs, and only those" {
+  checklist = Checklist(example_kit())
+  arabic = ids_of(checklist.kit, ["Arabic"])[0]
+  skipped = Set.of(checklist.shots.filter(shot => shot.has(arabic)))
+  lost = checklist.uncovered(plan(checklist, Outset { goal: :every_pair, skipped }))
+  expect lost.size == 6 + 3 + 2 + 3 and lost.all(pair => pair.second == arabic)
+}
+
+test "a timed run fits the time that's left" (sample: Sample, minutes: Pick, seconds_spent: u8) {
+  checklist = Checklist(sample.kit()) catch _ { return }
+  outset = Outset { goal: :time_limit(minutes + 1), setup: sample.setup(), seconds_spent }
+  seconds = Timing(checklist.kit, outset.setup).total(plan(checklist, outset))
+  expect seconds <= max(0, (minutes + 1) * 60 - seconds_spent)
+}
+
+test "a kit with one setting has no pairs, so a pair run takes every option" {
+  var kit = Kit()
+  add(edit kit, "Screen", 20, ["Home", "Inbox", "Search"])
+  expect plan(Checklist(kit), Outset { goal: :every_pair }).size == 3
+  expect plan(Checklist(kit), Outset { goal: :time_limit(1) }).size == 2
+}
