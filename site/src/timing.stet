@@ -31,21 +31,22 @@ pub fn Timing.before(self, route: [Shot], index: Int) -> read Shot {
   if index == 0 { @start } else { route[index - 1] }
 }
 
-// The time to make every switch and take every shot.
+// The time to switch to the shot at this index, and to take it.
+fn Timing.step(self, route: [Shot], index: Int) -> Int {
+  @between(@before(route, index), route[index]) + @shot_seconds
+}
+
 pub fn Timing.total(self, route: [Shot]) -> Int {
   var total = 0
-  for index, shot in route {
-    total += @between(@before(route, index), shot) + @shot_seconds
-  }
-
+  for index in 0..route.size { total += @step(route, index) }
   total
 }
 
 // As much of the route as fits in the time.
 pub fn Timing.within(self, route: [Shot], seconds: Int) -> List<Shot> {
   var spent = 0
-  for index, shot in route {
-    spent += @between(@before(route, index), shot) + @shot_seconds
+  for index in 0..route.size {
+    spent += @step(route, index)
     if spent > seconds { return route[..index].list() }
   }
 

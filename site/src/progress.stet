@@ -1,0 +1,141 @@
+// How far she has got, and which settings she has.
+import json { Json }
+import ./checklist { Checklist }
+import ./kit { Kit, OptionId, SettingId }
+import ./plan { Goal, Outset, plan }
+import ./shots { Shot, is_required }
+import ./switches { Setup, Switch, setup_for, switches }
+
+// The route isn't saved, since it follows from `outset`. Taking a shot leaves that alone, so the
+// rest of the route stays as it was shown. Anything else starts a new route from where she is.
+pub type Progress {
+  pub readonly outset: Outset = Outset {},
+  pub readonly captured_since: Set<Shot> = Set(),
+  pub readonly setup: Setup = Map(),
+  pub readonly seconds_spent: u32 = 0,
+}
+
+pub Progress is Json
+
+pub fn Progress.new() -> Progress { Progress {} }
+
+pub fn Progress.has_captured(self, shot: Shot) -> Bool {
+  @outset.captured.has(shot) or @captured_since.has(shot)
+}
+
+pub fn Progress.has_skipped(self, shot: Shot) -> Bool {
+  @outset.skipped.has(shot) and not @has_captured(shot)
+}
+
+// In the order that she took them.
+pub fn Progress.captured(self) -> Set<Shot> {
+  claim every shot: Shot { result.has(shot) == @has_captured(shot) }
+
+  (copy @outset.captured).union(@captured_since)
+}
+
+// What's left of the route that was planned from the outset.
+pub fn Progress.queue(self, route: [Shot]) -> List<Shot> {
+  route.filter(shot => not @captured_since.has(shot))
+}
+
+// On a full run, a required shot is captured, skipped or still to take, and just one of those.
+pub proof fn nothing_is_lost_or_repeated(checklist: Checklist, progress: Progress, shot: Shot) {
+  claim if plan(checklist, progress.outset) returns route and progress.queue(route) returns queue {
+    spec is_owed = is_required(checklist.kit, shot)
+      and not progress.has_captured(shot)
+      and not progress.has_skipped(shot)
+    queue.all_distinct(it => it)
+      and (is_owed or not queue.has(shot))
+      and (progress.outset.goal != :everything or queue.has(shot) == is_owed)
+  }
+}
+
+// She has made the switches and taken the shot.
+pub fn Progress.capture(edit self, kit: Kit, shot: Shot) {
+  claim every other: Shot {
+    @has_captured(other) == (other == shot or (old self).has_captured(other))
+  }
+
+  claim every at, setting in kit.settings { @setup.get(setting.id) == shot[at] }
+  claim identical(@outset, old @outset)
+
+  @spend(switches(kit, @setup, shot).sum(switch => switch.seconds) + kit.shot_seconds)
+  @captured_since.add(shot)
+  @setup = setup_for(kit, shot)
+}
+
+// `made` has the switches that she'd made before she gave up on the shots. Every other setting is
+// still as it was, whatever the skipped shots called for.
+pub fn Progress.skip(edit self, shots: [Shot], made: [Switch]) {
+  claim every id: SettingId {
+    if made.all(switch => switch.setting != id) {
+      @setup.get(id) == (old @setup).get(id)
+    } else {
+      any switch in made { switch.setting == id and @setup.get(id) == switch.to }
+    }
+  }
+
+  claim identical(@outset.setup, @setup)
+  claim every shot: Shot { @has_captured(shot) == (old self).has_captured(shot) }
+  claim every shot: Shot {
+    @outset.skipped.has(shot) == (shots.has(shot) or (old @outset).skipped.has(shot))
+  }
+
+  for switch in made { @setup[switch.setting] = switch.to }
+  @spend(made.sum(switch => switch.seconds))
+  @outset.skipped.extend(shots)
+  @replan()
+}
+
+// Ticks off shots that she took some other time, which tells nothing about her settings.
+pub fn Progress.mark_captured(edit self, shots: [Shot]) {
+  @captured_since.extend(shots)
+  @replan()
+}
+
+// Makes shots that were captured or skipped wanted again.
+pub fn Progress.put_back(edit self, shots: [Shot]) {
+  @replan()
+  wanted = Set.of(shots)
+  @outset.captured.retain(shot => not wanted.has(shot))
+  @outset.skipped.retain(shot => not wanted.has(shot))
+}
+
+// She says what a setting is really on, or that she isn't sure.
+pub fn Progress.correct(edit self, setting: SettingId, option: OptionId?) {
+  if option is some(id) { @setup[setting] = id } else { @setup.swap_remove(setting) }
+  @replan()
+}
+
+pub fn Progress.choose_goal(edit self, goal: Goal) {
+  @outset.goal = goal
+  @seconds_spent = 0
+  @replan()
+}
+
+// Undo can't put her settings back, and doesn't know whether she really changed them. So those that
+// the undone step changed become unknown, and the next instructions give them in full.
+pub fn Progress.doubt(edit self, undone: Setup) {
+  claim every id: SettingId {
+    @setup.get(id) == if (old @setup).get(id) == undone.get(id) { undone.get(id) } else { none }
+  }
+
+  @setup.retain((setting, option) => undone.get(setting) == option)
+}
+
+pub fn Progress.replan(edit self) {
+  @outset = Outset {
+    goal: @outset.goal,
+    captured: @captured(),
+    skipped: @outset.skipped,
+    setup: @setup,
+    seconds_spent: @seconds_spent,
+  }
+
+  @captured_since.clear()
+}
+
+fn Progress.spend(edit self, seconds: Int) {
+  @seconds_spent = u32.of(Int(@seconds_spent) + seconds) else u32.max_value()
+}
