@@ -1,0 +1,38 @@
+// What the page tests share.
+import json
+import test_tabs { BrowserTab, css, open_tab }
+import ./example { add, ids_of }
+import ./kit { Kit }
+import ./names { Naming }
+import ./project { Project }
+
+// This is small enough to work out by hand. Of its 12 combinations, the rule leaves 10.
+pub fn small_project() -> Project {
+  var kit = Kit()
+  kit.shot_seconds = 5
+  add(edit kit, "Screen", 2, ["Home", "Cart", "Help"])
+  add(edit kit, "Theme", 10, ["Light", "Dark"])
+  add(edit kit, "Language", 60, ["English", "Arabic"])
+  kit.put_rule(ids_of(kit, ["Help", "Arabic"]))
+  Project { kit, naming: Naming { prefix: "Shop" } }
+}
+
+pub fn open_project(project: Project = small_project()) -> BrowserTab {
+  tab = open_tab("/")
+  tab.store(:unsent, "project", json.encode(project))
+  tab.reload()
+  tab
+}
+
+pub fn instructions(tab: BrowserTab) -> List<Text> { tab.texts(css(".instruction")) }
+
+pub fn file_name(tab: BrowserTab) -> Text { tab.texts(css(".file-name code")).join("") }
+
+// Captures this many shots, and returns their file names.
+pub fn capture_shots(tab: BrowserTab, count: Int) -> List<Text> {
+  List.filled_by(count, _ => {
+    name = file_name(tab)
+    tab.click("Captured")
+    name
+  })
+}

@@ -1,0 +1,17 @@
+// Everything that's saved.
+import json { Json }
+import ./example { example_kit }
+import ./kit { Kit }
+import ./names { Naming }
+import ./progress { Progress }
+
+pub data Project is Json {
+  kit: Kit,
+  naming: Naming = Naming {},
+  progress: Progress = Progress(),
+  is_example: Bool = false,
+}
+
+pub fn example_project() -> Project {
+  Project { kit: example_kit(), naming: Naming { prefix: "Aurora" }, is_example: true }
+}

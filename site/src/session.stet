@@ -1,0 +1,59 @@
+// The page's state: the saved project, what follows from it, and the ways to change it.
+import storage
+import extra/undo
+import ./checklist { Checklist }
+import ./kit { OptionId, SettingId }
+import ./names { Namer }
+import ./plan { plan }
+import ./project { Project, example_project }
+import ./shots { Obstacle, Shot }
+import ./timing { Timing }
+
+// Undo would erase what another tab has done, so its history ends there.
+live saved =
+  storage.slot("project", example_project(), area: :unsent, on.outside_change: @history.clear())
+
+var history = undo.History<Project>.new(max_steps: 50)
+
+// Each part has a live value of its own, so that a capture doesn't make the page plan again.
+pub live project = @saved.value
+pub live kit = @project.kit
+pub live naming = @project.naming
+pub live progress = @project.progress
+pub live outset = @progress.outset
+pub live can_undo = @history.can_undo()
+
+pub type Readiness = ready(Checklist) | blocked(Obstacle)
+
+pub live readiness = Readiness.ready(Checklist(@kit)) catch obstacle { Readiness.blocked(obstacle) }
+pub live namer = Namer(@kit, @naming)
+pub live timing = Timing(@kit, @progress.setup)
+
+live route = if @readiness is :ready(checklist) { plan(checklist, @outset) } else { [] }
+pub live queue = @progress.queue(@route)
+
+pub live captured = if @readiness is :ready(checklist) {
+  checklist.among(@progress.captured())
+} else {
+  []
+}
+
+// Makes a change as one step that Undo can take back.
+fn change(make_change: pure fn(edit Project)) {
+  before = copy @saved.value
+  @saved.change(make_change)
+  if @saved.value != before { @history.record(before) }
+}
+
+pub fn take_back() {
+  var restored = copy @saved.value
+  if not @history.undo(edit restored) { return }
+  restored.progress.doubt(@progress.setup)
+  @saved.set(restored)
+}
+
+pub fn capture(shot: Shot) { change(it => it.progress.capture(it.kit, shot)) }
+
+pub fn correct(setting: SettingId, option: OptionId?) {
+  change(it => it.progress.correct(setting, option))
+}

@@ -1,0 +1,148 @@
+// The screen that she works from: what to switch, what to call the file, and what comes next.
+import icons { Icon }
+import widgets/toasts
+import ../session
+import ../shots { Shot }
+import ../switches { Switch, setup_for, switches }
+import ../wording
+
+const shown_ahead = 4
+
+var copied_name = ""
+
+pub action copy_name() {
+  restart if running
+
+  name = session.namer.name(session.queue.first() else return)
+  if await Clipboard.write(name) {
+    @copied_name = name
+    await sleep(2s)
+  } else {
+    toasts.show(
+      "This browser wouldn't copy the name. Select it and copy it yourself.",
+      kind: :warning,
+    )
+  }
+
+  @copied_name = ""
+}
+
+pub fn capture() { session.capture(session.queue.first() else return) }
+
+pub view CaptureScreen() {
+  <div class="desk">
+    <section class="viewfinder dark" aria-label="This shot" tabindex="-1">
+      if session.queue.first() is some(shot) {
+        <NextShot shot={shot}/>
+      } else {
+        <h2>"That's a wrap"</h2>
+      }
+    </section>
+    <aside>
+      <SettingsNow/>
+      if session.queue.size > 1 { <UpNext/> }
+    </aside>
+  </div>
+}
+
+view NextShot(shot: Shot) {
+  live total = session.captured.size + session.queue.size
+  live needed = switches(session.kit, session.progress.setup, shot)
+
+  <header>
+    <h2>"Shot {(session.captured.size + 1).with_commas()} of {@total.with_commas()}"</h2>
+    <p class="time-left">"About {wording.duration(session.timing.total(session.queue))} left"</p>
+  </header>
+  <progress aria-label="Shots captured" value={session.captured.size} max={@total}></progress>
+  <div class="instructions" class.many={@needed.size > 2} aria-live="polite">
+    for switch in @needed key (switch.setting, switch.to) { <Instruction switch={switch}/> }
+    if @needed.is_empty() { <p class="no-switch">"Nothing to switch. Take the shot."</p> }
+  </div>
+  <FileName shot={shot}/>
+  <footer>
+    // A double click or a held key would tick off a shot that she hasn't seen.
+    <button
+      class="primary"
+      on.click={if event.click_count < 2 { capture() }}
+      on.keydown={if event.repeat { event.prevent_default() }}
+    >
+      <Icon name={icons.camera}/>"Captured"
+    </button>
+  </footer>
+}
+
+view Instruction(switch: Switch) {
+  live from = wording.label(session.kit, switch.from)
+
+  <p class="instruction" style.--hue={wording.hue(session.kit, switch.setting)}>
+    <span class="verb">
+      if @from is none { "Set " } else { "Switch " }
+      <b>{wording.setting_title(session.kit, switch.setting)}</b>
+      if @from is some(from) { " from {from}" }
+      " to "
+    </span>
+    <strong>{wording.label(session.kit, switch.to) else ""}</strong>
+  </p>
+}
+
+view FileName(shot: Shot) {
+  live name = session.namer.name(shot)
+
+  <div class="file-name">
+    <code>{@name}</code>
+    <button aria-label="Copy the file name" on.click={copy_name()}>
+      if @copied_name == @name {
+        <Icon name={icons.check}/>"Copied"
+      } else {
+        <Icon name={icons.clipboard}/>"Copy"
+      }
+    </button>
+  </div>
+}
+
+view SettingsNow() {
+  <section class="panel settings-now">
+    <hgroup>
+      <h2>"Your settings now"</h2>
+      <p>"If one is wrong, correct it, and the route starts from there."</p>
+    </hgroup>
+    for setting in session.kit.settings {
+      now: Int? = session.progress.setup.get(setting.id)
+      <label style.--hue={wording.hue(session.kit, setting.id)}>
+        <span class="dotted">{wording.title(setting)}</span>
+        <select
+          aria-label="{wording.title(setting)} now"
+          value={now}
+          on.change={session.correct(setting.id, value)}
+        >
+          <option value="">"Not sure"</option>
+          for option in setting.options { <option value={option.id}>{option.label}</option> }
+        </select>
+      </label>
+    }
+  </section>
+}
+
+view UpNext() {
+  live ahead = session.queue.first_items(shown_ahead + 1).list()
+
+  <section class="panel">
+    <h2>"Then"</h2>
+    <ol class="up-next">
+      for index in 1..@ahead.size {
+        <li>
+          <span class="number muted">"{session.captured.size + index + 1} "</span>
+          for switch in switches(
+            session.kit,
+            setup_for(session.kit, @ahead[index - 1]),
+            @ahead[index],
+          ) {
+            <span class="tag" style.--hue={wording.hue(session.kit, switch.setting)}>
+              "{wording.label(session.kit, switch.to) else ""} "
+            </span>
+          }
+        </li>
+      }
+    </ol>
+  </section>
+}

@@ -1,0 +1,38 @@
+// Puts times, options and pairs into words.
+import ./kit { Kit, OptionId, Setting, SettingId }
+import ./shots { Shot }
+
+// Anything over ten minutes is rounded up to a minute, since it's only an estimate.
+pub fn duration(seconds: Int) -> Text {
+  if seconds < 60 { return "{seconds} s" }
+  if seconds < 600 and seconds % 60 != 0 { return "{seconds / 60} min {seconds % 60} s" }
+  minutes = seconds.ceil_div(60)
+  if minutes < 60 { return "{minutes} min" }
+  hours = (minutes / 60).with_commas()
+  if minutes % 60 == 0 { "{hours} h" } else { "{hours} h {minutes % 60} min" }
+}
+
+pub fn title(setting: Setting) -> Text {
+  if setting.name.is_blank() { "Unnamed setting" } else { setting.name.trim() }
+}
+
+// This is none for an option that has been removed.
+pub fn label(kit: Kit, id: OptionId?) -> Text? {
+  option = try id
+  setting = try kit.settings.first_where(setting => setting.has(option))
+  setting.option(option).label
+}
+
+pub fn setting_title(kit: Kit, id: SettingId) -> Text {
+  title(kit.settings.first_where(setting => setting.id == id) else return "")
+}
+
+pub fn labels(kit: Kit, shot: Shot) -> List<Text> { shot.filter_map(id => label(kit, id)) }
+
+// Each setting has a hue wherever it's shown. A golden angle apart, no two are alike.
+pub fn hue(kit: Kit, id: SettingId) -> Int {
+  (255 + 137 * (kit.settings.find_where(setting => setting.id == id) else 0)) % 360
+}
+
+expect [0, 59, 60, 95, 599].map(duration) == ["0 s", "59 s", "1 min", "1 min 35 s", "9 min 59 s"]
+expect [601, 3541, 3660].map(duration) == ["11 min", "1 h", "1 h 1 min"]
