@@ -7,7 +7,7 @@
   --mono: ui-monospace, "SF Mono", Menlo, Consolas, "Liberation Mono", monospace;
 }
 
-body { background: var(--muted) }
+html, body { background: var(--muted) }
 
 /* Whatever belongs to one setting has that setting's --hue. */
 [style*="--hue"] {
@@ -22,7 +22,7 @@ body { background: var(--muted) }
   padding-inline: clamp(0.75rem, 3vw, 2rem);
 }
 
-.app > main { padding-bottom: 3rem }
+.app > main { display: flex; flex-direction: column; gap: 1rem; padding-bottom: 3rem }
 
 .top {
   display: flex;
@@ -31,7 +31,7 @@ body { background: var(--muted) }
   gap: 0.5rem 2rem;
   padding-block: 0.9rem;
 
-  h1 { display: flex; align-items: center; gap: 0.5rem; font-size: 1.05rem; letter-spacing: -0.01em }
+  h1 { margin: 0; display: flex; align-items: center; gap: 0.5rem; font-size: 1.05rem; letter-spacing: -0.01em }
   h1 svg { width: 1.5rem; height: 1.5rem; color: var(--primary) }
   .tools { display: flex; gap: 0.25rem; margin-inline-start: auto }
 }
@@ -46,7 +46,7 @@ body { background: var(--muted) }
   border-radius: 14px;
   background: var(--card);
 
-  h2 { font-size: 1rem }
+  h2 { margin: 0; font-size: 1rem }
   hgroup p { margin-top: 0.15rem; font-size: 0.85rem; color: var(--muted-foreground) }
 }
 

@@ -36,3 +36,5 @@ pub fn capture_shots(tab: BrowserTab, count: Int) -> List<Text> {
     name
   })
 }
+
+pub fn gap_lines(tab: BrowserTab) -> List<Text> { tab.texts(css(".gaps li")) }

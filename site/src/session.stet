@@ -7,6 +7,7 @@ import ./names { Namer }
 import ./plan { plan }
 import ./project { Project, example_project }
 import ./shots { Obstacle, Shot }
+import ./switches { Switch }
 import ./timing { Timing }
 
 // Undo would erase what another tab has done, so its history ends there.
@@ -38,6 +39,13 @@ pub live captured = if @readiness is :ready(checklist) {
   []
 }
 
+pub live required = if @readiness is :ready(checklist) { checklist.shots } else { [] }
+pub live skipped = @required.filter(shot => @progress.has_skipped(shot))
+
+// What's captured and then what's to come. A capture leaves this as it was.
+pub live run = @captured + @queue
+pub live uncovered = if @readiness is :ready(checklist) { checklist.uncovered(@run) } else { [] }
+
 // Makes a change as one step that Undo can take back.
 fn change(make_change: pure fn(edit Project)) {
   before = copy @saved.value
@@ -57,3 +65,7 @@ pub fn capture(shot: Shot) { change(it => it.progress.capture(it.kit, shot)) }
 pub fn correct(setting: SettingId, option: OptionId?) {
   change(it => it.progress.correct(setting, option))
 }
+
+pub fn skip(shots: List<Shot>, made: List<Switch>) { change(it => it.progress.skip(shots, made)) }
+
+pub fn put_back(shots: List<Shot>) { change(it => it.progress.put_back(shots)) }

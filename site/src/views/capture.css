@@ -24,7 +24,8 @@
   .time-left { color: var(--muted-foreground) }
   progress { width: 100%; height: 4px }
   > footer { display: flex; flex-wrap: wrap; align-items: center; gap: 0.6rem 0.75rem }
-  > footer button { height: 2.9rem; padding-inline: 1.4rem; font-size: 1rem }
+  > footer button { height: 2.9rem; font-size: 1rem }
+  > footer button:not(.ghost) { padding-inline: 1.3rem }
 }
 
 /* These are the corner marks of a camera's viewfinder. */
@@ -40,7 +41,7 @@
   pointer-events: none;
 }
 
-.instructions {
+.instructions, .wrap {
   display: flex;
   flex: 1;
   flex-direction: column;
@@ -64,6 +65,9 @@
   .verb { display: inline; font-size: 1.1rem }
   strong { font-size: 1.6rem; line-height: 1.25 }
 }
+
+.wrap h2 { font-size: clamp(2.2rem, 5vw, 3.6rem); line-height: 1.1; letter-spacing: -0.025em }
+.wrap p { font-size: 1.2rem; color: var(--muted-foreground) }
 
 .no-switch { font-size: 2rem; font-weight: 650; letter-spacing: -0.02em }
 
@@ -90,7 +94,7 @@
   gap: 0.4rem;
 
   hgroup { margin-bottom: 0.25rem }
-  label { grid-template-columns: minmax(0, 1fr) 9rem; align-items: center; overflow-wrap: anywhere }
+  label { display: grid; grid-template-columns: minmax(0, 1fr) 9rem; align-items: center; overflow-wrap: anywhere }
 }
 
 .up-next {

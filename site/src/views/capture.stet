@@ -5,10 +5,13 @@ import ../session
 import ../shots { Shot }
 import ../switches { Switch, setup_for, switches }
 import ../wording
+import ./gap_list { GapList }
+import ./skip { SkipDialog }
 
 const shown_ahead = 4
 
 var copied_name = ""
+var skipping: Shot? = none
 
 pub action copy_name() {
   restart if running
@@ -29,13 +32,15 @@ pub action copy_name() {
 
 pub fn capture() { session.capture(session.queue.first() else return) }
 
+pub fn ask_to_skip() { @skipping = session.queue.first() }
+
 pub view CaptureScreen() {
   <div class="desk">
     <section class="viewfinder dark" aria-label="This shot" tabindex="-1">
       if session.queue.first() is some(shot) {
         <NextShot shot={shot}/>
       } else {
-        <h2>"That's a wrap"</h2>
+        <Wrap/>
       }
     </section>
     <aside>
@@ -43,10 +48,42 @@ pub view CaptureScreen() {
       if session.queue.size > 1 { <UpNext/> }
     </aside>
   </div>
+  if @skipping is some(shot) and session.queue.first() == shot {
+    <SkipDialog shot={shot} on.skip={@skipping = none} on.close={@skipping = none}/>
+  }
+  if not session.uncovered.is_empty() {
+    <section class="panel">
+      <h2>
+        "This run leaves {session.uncovered.size.with_noun("valid pair", "valid pairs")} uncovered"
+      </h2>
+      <GapList pairs={session.uncovered}/>
+    </section>
+  }
+}
+
+view Wrap() {
+  <div class="wrap">
+    <h2>
+      if session.captured.is_empty() { "There's nothing to take" } else { "That's a wrap" }
+    </h2>
+    <p>
+      "You've captured {session.captured.size.with_commas()} of {session.required.size.with_noun("possible shot", "possible shots")}."
+      if not session.uncovered.is_empty() { " The pairs that they don't show are named below." }
+    </p>
+  </div>
+  <footer><BringBack/></footer>
+}
+
+view BringBack() {
+  if not session.skipped.is_empty() {
+    <button class="ghost" on.click={session.put_back(session.skipped)}>
+      "Bring back {session.skipped.size.with_commas()} skipped"
+    </button>
+  }
 }
 
 view NextShot(shot: Shot) {
-  live total = session.captured.size + session.queue.size
+  live total = session.run.size
   live needed = switches(session.kit, session.progress.setup, shot)
 
   <header>
@@ -68,6 +105,8 @@ view NextShot(shot: Shot) {
     >
       <Icon name={icons.camera}/>"Captured"
     </button>
+    <button on.click={ask_to_skip()}><Icon name={icons.skip_forward}/>"Skip"</button>
+    <BringBack/>
   </footer>
 }
 

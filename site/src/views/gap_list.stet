@@ -1,0 +1,26 @@
+import ../gaps { gaps }
+import ../pairs { Pair }
+import ../session
+import ../wording
+
+// Names every one of the pairs.
+pub view GapList(pairs: List<Pair>) {
+  <ul class="gaps" tabindex="0" aria-label="Uncovered pairs">
+    for gap in gaps(session.kit, pairs) key gap.option.id {
+      <li>
+        <Tag setting={gap.setting} labels={[gap.option.label]}/>
+        <span class="muted">" with "</span>
+        for partners in gap.partners {
+          <Tag setting={partners.setting} labels={partners.labels}/>" "
+        }
+      </li>
+    }
+  </ul>
+}
+
+view Tag(setting: Int, labels: List<Text>) {
+  <span class="tag" style.--hue={wording.hue(session.kit, setting)}>
+    <small>"{wording.setting_title(session.kit, setting)}: "</small>
+    {labels.join(", ")}
+  </span>
+}

@@ -1,0 +1,73 @@
+// She often finds that a shot won't work only after she has begun switching to it. The page can't
+// see how far she got, so it asks.
+import widgets/dialog
+import ../kit { OptionId, SettingId }
+import ../session
+import ../shots { Shot }
+import ../switches { switches }
+import ../wording
+
+pub view SkipDialog(shot: Shot, on.skip, on.close) {
+  var made = Set<SettingId>()
+  var scope: OptionId? = none
+
+  live needed = switches(session.kit, session.progress.setup, shot)
+  live skipped = if @scope is some(id) { open_shots_with(id) } else { [shot] }
+
+  fn skip() {
+    session.skip(@skipped, @needed.filter(switch => @made.has(switch.setting)))
+    on.skip()
+  }
+
+  <dialog.Dialog aria-label="Skip" on.close={on.close()}>
+    <form on.submit={skip()}>
+      <h2>"Skip for now"</h2>
+      if not @needed.is_empty() {
+        <fieldset>
+          <legend>"Tick any switch that you've already made"</legend>
+          for switch in @needed {
+            <label>
+              <input
+                type="checkbox"
+                checked={@made.has(switch.setting)}
+                on.change={
+                  if checked {
+                    @made.add(switch.setting)
+                  } else {
+                    @made.swap_remove(switch.setting)
+                  }
+                }
+              />
+              "{wording.setting_title(session.kit, switch.setting)} is now {wording.label(session.kit, switch.to) else ""}"
+            </label>
+          }
+        </fieldset>
+      }
+      <label>
+        "What to skip"
+        <select aria-label="What to skip" value={edit @scope}>
+          <option value="">"Just this shot"</option>
+          for at, setting in session.kit.settings {
+            <option value={shot[at]}>
+              "Everything left with {wording.title(setting)}: {setting.option(shot[at]).label}"
+            </option>
+          }
+        </select>
+        <small>"You can bring skipped shots back at any time."</small>
+      </label>
+      <footer>
+        <button type="button" on.click={on.close()}>"Cancel"</button>
+        <button class="primary" autofocus>"Skip {@skipped.size.with_noun("shot", "shots")}"</button>
+      </footer>
+    </form>
+  </dialog.Dialog>
+}
+
+// This takes in shots that aren't on the route, or a shortened run would turn to those.
+fn open_shots_with(id: OptionId) -> List<Shot> {
+  session.required.filter(shot => {
+    shot.has(id)
+      and not session.progress.has_captured(shot)
+      and not session.progress.has_skipped(shot)
+  })
+}
