@@ -9,6 +9,8 @@
 
 html, body { background: var(--muted) }
 
+:where(.app) :where(p, h2, h3, ul, ol, hgroup) { margin: 0 }
+
 /* Whatever belongs to one setting has that setting's --hue. */
 [style*="--hue"] {
   --hue-ink: light-dark(oklch(0.43 0.12 var(--hue)), oklch(0.84 0.11 var(--hue)));
@@ -46,7 +48,7 @@ html, body { background: var(--muted) }
   border-radius: 14px;
   background: var(--card);
 
-  h2 { margin: 0; font-size: 1rem }
+  h2 { font-size: 1rem }
   hgroup p { margin-top: 0.15rem; font-size: 0.85rem; color: var(--muted-foreground) }
 }
 

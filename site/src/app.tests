@@ -77,3 +77,16 @@ test "two tabs share one checklist, and neither can undo the other's work" {
   second.click("Captured")
   expect first.is_visible("Shot 3 of 10") and first.is_disabled("Undo")
 }
+
+test "the route's picture has a lane for each setting, with the slowest first" {
+  tab = open_project()
+  _ = capture_shots(tab, 3)
+  expect tab.texts(css(".lane-name")) == ["Language 1 min", "Theme 10 s", "Screen 2 s"]
+  expect tab.texts(css(".switch-count")) == ["1 switch", "2 switches", "6 switches"]
+  expect tab.texts(css(".lane:nth-child(2) .track span")) == ["Light", "Dark", "Light"]
+
+  // The first three shots and the last two are light.
+  expect tab.attribute(css(".lane:nth-child(2) path:first-child"), "d") == "M0 0h3v1H0zM8 0h2v1H8z"
+  expect tab.attribute(css(".lane:nth-child(2) svg"), "viewBox") == "0 0 10 1"
+  expect (tab.attribute(css(".lanes"), "style") else "").contains("30%")
+}

@@ -12,7 +12,7 @@
   display: flex;
   flex-direction: column;
   gap: 1rem;
-  min-height: 29rem;
+  min-height: 27rem;
   padding: 2.25rem 2.5rem;
   border-radius: 18px;
   outline: none;
@@ -94,7 +94,8 @@
   gap: 0.4rem;
 
   hgroup { margin-bottom: 0.25rem }
-  label { display: grid; grid-template-columns: minmax(0, 1fr) 9rem; align-items: center; overflow-wrap: anywhere }
+  label { display: flex; align-items: center; justify-content: space-between; overflow-wrap: anywhere }
+  select { flex: none; width: 9rem }
 }
 
 .up-next {

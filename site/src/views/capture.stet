@@ -6,6 +6,7 @@ import ../shots { Shot }
 import ../switches { Switch, setup_for, switches }
 import ../wording
 import ./gap_list { GapList }
+import ./route { RoutePanel }
 import ./skip { SkipDialog }
 
 const shown_ahead = 4
@@ -51,6 +52,7 @@ pub view CaptureScreen() {
   if @skipping is some(shot) and session.queue.first() == shot {
     <SkipDialog shot={shot} on.skip={@skipping = none} on.close={@skipping = none}/>
   }
+  if not session.run.is_empty() { <RoutePanel/> }
   if not session.uncovered.is_empty() {
     <section class="panel">
       <h2>
