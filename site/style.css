@@ -24,7 +24,7 @@ html, body { background: var(--muted) }
   padding-inline: clamp(0.75rem, 3vw, 2rem);
 }
 
-.app > main { display: flex; flex-direction: column; gap: 1rem; padding-bottom: 3rem }
+.screen { display: flex; flex-direction: column; gap: 1rem; padding-block: 0 3rem }
 
 .top {
   display: flex;
@@ -35,6 +35,8 @@ html, body { background: var(--muted) }
 
   h1 { margin: 0; display: flex; align-items: center; gap: 0.5rem; font-size: 1.05rem; letter-spacing: -0.01em }
   h1 svg { width: 1.5rem; height: 1.5rem; color: var(--primary) }
+  [role=tablist] { counter-reset: step; margin: 0; border: 0; box-shadow: none }
+  [role=tab]::before { counter-increment: step; content: counter(step) / ""; font: 0.75rem var(--mono); opacity: 0.7 }
   .tools { display: flex; gap: 0.25rem; margin-inline-start: auto }
 }
 

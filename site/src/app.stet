@@ -1,8 +1,12 @@
 import icons { Icon }
 import site
+import widgets/tabs
 import widgets/toasts
+import ./screens { Screen }
 import ./session
 import ./views/capture { CaptureScreen }
+import ./views/setup { SetupScreen }
+import ./wording
 
 const config = site.Config { base: "./" }
 
@@ -10,13 +14,40 @@ view Page() {
   <div class="app">
     <header class="top">
       <h1><Icon name={icons.focus}/>"Screenshot Session Guide"</h1>
+      <tabs.Tabs
+        id="screens"
+        aria-label="Steps"
+        items={Screen.all}
+        selected={screens.current}
+        on.select={screens.show(value)}
+      >
+        view label(screen) { {screen.title} }
+      </tabs.Tabs>
       <div class="tools">
         <button class="ghost" disabled={not session.can_undo} on.click={session.take_back()}>
           <Icon name={icons.undo_2}/>"Undo"
         </button>
       </div>
     </header>
-    <main><CaptureScreen/></main>
+    <main>
+      <tabs.Panel id="screens" class="screen"><CurrentScreen/></tabs.Panel>
+    </main>
     <toasts.ToastList/>
   </div>
+}
+
+view CurrentScreen() {
+  if screens.current != :setup and session.readiness is :blocked(obstacle) {
+    <div class="panel empty">
+      <h2>"There's no checklist yet"</h2>
+      <p>{wording.obstacle(obstacle)}</p>
+      <button class="primary" on.click={screens.show(:setup)}>"Go to the settings"</button>
+    </div>
+    return
+  }
+
+  match screens.current {
+    :setup => <SetupScreen/>
+    :capture => <CaptureScreen/>
+  }
 }

@@ -38,3 +38,9 @@ pub fn capture_shots(tab: BrowserTab, count: Int) -> List<Text> {
 }
 
 pub fn gap_lines(tab: BrowserTab) -> List<Text> { tab.texts(css(".gaps li")) }
+
+// Types in a field, and ends the entry as a person would.
+pub fn enter(tab: BrowserTab, field: Str, text: Str) {
+  tab.type(field, text)
+  tab.press("enter")
+}

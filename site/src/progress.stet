@@ -124,7 +124,15 @@ pub fn Progress.doubt(edit self, undone: Setup) {
   @setup.retain((setting, option) => undone.get(setting) == option)
 }
 
-pub fn Progress.replan(edit self) {
+// The kit has changed. A setting whose option has gone is no longer known.
+pub fn Progress.follow(edit self, kit: Kit) {
+  @setup.retain(
+    (id, option) => kit.settings.any(setting => setting.id == id and setting.has(option))
+  )
+  @replan()
+}
+
+fn Progress.replan(edit self) {
   @outset = Outset {
     goal: @outset.goal,
     captured: @captured(),

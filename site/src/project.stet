@@ -15,3 +15,11 @@ pub data Project is Json {
 pub fn example_project() -> Project {
   Project { kit: example_kit(), naming: Naming { prefix: "Aurora" }, is_example: true }
 }
+
+pub fn Project.edit_kit(edit self, make_change: fn(edit Kit)) {
+  before = copy @kit
+  make_change(edit @kit)
+  if @kit == before { return }
+  @progress.follow(@kit)
+  @is_example = false
+}

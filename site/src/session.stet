@@ -2,7 +2,7 @@
 import storage
 import extra/undo
 import ./checklist { Checklist }
-import ./kit { OptionId, SettingId }
+import ./kit { Kit, OptionId, SettingId }
 import ./names { Namer }
 import ./plan { plan }
 import ./project { Project, example_project }
@@ -59,6 +59,8 @@ pub fn take_back() {
   restored.progress.doubt(@progress.setup)
   @saved.set(restored)
 }
+
+pub fn edit_kit(make_change: pure fn(edit Kit)) { change(it => it.edit_kit(make_change)) }
 
 pub fn capture(shot: Shot) { change(it => it.progress.capture(it.kit, shot)) }
 

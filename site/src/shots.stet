@@ -63,6 +63,16 @@ fn with_each_option(stems: [Shot], setting: Setting) -> List<Shot> {
   shots
 }
 
+// This stops counting just past the limit, so that it can't overflow.
+pub fn combination_count(settings: [Setting]) -> Int {
+  var count = 1
+  for setting in settings {
+    count = min(count * setting.options.size, max_combinations + 1)
+  }
+
+  count
+}
+
 // Why a kit has no checklist yet.
 pub type Obstacle = no_settings | no_options(setting_name: Text) | too_many | all_impossible
 
@@ -70,12 +80,11 @@ pub fn checked_shots(kit: Kit) -> List<Shot> {
   claim if succeeds { result == required_shots(kit) }
 
   if kit.settings.is_empty() { fail Obstacle.no_settings }
-  var count = 1
-  for setting in kit.settings {
-    if setting.options.is_empty() { fail Obstacle.no_options(setting.name) }
-    count *= setting.options.size
-    if count > max_combinations { fail Obstacle.too_many }
+  if kit.settings.first_where(it => it.options.is_empty()) is some(setting) {
+    fail Obstacle.no_options(setting.name)
   }
+
+  if combination_count(kit.settings) > max_combinations { fail Obstacle.too_many }
 
   shots = required_shots(kit)
   if shots.is_empty() { fail Obstacle.all_impossible }

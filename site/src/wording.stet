@@ -1,6 +1,6 @@
 // Puts times, options and pairs into words.
 import ./kit { Kit, OptionId, Setting, SettingId }
-import ./shots { Shot }
+import ./shots { Obstacle, Shot, max_combinations }
 
 // Anything over ten minutes is rounded up to a minute, since it's only an estimate.
 pub fn duration(seconds: Int) -> Text {
@@ -28,6 +28,16 @@ pub fn setting_title(kit: Kit, id: SettingId) -> Text {
 }
 
 pub fn labels(kit: Kit, shot: Shot) -> List<Text> { shot.filter_map(id => label(kit, id)) }
+
+pub fn obstacle(reason: Obstacle) -> Text {
+  match reason {
+    :no_settings => "Add a setting to begin."
+    :no_options(name) if name.is_blank() => "Give the new setting at least one option."
+    :no_options(name) => "Give {name.trim()} at least one option."
+    :too_many => "That's over {max_combinations.with_commas()} combinations. Remove some options, or split the kit in two."
+    :all_impossible => "Your rules make every combination impossible. Change or remove one."
+  }
+}
 
 // Each setting has a hue wherever it's shown. A golden angle apart, no two are alike.
 pub fn hue(kit: Kit, id: SettingId) -> Int {

@@ -1,0 +1,16 @@
+// Which of the page's screens is showing.
+import json { Json }
+import storage
+
+pub table Screen | title: Str {
+  setup          | "Set up"
+  capture        | "Capture"
+}
+
+pub Screen is Json
+
+// Each tab has its own, so she can keep the plan open beside the shot.
+live chosen = storage.slot("screen", Screen.capture, area: :session)
+pub live current = @chosen.value
+
+pub fn show(screen: Screen) { @chosen.set(screen) }

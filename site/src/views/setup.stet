@@ -1,0 +1,123 @@
+// The screen on which she describes her kit.
+import icons { Icon }
+import widgets/combobox
+import ../kit { Seconds, Setting }
+import ../screens
+import ../session
+import ../shots { combination_count }
+import ../wording
+
+const new_setting_seconds = 10
+
+pub view SetupScreen() {
+  if not session.progress.captured().is_empty() {
+    <p class="alert">
+      "Your captured shots stay ticked as you add, correct or remove options. A setting that's added or removed makes every shot a new one. Files that you've saved keep their old names."
+    </p>
+  }
+  <SettingsPanel/>
+  <Summary/>
+}
+
+view SettingsPanel() {
+  fn add_setting() {
+    session.edit_kit(kit => _ = kit.add_setting("", new_setting_seconds))
+    Window.focus("setting-{session.kit.settings.size - 1}")
+  }
+
+  <section class="panel" tabindex="-1">
+    <hgroup>
+      <h2>"Settings"</h2>
+      <p>
+        "List what varies between shots. Type an option and press Enter, or paste several with commas between."
+      </p>
+    </hgroup>
+    if session.kit.settings.is_empty() {
+      <p class="empty">
+        "There are no settings yet. Screen, Theme and Language are good ones to begin with."
+      </p>
+    } else {
+      <div class="setting headings" aria-hidden="true">
+        <span>"Name"</span><span>"Options"</span><span>"Time to change"</span>
+      </div>
+    }
+    for at, setting in session.kit.settings { <SettingRow setting={setting} at={at}/> }
+    <div class="setting last">
+      <button on.click={add_setting()}><Icon name={icons.plus}/>"Add a setting"</button>
+      <label for="shot-seconds" class="muted">"Time to take and save a shot"</label>
+      <div class="input">
+        <input
+          id="shot-seconds"
+          inputmode="numeric"
+          value={session.kit.shot_seconds}
+          on.change={session.edit_kit(kit => kit.shot_seconds = value)}
+        />
+        <span>"s"</span>
+      </div>
+    </div>
+  </section>
+}
+
+view SettingRow(setting: Setting, at: Int) {
+  live title = wording.title(setting)
+  live chips =
+    setting.options.map(option => combobox.Option { value: option.label, label: option.label })
+
+  <div class="setting" style.--hue={wording.hue(session.kit, setting.id)}>
+    <div class="dotted name">
+      <input
+        id="setting-{at}"
+        aria-label="Name of setting {at + 1}"
+        placeholder="Such as Theme"
+        value={setting.name}
+        on.change={session.edit_kit(kit => kit.rename_setting(setting.id, value))}
+      />
+    </div>
+    <combobox.MultiSelect
+      aria-label="Options of {@title}"
+      placeholder="Add…"
+      allows_custom={true}
+      options={[]}
+      chosen={@chips}
+      on.change={session.edit_kit(
+        kit => kit.set_options(setting.id, value.map(chip => chip.label))
+      )}
+    />
+    <div class="input">
+      <input
+        aria-label="Seconds to change {@title}"
+        inputmode="numeric"
+        value={setting.seconds}
+        on.change={session.edit_kit(kit => kit.time_setting(setting.id, value))}
+      />
+      <span>"s"</span>
+    </div>
+    <button
+      class="ghost icon"
+      aria-label="Remove {@title}"
+      on.click={
+        if event.click_count < 2 { session.edit_kit(kit => kit.remove_setting(setting.id)) }
+      }
+    >
+      <Icon name={icons.trash_2}/>
+    </button>
+  </div>
+}
+
+view Summary() {
+  <div class="summary" role="status">
+    match session.readiness {
+      :blocked(obstacle) => <p class="warning">{wording.obstacle(obstacle)}</p>
+      :ready(checklist) => {
+        all = combination_count(session.kit.settings)
+        <p>
+          "{all.with_noun("combination", "combinations")} − {(all - checklist.shots.size).with_commas()} impossible = "
+          <b>{checklist.shots.size.with_noun("shot", "shots")}</b>
+        </p>
+        <button class="primary" on.click={screens.show(:capture)}>
+          "Start capturing"<Icon name={icons.arrow_right}/>
+        </button>
+      }
+    }
+  </div>
+}
