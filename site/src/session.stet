@@ -2,7 +2,7 @@
 import storage
 import extra/undo
 import ./checklist { Checklist }
-import ./kit { Kit, OptionId, SettingId }
+import ./kit { Kit, OptionId, Rule, SettingId }
 import ./names { Namer }
 import ./plan { plan }
 import ./project { Project, example_project }
@@ -61,6 +61,8 @@ pub fn take_back() {
 }
 
 pub fn edit_kit(make_change: pure fn(edit Kit)) { change(it => it.edit_kit(make_change)) }
+
+pub fn remove_rule(rule: Rule) { edit_kit(it => it.rules.retain(other => other != rule)) }
 
 pub fn capture(shot: Shot) { change(it => it.progress.capture(it.kit, shot)) }
 

@@ -1,4 +1,4 @@
-import test_tabs { BrowserTab, css }
+import test_tabs { BrowserTab, css, role }
 import ./app
 import ./pages { capture_shots, enter, file_name, instructions, open_project }
 
@@ -61,7 +61,47 @@ test "removing a setting can be undone, along with its rule and the progress" {
   tab.click("Set up")
   tab.click("Remove Language")
   expect summary(tab) == "6 combinations − 0 impossible = 6 shots"
+  expect tab.is_visible("That also removed 1 rule. Undo puts it all back.")
   tab.click("Undo")
   tab.click("Capture")
   expect tab.is_visible("Shot 2 of 10") and file_name(tab) == "shop_cart_light_english.png"
+}
+
+fn tick(tab: BrowserTab, labels: List<Text>) {
+  for label in labels { tab.click(role(:checkbox, label)) }
+}
+
+test "a new rule is put into words, and its shots never come up" {
+  tab = open_project()
+  tab.click("Set up")
+  tab.click("Add a rule")
+  expect tab.is_disabled("Save the rule")
+  tick(tab, ["Dark", "Help", "Home"])
+  tab.click("Save the rule")
+  expect tab.texts(css(".rules .sentence")) == [
+    "Never when Screen is Help and Language is Arabic. Rules out 2 combinations.",
+    "Never when Screen is Home or Help and Theme is Dark. Rules out 4 combinations.",
+  ]
+
+  // The two rules have one combination in common.
+  expect summary(tab) == "12 combinations − 5 impossible = 7 shots"
+  tab.click("Capture")
+  expect capture_shots(tab, 7).filter(name => name.contains("dark")).sorted()
+    == ["shop_cart_dark_arabic.png", "shop_cart_dark_english.png"]
+}
+
+test "a rule can be changed, left as it was, or removed" {
+  tab = open_project()
+  tab.click("Set up")
+  tab.click("Change rule 1")
+  tick(tab, ["Help"])
+  tab.click("Cancel")
+  expect summary(tab) == "12 combinations − 2 impossible = 10 shots"
+
+  tab.click("Change rule 1")
+  tick(tab, ["Help", "English"])
+  tab.click("Save the rule")
+  expect summary(tab) == "Your rules make every combination impossible. Change or remove one."
+  tab.click("Remove rule 1")
+  expect summary(tab) == "12 combinations − 0 impossible = 12 shots"
 }

@@ -31,11 +31,11 @@ pub fn required_shots(kit: Kit) -> List<Shot> {
   combinations(kit.settings).filter(shot => not kit.rules.any(rule => rules_out(rule, shot)))
 }
 
-pub fn rules_out(rule: Rule, shot: Shot) -> Bool {
+fn rules_out(rule: Rule, shot: Shot) -> Bool {
   rule.conditions.all(condition => condition.any(id => shot.has(id)))
 }
 
-pub fn combinations(settings: [Setting]) -> List<Shot> {
+fn combinations(settings: [Setting]) -> List<Shot> {
   claim every shot: Shot { result.has(shot) == is_combination(settings, shot) }
   claim result.all_distinct(shot => shot)
 
@@ -68,6 +68,20 @@ pub fn combination_count(settings: [Setting]) -> Int {
   var count = 1
   for setting in settings {
     count = min(count * setting.options.size, max_combinations + 1)
+  }
+
+  count
+}
+
+// How many combinations this rule applies to, whatever the others do. It's none if the kit has no
+// combinations, or too many to count.
+pub fn ruled_out_count(kit: Kit, rule: Rule) -> Int? {
+  if not (0 < combination_count(kit.settings) <= max_combinations) { return none }
+  ticked = rule.conditions.flatten()
+  var count = 1
+  for setting in kit.settings {
+    named = setting.options.count(option => ticked.has(option.id))
+    count *= if named == 0 { setting.options.size } else { named }
   }
 
   count

@@ -1,5 +1,5 @@
 import ./example { add, example_kit, ids_of }
-import ./samples { numbered }
+import ./samples { Sample, numbered }
 
 test "the example needs 282 of its 324 combinations" {
   kit = example_kit()
@@ -29,4 +29,12 @@ test "the largest kit is taken, and one option more is refused" {
   expect checked_shots(kit).size == max_combinations
   kit.set_options(kit.settings[0].id, numbered(101))
   expect checked_shots(kit) fails :too_many
+}
+
+test "a rule's count is that of the combinations that it applies to" (sample: Sample) {
+  kit = sample.kit()
+  for rule in kit.rules {
+    expect ruled_out_count(kit, rule)
+      == combinations(kit.settings).count(shot => rules_out(rule, shot))
+  }
 }

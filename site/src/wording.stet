@@ -1,6 +1,6 @@
 // Puts times, options and pairs into words.
-import ./kit { Kit, OptionId, Setting, SettingId }
-import ./shots { Obstacle, Shot, max_combinations }
+import ./kit { Kit, OptionId, Rule, Setting, SettingId }
+import ./shots { Obstacle, max_combinations }
 
 // Anything over ten minutes is rounded up to a minute, since it's only an estimate.
 pub fn duration(seconds: Int) -> Text {
@@ -27,7 +27,16 @@ pub fn setting_title(kit: Kit, id: SettingId) -> Text {
   title(kit.settings.first_where(setting => setting.id == id) else return "")
 }
 
-pub fn labels(kit: Kit, shot: Shot) -> List<Text> { shot.filter_map(id => label(kit, id)) }
+pub fn labels(kit: Kit, ids: [OptionId]) -> List<Text> { ids.filter_map(id => label(kit, id)) }
+
+pub fn rule(kit: Kit, impossible: Rule) -> Text {
+  clauses = impossible.conditions.filter_map(ids => {
+    setting = try kit.settings.first_where(setting => ids.any(id => setting.has(id)))
+    "{title(setting)} is {labels(kit, ids).join(" or ")}"
+  })
+
+  "Never when {clauses.join(" and ")}."
+}
 
 pub fn obstacle(reason: Obstacle) -> Text {
   match reason {

@@ -1,11 +1,13 @@
 // The screen on which she describes her kit.
 import icons { Icon }
 import widgets/combobox
-import ../kit { Seconds, Setting }
+import widgets/toasts
+import ../kit { Kit, Setting }
 import ../screens
 import ../session
 import ../shots { combination_count }
 import ../wording
+import ./rules { RulesPanel }
 
 const new_setting_seconds = 10
 
@@ -16,6 +18,7 @@ pub view SetupScreen() {
     </p>
   }
   <SettingsPanel/>
+  <RulesPanel/>
   <Summary/>
 }
 
@@ -58,6 +61,16 @@ view SettingsPanel() {
   </section>
 }
 
+// A rule goes when its options do, which she might not notice.
+fn edit_options(make_change: pure fn(edit Kit)) {
+  before = session.kit.rules.size
+  session.edit_kit(make_change)
+  lost = before - session.kit.rules.size
+  if lost > 0 {
+    toasts.show("That also removed {lost.with_noun("rule", "rules")}. Undo puts it all back.")
+  }
+}
+
 view SettingRow(setting: Setting, at: Int) {
   live title = wording.title(setting)
   live chips =
@@ -95,9 +108,7 @@ view SettingRow(setting: Setting, at: Int) {
     <button
       class="ghost icon"
       aria-label="Remove {@title}"
-      on.click={
-        if event.click_count < 2 { session.edit_kit(kit => kit.remove_setting(setting.id)) }
-      }
+      on.click={if event.click_count < 2 { edit_options(kit => kit.remove_setting(setting.id)) }}
     >
       <Icon name={icons.trash_2}/>
     </button>
