@@ -54,6 +54,8 @@ html, body { background: var(--muted) }
   hgroup p { margin-top: 0.15rem; font-size: 0.85rem; color: var(--muted-foreground) }
 }
 
+.halves { display: grid; grid-template-columns: repeat(auto-fit, minmax(min(100%, 24rem), 1fr)); gap: 1rem }
+
 .tag {
   padding: 0.1rem 0.55rem;
   border-radius: 1rem;

@@ -4,6 +4,9 @@ import ./kit { Kit, Setting, SettingId }
 import ./shots { Shot, is_combination }
 import ./words { Word, slug }
 
+// Most disks take no name that's longer than this.
+pub const max_name_bytes = 255
+
 pub type Format is Json = png | jpg | webp
 
 // `order` is the order of the settings in a name. Any that it leaves out come last.
@@ -42,6 +45,16 @@ pub fn Namer.name(self, shot: Shot) -> Text {
   words = @positions.map(at => @settings[at].option(shot[at]).word)
   prove @spells(words, shot)
   @start + joined(words) + @ending
+}
+
+// This is none while a setting has no options.
+pub fn Namer.longest_name(self) -> Text? {
+  var shot = Shot()
+  for setting in @settings {
+    shot.push((try setting.options.max_by(it => it.word.size)).id)
+  }
+
+  @name(shot)
 }
 
 spec fn Namer.spells(self, words: [Word], shot: Shot) -> Bool {

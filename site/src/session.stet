@@ -3,7 +3,7 @@ import storage
 import extra/undo
 import ./checklist { Checklist }
 import ./kit { Kit, OptionId, Rule, SettingId }
-import ./names { Namer }
+import ./names { Namer, Naming }
 import ./plan { plan }
 import ./project { Project, example_project }
 import ./shots { Obstacle, Shot }
@@ -63,6 +63,8 @@ pub fn take_back() {
 pub fn edit_kit(make_change: pure fn(edit Kit)) { change(it => it.edit_kit(make_change)) }
 
 pub fn remove_rule(rule: Rule) { edit_kit(it => it.rules.retain(other => other != rule)) }
+
+pub fn edit_naming(make_change: pure fn(edit Naming)) { change(it => make_change(edit it.naming)) }
 
 pub fn capture(shot: Shot) { change(it => it.progress.capture(it.kit, shot)) }
 

@@ -105,3 +105,27 @@ test "a rule can be changed, left as it was, or removed" {
   tab.click("Remove rule 1")
   expect summary(tab) == "12 combinations − 0 impossible = 12 shots"
 }
+
+test "the kit's name, the format and the order of the parts make the file name" {
+  tab = open_project()
+  tab.click("Captured")
+  tab.click("Set up")
+  enter(tab, "Kit name", "Café UI 2")
+  tab.type("Format", ".webp")
+  tab.focus(css(".parts li:first-child button"))
+  for key in ["space", "right", "right", "space"] { tab.press(key) }
+  expect tab.texts(css(".sample")) == ["cafe-ui-2_light_english_home.webp"]
+  tab.click("Capture")
+  expect tab.is_visible("Shot 2 of 10") and file_name(tab) == "cafe-ui-2_light_english_cart.webp"
+}
+
+test "she's warned of a name that no disk would take" {
+  tab = open_project()
+  tab.click("Set up")
+
+  // With "shop_home_" and "_english.png", this makes 255 bytes.
+  enter(tab, "Options of Theme", "x".repeat(233))
+  expect tab.count(css(".alert.warning")) == 0
+  enter(tab, "Kit name", "Shops")
+  expect tab.count(css(".alert.warning")) == 1
+}

@@ -7,6 +7,7 @@ import ../screens
 import ../session
 import ../shots { combination_count }
 import ../wording
+import ./naming { NamingPanel }
 import ./rules { RulesPanel }
 
 const new_setting_seconds = 10
@@ -18,7 +19,7 @@ pub view SetupScreen() {
     </p>
   }
   <SettingsPanel/>
-  <RulesPanel/>
+  <div class="halves"><RulesPanel/><NamingPanel/></div>
   <Summary/>
 }
 
