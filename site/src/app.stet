@@ -5,6 +5,7 @@ import widgets/toasts
 import ./screens { Screen }
 import ./session
 import ./views/capture { CaptureScreen }
+import ./views/planning { PlanScreen }
 import ./views/setup { SetupScreen }
 import ./wording
 
@@ -37,17 +38,14 @@ view Page() {
 }
 
 view CurrentScreen() {
-  if screens.current != :setup and session.readiness is :blocked(obstacle) {
-    <div class="panel empty">
+  match (screens.current, session.readiness) {
+    (:setup, _) => <SetupScreen/>
+    (:plan, :ready(checklist)) => <PlanScreen checklist={checklist}/>
+    (:capture, :ready(_)) => <CaptureScreen/>
+    (_, :blocked(obstacle)) => <div class="panel empty">
       <h2>"There's no checklist yet"</h2>
       <p>{wording.obstacle(obstacle)}</p>
       <button class="primary" on.click={screens.show(:setup)}>"Go to the settings"</button>
     </div>
-    return
-  }
-
-  match screens.current {
-    :setup => <SetupScreen/>
-    :capture => <CaptureScreen/>
   }
 }

@@ -132,15 +132,13 @@ pub fn Progress.follow(edit self, kit: Kit) {
   @replan()
 }
 
-fn Progress.replan(edit self) {
-  @outset = Outset {
-    goal: @outset.goal,
-    captured: @captured(),
-    skipped: @outset.skipped,
-    setup: @setup,
-    seconds_spent: @seconds_spent,
-  }
+// Where a route would start if she chose this goal now.
+pub fn Progress.outset_for(self, goal: Goal) -> Outset {
+  Outset { goal, captured: @captured(), skipped: @outset.skipped, setup: @setup }
+}
 
+fn Progress.replan(edit self) {
+  @outset = Outset { ..@outset_for(@outset.goal), seconds_spent: @seconds_spent }
   @captured_since.clear()
 }
 

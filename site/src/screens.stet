@@ -4,6 +4,7 @@ import storage
 
 pub table Screen | title: Str {
   setup          | "Set up"
+  plan           | "Plan"
   capture        | "Capture"
 }
 

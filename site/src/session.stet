@@ -4,7 +4,7 @@ import extra/undo
 import ./checklist { Checklist }
 import ./kit { Kit, OptionId, Rule, SettingId }
 import ./names { Namer, Naming }
-import ./plan { plan }
+import ./plan { Goal, plan }
 import ./project { Project, example_project }
 import ./shots { Obstacle, Shot }
 import ./switches { Switch }
@@ -65,6 +65,8 @@ pub fn edit_kit(make_change: pure fn(edit Kit)) { change(it => it.edit_kit(make_
 pub fn remove_rule(rule: Rule) { edit_kit(it => it.rules.retain(other => other != rule)) }
 
 pub fn edit_naming(make_change: pure fn(edit Naming)) { change(it => make_change(edit it.naming)) }
+
+pub fn choose_goal(goal: Goal) { change(it => it.progress.choose_goal(goal)) }
 
 pub fn capture(shot: Shot) { change(it => it.progress.capture(it.kit, shot)) }
 

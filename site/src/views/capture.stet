@@ -5,7 +5,7 @@ import ../session
 import ../shots { Shot }
 import ../switches { Switch, setup_for, switches }
 import ../wording
-import ./gap_list { GapList }
+import ./gap_list { GapsPanel }
 import ./route { RoutePanel }
 import ./skip { SkipDialog }
 
@@ -52,33 +52,51 @@ pub view CaptureScreen() {
   if @skipping is some(shot) and session.queue.first() == shot {
     <SkipDialog shot={shot} on.skip={@skipping = none} on.close={@skipping = none}/>
   }
-  if not session.run.is_empty() { <RoutePanel/> }
-  if not session.uncovered.is_empty() {
-    <section class="panel">
-      <h2>
-        "This run leaves {session.uncovered.size.with_noun("valid pair", "valid pairs")} uncovered"
-      </h2>
-      <GapList pairs={session.uncovered}/>
-    </section>
-  }
+  <RoutePanel/>
+  <GapsPanel/>
 }
 
 view Wrap() {
+  live has_more = session.captured.size + session.skipped.size < session.required.size
+
   <div class="wrap">
     <h2>
       if session.captured.is_empty() { "There's nothing to take" } else { "That's a wrap" }
     </h2>
     <p>
       "You've captured {session.captured.size.with_commas()} of {session.required.size.with_noun("possible shot", "possible shots")}."
-      if not session.uncovered.is_empty() { " The pairs that they don't show are named below." }
+      if not session.uncovered.is_empty() { " The pairs that are missing are named below." }
     </p>
   </div>
-  <footer><BringBack/></footer>
+  <footer>
+    if @has_more {
+      if session.outset.goal is :time_limit(minutes) and not session.uncovered.is_empty() {
+        if session.progress.seconds_spent > 0 {
+          <WrapButton on.press={session.choose_goal(:time_limit(minutes))}>
+            "Another {minutes} min"
+          </WrapButton>
+        }
+        <WrapButton on.press={session.choose_goal(:every_pair)}>"Go on to every pair"</WrapButton>
+      } else {
+        <WrapButton on.press={session.choose_goal(:everything)}>
+          "Go on to every combination"
+        </WrapButton>
+      }
+    }
+    <BringBack/>
+  </footer>
+}
+
+// This appears where Captured was, so it mustn't take the second half of a double click.
+view WrapButton(children: view(), on.press) {
+  <button on.click={if event.click_count < 2 { on.press() }}>
+    children()
+  </button>
 }
 
 view BringBack() {
   if not session.skipped.is_empty() {
-    <button class="ghost" on.click={session.put_back(session.skipped)}>
+    <button class="ghost" on.click={if event.click_count < 2 { session.put_back(session.skipped) }}>
       "Bring back {session.skipped.size.with_commas()} skipped"
     </button>
   }

@@ -10,6 +10,8 @@ pub view RoutePanel() {
   live length = session.run.size
   live all_lanes = lanes(session.kit, session.run)
 
+  if @length == 0 { return }
+
   <section class="panel">
     <hgroup>
       <h2>"The route"</h2>

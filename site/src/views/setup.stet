@@ -126,8 +126,8 @@ view Summary() {
           "{all.with_noun("combination", "combinations")} − {(all - checklist.shots.size).with_commas()} impossible = "
           <b>{checklist.shots.size.with_noun("shot", "shots")}</b>
         </p>
-        <button class="primary" on.click={screens.show(:capture)}>
-          "Start capturing"<Icon name={icons.arrow_right}/>
+        <button class="primary" on.click={screens.show(:plan)}>
+          "Plan the run"<Icon name={icons.arrow_right}/>
         </button>
       }
     }

@@ -1,0 +1,113 @@
+import test_tabs { BrowserTab, css, open_tab }
+import ./app
+import ./pages { capture_shots, enter, file_name, gap_lines, open_project }
+
+with test_tabs
+
+// The pairs of words that these file names have, leaving out the kit's name.
+fn word_pairs(names: List<Text>) -> Set<Text> {
+  var pairs = Set<Text>()
+  for name in names {
+    words = name.replace(".png", "").split('_').list()
+    for later in 2..words.size {
+      for earlier in 1..later { pairs.add("{words[earlier]}+{words[later]}") }
+    }
+  }
+
+  pairs
+}
+
+// The pairs that the page calls uncovered, in the same form.
+fn named_pairs(tab: BrowserTab) -> List<Text> {
+  var pairs = List<Text>()
+  for row in 1..=gap_lines(tab).size {
+    tags = tab.texts(css(".gaps li:nth-child({row}) .tag")).map(tag => {
+      Text(tag.cut(':').1 else "").lower_ascii().trim().replace("sign in", "sign-in")
+    })
+
+    for second in tags[1..].join(", ").split_text(", ") { pairs.push("{tags[0]}+{second}") }
+  }
+
+  pairs
+}
+
+fn finish_run(tab: BrowserTab) -> List<Text> {
+  var names = List<Text>()
+  while not tab.is_visible("That's a wrap") { names.append(capture_shots(tab, 1)) }
+  names
+}
+
+test "each goal says what it would take, and the saving is against the listed order" {
+  tab = open_project()
+  tab.click("Plan")
+
+  // Six shots show the 6 + 5 + 4 pairs, in 72 s to set up, 60 + 2 × 10 + 4 × 2 to switch, and 6
+  // × 5.
+  expect tab.texts(css(".cost"))[..2] == [
+    "3 min 34 s 10 shots to take · 15 of 15 pairs",
+    "3 min 10 s 6 shots to take · 15 of 15 pairs",
+  ]
+
+  // As listed, it takes 72 + 8 × 60 + 5 × 10 + 2 × 2 + 10 × 5 = 656 s.
+  expect tab.texts(css(".saving p")) == [
+    "In the order that you listed them, these shots would take 11 min. This route saves 7 min 22 s.",
+  ]
+}
+
+test "a pair run shows every valid pair, even if she skips a shot" {
+  tab = open_project()
+  tab.click("Plan")
+  tab.click("Every pair")
+  tab.click("Start capturing")
+  first = capture_shots(tab, 1)
+  skipped = file_name(tab)
+  tab.click("Skip")
+  tab.click("Skip 1 shot")
+  names = first + finish_run(tab)
+  expect word_pairs(names).size == 15 and not word_pairs(names).has("help+arabic")
+  expect names.size < 9 and not names.has(skipped) and gap_lines(tab).is_empty()
+
+  tab.click("Go on to every combination")
+  expect Set.of(names + finish_run(tab) + [skipped]).size == 10
+  expect tab.has_text(css(".wrap p"), "You've captured 9 of 10 possible shots.")
+}
+
+test "a timed run names just the pairs that its files lack, before it starts and after" {
+  tab = open_tab("/")
+  tab.click("Plan")
+  enter(tab, "Minutes", "6")
+  expect tab.is_checked("A time limit")
+  foretold = named_pairs(tab)
+  tab.click("Start capturing")
+  shown = word_pairs(finish_run(tab))
+  expect named_pairs(tab) == foretold and not foretold.any(pair => shown.has(pair))
+  expect Set.of(foretold).size + shown.size == 109
+  expect tab.is_visible("This run leaves {foretold.size} valid pairs uncovered")
+
+  tab.click("Another 6 min")
+  expect 0 < named_pairs(tab).size < foretold.size
+}
+
+test "a limit that's too short for one shot says so, and offers a way on" {
+  tab = open_project()
+  tab.click("Plan")
+  enter(tab, "Minutes", "1")
+  expect tab.is_visible("This run has no shots to take.") and named_pairs(tab).size == 15
+  tab.click("Capture")
+  expect tab.is_visible("There's nothing to take")
+  tab.click("Go on to every pair")
+  expect tab.is_visible("Shot 1 of 6")
+}
+
+test "a skip doesn't give back the time that's been spent" {
+  tab = open_project()
+  tab.click("Plan")
+  enter(tab, "Minutes", "2")
+  tab.click("Capture")
+  tab.click("Captured")
+  tab.click("Skip")
+  tab.click("Skip 1 shot")
+
+  // The first shot took 77 of the 120 seconds, which leaves too few to change the language.
+  expect finish_run(tab).all(name => name.ends_with("english.png"))
+}
