@@ -2,6 +2,7 @@ import icons { Icon }
 import site
 import widgets/tabs
 import widgets/toasts
+import widgets/tooltips
 import ./screens { Screen }
 import ./session
 import ./views/capture { CaptureScreen }
@@ -34,6 +35,7 @@ view Page() {
       <tabs.Panel id="screens" class="screen"><CurrentScreen/></tabs.Panel>
     </main>
     <toasts.ToastList/>
+    <tooltips.Tooltips/>
   </div>
 }
 
@@ -41,7 +43,7 @@ view CurrentScreen() {
   match (screens.current, session.readiness) {
     (:setup, _) => <SetupScreen/>
     (:plan, :ready(checklist)) => <PlanScreen checklist={checklist}/>
-    (:capture, :ready(_)) => <CaptureScreen/>
+    (:capture, :ready(checklist)) => <CaptureScreen checklist={checklist}/>
     (_, :blocked(obstacle)) => <div class="panel empty">
       <h2>"There's no checklist yet"</h2>
       <p>{wording.obstacle(obstacle)}</p>

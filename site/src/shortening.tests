@@ -111,3 +111,22 @@ test "a skip doesn't give back the time that's been spent" {
   // The first shot took 77 of the 120 seconds, which leaves too few to change the language.
   expect finish_run(tab).all(name => name.ends_with("english.png"))
 }
+
+test "the grid has a square for each pair, in the state that it's in" {
+  tab = open_project()
+  tab.click("Captured")
+  tab.click("Skip")
+  tab.type("What to skip", "Everything left with Screen: Cart")
+  tab.click("Skip 4 shots")
+  tab.click("Plan")
+  states = ["captured", "planned", "uncovered", "impossible"]
+  expect states.map(state => tab.count(css(".grid .square-{state}"))) == [3, 8, 4, 1]
+
+  // Arabic has the last row, which begins with the screens.
+  arabic = ".band:nth-child(2) .line:last-child"
+  expect tab.texts(css("{arabic} .name")) == ["Arabic"]
+  expect tab.texts(css(".foot .name")) == ["Home", "Cart", "Help", "Light", "Dark"]
+  expect [1, 2, 3].map(
+    n => tab.attribute(css("{arabic} .block:nth-child(2) i:nth-child({n})"), "data-tip") else ""
+  ) == ["Home with Arabic: planned", "Cart with Arabic: uncovered", "Help with Arabic: impossible"]
+}

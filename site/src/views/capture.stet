@@ -1,11 +1,12 @@
 // The screen that she works from: what to switch, what to call the file, and what comes next.
 import icons { Icon }
 import widgets/toasts
+import ../checklist { Checklist }
 import ../session
 import ../shots { Shot }
 import ../switches { Switch, setup_for, switches }
 import ../wording
-import ./gap_list { GapsPanel }
+import ./pair_grid { CoveragePanel }
 import ./route { RoutePanel }
 import ./skip { SkipDialog }
 
@@ -35,7 +36,7 @@ pub fn capture() { session.capture(session.queue.first() else return) }
 
 pub fn ask_to_skip() { @skipping = session.queue.first() }
 
-pub view CaptureScreen() {
+pub view CaptureScreen(checklist: Checklist) {
   <div class="desk">
     <section class="viewfinder dark" aria-label="This shot" tabindex="-1">
       if session.queue.first() is some(shot) {
@@ -53,7 +54,7 @@ pub view CaptureScreen() {
     <SkipDialog shot={shot} on.skip={@skipping = none} on.close={@skipping = none}/>
   }
   <RoutePanel/>
-  <GapsPanel/>
+  if not session.uncovered.is_empty() { <CoveragePanel checklist={checklist}/> }
 }
 
 view Wrap() {

@@ -3,17 +3,6 @@ import ../pairs { Pair }
 import ../session
 import ../wording
 
-pub view GapsPanel() {
-  if session.uncovered.is_empty() { return }
-
-  <section class="panel">
-    <h2>
-      "This run leaves {session.uncovered.size.with_noun("valid pair", "valid pairs")} uncovered"
-    </h2>
-    <GapList pairs={session.uncovered}/>
-  </section>
-}
-
 // Names every one of the pairs.
 pub view GapList(pairs: List<Pair>) {
   <ul class="gaps" tabindex="0" aria-label="Uncovered pairs">

@@ -34,7 +34,7 @@ pub view Goals(checklist: Checklist) {
       title="A time limit"
       on.choose={choose(value)}
     >
-      "The most pairs it can fit in "
+      "As many pairs as it can fit in "
       <input
         aria-label="Minutes"
         inputmode="numeric"

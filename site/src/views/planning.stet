@@ -4,15 +4,15 @@ import ../checklist { Checklist }
 import ../screens
 import ../session
 import ../wording
-import ./gap_list { GapsPanel }
 import ./goals { Goals }
+import ./pair_grid { CoveragePanel }
 import ./route { RoutePanel }
 
 pub view PlanScreen(checklist: Checklist) {
   <Goals checklist={checklist}/>
   <Saving/>
   <RoutePanel/>
-  <GapsPanel/>
+  <CoveragePanel checklist={checklist}/>
 }
 
 view Saving() {
