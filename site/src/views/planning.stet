@@ -7,12 +7,14 @@ import ../wording
 import ./goals { Goals }
 import ./pair_grid { CoveragePanel }
 import ./route { RoutePanel }
+import ./shot_table { ShotTable }
 
 pub view PlanScreen(checklist: Checklist) {
   <Goals checklist={checklist}/>
   <Saving/>
   <RoutePanel/>
   <CoveragePanel checklist={checklist}/>
+  <ShotTable/>
 }
 
 view Saving() {

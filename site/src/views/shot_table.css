@@ -1,0 +1,1 @@
+.file { font: 0.8rem var(--mono) }
