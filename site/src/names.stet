@@ -16,7 +16,7 @@ pub data Naming is Json { prefix: Text = "", order: List<SettingId> = [], format
 pub type Namer {
   pub readonly settings: List<Setting>,
   pub readonly positions: List<Int>,
-  start: Text,
+  pub readonly start: Text,
   ending: Text,
 }
   claim every at in @positions { 0 <= at < @settings.size }

@@ -1,0 +1,70 @@
+// Finds the pictures' names in whatever she pastes: the output of ls, dir, tree or find, or paths
+// copied from a file manager. A name is kept whole, so "Copy of a.png" never passes for "a.png".
+import unicode
+
+const extensions = [
+  "png", "jpg", "jpeg", "webp", "avif", "heic", "gif", "tif", "tiff", "bmp", "svg", "pdf",
+]
+
+const name_endings = ascii_set(" \t\r\"'`,;*@")
+
+pub fn file_names(listing: Str) -> List<Text> {
+  var names = List<Text>()
+  for line in listing.lines() {
+    for entry in entries(line) {
+      name = without_marks(without_folders(without_columns(entry.trim())))
+
+      // A hidden file, such as the "._a.png" that a Mac leaves on a stick, isn't one of hers.
+      if not name.starts_with(".") { names.push(unicode.nfc(name)) }
+    }
+  }
+
+  names
+}
+
+// A line may have several names, so this cuts it after each picture's extension.
+fn entries(line: Str) -> List<Str> {
+  var found = List<Str>(), start = 0
+  for end in 0..=line.size {
+    is_break = end == line.size or name_endings.has(line[end])
+    if is_break and has_picture_extension(line.bytes[start..end]) {
+      found.push(line[start..end])
+      start = end
+    }
+  }
+
+  found
+}
+
+fn has_picture_extension(text: [u8]) -> Bool {
+  (_, some(extension)) = text.last_items(5).cut_last('.') else return false
+  extensions.any(known => extension.equals_no_case_ascii(known))
+}
+
+// A long listing has a date and a size before the name. Those end at a wide gap or at a time of
+// day, which may still have a number after it.
+fn without_columns(entry: Str) -> Text {
+  words = entry.replace("\t", "  ").split(' ').map(word => Text(word))
+  last = words.find_last_where(word => word.is_empty() or is_time(word)) else return entry
+  rest = words[last + 1..]
+  first = rest.find_where(word => not is_number(word) and word != "AM" and word != "PM") else 0
+  rest[first..].join(" ")
+}
+
+fn is_time(word: Str) -> Bool { word.has(':') and is_number(word.replace(":", "")) }
+
+fn is_number(word: Str) -> Bool { word.bytes.all(byte => byte is '0'..='9' | ',' | '.' | '+') }
+
+// A terminal writes a space in a path as "\ ", which isn't a Windows folder's end.
+fn without_folders(path: Str) -> Text {
+  plain = path.replace("\\ ", " ").replace("\\", "/")
+  plain.cut_last('/').1 else plain
+}
+
+// Takes off quotes, bullets, and the branches that tree draws.
+fn without_marks(entry: Str) -> Text {
+  (marks, _) =
+    unicode.split_prefix_where(entry, c => not unicode.is_letter(c) and not unicode.is_digit(c))
+  last = marks.bytes.find_last_where(byte => name_endings.has(byte)) else return entry
+  entry[last + 1..]
+}

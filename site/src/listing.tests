@@ -1,0 +1,45 @@
+test "plain lists, columns and quotes" {
+  expect file_names("a.png\r\n\r\n  b.PNG \nnotes.txt\n.DS_Store\n._a.png") == ["a.png", "b.PNG"]
+  expect file_names("a.png  b.jpg\t'c d.png' e.webp*") == ["a.png", "b.jpg", "c d.png", "e.webp"]
+  expect file_names(`["a.png", "b.png"],c.png;d.png`) == ["a.png", "b.png", "c.png", "d.png"]
+}
+
+test "long listings" {
+  listing = """
+    total 48
+    -rw-r--r--@ 1 ada  staff  20481 Jan 18 10:02 a.png
+    -rw-r--r-- 1 ada ada 20K Jan  8  2026 Copy of b.png
+    -rw-r--r-- 1 ada ada 204 2027-01-08 10:02:11.5 +0100 c.png
+    01/08/2027  10:02 AM            20,481 d.png
+    -a----          1/8/2027  10:02 AM          20481 e.png
+    08.01.2027  10:02    <DIR>          old
+    """
+  expect file_names(listing) == ["a.png", "Copy of b.png", "c.png", "d.png", "e.png"]
+}
+
+test "paths and trees" {
+  expect file_names("/Users/ada/My Kit/a.png\n./dark/b.png") == ["a.png", "b.png"]
+  expect file_names(`"C:\Kit 2\a.png" /kit/Copy\ of\ b.png`) == ["a.png", "Copy of b.png"]
+  expect file_names("├── a.png\n│\u{a0}\u{a0} └── b.png\n|   `-- c.png\n- d.png")
+    == ["a.png", "b.png", "c.png", "d.png"]
+}
+
+test "a name that's nearly right is kept as it is" {
+  for name in [
+    "a (1).png",
+    "a copy.png",
+    "01 a.png",
+    "_a.png",
+    "a.png.png",
+    "Screenshot 2027-01-08 at 10.02.11 AM.png",
+  ] {
+    expect file_names(name) == [Text(name)]
+  }
+
+  expect file_names("a.png.bak").is_empty()
+}
+
+test "any text can be pasted" (text: Text) {
+  _ = file_names("{text}.png {text}")
+  expect file_names("{text}\na_b.png").last() == "a_b.png"
+}
