@@ -6,6 +6,7 @@ import widgets/tooltips
 import ./screens { Screen }
 import ./session
 import ./views/capture { CaptureScreen }
+import ./views/folder { FolderScreen }
 import ./views/planning { PlanScreen }
 import ./views/setup { SetupScreen }
 import ./wording
@@ -44,6 +45,7 @@ view CurrentScreen() {
     (:setup, _) => <SetupScreen/>
     (:plan, :ready(checklist)) => <PlanScreen checklist={checklist}/>
     (:capture, :ready(checklist)) => <CaptureScreen checklist={checklist}/>
+    (:folder, :ready(checklist)) => <FolderScreen checklist={checklist}/>
     (_, :blocked(obstacle)) => <div class="panel empty">
       <h2>"There's no checklist yet"</h2>
       <p>{wording.obstacle(obstacle)}</p>

@@ -6,6 +6,7 @@ pub table Screen | title: Str {
   setup          | "Set up"
   plan           | "Plan"
   capture        | "Capture"
+  folder         | "Check folder"
 }
 
 pub Screen is Json

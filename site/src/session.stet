@@ -77,3 +77,5 @@ pub fn correct(setting: SettingId, option: OptionId?) {
 pub fn skip(shots: List<Shot>, made: List<Switch>) { change(it => it.progress.skip(shots, made)) }
 
 pub fn put_back(shots: List<Shot>) { change(it => it.progress.put_back(shots)) }
+
+pub fn mark_captured(shots: List<Shot>) { change(it => it.progress.mark_captured(shots)) }

@@ -8,10 +8,10 @@ import ./shots { Shot }
 import ./wording
 
 pub table Status | label: Str {
-  to_take  | "To take"
-  captured | "Captured"
-  skipped  | "Skipped"
-  left_out | "Not in this run"
+  to_take        | "To take"
+  captured       | "Captured"
+  skipped        | "Skipped"
+  left_out       | "Not in this run"
 }
 
 // `step` is the shot's place in the run, if it has one.

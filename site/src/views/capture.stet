@@ -2,6 +2,7 @@
 import icons { Icon }
 import widgets/toasts
 import ../checklist { Checklist }
+import ../screens
 import ../session
 import ../shots { Shot }
 import ../switches { Switch, setup_for, switches }
@@ -70,6 +71,9 @@ view Wrap() {
     </p>
   </div>
   <footer>
+    if not session.captured.is_empty() {
+      <WrapButton class="primary" on.press={screens.show(:folder)}>"Check the folder"</WrapButton>
+    }
     if @has_more {
       if session.outset.goal is :time_limit(minutes) and not session.uncovered.is_empty() {
         if session.progress.seconds_spent > 0 {
@@ -89,8 +93,8 @@ view Wrap() {
 }
 
 // This appears where Captured was, so it mustn't take the second half of a double click.
-view WrapButton(children: view(), on.press) {
-  <button on.click={if event.click_count < 2 { on.press() }}>
+view WrapButton(children: view(), on.press, ...button) {
+  <button on.click={if event.click_count < 2 { on.press() }} ...>
     children()
   </button>
 }

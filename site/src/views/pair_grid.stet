@@ -34,8 +34,12 @@ pub view CoveragePanel(checklist: Checklist) {
       if session.uncovered.is_empty() {
         <div class="explanation">
           <p><strong>{checklist.pairs.size.with_noun("pair", "pairs")}</strong></p>
-          <p>"A pair is two options of different settings. It's valid if some possible shot has both."</p>
-          <p>"When time is short, one shot of each pair still shows every option beside every other. Any pair that a run would miss is named here."</p>
+          <p>
+            "A pair is two options of different settings. It's valid if some possible shot has both."
+          </p>
+          <p>
+            "When time is short, one shot of each pair still shows every option beside every other. Any pair that a run would miss is named here."
+          </p>
         </div>
       } else {
         <GapList pairs={session.uncovered}/>

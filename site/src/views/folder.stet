@@ -1,0 +1,167 @@
+// The screen on which she checks her folder for gaps.
+import icons { Icon }
+import uploads
+import ../audit { Audit, Stray, audit }
+import ../checklist { Checklist }
+import ../listing { file_names }
+import ../session
+import ../shots { Shot }
+import ./gap_list { GapList }
+
+// This is kept while she's on another screen.
+var listing = ""
+
+pub view FolderScreen(checklist: Checklist) {
+  live files = file_names(@listing)
+
+  // A shortened run makes up for a skipped shot with others, and a full run can't.
+  live wanted = if session.outset.goal == :everything {
+    session.run + session.skipped
+  } else {
+    session.run
+  }
+
+  live checked = audit(session.namer, session.required, @wanted, @files)
+
+  <div class="folder">
+    <uploads.DropZone
+      class="panel"
+      on.files={@listing = value.map(file => Files.name(file)).join("\n")}
+    >
+      <hgroup>
+        <h2>"What's in your folder?"</h2>
+        <p>
+          "Paste the output of ls, dir or tree, or paths from your file manager. You can also drop the files here. Only their names are read."
+        </p>
+      </hgroup>
+      <textarea
+        aria-label="Folder listing"
+        spellcheck="false"
+        wrap="off"
+        placeholder={session.required.first_items(3)
+          .map(shot => session.namer.name(shot))
+          .join("\n")}
+        value={edit @listing}
+      ></textarea>
+      <div class="row">
+        <uploads.FileButton on.files={@listing = value.map(file => Files.name(file)).join("\n")}>
+          <Icon name={icons.folder_open}/>"Choose the files"
+        </uploads.FileButton>
+        <button class="ghost" disabled={@listing.is_empty()} on.click={@listing = ""}>
+          "Clear"
+        </button>
+      </div>
+    </uploads.DropZone>
+    <div class="findings" tabindex="-1">
+      if @files.is_empty() {
+        <div class="panel empty">
+          <Icon name={icons.folder_search}/>
+          <p>
+            if @listing.is_blank() {
+              "Missing, misnamed and unexpected files will be listed here."
+            } else {
+              "There are no pictures' names in that. Each needs its ending, such as .png."
+            }
+          </p>
+        </div>
+      } else {
+        <Verdict checked={@checked} wanted_count={@wanted.size}/>
+        <Missing shots={@checked.missing}/>
+        <Strays strays={@checked.strays}/>
+        if session.outset.goal != :everything {
+          <MissingPairs checklist={checklist} found={@checked.found}/>
+        }
+      }
+    </div>
+  </div>
+}
+
+view Verdict(checked: Audit, wanted_count: Int) {
+  live unticked = checked.found.filter(shot => not session.progress.has_captured(shot))
+  live lost = checked.missing.filter(shot => session.progress.has_captured(shot))
+
+  <section class="panel verdict">
+    <hgroup role="status">
+      <h2 class.success={checked.missing.is_empty()}>
+        if checked.missing.is_empty() {
+          "Nothing is missing"
+        } else {
+          "{checked.missing.size.with_commas()} missing"
+        }
+      </h2>
+      <p>
+        "The folder has {(wanted_count - checked.missing.size).with_commas()} of this run's {wanted_count.with_noun("file", "files")}."
+      </p>
+    </hgroup>
+    if not @lost.is_empty() {
+      <div class="offer">
+        <p>"Ticked off, but not in the folder: {@lost.size.with_commas()}"</p>
+        <button on.click={if event.click_count < 2 { session.put_back(@lost) }}>
+          "Take them again"
+        </button>
+      </div>
+    }
+    if not @unticked.is_empty() {
+      <div class="offer">
+        <p>"In the folder, but not ticked off: {@unticked.size.with_commas()}"</p>
+        <button on.click={if event.click_count < 2 { session.mark_captured(@unticked) }}>
+          "Tick them off"
+        </button>
+      </div>
+    }
+  </section>
+}
+
+view Missing(shots: List<Shot>) {
+  if shots.is_empty() { return }
+
+  <section class="panel">
+    <h2>"Missing files"</h2>
+    <ul class="files missing" tabindex="0" aria-label="Missing files">
+      for shot in shots.sorted_by(it => not session.progress.has_captured(it))
+          key shot row_height 34 {
+        <li class="file">
+          <code>{session.namer.name(shot)}</code>
+          if session.progress.has_captured(shot) {
+            " "<span class="badge danger">"Ticked off"</span>
+          }
+          if session.progress.has_skipped(shot) { " "<span class="badge warning">"Skipped"</span> }
+        </li>
+      }
+    </ul>
+  </section>
+}
+
+view Strays(strays: List<Stray>) {
+  if strays.is_empty() { return }
+
+  <section class="panel">
+    <h2>{strays.size.with_noun("unexpected file", "unexpected files")}</h2>
+    <ul class="files strays" tabindex="0" aria-label="Unexpected files">
+      for stray in strays row_height 54 {
+        <li class="file">
+          <code>"{stray.name} "</code>
+          <small>
+            match stray.guess {
+              :misnamed(name) => { "It may need renaming to " <code>{name}</code> }
+              :second_copy(name) => { "It may be a second copy of " <code>{name}</code> }
+              :impossible => "It seems to be an impossible combination."
+              :unknown => "It isn't one of this kit's names."
+            }
+          </small>
+        </li>
+      }
+    </ul>
+  </section>
+}
+
+view MissingPairs(checklist: Checklist, found: List<Shot>) {
+  live pairs = checklist.uncovered(found)
+
+  if @pairs.is_empty() { return }
+
+  <section class="panel">
+    <h2>"The folder leaves {@pairs.size.with_noun("valid pair", "valid pairs")} uncovered"</h2>
+    <GapList pairs={@pairs}/>
+  </section>
+}
