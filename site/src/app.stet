@@ -1,8 +1,11 @@
 import icons { Icon }
 import site
+import widgets/dialog
+import widgets/shortcuts
 import widgets/tabs
 import widgets/toasts
 import widgets/tooltips
+import ./commands
 import ./screens { Screen }
 import ./session
 import ./views/capture { CaptureScreen }
@@ -14,7 +17,7 @@ import ./wording
 const config = site.Config { base: "./" }
 
 view Page() {
-  <div class="app">
+  <div class="app" on.keydown={commands.press(event)}>
     <header class="top">
       <h1><Icon name={icons.focus}/>"Screenshot Session Guide"</h1>
       <tabs.Tabs
@@ -30,11 +33,20 @@ view Page() {
         <button class="ghost" disabled={not session.can_undo} on.click={session.take_back()}>
           <Icon name={icons.undo_2}/>"Undo"
         </button>
+        <button
+          class="ghost icon wide-only"
+          aria-label="Keyboard shortcuts"
+          data-tip="Keyboard shortcuts"
+          on.click={commands.show_help(true)}
+        >
+          <Icon name={icons.keyboard}/>
+        </button>
       </div>
     </header>
     <main>
       <tabs.Panel id="screens" class="screen"><CurrentScreen/></tabs.Panel>
     </main>
+    if commands.shows_help { <Help/> }
     <toasts.ToastList/>
     <tooltips.Tooltips/>
   </div>
@@ -52,4 +64,12 @@ view CurrentScreen() {
       <button class="primary" on.click={screens.show(:setup)}>"Go to the settings"</button>
     </div>
   }
+}
+
+view Help() {
+  <dialog.Dialog aria-label="Keys" on.close={commands.show_help(false)}>
+    <h2>"Keys"</h2>
+    <shortcuts.Sheet commands={commands.all}/>
+    <footer><button on.click={commands.show_help(false)}>"Close"</button></footer>
+  </dialog.Dialog>
 }

@@ -59,7 +59,9 @@ fn are_separate(a: Setting, b: Setting) -> Bool {
 
 pub fn Kit.new() -> Kit { Kit {} }
 
-fn Kit.position(self, id: SettingId) -> Int? { @settings.find_where(setting => setting.id == id) }
+pub fn Kit.position(self, id: SettingId) -> Int? {
+  @settings.find_where(setting => setting.id == id)
+}
 
 pub fn Kit.add_setting(edit self, name: Str, seconds: Seconds) -> SettingId {
   id = @next_id

@@ -49,9 +49,7 @@ pub fn obstacle(reason: Obstacle) -> Text {
 }
 
 // Each setting has a hue wherever it's shown. A golden angle apart, no two are alike.
-pub fn hue(kit: Kit, id: SettingId) -> Int {
-  (255 + 137 * (kit.settings.find_where(setting => setting.id == id) else 0)) % 360
-}
+pub fn hue(kit: Kit, id: SettingId) -> Int { (255 + 137 * (kit.position(id) else 0)) % 360 }
 
 expect [0, 59, 60, 95, 599].map(duration) == ["0 s", "59 s", "1 min", "1 min 35 s", "9 min 59 s"]
 expect [601, 3541, 3660].map(duration) == ["11 min", "1 h", "1 h 1 min"]

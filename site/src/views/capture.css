@@ -87,7 +87,25 @@
   background: #00000055;
 
   code { flex: 1; padding: 0; background: none; font: 1.02rem var(--mono); overflow-wrap: anywhere; user-select: all }
-  button { flex: none; min-width: 6.2rem }
+  button { flex: none; min-width: 7rem }
+}
+
+.auto-copy { align-items: center; margin-inline-start: auto; color: var(--muted-foreground); font-weight: 400 }
+
+kbd {
+  padding: 0 0.35rem;
+  border: 1px solid color-mix(in srgb, currentColor 40%, transparent);
+  border-radius: 4px;
+  background: none;
+  box-shadow: none;
+  color: inherit;
+  font: 0.7rem/1.5 var(--mono);
+}
+
+kbd::before { content: attr(data-letter) }
+
+@media (hover: none) and (max-width: 54rem) {
+  kbd { display: none }
 }
 
 .settings-now {

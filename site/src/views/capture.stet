@@ -1,9 +1,9 @@
 // The screen that she works from: what to switch, what to call the file, and what comes next.
 import icons { Icon }
-import widgets/toasts
 import ../checklist { Checklist }
 import ../screens
 import ../session
+import ../shooting
 import ../shots { Shot }
 import ../switches { Switch, setup_for, switches }
 import ../wording
@@ -12,30 +12,6 @@ import ./route { RoutePanel }
 import ./skip { SkipDialog }
 
 const shown_ahead = 4
-
-var copied_name = ""
-var skipping: Shot? = none
-
-pub action copy_name() {
-  restart if running
-
-  name = session.namer.name(session.queue.first() else return)
-  if await Clipboard.write(name) {
-    @copied_name = name
-    await sleep(2s)
-  } else {
-    toasts.show(
-      "This browser wouldn't copy the name. Select it and copy it yourself.",
-      kind: :warning,
-    )
-  }
-
-  @copied_name = ""
-}
-
-pub fn capture() { session.capture(session.queue.first() else return) }
-
-pub fn ask_to_skip() { @skipping = session.queue.first() }
 
 pub view CaptureScreen(checklist: Checklist) {
   <div class="desk">
@@ -51,9 +27,7 @@ pub view CaptureScreen(checklist: Checklist) {
       if session.queue.size > 1 { <UpNext/> }
     </aside>
   </div>
-  if @skipping is some(shot) and session.queue.first() == shot {
-    <SkipDialog shot={shot} on.skip={@skipping = none} on.close={@skipping = none}/>
-  }
+  if shooting.skipping is some(shot) { <SkipDialog shot={shot}/> }
   <RoutePanel/>
   if not session.uncovered.is_empty() { <CoveragePanel checklist={checklist}/> }
 }
@@ -125,15 +99,28 @@ view NextShot(shot: Shot) {
     // A double click or a held key would tick off a shot that she hasn't seen.
     <button
       class="primary"
-      on.click={if event.click_count < 2 { capture() }}
+      on.click={if event.click_count < 2 { shooting.capture() }}
       on.keydown={if event.repeat { event.prevent_default() }}
     >
-      <Icon name={icons.camera}/>"Captured"
+      <Icon name={icons.camera}/>"Captured"<Key letter="D"/>
     </button>
-    <button on.click={ask_to_skip()}><Icon name={icons.skip_forward}/>"Skip"</button>
+    <button on.click={shooting.ask_to_skip()}>
+      <Icon name={icons.skip_forward}/>"Skip"<Key letter="S"/>
+    </button>
     <BringBack/>
+    <label class="auto-copy">
+      <input
+        type="checkbox"
+        role="switch"
+        checked={shooting.copies_by_itself}
+        on.change={shooting.copy_by_itself(checked)}
+      />
+      "Copy each name for me"
+    </label>
   </footer>
 }
+
+view Key(letter: Str) { <kbd aria-hidden="true" data-letter={letter}></kbd> }
 
 view Instruction(switch: Switch) {
   live from = wording.label(session.kit, switch.from)
@@ -152,13 +139,22 @@ view Instruction(switch: Switch) {
 view FileName(shot: Shot) {
   live name = session.namer.name(shot)
 
+  // Whatever brings up another shot, the clipboard has to follow, or she'd save it under the last
+  // one's name.
+  task copy_each_name {
+    run while shooting.copies_by_itself
+    restart on @name
+
+    shooting.copy_name()
+  }
+
   <div class="file-name">
     <code>{@name}</code>
-    <button aria-label="Copy the file name" on.click={copy_name()}>
-      if @copied_name == @name {
+    <button aria-label="Copy the file name" on.click={shooting.copy_name()}>
+      if shooting.copied_name == @name {
         <Icon name={icons.check}/>"Copied"
       } else {
-        <Icon name={icons.clipboard}/>"Copy"
+        <Icon name={icons.clipboard}/>"Copy"<Key letter="C"/>
       }
     </button>
   </div>

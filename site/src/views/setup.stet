@@ -45,7 +45,7 @@ view SettingsPanel() {
         <span>"Name"</span><span>"Options"</span><span>"Time to change"</span>
       </div>
     }
-    for at, setting in session.kit.settings { <SettingRow setting={setting} at={at}/> }
+    for setting in session.kit.settings { <SettingRow setting={setting}/> }
     <div class="setting last">
       <button on.click={add_setting()}><Icon name={icons.plus}/>"Add a setting"</button>
       <label for="shot-seconds" class="muted">"Time to take and save a shot"</label>
@@ -72,7 +72,8 @@ fn edit_options(make_change: pure fn(edit Kit)) {
   }
 }
 
-view SettingRow(setting: Setting, at: Int) {
+view SettingRow(setting: Setting) {
+  live at = session.kit.position(setting.id) else 0
   live title = wording.title(setting)
   live chips =
     setting.options.map(option => combobox.Option { value: option.label, label: option.label })
@@ -80,8 +81,8 @@ view SettingRow(setting: Setting, at: Int) {
   <div class="setting" style.--hue={wording.hue(session.kit, setting.id)}>
     <div class="dotted name">
       <input
-        id="setting-{at}"
-        aria-label="Name of setting {at + 1}"
+        id="setting-{@at}"
+        aria-label="Name of setting {@at + 1}"
         placeholder="Such as Theme"
         value={setting.name}
         on.change={session.edit_kit(kit => kit.rename_setting(setting.id, value))}

@@ -3,11 +3,12 @@
 import widgets/dialog
 import ../kit { OptionId, SettingId }
 import ../session
+import ../shooting
 import ../shots { Shot }
 import ../switches { switches }
 import ../wording
 
-pub view SkipDialog(shot: Shot, on.skip, on.close) {
+pub view SkipDialog(shot: Shot) {
   var made = Set<SettingId>()
   var scope: OptionId? = none
 
@@ -15,11 +16,10 @@ pub view SkipDialog(shot: Shot, on.skip, on.close) {
   live skipped = if @scope is some(id) { open_shots_with(id) } else { [shot] }
 
   fn skip() {
-    session.skip(@skipped, @needed.filter(switch => @made.has(switch.setting)))
-    on.skip()
+    shooting.skip(@skipped, @needed.filter(switch => @made.has(switch.setting)))
   }
 
-  <dialog.Dialog aria-label="Skip" on.close={on.close()}>
+  <dialog.Dialog aria-label="Skip" on.close={shooting.stop_asking()}>
     <form on.submit={skip()}>
       <h2>"Skip for now"</h2>
       if not @needed.is_empty() {
@@ -56,7 +56,7 @@ pub view SkipDialog(shot: Shot, on.skip, on.close) {
         <small>"You can bring skipped shots back at any time."</small>
       </label>
       <footer>
-        <button type="button" on.click={on.close()}>"Cancel"</button>
+        <button type="button" on.click={shooting.stop_asking()}>"Cancel"</button>
         <button class="primary" autofocus>"Skip {@skipped.size.with_noun("shot", "shots")}"</button>
       </footer>
     </form>
