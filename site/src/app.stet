@@ -10,6 +10,7 @@ import ./screens { Screen }
 import ./session
 import ./views/capture { CaptureScreen }
 import ./views/folder { FolderScreen }
+import ./views/kit_menu { KitMenu, Welcome }
 import ./views/planning { PlanScreen }
 import ./views/setup { SetupScreen }
 import ./wording
@@ -33,6 +34,7 @@ view Page() {
         <button class="ghost" disabled={not session.can_undo} on.click={session.take_back()}>
           <Icon name={icons.undo_2}/>"Undo"
         </button>
+        <KitMenu/>
         <button
           class="ghost icon wide-only"
           aria-label="Keyboard shortcuts"
@@ -44,9 +46,19 @@ view Page() {
       </div>
     </header>
     <main>
-      <tabs.Panel id="screens" class="screen"><CurrentScreen/></tabs.Panel>
+      <tabs.Panel id="screens" class="screen">
+        if session.is_unreadable {
+          <p class="alert warning">
+            "The kit that this browser had saved can't be read, so this is the example. If you saved yours to a file, open it from the Kit menu."
+          </p>
+        } else if session.project.is_example and screens.current == :capture {
+          <Welcome/>
+        }
+        <CurrentScreen/>
+      </tabs.Panel>
     </main>
     if commands.shows_help { <Help/> }
+    <dialog.ConfirmDialog/>
     <toasts.ToastList/>
     <tooltips.Tooltips/>
   </div>

@@ -108,6 +108,16 @@ pub fn Progress.correct(edit self, setting: SettingId, option: OptionId?) {
   @replan()
 }
 
+pub fn Progress.forget_settings(edit self) {
+  @setup.clear()
+  @replan()
+}
+
+// Every shot is wanted again. She still has the same goal and the same settings.
+pub fn Progress.start_over(edit self) {
+  self = Progress { outset: Outset { goal: @outset.goal, setup: @setup }, setup: @setup }
+}
+
 pub fn Progress.choose_goal(edit self, goal: Goal) {
   @outset.goal = goal
   @seconds_spent = 0

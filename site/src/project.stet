@@ -1,6 +1,6 @@
 // Everything that's saved.
 import json { Json }
-import ./example { example_kit }
+import ./example { add, example_kit }
 import ./kit { Kit }
 import ./names { Naming }
 import ./progress { Progress }
@@ -14,6 +14,21 @@ pub data Project is Json {
 
 pub fn example_project() -> Project {
   Project { kit: example_kit(), naming: Naming { prefix: "Aurora" }, is_example: true }
+}
+
+// This has two settings that nearly every kit does, to show how one is filled in.
+pub fn blank_project() -> Project {
+  var kit = Kit()
+  add(edit kit, "Screen", 5, [])
+  add(edit kit, "Theme", 15, ["Light", "Dark"])
+  Project { kit }
+}
+
+// A project from a file may be days old, or from another computer, so its settings aren't trusted.
+pub fn Project.reopened(self) -> Project {
+  var project = Project { ..self, is_example: false }
+  project.progress.forget_settings()
+  project
 }
 
 pub fn Project.edit_kit(edit self, make_change: fn(edit Kit)) {

@@ -22,6 +22,7 @@ pub live kit = @project.kit
 pub live naming = @project.naming
 pub live progress = @project.progress
 pub live outset = @progress.outset
+pub live is_unreadable = @saved.is_unreadable
 pub live can_undo = @history.can_undo()
 
 pub type Readiness = ready(Checklist) | blocked(Obstacle)
@@ -59,6 +60,10 @@ pub fn take_back() {
   restored.progress.doubt(@progress.setup)
   @saved.set(restored)
 }
+
+pub fn open(opened: Project) { change(it => it = copy opened) }
+
+pub fn start_over() { change(it => it.progress.start_over()) }
 
 pub fn edit_kit(make_change: pure fn(edit Kit)) { change(it => it.edit_kit(make_change)) }
 
