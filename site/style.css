@@ -7,7 +7,7 @@
   --mono: ui-monospace, "SF Mono", Menlo, Consolas, "Liberation Mono", monospace;
 }
 
-html, body { background: var(--muted) }
+html, body { background: light-dark(var(--muted), var(--sidebar)) }
 
 :where(.app) :where(p, h2, h3, ul, ol, hgroup) { margin: 0 }
 
@@ -40,6 +40,12 @@ html, body { background: var(--muted) }
   .tools { display: flex; gap: 0.25rem; margin-inline-start: auto }
 }
 
+@media (max-width: 54rem) {
+  .top { column-gap: 0.25rem }
+  .top h1 { flex: 1; font-size: 0.9rem; line-height: 1.15 }
+  .top [role=tablist] { order: 1; flex-basis: 100%; justify-content: space-between }
+}
+
 .panel {
   display: flex;
   flex-direction: column;
@@ -50,11 +56,15 @@ html, body { background: var(--muted) }
   border-radius: 14px;
   background: var(--card);
 
+  table { --background: var(--card) }
   h2 { font-size: 1rem }
   hgroup p { margin-top: 0.15rem; font-size: 0.85rem; color: var(--muted-foreground) }
 }
 
 .halves { display: grid; grid-template-columns: repeat(auto-fit, minmax(min(100%, 24rem), 1fr)); gap: 1rem }
+
+/* The small part of a tag is its setting's name. */
+.tag small { font-size: inherit; font-weight: 400; color: inherit }
 
 .tag {
   padding: 0.1rem 0.55rem;

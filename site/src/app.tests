@@ -16,7 +16,8 @@ test "the first shot gives every setting, and later ones just what changes" {
 
   // It takes 72 s to set up, 60 for a language, 2 × 10 for themes, 6 × 2 for screens, and 10 × 5.
   expect tab.is_visible("About 3 min 34 s left")
-  expect tab.texts(css(".up-next li")) == ["2 Cart", "3 Help", "4 Dark", "5 Home"]
+  expect tab.texts(css(".up-next li"))
+    == ["2 Screen: Cart", "3 Screen: Help", "4 Theme: Dark", "5 Screen: Home"]
   tab.click("Captured")
   expect instructions(tab) == ["Switch Screen from Home to Cart"]
   expect tab.is_visible("Shot 2 of 10") and tab.is_visible("About 2 min 17 s left")
@@ -89,4 +90,14 @@ test "the route's picture has a lane for each setting, with the slowest first" {
   expect tab.attribute(css(".lane:nth-child(2) path:first-child"), "d") == "M0 0h3v1H0zM8 0h2v1H8z"
   expect tab.attribute(css(".lane:nth-child(2) svg"), "viewBox") == "0 0 10 1"
   expect (tab.attribute(css(".lanes"), "style") else "").contains("30%")
+}
+
+test "every screen fits a phone" {
+  set_time_limit(120s)
+  tab = open_tab("/")
+  tab.resize(360, 740)
+  for step in ["Captured", "Set up", "Plan", "A time limit", "Capture", "Check folder"] {
+    tab.click(step)
+    expect not tab.overflows_horizontally(css("html"))
+  }
 }

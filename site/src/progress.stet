@@ -115,7 +115,9 @@ pub fn Progress.forget_settings(edit self) {
 
 // Every shot is wanted again. She still has the same goal and the same settings.
 pub fn Progress.start_over(edit self) {
-  self = Progress { outset: Outset { goal: @outset.goal, setup: @setup }, setup: @setup }
+  @outset = Outset { goal: @outset.goal, setup: @setup }
+  @captured_since.clear()
+  @seconds_spent = 0
 }
 
 pub fn Progress.choose_goal(edit self, goal: Goal) {

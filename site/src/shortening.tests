@@ -48,9 +48,9 @@ test "each goal says what it would take, and the saving is against the listed or
     "3 min 10 s 6 shots to take · 15 of 15 pairs",
   ]
 
-  // As listed, it takes 72 + 8 × 60 + 5 × 10 + 2 × 2 + 10 × 5 = 656 s.
+  // As listed, it takes 72 + 8 × 60 + 5 × 10 + 2 × 2 + 10 × 5 = 656 s, which is shown as 660.
   expect tab.texts(css(".saving p")) == [
-    "In the order that you listed them, these shots would take 11 min. This route saves 7 min 22 s.",
+    "In the order that you listed them, these shots would take 11 min. This route saves 7 min 26 s.",
   ]
 }
 

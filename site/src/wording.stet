@@ -3,10 +3,15 @@ import ./kit { Kit, OptionId, Rule, Setting, SettingId }
 import ./shots { Obstacle, max_combinations }
 
 // Anything over ten minutes is rounded up to a minute, since it's only an estimate.
-pub fn duration(seconds: Int) -> Text {
+pub fn rounded(seconds: Int) -> Int {
+  if seconds < 600 { seconds } else { seconds.round_up(60) }
+}
+
+pub fn duration(exact_seconds: Int) -> Text {
+  seconds = rounded(exact_seconds)
   if seconds < 60 { return "{seconds} s" }
-  if seconds < 600 and seconds % 60 != 0 { return "{seconds / 60} min {seconds % 60} s" }
-  minutes = seconds.ceil_div(60)
+  if seconds % 60 != 0 { return "{seconds / 60} min {seconds % 60} s" }
+  minutes = seconds / 60
   if minutes < 60 { return "{minutes} min" }
   hours = (minutes / 60).with_commas()
   if minutes % 60 == 0 { "{hours} h" } else { "{hours} h {minutes % 60} min" }

@@ -4,7 +4,7 @@
   gap: 1rem;
 
   aside { display: flex; flex-direction: column; gap: 1rem }
-  aside > :last-child { flex: 1 }
+  aside > :global(:last-child) { flex: 1 }
 }
 
 .viewfinder {
@@ -108,25 +108,15 @@ kbd::before { content: attr(data-letter) }
   kbd { display: none }
 }
 
-.settings-now {
-  gap: 0.4rem;
-
-  hgroup { margin-bottom: 0.25rem }
-  label { display: flex; align-items: center; justify-content: space-between; overflow-wrap: anywhere }
-  select { flex: none; width: 9rem }
-}
-
-.up-next {
-  display: grid;
-  gap: 0.4rem;
-  margin: 0;
-  padding: 0;
-
-  li { display: flex; flex-wrap: wrap; align-items: center; gap: 0.25rem; margin: 0 }
-  .number { min-width: 2rem; font: 0.8rem var(--mono); text-align: start }
-}
-
 @media (max-width: 54rem) {
   .desk { grid-template-columns: minmax(0, 1fr) }
   .viewfinder { padding: 1.75rem 1.6rem }
+}
+
+@media (max-width: 34rem) {
+  .viewfinder > header { flex-direction: column }
+  .viewfinder > footer button { flex: 1 }
+  .file-name { flex-direction: column; align-items: stretch; padding: 0.75rem }
+  .file-name code { font-size: 0.9rem }
+  .auto-copy { flex-basis: 100% }
 }

@@ -5,13 +5,12 @@ import ../screens
 import ../session
 import ../shooting
 import ../shots { Shot }
-import ../switches { Switch, setup_for, switches }
+import ../switches { Switch, switches }
 import ../wording
 import ./pair_grid { CoveragePanel }
 import ./route { RoutePanel }
+import ./sidebar { SettingsNow, UpNext }
 import ./skip { SkipDialog }
-
-const shown_ahead = 4
 
 pub view CaptureScreen(checklist: Checklist) {
   <div class="desk">
@@ -158,51 +157,4 @@ view FileName(shot: Shot) {
       }
     </button>
   </div>
-}
-
-view SettingsNow() {
-  <section class="panel settings-now">
-    <hgroup>
-      <h2>"Your settings now"</h2>
-      <p>"If one is wrong, correct it, and the route starts from there."</p>
-    </hgroup>
-    for setting in session.kit.settings {
-      now: Int? = session.progress.setup.get(setting.id)
-      <label style.--hue={wording.hue(session.kit, setting.id)}>
-        <span class="dotted">{wording.title(setting)}</span>
-        <select
-          aria-label="{wording.title(setting)} now"
-          value={now}
-          on.change={session.correct(setting.id, value)}
-        >
-          <option value="">"Not sure"</option>
-          for option in setting.options { <option value={option.id}>{option.label}</option> }
-        </select>
-      </label>
-    }
-  </section>
-}
-
-view UpNext() {
-  live ahead = session.queue.first_items(shown_ahead + 1).list()
-
-  <section class="panel">
-    <h2>"Then"</h2>
-    <ol class="up-next">
-      for index in 1..@ahead.size {
-        <li>
-          <span class="number muted">"{session.captured.size + index + 1} "</span>
-          for switch in switches(
-            session.kit,
-            setup_for(session.kit, @ahead[index - 1]),
-            @ahead[index],
-          ) {
-            <span class="tag" style.--hue={wording.hue(session.kit, switch.setting)}>
-              "{wording.label(session.kit, switch.to) else ""} "
-            </span>
-          }
-        </li>
-      }
-    </ol>
-  </section>
 }

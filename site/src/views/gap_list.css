@@ -6,5 +6,4 @@
 
   li { display: flex; flex-wrap: wrap; align-items: baseline; gap: 0.3rem; margin: 0; padding-block: 0.4rem }
   li + li { border-top: 1px solid var(--border) }
-  small { font-size: inherit; font-weight: 400; color: inherit }
 }

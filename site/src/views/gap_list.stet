@@ -1,7 +1,7 @@
 import ../gaps { gaps }
 import ../pairs { Pair }
 import ../session
-import ../wording
+import ./tag { Tag }
 
 // Names every one of the pairs.
 pub view GapList(pairs: List<Pair>) {
@@ -16,11 +16,4 @@ pub view GapList(pairs: List<Pair>) {
       </li>
     }
   </ul>
-}
-
-view Tag(setting: Int, labels: List<Text>) {
-  <span class="tag" style.--hue={wording.hue(session.kit, setting)}>
-    <small>"{wording.setting_title(session.kit, setting)}: "</small>
-    {labels.join(", ")}
-  </span>
 }

@@ -27,7 +27,7 @@ pub view KitMenu() {
 pub view Welcome() {
   <div class="welcome">
     <p>
-      <b>"Hundreds of screenshots, with the fewest slow switches. "</b>
+      <b>"Hundreds of screenshots, with few slow switches. "</b>
       "This is an example kit, so try a few shots."
     </p>
     <button on.click={start_new()}>"Set up your own kit"</button>

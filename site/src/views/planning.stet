@@ -23,7 +23,8 @@ view Saving() {
     session.timing.total(session.required.filter(shot => to_take.has(shot)))
   }
 
-  live saved = @as_listed - session.timing.total(session.queue)
+  // This is the difference between the times as they're shown, so that the three add up.
+  live saved = wording.rounded(@as_listed) - wording.rounded(session.timing.total(session.queue))
 
   <div class="saving">
     <p>

@@ -50,12 +50,13 @@
   box-sizing: content-box;
   width: var(--done);
   border-right: 2px solid var(--foreground);
-  background: color-mix(in srgb, var(--card) 62%, transparent);
+  background: color-mix(in srgb, var(--card) 50%, transparent);
   transition: width 200ms;
 }
 
 @media (max-width: 40rem) {
   .lanes { grid-template-columns: minmax(0, 1fr) auto; row-gap: 0.5rem }
   .track { grid-area: 2 / 1 / 3 / -1 }
-  .track span { text-overflow: clip; font-size: 0.65rem; padding-inline: 0.1rem }
+  .track span { padding-inline: 0.1rem; font-size: 0.65rem }
+  .track .slim { display: none }
 }

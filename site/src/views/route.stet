@@ -3,7 +3,7 @@ import ../ribbon { Lane, lanes }
 import ../session
 import ../wording
 
-// A stretch is labeled if it's at least this share of the route.
+// A stretch is labeled if it's at least this share of the route, or twice that on a phone.
 const least_labeled = 0.045
 
 pub view RoutePanel() {
@@ -41,6 +41,7 @@ view LaneRow(lane: Lane, length: Int) {
       </svg>
       for stretch in lane.stretches if F64(stretch.length) >= least_labeled * F64(length) {
         <span
+          class.slim={F64(stretch.length) < 2.0 * least_labeled * F64(length)}
           style.left="{percent(stretch.start, length)}%"
           style.width="{percent(stretch.length, length)}%"
         >

@@ -19,7 +19,7 @@ pub view ShotTable() {
             class="badge"
             class.success={row.status == :captured}
             class.warning={row.status == :skipped}
-            class.primary={row.status == :to_take}
+            class.hue-1={row.status == :to_take}
           >
             {row.status.label}
           </span>
