@@ -16,6 +16,14 @@ pub fn in_order(timing: Timing, shots: [Shot]) -> List<Shot> {
   shots.sorted_by(shot => ranks.get(shot) else panic("the route has every shot"))
 }
 
+// Orders a route afresh, unless it's already as quick as that would make it.
+pub fn no_slower(timing: Timing, route: [Shot]) -> List<Shot> {
+  claim is_permutation(result, route)
+
+  ordered = in_order(timing, route)
+  if timing.total(ordered) < timing.total(route) { ordered } else { route.list() }
+}
+
 fn find_route(timing: Timing, shots: [Shot]) -> List<Shot> {
   levels = timing.slowest_first()
   var route = List<Shot>()

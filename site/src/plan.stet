@@ -2,7 +2,7 @@
 import json { Json }
 import ./checklist { Checklist }
 import ./covering { propose }
-import ./ordering { in_order }
+import ./ordering { in_order, no_slower }
 import ./pairs { Pair, any_shows, left_out, pairs_in, shows }
 import ./shots { Shot, is_required }
 import ./switches { Setup }
@@ -14,10 +14,12 @@ pub type Minutes = Int where 1 <= it <= 6000, "Give from 1 to 6,000 minutes."
 pub type Goal is Json = everything | every_pair | time_limit(Minutes)
 
 // Where a route starts from. `seconds_spent` is the time that has gone since she chose the goal.
+// `retakes` has the shots that she has asked to take again, which no goal or limit leaves out.
 pub data Outset is Json {
   goal: Goal = :everything,
   captured: Set<Shot> = Set(),
   skipped: Set<Shot> = Set(),
+  retakes: Set<Shot> = Set(),
   setup: Setup = Map(),
   seconds_spent: u32 = 0,
 }
@@ -29,10 +31,9 @@ pub fn Outset.is_open(self, shot: Shot) -> Bool {
 pub fn plan(checklist: Checklist, outset: Outset) -> List<Shot> {
   claim result.all_distinct(shot => shot)
   claim every shot in result { is_required(checklist.kit, shot) and outset.is_open(shot) }
-  claim if outset.goal == :everything {
-    every shot: Shot {
-      if is_required(checklist.kit, shot) and outset.is_open(shot) { result.has(shot) }
-    }
+  claim every shot: Shot {
+    spec is_wanted = outset.goal == :everything or outset.retakes.has(shot)
+    if is_wanted and is_required(checklist.kit, shot) and outset.is_open(shot) { result.has(shot) }
   }
 
   // A pair is only lost if she has skipped every shot that shows it.
@@ -49,18 +50,20 @@ pub fn plan(checklist: Checklist, outset: Outset) -> List<Shot> {
 
   timing = Timing(checklist.kit, outset.setup)
   open = checklist.shots.filter(shot => outset.is_open(shot))
-  match outset.goal {
-    :everything => in_order(timing, open)
-    :every_pair => pair_route(timing, open, checklist.among(outset.captured))
-    :time_limit(minutes) => {
-      timed_route(
-        timing,
-        open,
-        checklist.among(outset.captured),
-        minutes * 60 - outset.seconds_spent,
-      )
-    }
+  if outset.goal == :everything { return in_order(timing, open) }
+
+  // The retakes are settled first, and the rest is planned from where they end.
+  retakes = in_order(timing, open.filter(shot => outset.retakes.has(shot)))
+  others = open.filter(shot => not outset.retakes.has(shot))
+  taken = checklist.among(outset.captured) + retakes
+  onward = Timing { ..timing, start: timing.before(retakes, retakes.size) }
+  rest = if outset.goal is :time_limit(minutes) {
+    timed_route(onward, others, taken, minutes * 60 - outset.seconds_spent - timing.total(retakes))
+  } else {
+    pair_route(onward, others, taken)
   }
+
+  no_slower(timing, retakes + rest)
 }
 
 // A kit with one setting has no pairs, so there's nothing to shorten it by.

@@ -43,6 +43,14 @@ test "a timed run fits the time that's left" (sample: Sample, minutes: Pick, sec
   expect seconds <= max(0, (minutes + 1) * 60 - seconds_spent)
 }
 
+test "a retake counts toward the time limit" (sample: Sample, minutes: Pick, pick: Pick) {
+  checklist = Checklist(sample.kit()) catch _ { return }
+  retake = checklist.shots[pick % checklist.shots.size]
+  route = plan(checklist, Outset { goal: :time_limit(minutes + 1), retakes: Set.of([retake]) })
+  seconds = Timing(checklist.kit, Map()).total(route)
+  expect route.has(retake) and (route.size == 1 or seconds <= (minutes + 1) * 60)
+}
+
 test "a kit with one setting has no pairs, so a pair run takes every option" {
   var kit = Kit()
   add(edit kit, "Screen", 20, ["Home", "Inbox", "Search"])

@@ -98,6 +98,7 @@ pub fn Progress.mark_captured(edit self, shots: [Shot]) {
 pub fn Progress.put_back(edit self, shots: [Shot]) {
   @replan()
   wanted = Set.of(shots)
+  @outset.retakes.extend(shots.filter(shot => @outset.captured.has(shot)))
   @outset.captured.retain(shot => not wanted.has(shot))
   @outset.skipped.retain(shot => not wanted.has(shot))
 }
@@ -146,7 +147,7 @@ pub fn Progress.follow(edit self, kit: Kit) {
 
 // Where a route would start if she chose this goal now.
 pub fn Progress.outset_for(self, goal: Goal) -> Outset {
-  Outset { goal, captured: @captured(), skipped: @outset.skipped, setup: @setup }
+  Outset { ..@outset, goal, captured: @captured(), setup: @setup, seconds_spent: 0 }
 }
 
 fn Progress.replan(edit self) {

@@ -1,7 +1,7 @@
 import csv
 import test_tabs { BrowserTab, css, wait }
 import ./app
-import ./pages { capture_shots, file_name, instructions, open_project }
+import ./pages { capture_shots, enter, file_name, instructions, open_project }
 
 with test_tabs
 
@@ -58,4 +58,19 @@ test "the download has the table's rows" {
   expect lines[0] == ["Step", "Status", "File name", "Screen", "Theme", "Language"]
   expect lines[1] == ["1", "Captured", "shop_home_light_english.png", "Home", "Light", "English"]
   expect lines[10] == ["", "Skipped", "shop_help_light_english.png", "Help", "Light", "English"]
+}
+
+test "a retake comes up in a shortened run, even if no pair needs it and the time has gone" {
+  for goal in ["Every pair", "A time limit"] {
+    tab = open_project()
+    _ = capture_shots(tab, 10)
+    tab.click("Plan")
+    enter(tab, "Minutes", "1")
+    tab.click(goal)
+    tab.click("Retake shop_home_dark_english.png")
+    tab.click("Capture")
+    expect capture_shots(tab, 1) == ["shop_home_dark_english.png"]
+      and tab.is_visible("That's a wrap")
+    tab.close()
+  }
 }
