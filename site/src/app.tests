@@ -101,3 +101,13 @@ test "every screen fits a phone" {
     expect not tab.overflows_horizontally(css("html"))
   }
 }
+
+test "no clicking and typing at random breaks the page" {
+  set_time_limit(240s)
+  for screen in ["Set up", "Plan", "Capture", "Check folder"] {
+    tab = open_project()
+    tab.click(screen)
+    tab.run_random_steps(60)
+    tab.close()
+  }
+}

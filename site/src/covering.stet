@@ -1,7 +1,7 @@
 // Searches for a quick route that shows some pairs. This only proposes one, and plan.stet sees to
 // it that the rules are kept.
 import random
-import ./ordering { detour, in_order }
+import ./ordering { detour, no_slower }
 import ./pairs { Pair, pairs_of }
 import ./shots { Shot }
 import ./timing { Timing }
@@ -103,8 +103,7 @@ fn drop_useless(edit pool: List<Int>, gains: [Int], reach: Int) {
 }
 
 fn Attempt.polish(edit self, table: Table) {
-  ordered = in_order(table.timing, @route)
-  if table.timing.total(ordered) <= table.timing.total(@route) { @route = ordered }
+  @route = no_slower(table.timing, @route)
   for index in reverse 0..@route.size { @replace_or_drop(table, index) }
 
   // A replacement may have made a later shot needless.

@@ -69,7 +69,12 @@ pub fn edit_kit(make_change: pure fn(edit Kit)) { change(it => it.edit_kit(make_
 
 pub fn remove_rule(rule: Rule) { edit_kit(it => it.rules.retain(other => other != rule)) }
 
-pub fn edit_naming(make_change: pure fn(edit Naming)) { change(it => make_change(edit it.naming)) }
+pub fn edit_naming(make_change: pure fn(edit Naming)) {
+  change(it => {
+    make_change(edit it.naming)
+    it.is_example = false
+  })
+}
 
 pub fn choose_goal(goal: Goal) { change(it => it.progress.choose_goal(goal)) }
 

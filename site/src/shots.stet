@@ -93,6 +93,13 @@ pub type Obstacle = no_settings | no_options(setting_name: Text) | too_many | al
 pub fn checked_shots(kit: Kit) -> List<Shot> {
   claim if succeeds { result == required_shots(kit) }
 
+  // A kit is only refused if it needs no shots, or if it's too large.
+  claim if fails
+      and not kit.settings.is_empty()
+      and combination_count(kit.settings) <= max_combinations {
+    every shot: Shot { not is_required(kit, shot) }
+  }
+
   if kit.settings.is_empty() { fail Obstacle.no_settings }
   if kit.settings.first_where(it => it.options.is_empty()) is some(setting) {
     fail Obstacle.no_options(setting.name)
