@@ -21,6 +21,7 @@ test "the first shot gives every setting, and later ones just what changes" {
   tab.click("Captured")
   expect instructions(tab) == ["Switch Screen from Home to Cart"]
   expect tab.is_visible("Shot 2 of 10") and tab.is_visible("About 2 min 17 s left")
+  expect tab.texts(css(".up-next .number")) == ["3", "4", "5", "6"]
 }
 
 test "a full run names each possible combination once" {

@@ -78,3 +78,12 @@ test "after a skip, the route stays with the slow setting that she has just chan
     == ids_of(kit, ["Home", "Filled", "Light", "Phone", "Arabic"])
   expect progress.seconds_spent == (4 + 10 + 15 + 40 + 90 + 8) + 90
 }
+
+test "a change to the kit only makes her unsure of a setting whose option has gone" {
+  var kit = example_kit(), progress = Progress()
+  progress.capture(kit, ids_of(kit, ["Home", "Filled", "Light", "Phone", "English"]))
+  kit.set_options(kit.settings[2].id, ["Dark"])
+  kit.remove_setting(kit.settings[0].id)
+  progress.follow(kit)
+  expect progress.setup.values() == ids_of(kit, ["Filled", "Phone", "English"])
+}

@@ -130,3 +130,25 @@ test "the grid has a square for each pair, in the state that it's in" {
     n => tab.attribute(css("{arabic} .block:nth-child(2) i:nth-child({n})"), "data-tip") else ""
   ) == ["Home with Arabic: planned", "Cart with Arabic: uncovered", "Help with Arabic: impossible"]
 }
+
+test "what a goal covers takes in what's already captured" {
+  tab = open_project()
+  _ = capture_shots(tab, 6)
+  tab.click("Plan")
+
+  // Only Arabic's four pairs are left, which two shots show, in 60 + 5 and then 10 + 2 + 5 seconds.
+  expect tab.texts(css(".cost"))[1] == "1 min 22 s 2 shots to take · 15 of 15 pairs"
+}
+
+test "a pair run doesn't turn to other shots of an option that she has skipped" {
+  tab = open_project()
+  tab.click("Plan")
+  tab.click("Every pair")
+  tab.click("Capture")
+  theme = if file_name(tab).contains("dark") { "Dark" } else { "Light" }
+  tab.click("Skip")
+  tab.type("What to skip", "Everything left with Theme: {theme}")
+  tab.click("Skip 5 shots")
+  expect not finish_run(tab).any(name => name.contains(theme.lower_ascii()))
+  expect named_pairs(tab).size == 5
+}
