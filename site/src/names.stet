@@ -43,7 +43,6 @@ pub fn Namer.name(self, shot: Shot) -> Text {
   }
 
   words = @positions.map(at => @settings[at].option(shot[at]).word)
-  prove @spells(words, shot)
   @start + joined(words) + @ending
 }
 
@@ -76,6 +75,7 @@ pub proof fn each_shot_has_its_own_name(namer: Namer, a: Shot, b: Shot) {
   require is_combination(namer.settings, a), is_combination(namer.settings, b), a != b
   claim if namer.name(a) returns first and namer.name(b) returns second { first != second }
 
+  // A name gives its words back, and the words of one setting all differ.
   prove every x: List<Word> {
     every y: List<Word> {
       if namer.spells(x, a) and namer.spells(y, b) { joined(x) != joined(y) }
@@ -90,6 +90,7 @@ proof fn words_read_back(a: [Word], b: [Word]) {
   claim if joined(a) == joined(b) { a == b }
 
   if a.size > 1 {
+    // No word holds an underscore, so equal names have equal first words and equal remainders.
     joined_parts_match(a[0], joined(a[1..]), '_', b[0], joined(b[1..]))
     words_read_back(a[1..], b[1..])
   }

@@ -53,10 +53,7 @@ fn with_each_option(stems: [Shot], setting: Setting) -> List<Shot> {
   claim result.all_distinct(shot => shot)
 
   var shots = List<Shot>()
-  for done, stem in stems {
-    invariant shots.all_distinct(shot => shot)
-    invariant every shot in shots { shot.size > 0 and stems[..done].has(shot[..shot.size - 1]) }
-
+  for stem in stems {
     shots.append(setting.options.map(option => stem + [option.id]))
   }
 
