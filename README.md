@@ -17,7 +17,7 @@ A first visit opens an example. The Kit menu starts your own, and saves or opens
 |-|-|-|
 | Every required combination appears exactly once | On a full run, each possible combination is captured, skipped or waiting. No run has a shot waiting twice, or waiting once it's captured. | That editing the kit keeps your rules and ticks |
 | An impossible one never appears | No run, full or shortened, has a shot that one of your rules applies to. | Turning the boxes that you tick into a rule |
-| Each has its own file name | Two different shots of a kit never get the same name. | That the names are safe on any disk, and still differ on one that ignores case |
+| Each has its own file name | Two different shots of a kit never get the same name. | That names have no spaces or characters that a disk refuses, and still differ on one that ignores case |
 | After a skip, the instructions start from the settings that you have | A skip changes only the settings that you said you'd switched. The instructions go from the recorded settings to the shot, with none missing and none needless. | That following them on a simulated device always sets up the shot |
 | A shortened run names any valid pair that it leaves uncovered | The uncovered pairs are exactly those that some possible shot has, and no shot of the run has. A run of every pair only loses one if you've skipped every shot that has it. | Grouping those pairs for display, that the run is short, and that it fits a time limit |
 
