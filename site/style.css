@@ -61,6 +61,8 @@ html, body { background: light-dark(var(--muted), var(--sidebar)) }
   hgroup p { margin-top: 0.15rem; font-size: 0.85rem; color: var(--muted-foreground) }
 }
 
+.panel.empty { align-items: center; justify-content: center; padding-block: 4rem }
+
 .halves { display: grid; grid-template-columns: repeat(auto-fit, minmax(min(100%, 24rem), 1fr)); gap: 1rem }
 
 /* The small part of a tag is its setting's name. */

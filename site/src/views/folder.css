@@ -1,6 +1,6 @@
 .folder { display: grid; grid-template-columns: minmax(0, 5fr) minmax(0, 6fr); align-items: start; gap: 1rem }
 .findings { display: flex; flex-direction: column; align-self: stretch; gap: 1rem; outline: none }
-.findings > .empty { flex: 1; justify-content: center; border-style: dashed; background: none }
+.findings > .empty { flex: 1; border-style: dashed; background: none }
 
 textarea { height: 22rem; field-sizing: fixed; font: 0.8rem/1.6 var(--mono) }
 

@@ -24,3 +24,10 @@ i { flex: none; width: var(--square); height: var(--square); border-radius: 4px 
   border: 1px solid var(--border);
   background: linear-gradient(135deg, transparent 46%, var(--input) 0 54%, transparent 0);
 }
+
+@media (max-width: 34rem) {
+  figure { --square: 0.9rem; font-size: 0.7rem }
+  figcaption { display: flex; flex-wrap: wrap; gap: 0.35rem 0.75rem }
+  .line { gap: 5px }
+  .line > span { width: 3.4rem }
+}
