@@ -8,7 +8,8 @@ pub type Word = Text where not it.has('_'), "can't hold an underscore"
 // Spells a label in a way that any disk or web server will take, as in "Sign in" to "sign-in".
 // It's in lower case since many disks can't tell two names apart by case.
 pub fn slug(label: Str) -> Text {
-  folded = text_search.fold(unicode.name_key(label))
+  // Folding alone would leave Cherokee in upper case.
+  folded = unicode.lower(text_search.fold(unicode.name_key(label)))
   unicode.split_where(folded, c => not is_kept(c)).filter(part => not part.is_empty()).join("-")
 }
 
@@ -35,6 +36,7 @@ expect slug("  Sign in / Sign up ") == "sign-in-sign-up"
 expect slug("Français_CA") == "francais-ca"
 expect slug("../iPad 12.9\"") == "ipad-12-9"
 expect slug("日本語") == "日本語"
+expect slug("Ꭺ") == "ꭺ"
 expect unused_word("C#", ["c", "c-2"]) == "c-3"
 expect unused_word("🙂", []) == "option"
 
