@@ -59,6 +59,8 @@ fn are_separate(a: Setting, b: Setting) -> Bool {
 
 pub fn Kit.new() -> Kit { Kit {} }
 
+pub fn Kit.has(self, id: OptionId) -> Bool { @settings.any(setting => setting.has(id)) }
+
 pub fn Kit.position(self, id: SettingId) -> Int? {
   @settings.find_where(setting => setting.id == id)
 }

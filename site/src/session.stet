@@ -1,14 +1,17 @@
 // The page's state: the saved project, what follows from it, and the ways to change it.
 import storage
 import extra/undo
+import widgets/toasts
 import ./checklist { Checklist }
 import ./kit { Kit, OptionId, Rule, SettingId }
+import ./losses { losses }
 import ./names { Namer, Naming }
 import ./plan { Goal, plan }
 import ./project { Project, example_project }
 import ./shots { Obstacle, Shot }
 import ./switches { Switch }
 import ./timing { Timing }
+import ./wording
 
 // Undo would erase what another tab has done, so its history ends there.
 live saved =
@@ -65,7 +68,12 @@ pub fn open(opened: Project) { change(it => it = copy opened) }
 
 pub fn start_over() { change(it => it.progress.start_over()) }
 
-pub fn edit_kit(make_change: pure fn(edit Kit)) { change(it => it.edit_kit(make_change)) }
+// Every edit of the kit comes through here, so none can cost her a rule without a word.
+pub fn edit_kit(make_change: pure fn(edit Kit)) {
+  rules = copy @kit.rules
+  change(it => it.edit_kit(make_change))
+  if losses(rules, @kit) is some(lost) { toasts.show(wording.losses(lost)) }
+}
 
 pub fn remove_rule(rule: Rule) { edit_kit(it => it.rules.retain(other => other != rule)) }
 

@@ -1,6 +1,7 @@
-import test_tabs { BrowserTab, css, role }
+import test_tabs { BrowserTab, css, role, wait }
 import ./app
-import ./pages { capture_shots, enter, file_name, instructions, open_project }
+import ./example { ids_of }
+import ./pages { capture_shots, enter, file_name, instructions, open_project, small_project }
 
 with test_tabs
 
@@ -65,6 +66,51 @@ test "removing a setting can be undone, along with its rule and the progress" {
   tab.click("Undo")
   tab.click("Capture")
   expect tab.is_visible("Shot 2 of 10") and file_name(tab) == "shop_cart_light_english.png"
+}
+
+// Each toast ends with the button that dismisses it.
+fn notices(tab: BrowserTab) -> List<Text> {
+  tab.texts(css("[data-kind]")).map(toast => toast.replace(" ×", ""))
+}
+
+test "removing an option says that its rule went too, and Undo brings both back" {
+  tab = open_project()
+  tab.click("Set up")
+  tab.click("Remove: Cart")
+  expect notices(tab).is_empty()
+  tab.click("Remove: Help")
+  expect notices(tab) == ["That also removed 1 rule. Undo puts it all back."]
+
+  // An option that's typed again is a new one, which no rule names.
+  enter(tab, "Options of Screen", "Help")
+  expect summary(tab) == "8 combinations − 0 impossible = 8 shots"
+  tab.click("Undo")
+  tab.click("Undo")
+  expect summary(tab) == "8 combinations − 2 impossible = 6 shots"
+}
+
+test "she's told of a rule that loses just one of its options" {
+  var project = small_project()
+  project.kit.put_rule(ids_of(project.kit, ["Home", "Cart", "Help", "Dark"]))
+  tab = open_project(project)
+  tab.click("Set up")
+  tab.click("Remove: Cart")
+  expect notices(tab) == ["That also changed 1 rule. Undo puts it all back."]
+  wait(10s)
+  tab.click("Remove: Help")
+  expect notices(tab) == ["That also removed 1 rule and changed 1 rule. Undo puts it all back."]
+  expect tab.texts(css(".rules .sentence span")) == ["Never when Screen is Home and Theme is Dark."]
+}
+
+test "correcting an option, or removing a rule herself, needs no notice" {
+  tab = open_project()
+  tab.click("Set up")
+  tab.click("Help")
+  enter(tab, "Options of Screen", "Support")
+  expect tab.texts(css(".rules .sentence span"))
+    == ["Never when Screen is Support and Language is Arabic."]
+  tab.click("Remove rule 1")
+  expect notices(tab).is_empty()
 }
 
 fn tick(tab: BrowserTab, labels: List<Text>) {

@@ -1,5 +1,6 @@
 // Puts times, options and pairs into words.
 import ./kit { Kit, OptionId, Rule, Setting, SettingId }
+import ./losses { Losses }
 import ./shots { Obstacle, max_combinations }
 
 // Anything over ten minutes is rounded up to a minute, since it's only an estimate.
@@ -41,6 +42,13 @@ pub fn rule(kit: Kit, impossible: Rule) -> Text {
   })
 
   "Never when {clauses.join(" and ")}."
+}
+
+pub fn losses(lost: Losses) -> Text {
+  parts = [("removed", lost.removed.size), ("changed", lost.narrowed.size)]
+    .filter(((_, count)) => count > 0)
+    .map(((verb, count)) => "{verb} {count.with_noun("rule", "rules")}")
+  "That also {parts.join(" and ")}. Undo puts it all back."
 }
 
 pub fn obstacle(reason: Obstacle) -> Text {

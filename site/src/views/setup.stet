@@ -1,8 +1,7 @@
 // The screen on which she describes her kit.
 import icons { Icon }
 import widgets/combobox
-import widgets/toasts
-import ../kit { Kit, Setting }
+import ../kit { Setting }
 import ../screens
 import ../session
 import ../shots { combination_count }
@@ -62,16 +61,6 @@ view SettingsPanel() {
   </section>
 }
 
-// A rule goes when its options do, which she might not notice.
-fn edit_options(make_change: pure fn(edit Kit)) {
-  before = session.kit.rules.size
-  session.edit_kit(make_change)
-  lost = before - session.kit.rules.size
-  if lost > 0 {
-    toasts.show("That also removed {lost.with_noun("rule", "rules")}. Undo puts it all back.")
-  }
-}
-
 view SettingRow(setting: Setting) {
   live at = session.kit.position(setting.id) else 0
   live title = wording.title(setting)
@@ -110,7 +99,9 @@ view SettingRow(setting: Setting) {
     <button
       class="ghost icon"
       aria-label="Remove {@title}"
-      on.click={if event.click_count < 2 { edit_options(kit => kit.remove_setting(setting.id)) }}
+      on.click={
+        if event.click_count < 2 { session.edit_kit(kit => kit.remove_setting(setting.id)) }
+      }
     >
       <Icon name={icons.trash_2}/>
     </button>
