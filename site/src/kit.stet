@@ -2,7 +2,7 @@
 // Everything is known by an id that's never used again, so her progress outlasts a renaming.
 import json { Json }
 import unicode
-import ./words { Word, unused_word }
+import ./words { FitWord, Word, is_fit, on_disk, unused_word }
 
 pub type SettingId = Int
 pub type OptionId = Int
@@ -31,6 +31,48 @@ pub fn Setting.has(self, id: OptionId) -> Bool { @options.any(option => option.i
 
 pub fn Setting.option(self, id: OptionId) -> read Option {
   @options.first_where(option => option.id == id) else panic("the setting has no such option")
+}
+
+// Each word can go in a file name, and no disk takes two of them for one.
+pub spec fn has_fit_words(options: [Option]) -> Bool {
+  (every option in options { is_fit(option.word) })
+    and options.all_distinct(option => on_disk(option.word))
+}
+
+// A word that's fit is kept, since she may have files that are named with it.
+pub fn Setting.respelled(self) -> Setting {
+  claim has_fit_words(result.options)
+  claim if has_fit_words(@options) { result == self }
+  claim result == Setting { ..self, options: result.options }
+    and result.options.size == @options.size
+  claim every at, option in @options {
+    result.options[at] == Option { ..option, word: result.options[at].word }
+  }
+
+  var options = List<Option>(), keys = Set<Text>()
+  for at, option in @options {
+    invariant options.size == at and has_fit_words(options)
+    invariant every i in 0..at {
+      options[i] == Option { ..@options[i], word: options[i].word }
+    }
+
+    invariant every spelling: Text {
+      keys.has(spelling) == any done in options { on_disk(done.word) == spelling }
+    }
+
+    invariant if has_fit_words(@options) { options == @options[..at] }
+
+    var word: Word = copy option.word
+    if not is_fit(word) or keys.has(on_disk(word)) {
+      others = options.map(it => it.word) + @options.map(it => it.word).filter(it => is_fit(it))
+      word = unused_word(option.label, others)
+    }
+
+    keys.add(on_disk(word))
+    options.push(Option { ..option, word })
+  }
+
+  Setting { ..self, options }
 }
 
 // An impossible combination. Each condition lists options of one setting, and the rule applies to
@@ -81,6 +123,9 @@ pub fn Kit.time_setting(edit self, id: SettingId, seconds: Seconds) {
   at = @position(id) else return
   @settings[at].seconds = seconds
 }
+
+// A kit from a file may have any words.
+pub fn Kit.respell(edit self) { @settings = @settings.map(setting => setting.respelled()) }
 
 pub fn Kit.remove_setting(edit self, id: SettingId) {
   at = @position(id) else return

@@ -1,8 +1,8 @@
 // The file name of each shot, as in "aurora_sign-in_dark_phone.png".
 import json { Json }
-import ./kit { Kit, Setting, SettingId }
+import ./kit { Kit, Setting, SettingId, has_fit_words }
 import ./shots { Shot, is_combination }
-import ./words { Word, slug }
+import ./words { FitWord, Word, is_fit, on_disk, slug }
 
 // Most disks take no name that's longer than this.
 pub const max_name_bytes = 255
@@ -21,18 +21,36 @@ pub type Namer {
 }
   claim every at in @positions { 0 <= at < @settings.size }
   claim every at in 0..@settings.size { @positions.has(at) }
+  claim every setting in @settings { has_fit_words(setting.options) }
+  claim is_plain(@start) and is_plain(@ending)
+
+// A space, a control character and these signs are refused by some disk, or make a name a path.
+// A capital would let two names be one file on a disk that ignores case.
+spec fn is_plain(name: [u8]) -> Bool {
+  every byte in name {
+    byte > ' '
+      and byte is not (0x7f | '/' | '\\' | ':' | '*' | '?' | '"' | '<' | '>' | '|' | 'A'..='Z')
+  }
+}
 
 pub fn Namer.new(kit: Kit, naming: Naming) -> Namer {
-  claim result.settings == kit.settings
+  claim every shot: Shot {
+    is_combination(result.settings, shot) == is_combination(kit.settings, shot)
+  }
 
-  prefix = slug(naming.prefix)
+  claim if every setting in kit.settings { has_fit_words(setting.options) } {
+    result.settings == kit.settings
+  }
+
+  spelled = slug(naming.prefix)
+  prefix: FitWord? = if spelled.is_empty() { none } else { spelled }
   positions = List.filled_by(kit.settings.size, at => at)
   Namer {
-    settings: kit.settings,
+    settings: kit.settings.map(setting => setting.respelled()),
     positions: positions.sorted_by(
       at => naming.order.find(kit.settings[at].id) else naming.order.size
     ),
-    start: if prefix.is_empty() { "" } else { "{prefix}_" },
+    start: if prefix is some(word) { "{word}_" } else { "" },
     ending: ".{naming.format.name}",
   }
 }
@@ -41,6 +59,8 @@ pub fn Namer.name(self, shot: Shot) -> Text {
   claim any words: List<Word> {
     result == @start + joined(words) + @ending and @spells(words, shot)
   }
+
+  claim is_plain(result)
 
   words = @positions.map(at => @settings[at].option(shot[at]).word)
   @start + joined(words) + @ending
@@ -63,6 +83,8 @@ spec fn Namer.spells(self, words: [Word], shot: Shot) -> Bool {
 }
 
 fn joined(words: [Word]) -> Text {
+  claim if every word in words { is_fit(word) } { is_plain(result) }
+
   match words.size {
     0 => ""
     1 => words[0]
@@ -82,6 +104,21 @@ pub proof fn each_shot_has_its_own_name(namer: Namer, a: Shot, b: Shot) {
     }
   } by {
     words_read_back(x, y)
+  }
+}
+
+// Nor can a disk take each word of one shot's name for that word of another's.
+pub proof fn some_word_differs_on_any_disk(namer: Namer, a: Shot, b: Shot, x: [Word], y: [Word]) {
+  require is_combination(namer.settings, a), is_combination(namer.settings, b)
+  require namer.spells(x, a), namer.spells(y, b)
+  claim if every i in 0..x.size {
+    on_disk(x[i]) returns key and on_disk(y[i]) returns other and key == other
+  } {
+    a == b
+  }
+
+  prove every i, at in namer.positions {
+    if a[at] != b[at] and on_disk(x[i]) returns key and on_disk(y[i]) returns other { key != other }
   }
 }
 

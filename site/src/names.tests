@@ -1,3 +1,4 @@
+import json
 import unicode
 import ./example { add, example_kit, ids_of }
 import ./shots { required_shots }
@@ -24,4 +25,46 @@ test "names differ even on a disk that ignores case and accents' spelling" (labe
   add(edit kit, "Setting", 1, labels + ["é", "e\u{301}x", "ÉX!", "ß", "ss?", "が", "か\u{3099}!"])
   names = required_shots(kit).map(shot => unicode.name_key(Namer(kit, Naming {}).name(shot)))
   expect Set.of(names).size == names.size
+}
+
+// A kit of one setting, as it's read from a file in which someone has changed the words.
+fn kit_with_words(words: [Text]) -> Kit? {
+  options = List.filled_by(words.size, at => {
+    `{"id":` + "{at + 2}" + `,"label":"Theme","word":` + json.encode(words[at]) + "}"
+  })
+
+  setting = `{"id":1,"name":"Theme","seconds":1,"options":[` + options.join(",") + "]}"
+  json.try_decode<Kit>(`{"next_id":9999,"settings":[` + setting + "]}")
+}
+
+fn names_of(kit: Kit) -> List<Text> {
+  namer = Namer(kit, Naming {})
+  required_shots(kit).map(shot => namer.name(shot))
+}
+
+test "a saved word is respelled if it's unfit or like an earlier one, and otherwise kept" {
+  kit = kit_with_words(["Dark", "dark", "../a b", "theme", "", "é", "e\u{301}", "É"])
+    else panic("the kit can be read")
+  expect names_of(kit) == [
+    "theme-2.png", "dark.png", "theme-3.png", "theme.png", "theme-4.png", "é.png", "theme-5.png",
+    "theme-6.png",
+  ]
+}
+
+test "whatever words a file has, each name is one file on any disk" (words: List<Text>) {
+  variants = words.flat_map(word => [copy word, unicode.upper(word), unicode.nfd(word)].list())
+  saved = Set.of(variants.map(word => word.replace("_", ""))).keys()
+  names = names_of(kit_with_words(saved) else panic("the kit can be read"))
+  expect Set.of(names.map(name => unicode.name_key(name))).size == saved.size
+  for name in names {
+    expect name.bytes.count(byte => byte < 0x21 or `/\:*?"<>|.`.has(byte)) == 1
+    expect not name.starts_with(".")
+  }
+}
+
+// Taking off the accent lets the letters on either side of it join into the other label's.
+test "typed labels whose words differ only in how they're stored get different names" {
+  var kit = Kit()
+  add(edit kit, "Setting", 1, ["하", "\u{1112}\u{301}\u{1161}"])
+  expect kit.settings[0].options.map(option => unicode.nfc(option.word)) == ["하", "하-2"]
 }

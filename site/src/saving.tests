@@ -1,6 +1,7 @@
+import json
 import test_tabs { BrowserTab, css, open_tab }
 import ./app
-import ./pages { capture_shots, enter, file_name, instructions, open_project }
+import ./pages { capture_shots, enter, file_name, instructions, open_project, small_project }
 
 with test_tabs
 
@@ -49,6 +50,21 @@ test "a file takes the kit and its progress to another computer, but not her set
   other = open_tab("/", browser: "laptop")
   open_file(other, tab.downloads()[0].body)
   expect other.is_visible("Shot 4 of 10") and instructions(other).size == 3
+}
+
+test "a file's words are respelled if a disk would refuse them, or take two for one" {
+  tab = open_tab("/")
+  saved = json.encode(small_project()).replace(`"light"`, `"Dark"`).replace(`"cart"`, `"../a b"`)
+  open_file(tab, saved)
+
+  // The new words are saved, so a later option can't take one of them.
+  tab.click("Set up")
+  enter(tab, "Options of Theme", "Light!")
+  tab.click("Remove: Dark")
+  tab.click("Capture")
+  expect capture_shots(tab, 3)
+    == ["shop_home_light_english.png", "shop_cart_light_english.png", "shop_help_light_english.png"]
+  expect file_name(tab) == "shop_help_light-2_english.png"
 }
 
 test "a file that isn't a kit changes nothing" {
