@@ -2,6 +2,8 @@
 // Everything is known by an id that's never used again, so her progress outlasts a renaming.
 import json { Json }
 import unicode
+import ./ruling { is_whole, matches_ticks, rule_of, tidied }
+import ./shots { Shot, is_combination, is_impossible }
 import ./words { FitWord, Word, is_fit, on_disk, unused_word }
 
 pub type SettingId = Int
@@ -81,7 +83,7 @@ pub data Rule is Json { conditions: List<List<OptionId>> }
 
 pub type Kit {
   pub readonly settings: List<Setting> = [],
-  pub rules: List<Rule> = [],
+  pub readonly rules: List<Rule> = [],
   pub shot_seconds: Seconds = 8,
   next_id: Int = 1,
 }
@@ -92,6 +94,37 @@ pub type Kit {
   claim every later in 0..@settings.size {
     every earlier in 0..later { are_separate(@settings[earlier], @settings[later]) }
   }
+  // An id is never used again, so no old tick or rule can come to mean a new option.
+  claim every pub method {
+    @next_id >= old @next_id and every setting in @settings {
+      every option in setting.options {
+        has_option(old @settings, option.id) or option.id >= old @next_id
+      }
+    }
+  }
+  // Unless she edits a rule, a shot whose options are all still there is as possible as it was.
+  claim every pub method except [put_rule, remove_rule] {
+    every shot: Shot {
+      if every id in shot { has_option(@settings, id) } {
+        is_impossible(@rules, shot) == is_impossible(old @rules, shot)
+      }
+    }
+  }
+  // Nor do the rules change at all, unless one has lost an option, which she's told of.
+  claim every pub method except [put_rule, remove_rule] {
+    if every rule in old @rules { is_whole(rule, @settings) } { @rules == old @rules }
+  }
+  // A shot lists its options in the settings' order, so that has to stay for its tick to.
+  claim every pub method except [add_setting, remove_setting] {
+    @settings.size == (old @settings).size
+      and every at, setting in @settings { setting.id == (old @settings)[at].id }
+  }
+  // Renaming or timing a setting, and editing a rule, leave every combination as it was.
+  claim every pub method except [add_setting, remove_setting, set_options] {
+    every shot: Shot {
+      is_combination(@settings, shot) == is_combination(old @settings, shot)
+    }
+  }
 
 pub Kit is Json
 
@@ -101,7 +134,9 @@ fn are_separate(a: Setting, b: Setting) -> Bool {
 
 pub fn Kit.new() -> Kit { Kit {} }
 
-pub fn Kit.has(self, id: OptionId) -> Bool { @settings.any(setting => setting.has(id)) }
+pub fn has_option(settings: [Setting], id: OptionId) -> Bool {
+  settings.any(setting => setting.has(id))
+}
 
 pub fn Kit.position(self, id: SettingId) -> Int? {
   @settings.find_where(setting => setting.id == id)
@@ -124,30 +159,103 @@ pub fn Kit.time_setting(edit self, id: SettingId, seconds: Seconds) {
   @settings[at].seconds = seconds
 }
 
-// A kit from a file may have any words.
-pub fn Kit.respell(edit self) { @settings = @settings.map(setting => setting.respelled()) }
+// A kit from a file may have any words, and rules about options that it lacks.
+pub fn Kit.mend(edit self) {
+  claim every setting in @settings { has_fit_words(setting.options) }
+
+  @settings = @settings.map(setting => setting.respelled())
+  @rules = tidied(@rules, @settings)
+}
 
 pub fn Kit.remove_setting(edit self, id: SettingId) {
+  claim every setting: Setting {
+    @settings.has(setting) == (setting.id != id and (old @settings).has(setting))
+  }
+
   at = @position(id) else return
   @settings.remove(at)
-  @tidy_rules()
+  @rules = tidied(@rules, @settings)
 }
 
 // Gives a setting the options that have these labels. If just one label differs, it's taken for a
 // correction, and the option keeps its rules and its captured shots.
 pub fn Kit.set_options(edit self, id: SettingId, labels: [Text]) {
+  claim every at, setting in old @settings {
+    if setting.id != id { @settings[at] == setting }
+  }
+
+  // An option that's still listed is as it was, so it keeps its ticks and its file names.
+  claim every at, setting in old @settings {
+    every option in setting.options {
+      if labels.has(option.label) { @settings[at].options.has(option) }
+    }
+  }
+
+  claim every setting in @settings {
+    if setting.id == id {
+      every option in setting.options { labels.has(option.label) }
+    }
+  }
+
+  // A correction keeps every id.
+  claim every at, setting in old @settings {
+    spec gone_count = setting.options.count(option => not labels.has(option.label))
+    spec added_count =
+      labels.count(label => not setting.options.any(option => option.label == label))
+    if setting.id == id and gone_count == 1 and added_count == 1 {
+      @settings[at].options.size == setting.options.size
+        and every index, option in setting.options { @settings[at].options[index].id == option.id }
+    }
+  }
+
   at = @position(id) else return
   options = copy @settings[at].options
   gone = options.filter(option => not labels.has(option.label))
   added = labels.filter(label => not options.any(option => option.label == label))
+  prove gone.size == options.count(option => not labels.has(option.label))
+  prove added.size == labels.count(label => not options.any(option => option.label == label))
+  prove every other, setting in @settings { setting.id != id or other == at }
   if gone is [corrected] and added is [label] { return @relabel_option(at, corrected.id, label) }
 
-  for option in gone { @remove_option(at, option.id) }
-  for label in added { @add_option(at, label) }
-  @tidy_rules()
+  @keep_options(at, labels)
+  for label in added {
+    invariant only_changes(old self, self, at)
+    invariant every option in options {
+      if labels.has(option.label) { @settings[at].options.has(option) }
+    }
+
+    invariant every option in @settings[at].options {
+      labels.has(option.label) and (options.has(option) or option.id >= old @next_id)
+    }
+
+    @add_option(at, label)
+  }
+
+  @rules = tidied(@rules, @settings)
+}
+
+// The kit's other settings and its rules are as they were.
+spec fn only_changes(before: Kit, after: Kit, at: Int) -> Bool {
+  after.rules == before.rules
+    and after.next_id >= before.next_id
+    and after.settings.size == before.settings.size
+    and every other, setting in before.settings {
+      after.settings[other]
+        == if other == at {
+          Setting { ..setting, options: after.settings[other].options }
+        } else {
+          setting
+        }
+    }
 }
 
 fn Kit.add_option(edit self, at: Int, label: Str) {
+  claim only_changes(old self, self, at)
+  claim every option in (old @settings)[at].options { @settings[at].options.has(option) }
+  claim every option in @settings[at].options {
+    (old @settings)[at].options.has(option) or (option.label == label and option.id >= old @next_id)
+  }
+
   options = copy @settings[at].options
   if options.any(option => unicode.name_key(option.label) == unicode.name_key(label)) { return }
 
@@ -157,43 +265,60 @@ fn Kit.add_option(edit self, at: Int, label: Str) {
 }
 
 fn Kit.relabel_option(edit self, at: Int, id: OptionId, label: Str) {
+  claim only_changes(old self, self, at)
+  claim @settings[at].options.size == (old @settings)[at].options.size
+  claim every index, was in (old @settings)[at].options {
+    spec now = @settings[at].options[index]
+    if was.id == id { now.id == id and now.label == label } else { now == was }
+  }
+
   options = copy @settings[at].options
   index = options.find_where(option => option.id == id) else return
   taken = options.filter(option => option.id != id).map(option => option.word)
   @settings[at].options[index] = Option { id, label, word: unused_word(label, taken) }
 }
 
-fn Kit.remove_option(edit self, at: Int, id: OptionId) {
-  index = @settings[at].options.find_where(option => option.id == id) else return
-  @settings[at].options.remove(index)
-}
+fn Kit.keep_options(edit self, at: Int, labels: [Text]) {
+  claim only_changes(old self, self, at)
+  claim every option: Option {
+    @settings[at].options.has(option)
+      == (labels.has(option.label) and (old @settings)[at].options.has(option))
+  }
 
-// A rule that has lost a whole condition goes too. Without that condition it would rule out shots
-// that she never called impossible.
-fn Kit.tidy_rules(edit self) {
-  known = @settings.flat_map(setting => setting.options.map(option => option.id))
-  @rules = @rules
-    .map(rule => Rule { conditions: rule.conditions.map(ids => ids.filter(id => known.has(id))) })
-    .filter(rule => rule.conditions.all(ids => not ids.is_empty()))
+  @settings[at].options.retain(option => labels.has(option.label))
 }
 
 // Adds a rule that has the ticked options, in place of `replaced` if the kit has that.
 pub fn Kit.put_rule(edit self, ticked: [OptionId], replaced: Rule? = none) {
-  rule = @rule_of(ticked)
+  spec has_ticks = any id in ticked { has_option(old @settings, id) }
+  claim if not has_ticks { @rules == old @rules }
+
+  // It rules out what she ticked, along with what her other rules did, and nothing else.
+  claim if has_ticks {
+    every shot: Shot {
+      if is_combination(@settings, shot) {
+        spec others = (old @rules).filter(rule => replaced != rule)
+        spec is_banned = matches_ticks(@settings, ticked, shot) or is_impossible(others, shot)
+        is_impossible(@rules, shot) == is_banned
+      }
+    }
+  }
+
+  rule = rule_of(self, ticked)
   if rule.conditions.is_empty() { return }
 
-  match @rules.find_where(other => replaced == other) {
-    some(at) if not @rules.has(rule) => @rules[at] = rule
-    some(at) if @rules[at] != rule => _ = @rules.remove(at)
-    none if not @rules.has(rule) => @rules.push(rule)
-    else => {}
+  // Narrowing can leave two rules the same, and then both are replaced.
+  if not @rules.has(rule) {
+    @rules.insert(@rules.find_where(other => replaced == other) else @rules.size, rule)
   }
+
+  @rules.retain(other => other == rule or replaced != other)
 }
 
-pub fn Kit.rule_of(self, ticked: [OptionId]) -> Rule {
-  by_setting = @settings.map(setting => {
-    setting.options.map(option => option.id).filter(id => ticked.has(id))
-  })
+pub fn Kit.remove_rule(edit self, removed: Rule) {
+  claim every rule: Rule {
+    @rules.has(rule) == (rule != removed and (old @rules).has(rule))
+  }
 
-  Rule { conditions: by_setting.filter(ids => not ids.is_empty()) }
+  @rules.retain(rule => rule != removed)
 }

@@ -23,7 +23,7 @@ test "removing an option narrows a rule, and never widens one" {
   expect kit.rules[0].conditions == [ids_of(kit, ["Sign in"]), ids_of(kit, ["Empty"])]
 
   kit.set_options(kit.settings[1].id, ["Filled", "Error"])
-  expect kit.rules == [kit.rule_of(ids_of(kit, ["Checkout", "Tablet", "Arabic"]))]
+  expect kit.rules == [rule_of(kit, ids_of(kit, ["Checkout", "Tablet", "Arabic"]))]
 
   kit.remove_setting(kit.settings[4].id)
   expect kit.rules.is_empty()
@@ -43,6 +43,26 @@ test "a rule is changed in its place, and is never empty or there twice" {
 
   kit.put_rule(dark, replaced: second)
   expect kit.rules == [Rule { conditions: [dark] }]
+}
+
+test "two rules that have become the same are changed as one" {
+  var kit = example_kit()
+  kit.put_rule(ids_of(kit, ["Sign in", "Empty"]))
+  kit.set_options(kit.settings[0].id, ["Sign in", "Checkout"])
+  (twin, other) = (copy kit.rules[0], copy kit.rules[1])
+  expect kit.rules == [twin, other, twin]
+
+  dark = ids_of(kit, ["Dark"])
+  kit.put_rule(dark, replaced: twin)
+  expect kit.rules == [Rule { conditions: [dark] }, other]
+}
+
+test "a file's rule about an option that it lacks doesn't attach to one that's added" {
+  saved = json.encode(example_kit()).replace(`"rules":[`, `"rules":[{"conditions":[[23]]},`)
+  var kit = json.decode<Kit>(saved)
+  kit.mend()
+  kit.set_options(kit.settings[2].id, ["Light", "Dark", "Sepia"])
+  expect ids_of(kit, ["Sepia"]) == [23] and kit.rules == example_kit().rules
 }
 
 test "a saved kit in which two options share a word can't be read" {

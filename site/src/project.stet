@@ -27,7 +27,7 @@ pub fn blank_project() -> Project {
 // A project from a file may be days old, or from another computer, so its settings aren't trusted.
 pub fn Project.reopened(self) -> Project {
   var project = Project { ..self, is_example: false }
-  project.kit.respell()
+  project.kit.mend()
   project.progress.forget_settings()
   project
 }

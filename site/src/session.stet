@@ -75,7 +75,7 @@ pub fn edit_kit(make_change: pure fn(edit Kit)) {
   if losses(rules, @kit) is some(lost) { toasts.show(wording.losses(lost)) }
 }
 
-pub fn remove_rule(rule: Rule) { edit_kit(it => it.rules.retain(other => other != rule)) }
+pub fn remove_rule(rule: Rule) { edit_kit(it => it.remove_rule(rule)) }
 
 pub fn edit_naming(make_change: pure fn(edit Naming)) {
   change(it => {

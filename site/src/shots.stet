@@ -11,12 +11,14 @@ pub spec fn is_combination(settings: [Setting], shot: [OptionId]) -> Bool {
   shot.size == settings.size and every at in 0..shot.size { settings[at].has(shot[at]) }
 }
 
-pub spec fn is_impossible(rules: [Rule], shot: [OptionId]) -> Bool {
-  any rule in rules {
-    every condition in rule.conditions {
-      any id in condition { shot.has(id) }
-    }
+pub spec fn applies(rule: Rule, shot: [OptionId]) -> Bool {
+  every condition in rule.conditions {
+    any id in condition { shot.has(id) }
   }
+}
+
+pub spec fn is_impossible(rules: [Rule], shot: [OptionId]) -> Bool {
+  any rule in rules { applies(rule, shot) }
 }
 
 pub spec fn is_required(kit: Kit, shot: [OptionId]) -> Bool {

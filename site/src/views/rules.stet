@@ -2,6 +2,7 @@
 import icons { Icon }
 import widgets/dialog
 import ../kit { OptionId, Rule }
+import ../ruling { rule_of }
 import ../session
 import ../shots { ruled_out_count }
 import ../wording
@@ -68,7 +69,7 @@ view Sentence(rule: Rule) {
 view RuleDialog(replaced: Rule?, on.close) {
   var ticked: List<OptionId> = if replaced is some(rule) { rule.conditions.flatten() } else { [] }
 
-  live rule = session.kit.rule_of(@ticked)
+  live rule = rule_of(session.kit, @ticked)
 
   fn save() {
     (ids, was) = (copy @ticked, copy replaced)
