@@ -14,6 +14,33 @@ pub type Progress {
   pub readonly setup: Setup = Map(),
   pub readonly seconds_spent: u32 = 0,
 }
+  // Each of these names the methods that may change one thing. Every other leaves it alone, even
+  // one that's added later. First, only what she does or says can put a setting on an option.
+  claim every pub method except [capture, skip, correct] {
+    every id, option in @setup { (old @setup).get(id) == option }
+  }
+  claim every pub method except [capture, skip, correct, forget_settings, doubt, follow] {
+    identical(@setup, old @setup)
+  }
+  claim every pub method except [capture, mark_captured, put_back, start_over] {
+    every shot: Shot { @has_captured(shot) == (old self).has_captured(shot) }
+  }
+  claim every pub method except [skip, put_back, start_over] {
+    identical(@outset.skipped, (old @outset).skipped)
+  }
+  claim every pub method except [put_back, start_over] {
+    identical(@outset.retakes, (old @outset).retakes)
+  }
+  claim every pub method except [choose_goal] { @outset.goal == (old @outset).goal }
+  claim every pub method except [capture, skip, choose_goal, start_over] {
+    @seconds_spent == old @seconds_spent
+  }
+  // The route is planned afresh, from the settings, the ticks and the time that she has now.
+  claim every pub method except [capture, doubt] {
+    identical(@outset.setup, @setup)
+      and @captured_since.is_empty()
+      and @outset.seconds_spent == @seconds_spent
+  }
 
 pub Progress is Json
 
@@ -32,6 +59,20 @@ pub fn Progress.captured(self) -> Set<Shot> {
   claim every shot: Shot { result.has(shot) == @has_captured(shot) }
 
   (copy @outset.captured).union(@captured_since)
+}
+
+// What skipping a whole option skips. This takes in shots that aren't on the route, or a shortened
+// run would turn to those.
+pub fn Progress.open_with(self, required: [Shot], option: OptionId) -> List<Shot> {
+  claim every shot: Shot {
+    result.has(shot)
+      == (required.has(shot)
+        and shot.has(option)
+        and not @has_captured(shot)
+        and not @outset.skipped.has(shot))
+  }
+
+  required.filter(shot => shot.has(option) and not @has_captured(shot) and not @has_skipped(shot))
 }
 
 // What's left of the route that was planned from the outset.
@@ -76,8 +117,6 @@ pub fn Progress.skip(edit self, shots: [Shot], made: [Switch]) {
     }
   }
 
-  claim identical(@outset.setup, @setup)
-  claim every shot: Shot { @has_captured(shot) == (old self).has_captured(shot) }
   claim every shot: Shot {
     @outset.skipped.has(shot) == (shots.has(shot) or (old @outset).skipped.has(shot))
   }
@@ -90,12 +129,29 @@ pub fn Progress.skip(edit self, shots: [Shot], made: [Switch]) {
 
 // Ticks off shots that she took some other time, which tells nothing about her settings.
 pub fn Progress.mark_captured(edit self, shots: [Shot]) {
+  claim every shot: Shot {
+    @has_captured(shot) == (shots.has(shot) or (old self).has_captured(shot))
+  }
+
   @captured_since.extend(shots)
   @replan()
 }
 
 // Makes shots that were captured or skipped wanted again.
 pub fn Progress.put_back(edit self, shots: [Shot]) {
+  claim every shot: Shot {
+    @has_captured(shot) == (not shots.has(shot) and (old self).has_captured(shot))
+  }
+
+  claim every shot: Shot {
+    @outset.skipped.has(shot) == (not shots.has(shot) and (old @outset).skipped.has(shot))
+  }
+
+  claim every shot: Shot {
+    spec is_retaken = shots.has(shot) and (old self).has_captured(shot)
+    @outset.retakes.has(shot) == (is_retaken or (old @outset).retakes.has(shot))
+  }
+
   @replan()
   wanted = Set.of(shots)
   @outset.retakes.extend(shots.filter(shot => @outset.captured.has(shot)))
@@ -105,23 +161,37 @@ pub fn Progress.put_back(edit self, shots: [Shot]) {
 
 // She says what a setting is really on, or that she isn't sure.
 pub fn Progress.correct(edit self, setting: SettingId, option: OptionId?) {
+  claim every id: SettingId {
+    @setup.get(id) == if id == setting { option } else { (old @setup).get(id) }
+  }
+
   if option is some(id) { @setup[setting] = id } else { @setup.swap_remove(setting) }
   @replan()
 }
 
 pub fn Progress.forget_settings(edit self) {
+  claim @setup.is_empty()
+
   @setup.clear()
   @replan()
 }
 
 // Every shot is wanted again. She still has the same goal and the same settings.
 pub fn Progress.start_over(edit self) {
+  claim every shot: Shot { not @has_captured(shot) and not @has_skipped(shot) }
+  claim @outset.retakes.is_empty() and @seconds_spent == 0
+
   @outset = Outset { goal: @outset.goal, setup: @setup }
   @captured_since.clear()
   @seconds_spent = 0
 }
 
 pub fn Progress.choose_goal(edit self, goal: Goal) {
+  claim @outset.goal == goal and @seconds_spent == 0
+
+  // So the route that she gets is the one that the goal's card described.
+  claim @outset == (old self).outset_for(goal)
+
   @outset.goal = goal
   @seconds_spent = 0
   @replan()
@@ -139,6 +209,10 @@ pub fn Progress.doubt(edit self, undone: Setup) {
 
 // The kit has changed. A setting whose option has gone is no longer known.
 pub fn Progress.follow(edit self, kit: Kit) {
+  claim every id, option in old @setup {
+    @setup.has(id) == any setting in kit.settings { setting.id == id and setting.has(option) }
+  }
+
   @setup.retain(
     (id, option) => kit.settings.any(setting => setting.id == id and setting.has(option))
   )

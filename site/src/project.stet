@@ -4,6 +4,7 @@ import ./example { add, example_kit }
 import ./kit { Kit }
 import ./names { Naming }
 import ./progress { Progress }
+import ./shots { Shot, is_required }
 
 pub data Project is Json {
   kit: Kit,
@@ -24,15 +25,49 @@ pub fn blank_project() -> Project {
   Project { kit }
 }
 
+// The same shots are ticked, skipped and to be retaken, toward the same goal.
+spec fn has_same_marks(a: Progress, b: Progress) -> Bool {
+  a.outset.goal == b.outset.goal and every shot: Shot {
+    a.has_captured(shot) == b.has_captured(shot)
+      and a.outset.skipped.has(shot) == b.outset.skipped.has(shot)
+      and a.outset.retakes.has(shot) == b.outset.retakes.has(shot)
+  }
+}
+
 // A project from a file may be days old, or from another computer, so its settings aren't trusted.
 pub fn Project.reopened(self) -> Project {
+  claim result.progress.setup.is_empty() and has_same_marks(result.progress, @progress)
+  claim every shot: Shot { is_required(result.kit, shot) == is_required(@kit, shot) }
+  claim result.naming == @naming
+
   var project = Project { ..self, is_example: false }
   project.kit.mend()
   project.progress.forget_settings()
   project
 }
 
+// What Undo makes of this earlier version, when `current` is the one that she has.
+pub fn Project.restored(self, current: Project) -> Project {
+  claim result.kit == @kit and result.naming == @naming
+  claim has_same_marks(result.progress, @progress)
+
+  // Her device hasn't gone back, so nothing is believed of it that wasn't a moment ago.
+  claim every id, option in result.progress.setup { current.progress.setup.get(id) == option }
+
+  var project = copy self
+  project.progress.doubt(current.progress.setup)
+  project
+}
+
 pub fn Project.edit_kit(edit self, make_change: fn(edit Kit)) {
+  claim has_same_marks(@progress, old @progress) and @naming == old @naming
+  claim every id, option in @progress.setup { (old @progress).setup.get(id) == option }
+  claim every setting in @kit.settings {
+    if (old @progress).setup.get(setting.id) is some(option) and setting.has(option) {
+      @progress.setup.get(setting.id) == option
+    }
+  }
+
   before = copy @kit
   make_change(edit @kit)
   if @kit == before { return }

@@ -58,10 +58,8 @@ fn change(make_change: pure fn(edit Project)) {
 }
 
 pub fn take_back() {
-  var restored = copy @saved.value
-  if not @history.undo(edit restored) { return }
-  restored.progress.doubt(@progress.setup)
-  @saved.set(restored)
+  var earlier = copy @saved.value
+  if @history.undo(edit earlier) { @saved.set(earlier.restored(@project)) }
 }
 
 pub fn open(opened: Project) { change(it => it = copy opened) }

@@ -13,7 +13,11 @@ pub view SkipDialog(shot: Shot) {
   var scope: OptionId? = none
 
   live needed = switches(session.kit, session.progress.setup, shot)
-  live skipped = if @scope is some(id) { open_shots_with(id) } else { [shot] }
+  live skipped = if @scope is some(id) {
+    session.progress.open_with(session.required, id)
+  } else {
+    [shot]
+  }
 
   fn skip() {
     shooting.skip(@skipped, @needed.filter(switch => @made.has(switch.setting)))
@@ -61,13 +65,4 @@ pub view SkipDialog(shot: Shot) {
       </footer>
     </form>
   </dialog.Dialog>
-}
-
-// This takes in shots that aren't on the route, or a shortened run would turn to those.
-fn open_shots_with(id: OptionId) -> List<Shot> {
-  session.required.filter(shot => {
-    shot.has(id)
-      and not session.progress.has_captured(shot)
-      and not session.progress.has_skipped(shot)
-  })
 }
