@@ -1,0 +1,52 @@
+// A plain model of a kit and its ticks, written from the README. It knows nothing of ids or routes.
+
+// An option keeps its number when its label is corrected.
+pub data Choice { setting: Text, number: Int }
+pub type Picture = List<Choice>
+
+// Each rule is the boxes that she ticked.
+pub data Model {
+  rows: List<List<Choice>> = [],
+  rules: List<Set<Choice>> = [],
+  taken: Set<Picture> = Set(),
+  skipped: Set<Picture> = Set(),
+}
+
+pub fn Model.needed(self) -> List<Picture> {
+  var pictures: List<Picture> = [[]]
+  for row in @rows {
+    pictures = pictures.flat_map(stem => row.map(choice => stem + [copy choice]))
+  }
+
+  pictures.filter(picture => not @rules.any(boxes => forbids(boxes, picture)))
+}
+
+fn forbids(boxes: Set<Choice>, picture: Picture) -> Bool {
+  picture.all(choice => boxes.has(choice) or not boxes.any(box => box.setting == choice.setting))
+}
+
+pub fn Model.owed(self) -> List<Picture> {
+  @needed().filter(picture => not @taken.has(picture) and not @skipped.has(picture))
+}
+
+pub fn Model.put_back(edit self, picture: Picture) {
+  @taken.swap_remove(picture)
+  @skipped.swap_remove(picture)
+}
+
+// The option's ticks go for good, and so does a rule that names nothing else of its setting.
+pub fn Model.remove(edit self, gone: Choice) {
+  for edit row in @rows { row.retain(choice => choice != gone) }
+  @rows.retain(row => not row.is_empty())
+  @taken.retain(picture => not picture.has(gone))
+  @skipped.retain(picture => not picture.has(gone))
+  @rules.retain(boxes => not boxes.has(gone) or boxes.count(it => it.setting == gone.setting) > 1)
+  for edit boxes in @rules { boxes.swap_remove(gone) }
+}
+
+// What each setting is really on. It only changes when she changes it, and Undo can't reach it.
+pub type Device = Map<Text, Int>
+
+pub fn is_showing(device: Device, picture: Picture) -> Bool {
+  picture.all(choice => device.get(choice.setting) == choice.number)
+}
