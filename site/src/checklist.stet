@@ -24,6 +24,7 @@ pub fn Checklist.new(kit: Kit) -> Checklist {
 // Those of the shots that the kit needs. Her progress may have others, from before a change to it.
 pub fn Checklist.among(self, shots: Set<Shot>) -> List<Shot> {
   claim every shot: Shot { result.has(shot) == (shots.has(shot) and @shots.has(shot)) }
+  claim result.all_distinct(shot => shot)
 
   required = Set.of(@shots)
   shots.keys().filter(shot => required.has(shot))
@@ -34,6 +35,8 @@ pub fn Checklist.uncovered(self, shots: [Shot]) -> List<Pair> {
   claim every pair: Pair {
     result.has(pair) == (any_shows(@shots, pair) and not any_shows(shots, pair))
   }
+
+  claim result.all_distinct(pair => pair)
 
   left_out(@pairs, shots)
 }

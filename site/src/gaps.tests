@@ -21,7 +21,7 @@ test "the gaps name each uncovered pair once" (sample: Sample, picks: List<Pick>
 
   for gap in gaps(checklist.kit, checklist.uncovered(taken)) {
     for partners in gap.partners {
-      for label in partners.labels { named.push((gap.option.id, partners.setting, label)) }
+      for it in partners.options { named.push((gap.option.id, partners.setting, it.label)) }
     }
   }
 

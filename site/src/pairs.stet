@@ -38,6 +38,8 @@ pub fn left_out(pairs: Set<Pair>, shots: [Shot]) -> List<Pair> {
     result.has(pair) == (pairs.has(pair) and not any_shows(shots, pair))
   }
 
+  claim result.all_distinct(pair => pair)
+
   shown = pairs_in(shots)
   pairs.keys().filter(pair => not shown.has(pair))
 }

@@ -8,6 +8,7 @@ import ./losses { losses }
 import ./names { Namer, Naming }
 import ./plan { Goal, plan }
 import ./project { Project, example_project }
+import ./run { Run }
 import ./shots { Obstacle, Shot }
 import ./switches { Switch }
 import ./timing { Timing }
@@ -35,19 +36,18 @@ pub live namer = Namer(@kit, @naming)
 pub live timing = Timing(@kit, @progress.setup)
 
 live route = if @readiness is :ready(checklist) { plan(checklist, @outset) } else { [] }
-pub live queue = @progress.queue(@route)
 
-pub live captured = if @readiness is :ready(checklist) {
-  checklist.among(@progress.captured())
+live standing = if @readiness is :ready(checklist) {
+  Run(checklist, @progress, @route)
 } else {
-  []
+  Run.empty()
 }
 
 pub live required = if @readiness is :ready(checklist) { checklist.shots } else { [] }
-pub live skipped = @required.filter(shot => @progress.has_skipped(shot))
-
-// What's captured and then what's to come. A capture leaves this as it was.
-pub live run = @captured + @queue
+pub live queue = @standing.queue
+pub live captured = @standing.captured
+pub live skipped = @standing.skipped
+pub live run = @standing.shots()
 pub live uncovered = if @readiness is :ready(checklist) { checklist.uncovered(@run) } else { [] }
 
 // Makes a change as one step that Undo can take back.

@@ -11,7 +11,7 @@ pub view GapList(pairs: List<Pair>) {
         <Tag setting={gap.setting} labels={[gap.option.label]}/>
         <span class="muted">" with "</span>
         for partners in gap.partners {
-          <Tag setting={partners.setting} labels={partners.labels}/>" "
+          <Tag setting={partners.setting} labels={partners.options.map(option => option.label)}/>" "
         }
       </li>
     }
