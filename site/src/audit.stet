@@ -10,23 +10,63 @@ pub type Guess = unknown | impossible | misnamed(name: Text) | second_copy(name:
 
 pub data Stray { key name: Text, guess: Guess }
 
-// `missing` has those of the wanted shots that have no file.
+// `found` is in the listing's order. `missing` has those of the wanted shots that have no file.
 pub data Audit { found: List<Shot>, missing: List<Shot>, strays: List<Stray> }
+
+// A listing's names are in this form, however the disk stored their accents.
+pub fn listed_name(namer: Namer, shot: Shot) -> Text { unicode.nfc(namer.name(shot)) }
 
 // A name has to be exactly right, since a web server would mind even its case.
 pub fn audit(namer: Namer, required: [Shot], wanted: [Shot], files: [Text]) -> Audit {
-  by_name = Map.of(required, shot => (unicode.nfc(namer.name(shot)), shot))
-  listed = Set.of(files)
-  found = listed.filter_map(name => by_name.get(name))
-  (present, possible) = (Set.of(found), Set.of(required))
-  strays = listed.keys().filter(name => not by_name.has(name)).map(name => {
-    shot = resembled_shot(namer, name) else return Stray { name, guess: :unknown }
-    if not possible.has(shot) { return Stray { name, guess: :impossible } }
-    right = namer.name(shot)
-    Stray { name, guess: if present.has(shot) { :second_copy(right) } else { :misnamed(right) } }
-  })
+  claim every shot in result.found { required.has(shot) }
+  claim every shot in result.missing { wanted.has(shot) }
+  claim every shot in required {
+    spec has_file = files.has(listed_name(namer, shot))
+    result.found.has(shot) == has_file
+      and result.missing.has(shot) == (wanted.has(shot) and not has_file)
+  }
 
-  Audit { missing: wanted.filter(shot => not present.has(shot)), found, strays }
+  // Every other file is called unexpected.
+  claim every name: Text {
+    (any stray in result.strays { stray.name == name })
+      == (files.has(name) and every shot in required { listed_name(namer, shot) != name })
+  }
+
+  // So the counts that she reads are right too.
+  claim result.found.all_distinct(shot => shot)
+  claim if wanted.all_distinct(shot => shot) { result.missing.all_distinct(shot => shot) }
+
+  listed = Set.of(files)
+  var expected = Set<Text>(), places = Map<Shot, Int>()
+  for at, shot in required {
+    invariant every done in required[..at] {
+      places.has(done) == files.has(listed_name(namer, done))
+        and expected.has(listed_name(namer, done))
+    }
+
+    invariant every done, _ in places { required[..at].has(done) }
+    invariant every known in expected {
+      any done in required[..at] { listed_name(namer, done) == known }
+    }
+
+    name = listed_name(namer, shot)
+    if listed.position(name) is some(place) { places[shot] = place }
+    expected.add(name)
+  }
+
+  possible = Set.of(required)
+  strays = listed.keys().filter(name => not expected.has(name))
+  Audit {
+    found: places.keys().sorted_by(shot => places[shot]),
+    missing: wanted.filter(shot => not places.has(shot)),
+    strays: strays.map(name => Stray { name, guess: guess(namer, name, possible, places) }),
+  }
+}
+
+fn guess(namer: Namer, name: Str, possible: Set<Shot>, found: Map<Shot, Int>) -> Guess {
+  shot = resembled_shot(namer, name) else return :unknown
+  if not possible.has(shot) { return :impossible }
+  if found.has(shot) { :second_copy(namer.name(shot)) } else { :misnamed(namer.name(shot)) }
 }
 
 fn resembled_shot(namer: Namer, name: Str) -> Shot? {

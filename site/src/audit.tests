@@ -37,6 +37,16 @@ test "exactly the deleted files are missing" (sample: Sample, prefix: Text, dele
     == Audit { found: kept, missing: shots.filter(shot => gone.has(shot)), strays: [] }
 }
 
+test "the shots that are found keep the listing's order, and a repeated name counts once" {
+  var kit = Kit()
+  add(edit kit, "Screen", 1, ["Home", "Cart", "Help"])
+  shots = required_shots(kit)
+  files: List<Text> = ["help.png", "home.png", "help.png", "logo.png", "logo.png"]
+  checked = audit(Namer(kit, Naming {}), shots, shots[..2], files)
+  expect checked.found == [shots[2], shots[0]] and checked.missing == [shots[1]]
+  expect checked.strays == [Stray { name: "logo.png", guess: :unknown }]
+}
+
 test "a name is found however the disk spells its letters" (label: Text) {
   var kit = Kit()
   add(edit kit, "Language", 1, [label, "한국어", "ガイド", "हिन्दी", "العربية"])

@@ -7,7 +7,7 @@ pub data Partners { key setting: SettingId, options: List<Option> }
 pub data Gap { setting: SettingId, option: Option, partners: List<Partners> }
 
 // Some line has the pair's first option at its head, and its second after that.
-pub spec fn names(lines: [Gap], pair: Pair) -> Bool {
+pub spec fn is_named(lines: [Gap], pair: Pair) -> Bool {
   any gap in lines {
     gap.option.id == pair.first and lists(gap.partners, pair.second)
   }
@@ -39,7 +39,7 @@ spec fn are_hers(settings: [Setting], groups: [Partners]) -> Bool {
 
 pub fn gaps(kit: Kit, uncovered: [Pair]) -> List<Gap> {
   claim every pair: Pair {
-    names(result, pair) == (uncovered.has(pair) and is_pair_of(kit.settings, pair))
+    is_named(result, pair) == (uncovered.has(pair) and is_pair_of(kit.settings, pair))
   }
 
   claim every gap in result {
@@ -50,7 +50,7 @@ pub fn gaps(kit: Kit, uncovered: [Pair]) -> List<Gap> {
   var found = List<Gap>()
   for at, setting in kit.settings {
     invariant every pair: Pair {
-      names(found, pair)
+      is_named(found, pair)
         == (pairs.has(pair) and any done in 0..at {
           kit.settings[done].has(pair.first) and has_option(kit.settings[done + 1..], pair.second)
         })
@@ -64,7 +64,7 @@ pub fn gaps(kit: Kit, uncovered: [Pair]) -> List<Gap> {
 
 fn gaps_of(setting: Setting, later: [Setting], pairs: Set<Pair>) -> List<Gap> {
   claim every pair: Pair {
-    names(result, pair)
+    is_named(result, pair)
       == (pairs.has(pair) and setting.has(pair.first) and has_option(later, pair.second))
   }
 

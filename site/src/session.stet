@@ -37,7 +37,7 @@ pub live timing = Timing(@kit, @progress.setup)
 
 live route = if @readiness is :ready(checklist) { plan(checklist, @outset) } else { [] }
 
-live standing = if @readiness is :ready(checklist) {
+pub live standing = if @readiness is :ready(checklist) {
   Run(checklist, @progress, @route)
 } else {
   Run.empty()

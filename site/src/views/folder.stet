@@ -13,14 +13,7 @@ var listing = ""
 
 pub view FolderScreen(checklist: Checklist) {
   live files = file_names(@listing)
-
-  // A shortened run makes up for a skipped shot with others, and a full run can't.
-  live wanted = if session.outset.goal == :everything {
-    session.run + session.skipped
-  } else {
-    session.run
-  }
-
+  live wanted = session.standing.wanted(session.outset.goal)
   live checked = audit(session.namer, session.required, @wanted, @files)
 
   <div class="folder">
