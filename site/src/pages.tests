@@ -44,3 +44,36 @@ pub fn enter(tab: BrowserTab, field: Str, text: Str) {
   tab.type(field, text)
   tab.press("enter")
 }
+
+// The pairs of words that these file names have, leaving out the kit's name.
+pub fn word_pairs(names: List<Text>) -> Set<Text> {
+  var pairs = Set<Text>()
+  for name in names {
+    words = name.replace(".png", "").split('_').list()
+    for later in 2..words.size {
+      for earlier in 1..later { pairs.add("{words[earlier]}+{words[later]}") }
+    }
+  }
+
+  pairs
+}
+
+// The pairs that the page calls uncovered, in the same form.
+pub fn named_pairs(tab: BrowserTab) -> List<Text> {
+  var pairs = List<Text>()
+  for row in 1..=gap_lines(tab).size {
+    tags = tab.texts(css(".gaps li:nth-child({row}) .tag")).map(tag => {
+      Text(tag.cut(':').1 else "").lower_ascii().trim().replace("sign in", "sign-in")
+    })
+
+    for second in tags[1..].join(", ").split_text(", ") { pairs.push("{tags[0]}+{second}") }
+  }
+
+  pairs
+}
+
+pub fn finish_run(tab: BrowserTab) -> List<Text> {
+  var names = List<Text>()
+  while not tab.is_visible("That's a wrap") { names.append(capture_shots(tab, 1)) }
+  names
+}

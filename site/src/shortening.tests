@@ -1,41 +1,10 @@
-import test_tabs { BrowserTab, css, open_tab }
+import test_tabs { css, open_tab }
 import ./app
-import ./pages { capture_shots, enter, file_name, gap_lines, open_project }
+import ./pages {
+  capture_shots, enter, file_name, finish_run, gap_lines, named_pairs, open_project, word_pairs,
+}
 
 with test_tabs
-
-// The pairs of words that these file names have, leaving out the kit's name.
-fn word_pairs(names: List<Text>) -> Set<Text> {
-  var pairs = Set<Text>()
-  for name in names {
-    words = name.replace(".png", "").split('_').list()
-    for later in 2..words.size {
-      for earlier in 1..later { pairs.add("{words[earlier]}+{words[later]}") }
-    }
-  }
-
-  pairs
-}
-
-// The pairs that the page calls uncovered, in the same form.
-fn named_pairs(tab: BrowserTab) -> List<Text> {
-  var pairs = List<Text>()
-  for row in 1..=gap_lines(tab).size {
-    tags = tab.texts(css(".gaps li:nth-child({row}) .tag")).map(tag => {
-      Text(tag.cut(':').1 else "").lower_ascii().trim().replace("sign in", "sign-in")
-    })
-
-    for second in tags[1..].join(", ").split_text(", ") { pairs.push("{tags[0]}+{second}") }
-  }
-
-  pairs
-}
-
-fn finish_run(tab: BrowserTab) -> List<Text> {
-  var names = List<Text>()
-  while not tab.is_visible("That's a wrap") { names.append(capture_shots(tab, 1)) }
-  names
-}
 
 test "each goal says what it would take, and the saving is against the listed order" {
   tab = open_project()
