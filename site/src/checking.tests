@@ -1,6 +1,6 @@
 import test_tabs { BrowserTab, css }
 import ./app
-import ./pages { capture_shots, file_name, gap_lines, instructions, open_project }
+import ./pages { capture_shots, file_name, finish_run, gap_lines, instructions, open_project }
 
 with test_tabs
 
@@ -72,6 +72,31 @@ test "a pair run only needs its own files, and the pairs that the folder lacks a
   expect tab.is_visible("Nothing is missing") and gap_lines(tab).is_empty()
   check(tab, names.filter(name => not name.starts_with("shop_help_dark")))
   expect gap_lines(tab) == ["Screen: Help with Theme: Dark"]
+}
+
+test "a pair run makes up for a skipped shot, so its file isn't missing" {
+  set_time_limit(120s)
+  tab = open_project()
+  tab.click("Plan")
+  tab.click("Every pair")
+  tab.click("Capture")
+  tab.click("Skip")
+  tab.click("Skip 1 shot")
+  check(tab, finish_run(tab))
+  expect tab.is_visible("Nothing is missing")
+}
+
+test "taking lost files again leaves a skipped shot skipped" {
+  set_time_limit(120s)
+  tab = open_project()
+  tab.click("Skip")
+  tab.click("Skip 1 shot")
+  names = capture_shots(tab, 9)
+  check(tab, names[1..].list())
+  expect tab.is_visible("2 missing")
+  tab.click("Take them again")
+  tab.click("Capture")
+  expect finish_run(tab) == names[..1] and tab.is_visible("Bring back 1 skipped")
 }
 
 test "dropped files are checked by name, and text with no names isn't taken for an empty folder" {

@@ -152,6 +152,22 @@ test "a rule can be changed, left as it was, or removed" {
   expect summary(tab) == "12 combinations − 0 impossible = 12 shots"
 }
 
+test "each rule's buttons are for that rule, and its dialog has all of its boxes ticked" {
+  var project = small_project()
+  project.kit.put_rule(ids_of(project.kit, ["Home", "Cart", "Dark"]))
+  tab = open_project(project)
+  tab.click("Set up")
+  tab.click("Change rule 2")
+  tick(tab, ["English"])
+  tab.click("Save the rule")
+  first = "Never when Screen is Help and Language is Arabic."
+  expect tab.texts(css(".rules .sentence span"))
+    == [first, "Never when Screen is Home or Cart and Theme is Dark and Language is English."]
+  expect summary(tab) == "12 combinations − 4 impossible = 8 shots"
+  tab.click("Remove rule 2")
+  expect tab.texts(css(".rules .sentence span")) == [first]
+}
+
 test "the kit's name, the format and the order of the parts make the file name" {
   tab = open_project()
   tab.click("Captured")
