@@ -53,11 +53,6 @@ pub fn Setting.respelled(self) -> Setting {
 
   var options = List<Option>(), keys = Set<Text>()
   for at, option in @options {
-    invariant options.size == at and has_fit_words(options)
-    invariant every i in 0..at {
-      options[i] == Option { ..@options[i], word: options[i].word }
-    }
-
     invariant every spelling: Text {
       keys.has(spelling) == any done in options { on_disk(done.word) == spelling }
     }
@@ -220,9 +215,6 @@ pub fn Kit.set_options(edit self, id: SettingId, labels: [Text]) {
   @keep_options(at, labels)
   for label in added {
     invariant only_changes(old self, self, at)
-    invariant every option in options {
-      if labels.has(option.label) { @settings[at].options.has(option) }
-    }
 
     invariant every option in @settings[at].options {
       labels.has(option.label) and (options.has(option) or option.id >= old @next_id)

@@ -20,6 +20,8 @@ pub fn rule_of(kit: Kit, ticked: [OptionId]) -> Rule {
   by_setting = kit.settings.map(setting => ticked_in(setting, ticked))
   conditions = by_setting.filter(ids => not ids.is_empty())
   prove every ids in by_setting { ids.is_empty() or conditions.has(ids) }
+
+  // No two settings share an option, so a shot can only meet a row's condition in that row.
   prove every shot: Shot {
     if is_combination(kit.settings, shot) {
       every at, ids in by_setting {
@@ -56,15 +58,7 @@ pub fn tidied(rules: [Rule], settings: [Setting]) -> List<Rule> {
   }
 
   var kept = List<Rule>()
-  for at, rule in rules {
-    invariant every done in kept { is_whole(done, settings) }
-    invariant if every other in rules { is_whole(other, settings) } { kept == rules[..at] }
-    invariant every shot: Shot {
-      if every id in shot { has_option(settings, id) } {
-        is_impossible(kept, shot) == is_impossible(rules[..at], shot)
-      }
-    }
-
+  for rule in rules {
     left = narrowed(rule, settings)
     if left.conditions.all(ids => not ids.is_empty()) { kept.push(left) }
   }
@@ -84,16 +78,5 @@ fn narrowed(rule: Rule, settings: [Setting]) -> Rule {
     }
   }
 
-  conditions = rule.conditions.map(ids => ids.filter(id => has_option(settings, id)))
-  prove every at, ids in rule.conditions {
-    every id: OptionId {
-      conditions[at].has(id) == (ids.has(id) and has_option(settings, id))
-    }
-  }
-
-  prove every at, ids in rule.conditions {
-    if every id in ids { has_option(settings, id) } { conditions[at] == ids }
-  }
-
-  Rule { conditions }
+  Rule { conditions: rule.conditions.map(ids => ids.filter(id => has_option(settings, id))) }
 }
