@@ -11,24 +11,33 @@ A first visit opens an example. The Kit menu starts your own, and saves or opens
 
 ## The rules that it keeps
 
-"Proved" means that Stet's prover has checked it for every input on which the code returns. No proof covers what's drawn, or which values a button passes on. Page tests read those back.
+"Proved" means that Stet's prover has checked it for every input on which the code returns. The proofs stop at the page. None covers what's drawn, which values a button passes on, how session.stet joins the proved functions together, or saving. Page tests read those back.
 
 | Rule | Proved | Only tested |
 |-|-|-|
-| Every required combination appears exactly once | On a full run, each possible combination is captured, skipped or waiting. No run has a shot waiting twice, or waiting once it's captured. | That editing the kit keeps your rules and ticks |
-| An impossible one never appears | No run, full or shortened, has a shot that one of your rules applies to. | Turning the boxes that you tick into a rule |
-| Each has its own file name | Two different shots of a kit never get the same name. | That names have no spaces or characters that a disk refuses, and still differ on one that ignores case |
-| After a skip, the instructions start from the settings that you have | A skip changes only the settings that you said you'd switched. The instructions go from the recorded settings to the shot, with none missing and none needless. | That following them on a simulated device always sets up the shot |
-| A shortened run names any valid pair that it leaves uncovered | The uncovered pairs are exactly those that some possible shot has, and no shot of the run has. A run of every pair only loses one if you've skipped every shot that has it. | Grouping those pairs for display, that the run is short, and that it fits a time limit |
+| Every required combination appears exactly once | On a full run, each possible combination is captured, skipped or waiting. No run has a shot twice, whether captured or waiting. | The table and the download that list them |
+| An impossible one never appears | No run, full or shortened, has a shot that one of your rules applies to. Saving a rule rules out just the shots that have a ticked option in each row that has a tick, and leaves your other rules in force. | The dialog's boxes, and the sentence and count that describe a rule |
+| Editing the kit keeps your rules and ticks | Unless you edit a rule, a shot whose options are all still there is as possible as it was. The rules stay as they are unless one has lost an option, and every such loss is detected. No edit ticks, unticks or skips a shot. An option that stays or is corrected keeps its id, and a new one never gets an id that the kit has used. | That the notice of a loss is shown, and its counts. That an option or a setting that you type is added |
+| Each has its own file name | Two different shots of a kit never get the same name, and one of their words differs even when case and the way that accents are stored are ignored. No name has a capital from A to Z, an ASCII space or control character, or any of `/ \ : * ? " < > \|`. That holds for a kit from any file. | That whole names differ on a disk that ignores case in other alphabets. The warning about a name that's too long |
+| After a skip, the instructions start from the settings that you have | A skip changes only the settings that you said you'd switched. The instructions go from the recorded settings to the shot, with none missing and none needless. Only a capture, a skip or your correction puts a setting on an option, so Undo, an edit or opening a file can at most make one unknown. | That following them on a simulated device always sets up the shot, whatever came before. Which version Undo goes back to |
+| Each step leaves the rest alone | Retaking, bringing back and ticking off change just the shots that they're given, and no setting. Correcting a setting changes no other, and neither that nor choosing a goal changes a tick or a skip. After each of these, the next route is planned with the recorded settings. | Which shots the buttons give them |
+| A shortened run names any valid pair that it leaves uncovered | The list names a pair, by its own options, exactly when some possible shot has it and none that you've captured or will be asked for does. A run of every pair only loses one if you've skipped every shot that has it. | That no pair is listed twice, the grid, that the run is short, and that it fits a time limit |
+| The folder check finds the gaps | A shot is reported missing exactly when it's wanted and its name isn't among the files. A full run wants every possible shot, and a shortened one those that are captured or to come. A file is unexpected exactly when it's no possible shot's. | Finding the names in a pasted listing, and guessing what an unexpected file was meant to be |
 
-The order is a search, and its quality is only tested. On a full run, the slowest setting is put on each of its options just once. On a fresh run with no impossible combinations, no order is quicker. In other cases the route is good, but may not be the best. Reading a listing and comparing it with the kit is only tested too.
+One rule is checked at run time. Each word that's made from a label or from the kit's name is checked to be only letters, digits and hyphens, and the page stops that step with an error if it isn't. A test puts every Unicode character through that.
+
+The order is a search, and its quality is only tested. On a full run, the slowest setting is put on each of its options just once. On a fresh run with no impossible combinations, no order is quicker. In other cases the route is good, but may not be the best.
+
+Two tests run whole sessions on a simulated device, with Undo, edits of the kit and skips of a whole option. project.tests compares each step with a plain model, and following.tests goes by the page's own words.
 
 ## Worth knowing
 
 - The page can't see your device. "Your settings now" shows what it believes, and you can correct that. After Undo, or after opening a file, it gives the doubtful settings in full.
 - Times come from your own estimates, and so does a time limit. No clock runs.
 - A shot that you ask to retake stays in a shortened run, even past its time limit.
-- Correcting an option keeps its ticks and rules, and changes its file names. Adding or removing a setting makes every shot a new one. A rule is removed when it loses all the options that it names of some setting.
+- Correcting an option keeps its ticks and rules, and changes its file names. Adding or removing a setting makes every shot a new one. Removing a setting that you've just added brings the earlier ticks back.
+- Removing an option takes it out of your rules, and a rule goes when it loses all that it names of some setting. A notice says so. If you type the option again, it's a new one with no rules or ticks, so use Undo to get those back.
+- If a saved file has a word that a disk would refuse, or take for another of that setting, it's spelled afresh from its label.
 - A file only counts if its name is exactly right, including its case. The folder that it's in is ignored.
 - A kit may have up to 20,000 combinations before its rules apply. At that size, planning takes about a second.
 
@@ -45,9 +54,10 @@ The code is in site/src.
 
 | Files | What they hold |
 |-|-|
-| kit, shots, checklist, words, names | A kit, the shots that it needs, and their file names |
+| kit, ruling, losses | A kit, its rules, and what an edit does to them |
+| shots, checklist, words, names | The shots that a kit needs, and their file names |
 | switches, timing, ordering, pairs, covering, plan | Routes. The searches in ordering and covering only propose, and proved code decides |
-| progress, project | What's saved |
+| progress, project, run | What's saved, and the run that follows from it |
 | listing, audit | The folder check |
 | gaps, ribbon, shot_list, wording | What the views show, as plain values |
 | session, shooting, screens, commands | The page's state |
