@@ -54,10 +54,15 @@ pub fn audit(namer: Namer, required: [Shot], wanted: [Shot], files: [Text]) -> A
     expected.add(name)
   }
 
+  found = places.keys().sorted_by(shot => places[shot])
+
+  // Sorting loses none. The proof is slow without this step.
+  prove every shot: Shot { found.has(shot) == places.has(shot) }
+
   possible = Set.of(required)
   strays = listed.keys().filter(name => not expected.has(name))
   Audit {
-    found: places.keys().sorted_by(shot => places[shot]),
+    found,
     missing: wanted.filter(shot => not places.has(shot)),
     strays: strays.map(name => Stray { name, guess: guess(namer, name, possible, places) }),
   }
