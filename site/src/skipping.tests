@@ -55,3 +55,16 @@ test "skipping an option names the pairs that are lost, until its shots are brou
   expect tab.is_visible("Shot 7 of 10") and gap_lines(tab).is_empty()
   expect instructions(tab) == ["Switch Language from English to Arabic"]
 }
+
+test "a switch that she makes and then abandons is given again" {
+  tab = open_project()
+  _ = capture_shots(tab, 5)
+  tab.click("Skip")
+  tab.click("Skip 1 shot")
+  expect instructions(tab).has("Switch Language from English to Arabic")
+
+  // She switches to Arabic, and then thinks better of the skip.
+  tab.click(each("Undo", "Bring back 1 skipped"))
+  expect file_name(tab) == "shop_cart_dark_english.png"
+  expect instructions(tab).has("Set Language to English")
+}
