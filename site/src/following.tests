@@ -16,7 +16,10 @@ const settings: List<(Text, List<Text>)> = [
 
 type Device = Map<Text, Text>
 
-// A skip's `made` has a bit for each instruction.
+// The ways to get another shot that ask her nothing, and are there beside the instructions.
+type Way = undo | bring_back | untick
+
+// `made` has a bit for each instruction.
 type Step =
   | capture
   | skip(made: Pick)
@@ -27,6 +30,7 @@ type Step =
   | choose(Pick)
   | add_or_remove(setting: Pick, option: Pick)
   | undo
+  | abandon(made: Pick, way: Way)
 
 // A session takes seconds, so these are a few fixed ones. project.tests has many more, with no
 // page.
@@ -37,7 +41,7 @@ test "after any steps, the instructions suit her device and the gaps are her run
     (a, b) = (dice.below(16), dice.below(16))
     steps: List<Step> = [
       :capture, :capture, :skip(a), :skip_option(a, b), :bring_back, :retake, :correct(a, b),
-      :choose(a), :add_or_remove(a, b), :undo, :undo,
+      :choose(a), :add_or_remove(a, b), :undo, :undo, :abandon(a, Way.all[b % Way.all.size]),
     ]
     steps[dice.below(steps.size)]
   }))
@@ -57,6 +61,12 @@ test "each step can follow a skip, and be undone" {
     Step.add_or_remove(0, 1),
   )
   follow([Step.capture, :skip_option(1, 0), step, :capture, :undo, :undo, :skip(1), step])
+}
+
+test "she can make the switches and then abandon the shot, whatever brought it up" {
+  set_time_limit(240s)
+  step = each(Step.capture, Step.skip(0), Step.skip_option(1, 0), Step.choose(1), Step.undo)
+  follow([Step.capture, :skip(0), :capture, step, :abandon(15, each(Way.all))])
 }
 
 fn follow(steps: [Step]) {
@@ -143,10 +153,26 @@ fn perform(tab: BrowserTab, edit device: Device, step: Step) {
       }
     }
     :undo if not tab.is_disabled("Undo") => tab.click("Undo")
+    :abandon(made, way) => abandon(tab, edit device, made, way)
     else => {}
   }
 
   tab.click("Capture")
+}
+
+fn abandon(tab: BrowserTab, edit device: Device, made: Int, way: Way) {
+  buttons: List<Text> = match way {
+    :undo => if tab.is_disabled("Undo") { [] } else { ["Undo"] }
+    :bring_back => tab.texts(css(".viewfinder .ghost"))
+    :untick => ["Kit", "Untick every shot", "Untick them"]
+  }
+
+  if buttons.is_empty() { return }
+  for at, (setting, option) in told(tab, device) {
+    if (made >> at) % 2 == 1 { device[setting] = option }
+  }
+
+  for label in buttons { tab.click(label) }
 }
 
 fn skip(tab: BrowserTab, edit device: Device, made: Int, whole: Int?) {
