@@ -1,10 +1,11 @@
 // Everything that's saved.
 import json { Json }
 import ./example { add, example_kit }
-import ./kit { Kit }
+import ./kit { Kit, SettingId }
 import ./names { Naming }
 import ./progress { Progress }
 import ./shots { Shot, is_required }
+import ./switches { Switch }
 
 pub data Project is Json {
   kit: Kit,
@@ -57,6 +58,21 @@ pub fn Project.restored(self, current: Project) -> Project {
   var project = copy self
   project.progress.doubt(current.progress.setup)
   project
+}
+
+// She has left a shot without being asked which of its switches she'd made, so any of them may be
+// made. The route is left as it is, since she most likely hadn't begun.
+pub fn Project.abandon(edit self, told: [Switch]) {
+  claim every id: SettingId {
+    spec was_told = told.any(switch => switch.setting == id)
+    @progress.setup.get(id) == if was_told { none } else { (old @progress).setup.get(id) }
+  }
+
+  claim has_same_marks(@progress, old @progress) and @kit == old @kit and @naming == old @naming
+
+  var untouched = copy @progress.setup
+  untouched.retain((id, _) => told.all(switch => switch.setting != id))
+  @progress.doubt(untouched)
 }
 
 pub fn Project.edit_kit(edit self, make_change: fn(edit Kit)) {

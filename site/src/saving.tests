@@ -75,13 +75,13 @@ test "a file that isn't a kit changes nothing" {
   expect tab.is_visible("Shot 1 of 10")
 }
 
-test "unticking every shot keeps the settings that she has" {
+test "unticking every shot keeps her settings, apart from the one that she was told to switch" {
   tab = open_project()
   _ = capture_shots(tab, 4)
   choose(tab, "Untick every shot")
   tab.click("Untick them")
   expect tab.is_visible("Shot 1 of 10") and file_name(tab) == "shop_help_dark_english.png"
-  expect tab.is_visible("Nothing to switch. Take the shot.")
+  expect instructions(tab) == ["Set Screen to Help"]
 }
 
 test "she's told if what was saved can't be read" {

@@ -10,7 +10,7 @@ import ./plan { Goal, plan }
 import ./project { Project, example_project }
 import ./run { Run }
 import ./shots { Obstacle, Shot }
-import ./switches { Switch }
+import ./switches { Switch, switches }
 import ./timing { Timing }
 import ./wording
 
@@ -50,6 +50,13 @@ pub live skipped = @standing.skipped
 pub live run = @standing.shots()
 pub live uncovered = if @readiness is :ready(checklist) { checklist.uncovered(@run) } else { [] }
 
+// The switches that she's being told to make.
+pub live told = if @queue.first() is some(shot) {
+  switches(@kit, @progress.setup, shot)
+} else {
+  []
+}
+
 // Makes a change as one step that Undo can take back.
 fn change(make_change: pure fn(edit Project)) {
   before = copy @saved.value
@@ -57,14 +64,26 @@ fn change(make_change: pure fn(edit Project)) {
   if @saved.value != before { @history.record(before) }
 }
 
+// Makes a change that may bring up another shot while she's partway through her switches.
+fn interrupt(make_change: pure fn(edit Project)) {
+  begun = copy @told
+  change(it => {
+    make_change(edit it)
+    it.abandon(begun)
+  })
+}
+
 pub fn take_back() {
   var earlier = copy @saved.value
-  if @history.undo(edit earlier) { @saved.set(earlier.restored(@project)) }
+  if not @history.undo(edit earlier) { return }
+  var restored = earlier.restored(@project)
+  restored.abandon(@told)
+  @saved.set(restored)
 }
 
 pub fn open(opened: Project) { change(it => it = copy opened) }
 
-pub fn start_over() { change(it => it.progress.start_over()) }
+pub fn start_over() { interrupt(it => it.progress.start_over()) }
 
 // Every edit of the kit comes through here, so none can cost her a rule without a word.
 pub fn edit_kit(make_change: pure fn(edit Kit)) {
@@ -91,6 +110,11 @@ pub fn correct(setting: SettingId, option: OptionId?) {
 }
 
 pub fn skip(shots: List<Shot>, made: List<Switch>) { change(it => it.progress.skip(shots, made)) }
+
+pub fn bring_back() {
+  shots = copy @skipped
+  interrupt(it => it.progress.put_back(shots))
+}
 
 pub fn put_back(shots: List<Shot>) { change(it => it.progress.put_back(shots)) }
 

@@ -5,7 +5,7 @@ import ../screens
 import ../session
 import ../shooting
 import ../shots { Shot }
-import ../switches { Switch, switches }
+import ../switches { Switch }
 import ../wording
 import ./pair_grid { CoveragePanel }
 import ./route { RoutePanel }
@@ -74,7 +74,7 @@ view WrapButton(children: view(), on.press, ...button) {
 
 view BringBack() {
   if not session.skipped.is_empty() {
-    <button class="ghost" on.click={if event.click_count < 2 { session.put_back(session.skipped) }}>
+    <button class="ghost" on.click={if event.click_count < 2 { session.bring_back() }}>
       "Bring back {session.skipped.size.with_commas()} skipped"
     </button>
   }
@@ -82,16 +82,15 @@ view BringBack() {
 
 view NextShot(shot: Shot) {
   live total = session.run.size
-  live needed = switches(session.kit, session.progress.setup, shot)
 
   <header>
     <h2>"Shot {(session.captured.size + 1).with_commas()} of {@total.with_commas()}"</h2>
     <p class="time-left">"About {wording.duration(session.timing.total(session.queue))} left"</p>
   </header>
   <progress aria-label="Shots captured" value={session.captured.size} max={@total}></progress>
-  <div class="instructions" class.many={@needed.size > 2} aria-live="polite">
-    for switch in @needed key (switch.setting, switch.to) { <Instruction switch={switch}/> }
-    if @needed.is_empty() { <p class="no-switch">"Nothing to switch. Take the shot."</p> }
+  <div class="instructions" class.many={session.told.size > 2} aria-live="polite">
+    for switch in session.told key (switch.setting, switch.to) { <Instruction switch={switch}/> }
+    if session.told.is_empty() { <p class="no-switch">"Nothing to switch. Take the shot."</p> }
   </div>
   <FileName shot={shot}/>
   <footer>

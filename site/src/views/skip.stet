@@ -5,14 +5,12 @@ import ../kit { OptionId, SettingId }
 import ../session
 import ../shooting
 import ../shots { Shot }
-import ../switches { switches }
 import ../wording
 
 pub view SkipDialog(shot: Shot) {
   var made = Set<SettingId>()
   var scope: OptionId? = none
 
-  live needed = switches(session.kit, session.progress.setup, shot)
   live skipped = if @scope is some(id) {
     session.progress.open_with(session.required, id)
   } else {
@@ -20,16 +18,16 @@ pub view SkipDialog(shot: Shot) {
   }
 
   fn skip() {
-    shooting.skip(@skipped, @needed.filter(switch => @made.has(switch.setting)))
+    shooting.skip(@skipped, session.told.filter(switch => @made.has(switch.setting)))
   }
 
   <dialog.Dialog aria-label="Skip" on.close={shooting.stop_asking()}>
     <form on.submit={skip()}>
       <h2>"Skip for now"</h2>
-      if not @needed.is_empty() {
+      if not session.told.is_empty() {
         <fieldset>
           <legend>"Tick any switch that you've already made"</legend>
-          for switch in @needed {
+          for switch in session.told {
             <label>
               <input
                 type="checkbox"
