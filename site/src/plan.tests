@@ -1,6 +1,7 @@
 import ./example { add, example_kit, ids_of }
 import ./kit { Kit }
-import ./samples { Pick, Sample }
+import ./samples { Pick, Sample, numbered }
+import ./switches { setup_for }
 
 test "two rules can make a pair impossible between them, and it isn't called uncovered" {
   var kit = Kit()
@@ -56,4 +57,17 @@ test "a kit with one setting has no pairs, so a pair run takes every option" {
   add(edit kit, "Screen", 20, ["Home", "Inbox", "Search"])
   expect plan(Checklist(kit), Outset { goal: :every_pair }).size == 3
   expect plan(Checklist(kit), Outset { goal: :time_limit(1) }).size == 2
+}
+
+test "a short limit on a large kit is spent on the shots that need no slow switch" {
+  set_time_limit(120s)
+  var kit = Kit()
+  add(edit kit, "Screen", 4, numbered(30))
+  add(edit kit, "Device", 150, numbered(25))
+  add(edit kit, "Language", 200, numbered(25))
+  checklist = Checklist(kit)
+  outset = Outset { goal: :time_limit(2), setup: setup_for(kit, checklist.shots[777]) }
+
+  // The first takes 8 s, and each of the others 4 + 8.
+  expect plan(checklist, outset).size == 10
 }
