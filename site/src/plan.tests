@@ -1,5 +1,7 @@
+import random
 import ./example { add, example_kit, ids_of }
 import ./kit { Kit }
+import ./ordering { in_order }
 import ./samples { Pick, Sample, numbered }
 import ./switches { setup_for }
 
@@ -70,4 +72,24 @@ test "a short limit on a large kit is spent on the shots that need no slow switc
 
   // The first takes 8 s, and each of the others 4 + 8.
   expect plan(checklist, outset).size == 10
+}
+
+// These kits have hundreds or thousands of shots, which is more than the search weighs at a time.
+test "a timed run shows no fewer pairs than the full run would in that time" {
+  set_time_limit(240s)
+  var dice = random.new(each(0..16)), kit = Kit()
+  for _ in 0..2 + dice.below(2) {
+    add(edit kit, "Setting", dice.below(120), numbered(10 + dice.below(10)))
+  }
+
+  checklist = Checklist(kit)
+  var setup = setup_for(kit, checklist.shots[dice.below(checklist.shots.size)])
+  setup.retain((_, _) => dice.below(4) > 0)
+  timing = Timing(kit, setup)
+  full = in_order(timing, checklist.shots)
+  for minutes in [2, 10, 60] {
+    timed = plan(checklist, Outset { goal: :time_limit(minutes), setup })
+    expect timing.total(timed) <= minutes * 60
+    expect pairs_in(timed).size >= pairs_in(timing.within(full, minutes * 60)).size
+  }
 }
