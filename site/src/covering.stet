@@ -1,6 +1,7 @@
 // Searches for a quick route that shows some pairs. This only proposes one, and plan.stet sees to
 // it that the rules are kept.
 import random
+import ./kit { OptionId }
 import ./ordering { detour, no_slower }
 import ./pairs { Pair, pairs_of }
 import ./shots { Shot }
@@ -14,6 +15,9 @@ const effort = 400_000
 const thrifts = [0.1, 0.5, 0.0, 0.25, 1.0, 0.03]
 
 const rounds = 3
+
+// The most settings that a pool's shots share.
+const most_shared = 4
 
 // The search knows shots and pairs by number. `pairs` has each shot's, and `holders` has the shots
 // that show each pair.
@@ -73,12 +77,10 @@ fn Attempt.extend(edit self, table: Table, strategy: Strategy) {
   timing = table.timing
   var gains = table.pairs.map(pairs => pairs.count(pair => @shown[pair] == 0))
   var time_left = (strategy.time_limit else Int.max_value()) - timing.total(@route)
-  var pool = List.filled_by(table.shots.size, shot => shot), shuffler = random.new(strategy.seed)
-  shuffler.shuffle(edit pool)
+  var pools = Pools(table, strategy)
   loop {
-    drop_useless(edit pool, gains, strategy.reach)
     here = copy timing.before(@route, @route.size)
-    best = pool.first_items(strategy.reach).max_by(shot => {
+    best = pools.draw(here, gains, strategy.reach).max_by(shot => {
       switching = timing.between(here, table.shots[shot])
       if switching + timing.shot_seconds > time_left { return 0.0 }
       F64(gains[shot]) / (strategy.thrift * F64(switching) + F64(timing.shot_seconds + 1))
@@ -93,6 +95,50 @@ fn Attempt.extend(edit self, table: Table, strategy: Strategy) {
       for holder in table.holders[pair] { gains[holder] -= 1 }
     }
   }
+}
+
+// Shots to pick from, in a shuffled order. A pool has those that share their options of the slowest
+// few settings, and is filed under those options. So the one that's filed under none has them all.
+type Pools { slowest: List<Int>, by_options: Map<List<OptionId>, List<Int>> }
+
+// One pool is enough if every shot can be weighed each time, or if there's no time limit, since the
+// route then has to go everywhere and is put in order afterward.
+fn Pools.new(table: Table, strategy: Strategy) -> Pools {
+  var numbers = List.filled_by(table.shots.size, shot => shot), shuffler = random.new(strategy.seed)
+  shuffler.shuffle(edit numbers)
+  depth = if numbers.size <= strategy.reach or strategy.time_limit is none {
+    0
+  } else {
+    min(most_shared, table.timing.start.size - 1)
+  }
+
+  var pools = Pools { slowest: table.timing.slowest_first()[..depth].list(), by_options: Map() }
+  for number in numbers {
+    for options in pools.keys(table.shots[number]) {
+      pools.by_options.get_or_insert(options, []).push(number)
+    }
+  }
+
+  pools
+}
+
+fn Pools.keys(self, shot: Shot) -> List<List<OptionId>> {
+  List.filled_by(@slowest.size + 1, depth => @slowest[..depth].map(at => shot[at]))
+}
+
+// About `reach` shots that would show a new pair. Few of a large kit's shots are near `here`, so a
+// share comes from each pool that it's in.
+fn Pools.draw(edit self, here: Shot, gains: [Int], reach: Int) -> List<Int> {
+  share = reach / (@slowest.size + 1)
+  var drawn = List<Int>()
+  for options in @keys(here) {
+    if edit @by_options.get(options) is some(pool) {
+      drop_useless(edit pool, gains, share)
+      drawn.extend(pool.first_items(share))
+    }
+  }
+
+  drawn
 }
 
 fn drop_useless(edit pool: List<Int>, gains: [Int], reach: Int) {

@@ -86,9 +86,14 @@ fn timed_route(timing: Timing, open: [Shot], taken: [Shot], seconds: Int) -> Lis
   proved require open.all_distinct(shot => shot)
   claim is_selection(result, open)
 
-  if not has_pairs(timing) { return timing.within(in_order(timing, open), seconds) }
+  plain = timing.within(in_order(timing, open), seconds)
+  if not has_pairs(timing) { return plain }
+
+  // The search is greedy, and can do worse than the start of a full run.
   wanted = left_out(pairs_in(open), taken)
-  timing.within(as_proposed(open, propose(timing, open, wanted, seconds)), seconds)
+  searched = timing.within(as_proposed(open, propose(timing, open, wanted, seconds)), seconds)
+  pairs = Set.of(wanted)
+  if left_out(pairs, plain).size < left_out(pairs, searched).size { plain } else { searched }
 }
 
 spec fn is_selection(route: [Shot], open: [Shot]) -> Bool {
