@@ -121,3 +121,11 @@ test "a pair run doesn't turn to other shots of an option that she has skipped" 
   expect not finish_run(tab).any(name => name.contains(theme.lower_ascii()))
   expect named_pairs(tab).size == 5
 }
+
+test "a limit that's long enough for every pair leaves none uncovered" {
+  tab = open_tab("/")
+  tab.click("Plan")
+  expect tab.texts(css(".cost strong"))[1] == "16 min"
+  enter(tab, "Minutes", "17")
+  expect named_pairs(tab) == []
+}
