@@ -46,6 +46,29 @@ test "a timed run fits the time that's left" (sample: Sample, minutes: Pick, sec
   expect seconds <= max(0, (minutes + 1) * 60 - seconds_spent)
 }
 
+test "a limit that a pair run would fit in loses no pair that it shows" (
+  sample: Sample,
+  captured: List<Pick>,
+  retakes: List<Pick>,
+) {
+  checklist = Checklist(sample.kit()) catch _ { return }
+  outset = Outset {
+    goal: :every_pair,
+    captured: Set.of(captured.filter_map(pick => checklist.shots.get(3 * pick))),
+    retakes: Set.of(retakes.first_items(2).filter_map(pick => checklist.shots.get(pick))),
+    setup: sample.setup(),
+  }
+
+  // The time that's left is just what the pair run takes.
+  timing = Timing(checklist.kit, outset.setup)
+  seconds = timing.total(plan(checklist, outset))
+  minutes = seconds / 60 + 1
+  seconds_spent = u32(minutes * 60 - seconds)
+  timed = plan(checklist, Outset { ..outset, goal: :time_limit(minutes), seconds_spent })
+  expect checklist.uncovered(outset.captured.keys() + timed).is_empty()
+  expect timing.total(timed) <= seconds
+}
+
 test "a retake counts toward the time limit" (sample: Sample, minutes: Pick, pick: Pick) {
   checklist = Checklist(sample.kit()) catch _ { return }
   retake = checklist.shots[pick % checklist.shots.size]
