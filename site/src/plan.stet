@@ -57,13 +57,13 @@ pub fn plan(checklist: Checklist, outset: Outset) -> List<Shot> {
   others = open.filter(shot => not outset.retakes.has(shot))
   taken = checklist.among(outset.captured) + retakes
   onward = Timing { ..timing, start: timing.before(retakes, retakes.size) }
-  rest = if outset.goal is :time_limit(minutes) {
-    timed_route(onward, others, taken, minutes * 60 - outset.seconds_spent - timing.total(retakes))
-  } else {
-    pair_route(onward, others, taken)
-  }
+  whole = no_slower(timing, retakes + pair_route(onward, others, taken))
+  :time_limit(minutes) = outset.goal else return whole
 
-  no_slower(timing, retakes + rest)
+  // No pair is given up while there's time for them all.
+  seconds = minutes * 60 - outset.seconds_spent
+  if timing.total(whole) <= seconds { return whole }
+  no_slower(timing, retakes + timed_route(onward, others, taken, seconds - timing.total(retakes)))
 }
 
 // A kit with one setting has no pairs, so there's nothing to shorten it by.
