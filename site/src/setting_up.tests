@@ -47,6 +47,14 @@ test "captured shots stay ticked when an option is added or corrected" {
   expect instructions(tab) == ["Switch Screen from Basket to Help"]
 }
 
+test "correcting an option to another's label doesn't list that one twice" {
+  tab = open_project()
+  tab.click("Set up")
+  tab.click("Cart")
+  enter(tab, "Options of Screen", each("Home", "home"))
+  expect summary(tab) == "8 combinations − 2 impossible = 6 shots"
+}
+
 test "a setting whose option has been removed is no longer taken to be known" {
   tab = open_project()
   tab.click("Captured")
