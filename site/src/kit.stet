@@ -41,6 +41,11 @@ pub spec fn has_fit_words(options: [Option]) -> Bool {
     and options.all_distinct(option => on_disk(option.word))
 }
 
+// No two labels differ only in case, in spaces at the ends, or in how accents are stored.
+spec fn has_distinct_labels(options: [Option]) -> Bool {
+  options.all_distinct(option => unicode.name_key(option.label))
+}
+
 // A word that's fit is kept, since she may have files that are named with it.
 pub fn Setting.respelled(self) -> Setting {
   claim has_fit_words(result.options)
@@ -95,6 +100,12 @@ pub type Kit {
       every option in setting.options {
         has_option(old @settings, option.id) or option.id >= old @next_id
       }
+    }
+  }
+  // No edit lists an option twice. A saved kit may already do so, and has to stay readable.
+  claim every pub method {
+    if every setting in old @settings { has_distinct_labels(setting.options) } {
+      every setting in @settings { has_distinct_labels(setting.options) }
     }
   }
   // Unless she edits a rule, a shot whose options are all still there is as possible as it was.
