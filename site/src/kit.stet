@@ -184,7 +184,8 @@ pub fn Kit.remove_setting(edit self, id: SettingId) {
 }
 
 // Gives a setting the options that have these labels. If just one label differs, it's taken for a
-// correction, and the option keeps its rules and its captured shots.
+// correction, and the option keeps its rules and its captured shots. One that's corrected to
+// another option's label just goes.
 pub fn Kit.set_options(edit self, id: SettingId, labels: [Text]) {
   claim every at, setting in old @settings {
     if setting.id != id { @settings[at] == setting }
@@ -203,12 +204,20 @@ pub fn Kit.set_options(edit self, id: SettingId, labels: [Text]) {
     }
   }
 
-  // A correction keeps every id.
+  // A correction to a label that no other option has keeps every id.
   claim every at, setting in old @settings {
     spec gone_count = setting.options.count(option => not labels.has(option.label))
     spec added_count =
       labels.count(label => not setting.options.any(option => option.label == label))
-    if setting.id == id and gone_count == 1 and added_count == 1 {
+    spec is_new = every label in labels {
+      every option in setting.options {
+        if labels.has(option.label) and not setting.options.any(it => it.label == label) {
+          unicode.name_key(option.label) != unicode.name_key(label)
+        }
+      }
+    }
+
+    if setting.id == id and gone_count == 1 and added_count == 1 and is_new {
       @settings[at].options.size == setting.options.size
         and every index, option in setting.options { @settings[at].options[index].id == option.id }
     }
@@ -221,11 +230,16 @@ pub fn Kit.set_options(edit self, id: SettingId, labels: [Text]) {
   prove gone.size == options.count(option => not labels.has(option.label))
   prove added.size == labels.count(label => not options.any(option => option.label == label))
   prove every other, setting in @settings { setting.id != id or other == at }
-  if gone is [corrected] and added is [label] { return @relabel_option(at, corrected.id, label) }
+  if gone is [corrected]
+      and added is [label]
+      and not is_listed(options.filter(option => option.id != corrected.id), label) {
+    return @relabel_option(at, corrected.id, label)
+  }
 
   @keep_options(at, labels)
   for label in added {
     invariant only_changes(old self, self, at)
+    invariant if has_distinct_labels(options) { has_distinct_labels(@settings[at].options) }
 
     invariant every option in @settings[at].options {
       labels.has(option.label) and (options.has(option) or option.id >= old @next_id)
@@ -252,15 +266,23 @@ spec fn only_changes(before: Kit, after: Kit, at: Int) -> Bool {
     }
 }
 
+fn is_listed(options: [Option], label: Str) -> Bool {
+  options.any(option => unicode.name_key(option.label) == unicode.name_key(label))
+}
+
 fn Kit.add_option(edit self, at: Int, label: Str) {
   claim only_changes(old self, self, at)
+  claim if has_distinct_labels((old @settings)[at].options) {
+    has_distinct_labels(@settings[at].options)
+  }
+
   claim every option in (old @settings)[at].options { @settings[at].options.has(option) }
   claim every option in @settings[at].options {
     (old @settings)[at].options.has(option) or (option.label == label and option.id >= old @next_id)
   }
 
   options = copy @settings[at].options
-  if options.any(option => unicode.name_key(option.label) == unicode.name_key(label)) { return }
+  if is_listed(options, label) { return }
 
   word = unused_word(label, options.map(option => option.word))
   @settings[at].options.push(Option { id: @next_id, label, word })
@@ -283,6 +305,10 @@ fn Kit.relabel_option(edit self, at: Int, id: OptionId, label: Str) {
 
 fn Kit.keep_options(edit self, at: Int, labels: [Text]) {
   claim only_changes(old self, self, at)
+  claim if has_distinct_labels((old @settings)[at].options) {
+    has_distinct_labels(@settings[at].options)
+  }
+
   claim every option: Option {
     @settings[at].options.has(option)
       == (labels.has(option.label) and (old @settings)[at].options.has(option))
