@@ -17,6 +17,17 @@ test "long listings" {
   expect file_names(listing) == ["a.png", "Copy of b.png", "c.png", "d.png", "e.png"]
 }
 
+test "a time zone or a size is never part of a name, and a name's own number always is" {
+  listing = """
+    -rw-r--r-- 1 ada ada 204 2027-01-08 10:02:11.5 -0500 a.png
+    08/01/2027  10:02            20\u{a0}481 b.png
+    08.01.2027  10:02            20'481 c.png
+    -rw-r--r-- 1 ada ada 204 Jan 18 10:02 01 d.png
+    │   01 e.png
+    """
+  expect file_names(listing) == ["a.png", "b.png", "c.png", "01 d.png", "01 e.png"]
+}
+
 test "paths and trees" {
   expect file_names("/Users/ada/My Kit/a.png\n./dark/b.png") == ["a.png", "b.png"]
   expect file_names(`"C:\Kit 2\a.png" /kit/Copy\ of\ b.png`) == ["a.png", "Copy of b.png"]
