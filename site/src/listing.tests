@@ -54,3 +54,49 @@ test "any text can be pasted" (text: Text) {
   _ = file_names("{text}.png {text}")
   expect file_names("{text}\na_b.png").last() == "a_b.png"
 }
+
+const columns: List<Text> = [
+  "",
+  "├── ",
+  "│   └── ",
+  "│   ",
+  "|   ",
+  "├── [ 20K]  ",
+  "notes.txt  ",
+  "old\t",
+  "20\t./dark/",
+  "-rw-r--r--@ 1 ada  staff  20481 Jan 18 10:02 ",
+  "-rw-r--r--@ 1 ada  staff  20481 Jan  8 10:02:11 2027 ",
+  "-rw-r--r-- 1 ada ada 20K Jan  8  2026 ",
+  "-rw-r--r-- 1 ada ada 20K 18 janv.  2026 ",
+  "-rw-r--r-- 1 ada ada 20K 18. Jan 2026  ",
+  "-rw-r--r-- 1 ada ada 204 2027-01-08 10:02 ",
+  "1/8/2027 10:02 PM ",
+]
+
+// What ls --full-time and dir put before a name, around the world.
+fn local_columns() -> List<Text> {
+  var found = List<Text>()
+  for zone in ["+0000", "+0530", "-0800"] {
+    found.push("-rw-r--r-- 1 ada ada 204 2027-01-08 10:02:11.500000000 {zone} ")
+  }
+
+  for time in ["01/08/2027  10:02 AM", "08.01.2027  10.02", "2027-01-08  오전 10:02"] {
+    for separator in ["", ",", ".", "'", "’", " ", "\u{a0}", "\u{202f}"] {
+      for size in ["0", "20_481", "1_020_481"] {
+        found.push("{time}         {size.replace("_", separator)} ")
+      }
+    }
+  }
+
+  found
+}
+
+test "whatever columns come before a name, it's read back whole" {
+  before = each(columns + local_columns())
+  for name in [
+    "a_b.png", "2x_404.png", "404.png", "01 a.png", "7 a.png", "Copy of a.png", "_a.png",
+  ] {
+    expect file_names("{before}{name}") == [Text(name)]
+  }
+}
