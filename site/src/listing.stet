@@ -46,14 +46,43 @@ fn has_picture_extension(text: [u8]) -> Bool {
 fn without_columns(entry: Str) -> Text {
   words = entry.replace("\t", "  ").split(' ').map(word => Text(word))
   last = words.find_last_where(word => word.is_empty() or is_time(word)) else return entry
-  rest = words[last + 1..]
-  first = rest.find_where(word => not is_number(word) and word != "AM" and word != "PM") else 0
-  rest[first..].join(" ")
+  after = words[last + 1..]
+  rest = after[leading_count(after, word => word == "AM" or word == "PM" or is_time_zone(word))..]
+  rest[last_column_size(words[..=last], rest)..].join(" ")
+}
+
+// How many of the remaining words are a size or a year. Any other number is part of the name.
+fn last_column_size(before: [Text], rest: [Text]) -> Int {
+  if not is_number(rest[0]) or not before.any(word => is_number(word) or is_time(word)) { return 0 }
+
+  // ls has given the size already, so only a year can follow.
+  if before.any(word => is_file_mode(word)) {
+    return if rest[0].size == 4 { 1 } else { 0 }
+  }
+
+  // A size may be written as 20 481.
+  if rest[0].size > 3 { return 1 }
+  1 + leading_count(rest[1..], word => word.size == 3 and is_number(word))
+}
+
+fn leading_count(words: [Text], is_counted: fn(Text) -> Bool) -> Int {
+  words.find_where(word => not is_counted(word)) else panic("the last word has the extension")
+}
+
+fn is_file_mode(word: Str) -> Bool {
+  word.size >= 10 and word.bytes[1..10].all(byte => "rwxst-".has(byte))
 }
 
 fn is_time(word: Str) -> Bool { word.has(':') and is_number(word.replace(":", "")) }
 
-fn is_number(word: Str) -> Bool { word.bytes.all(byte => byte is '0'..='9' | ',' | '.' | '+') }
+fn is_time_zone(word: Str) -> Bool {
+  word.size == 5 and word[0] is '+' | '-' and word.bytes[1..].all(byte => byte.is_digit())
+}
+
+fn is_number(word: Str) -> Bool {
+  not word.is_empty()
+    and word.chars.all(c => c is '0'..='9' | ',' | '.' | '+' | '\'' | '’' | '\u{a0}' | '\u{202f}')
+}
 
 // A terminal writes a space in a path as "\ ", which isn't a Windows folder's end.
 fn without_folders(path: Str) -> Text {

@@ -71,7 +71,7 @@ const columns: List<Text> = [
   "-rw-r--r-- 1 ada ada 20K 18 janv.  2026 ",
   "-rw-r--r-- 1 ada ada 20K 18. Jan 2026  ",
   "-rw-r--r-- 1 ada ada 204 2027-01-08 10:02 ",
-  "1/8/2027 10:02 PM ",
+  "1/8/2027 10:02 PM 20,481 ",
 ]
 
 // What ls --full-time and dir put before a name, around the world.
