@@ -13,6 +13,14 @@ test "a name has the prefix, a word for each setting, and the format" {
   expect Namer(kit, naming).name(shot) == "aurora-ui_german_dark_sign-in_error_phone.webp"
 }
 
+test "an emoji in a label or in the kit's name leaves nothing behind in a file name" {
+  var kit = Kit()
+  add(edit kit, "Theme", 1, ["☀\u{fe0f} Light", "🌙 Dark", "❤\u{fe0f}"])
+  namer = Namer(kit, Naming { prefix: "Aurora ❄\u{fe0f}" })
+  expect required_shots(kit).map(shot => namer.name(shot))
+    == ["aurora_light.png", "aurora_dark.png", "aurora_option.png"]
+}
+
 test "labels that could run together still give different names" {
   var kit = Kit()
   add(edit kit, "First", 1, ["a", "a b", "a_b", "A-B"])
