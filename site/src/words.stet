@@ -72,6 +72,20 @@ test "every character can be in a label" {
   expect word == unicode.lower(word)
 }
 
+// A mark that isn't on a letter or a digit can hardly be seen either.
+test "no character in a label puts something in a word that she can't see" {
+  block = each(0..0x110)
+  var label = ""
+  for code in block * 0x1000..(block + 1) * 0x1000 {
+    if Char.of(code) is some(c) { label.add("{c}a{c} ") }
+  }
+
+  for part in slug(label).split('-') {
+    expect not part.chars.any(c => unicode.is_default_ignorable(c))
+    expect unicode.split_prefix_where(part, c => unicode.mark_category(c) is not none).0 == ""
+  }
+}
+
 test is_fit {
   "ipad-12-9"  => true
   "हिन्दी"      => true
