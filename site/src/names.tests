@@ -59,6 +59,11 @@ test "a saved word is respelled if it's unfit or like an earlier one, and otherw
   ]
 }
 
+test "a saved word with an emoji's unseen mark is kept, since her files are named with it" {
+  kit = kit_with_words(["\u{fe0f}-light"]) else panic("the kit can be read")
+  expect names_of(kit) == ["\u{fe0f}-light.png"]
+}
+
 test "whatever words a file has, each name is one file on any disk" (words: List<Text>) {
   variants = words.flat_map(word => [copy word, unicode.upper(word), unicode.nfd(word)].list())
   saved = Set.of(variants.map(word => word.replace("_", ""))).keys()

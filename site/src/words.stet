@@ -23,12 +23,18 @@ pub fn on_disk(word: Str) -> Text { unicode.nfd(unicode.fold_full(unicode.nfd(wo
 pub fn slug(label: Str) -> Text {
   // Folding alone would leave Cherokee in upper case.
   folded = unicode.lower(text_search.fold(unicode.name_key(label)))
-  unicode.split_where(folded, c => not is_kept(c)).filter(part => not part.is_empty()).join("-")
+
+  // An emoji often ends in a mark that can't be seen, and a mark needs a letter to sit on.
+  unicode
+    .split_where(folded, c => not is_kept(c) or unicode.is_default_ignorable(c))
+    .map(part => unicode.split_prefix_where(part, is_mark).1)
+    .filter(part => not part.is_empty())
+    .join("-")
 }
 
-fn is_kept(c: Char) -> Bool {
-  unicode.is_letter(c) or unicode.is_digit(c) or unicode.mark_category(c) is not none
-}
+fn is_kept(c: Char) -> Bool { unicode.is_letter(c) or unicode.is_digit(c) or is_mark(c) }
+
+fn is_mark(c: Char) -> Bool { unicode.mark_category(c) is not none }
 
 // Different labels can have one slug, as "C++" and "C#" do, so the later ones get a number.
 pub fn unused_word(label: Str, taken: [Word]) -> FitWord {
@@ -50,6 +56,8 @@ expect slug("  Sign in / Sign up ") == "sign-in-sign-up"
 expect slug("Français_CA") == "francais-ca"
 expect slug("../iPad 12.9\"") == "ipad-12-9"
 expect slug("日本語") == "日本語"
+expect slug("हिन्दी") == "हिन्दी"
+expect slug("Step 1\u{fe0f}\u{20e3}") == "step-1"
 expect slug("Ꭺ") == "ꭺ"
 expect unused_word("C#", ["c", "c-2"]) == "c-3"
 expect unused_word("🙂", []) == "option"
