@@ -21,6 +21,13 @@ test "an emoji in a label or in the kit's name leaves nothing behind in a file n
     == ["aurora_light.png", "aurora_dark.png", "aurora_option.png"]
 }
 
+test "no name is one that Windows keeps for a device" {
+  var kit = Kit()
+  add(edit kit, "Input", 1, ["Aux", "Aux in", "COM1", "Con"])
+  expect names_of(kit) == ["aux_.png", "aux-in.png", "com1_.png", "con_.png"]
+  expect Namer(kit, Naming { prefix: "Amp" }).name(ids_of(kit, ["Aux"])) == "amp_aux.png"
+}
+
 test "labels that could run together still give different names" {
   var kit = Kit()
   add(edit kit, "First", 1, ["a", "a b", "a_b", "A-B"])
