@@ -33,6 +33,12 @@ spec fn is_plain(name: [u8]) -> Bool {
   }
 }
 
+// Windows takes each of these for a device, whatever ending it has.
+const devices: List<Text> = [
+  "con", "prn", "aux", "nul", "com0", "com1", "com2", "com3", "com4", "com5", "com6", "com7",
+  "com8", "com9", "lpt0", "lpt1", "lpt2", "lpt3", "lpt4", "lpt5", "lpt6", "lpt7", "lpt8", "lpt9",
+]
+
 pub fn Namer.new(kit: Kit, naming: Naming) -> Namer {
   claim every shot: Shot {
     is_combination(result.settings, shot) == is_combination(kit.settings, shot)
@@ -61,6 +67,7 @@ pub fn Namer.name(self, shot: Shot) -> Text {
   }
 
   claim is_plain(result)
+  claim every device in devices { result != device + @ending }
 
   words = @positions.map(at => @settings[at].option(shot[at]).word)
   @start + joined(words) + @ending
