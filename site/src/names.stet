@@ -63,14 +63,21 @@ pub fn Namer.new(kit: Kit, naming: Naming) -> Namer {
 
 pub fn Namer.name(self, shot: Shot) -> Text {
   claim any words: List<Word> {
-    result == @start + joined(words) + @ending and @spells(words, shot)
+    @spells(words, shot)
+      and (result == @start + joined(words) + @ending
+        or (words.size <= 1 and result == @start + joined(words) + "_" + @ending))
   }
 
   claim is_plain(result)
   claim every device in devices { result != device + @ending }
 
   words = @positions.map(at => @settings[at].option(shot[at]).word)
-  @start + joined(words) + @ending
+  unreserved(@start + joined(words)) + @ending
+}
+
+// Only a name of one word can be a device's. No word has an underscore, so it's still its own.
+fn unreserved(stem: Text) -> Text {
+  if devices.has(stem) { stem + "_" } else { stem }
 }
 
 // This is none while a setting has no options.
