@@ -9,6 +9,15 @@ A checklist for taking hundreds of preview images of an interface kit. It leads 
 
 A first visit opens an example. The Kit menu starts your own, and saves or opens one as a file.
 
+## Open questions
+
+The spec doesn't settle these, and each can do harm as it stands.
+
+- **Should leaving the Capture screen make a setting unknown?** Say that you switch to Arabic as you're told, and then ask for a retake on the Plan screen. The page still believes English, and says nothing of the language. So it is after choosing a goal, editing the kit or using the folder check's buttons. Doubting the setting would be safer, but would add instructions, and at times a slow switch, for someone who hadn't begun.
+- **Should a shot stay ticked when its file name changes?** It does, and only the folder check shows the gap. So replacing Light with Sepia counts as a correction, and ticks off Sepia shots that were never taken. And if two settings share a word such as "on", reordering a name's parts can give a waiting shot the name of a file that you've saved. The page could ask, or untick them.
+- **Should ticks outlast a new setting?** Adding one unticks every shot, even if it has just one option. The page could ask which option the captured shots had.
+- **Should there be a Redo?** What Undo takes back is gone for good, and a reload ends Undo's history.
+
 ## The rules that it keeps
 
 "Proved" means that Stet's prover has checked it for every input on which the code returns. The proofs stop at the page. None covers what's drawn, which values a button passes on, how session.stet joins the proved functions together, or saving. Page tests read those back.
@@ -17,11 +26,11 @@ A first visit opens an example. The Kit menu starts your own, and saves or opens
 |-|-|-|
 | Every required combination appears exactly once | On a full run, each possible combination is captured, skipped or waiting. No run has a shot twice, whether captured or waiting. | The table and the download that list them |
 | An impossible one never appears | No run, full or shortened, has a shot that one of your rules applies to. Saving a rule rules out just the shots that have a ticked option in each row that has a tick, and leaves your other rules in force. | The dialog's boxes, and the sentence and count that describe a rule |
-| Editing the kit keeps your rules and ticks | Unless you edit a rule, a shot whose options are all still there is as possible as it was. The rules stay as they are unless one has lost an option, and every such loss is detected. No edit ticks, unticks or skips a shot. An option that stays or is corrected keeps its id, and a new one never gets an id that the kit has used. | That the notice of a loss is shown, and its counts. That an option or a setting that you type is added |
-| Each has its own file name | Two different shots of a kit never get the same name, and one of their words differs even when case and the way that accents are stored are ignored. No name has a capital from A to Z, an ASCII space or control character, or any of `/ \ : * ? " < > \|`. That holds for a kit from any file. | That whole names differ on a disk that ignores case in other alphabets. The warning about a name that's too long |
-| After a skip, the instructions start from the settings that you have | A skip changes only the settings that you said you'd switched. The instructions go from the recorded settings to the shot, with none missing and none needless. Only a capture, a skip or your correction puts a setting on an option, so Undo, an edit or opening a file can at most make one unknown. | That following them on a simulated device always sets up the shot, whatever came before. Which version Undo goes back to |
+| Editing the kit keeps your rules and ticks | Unless you edit a rule, a shot whose options are all still there is as possible as it was. The rules stay as they are unless one has lost an option, and every such loss is detected. No edit ticks, unticks or skips a shot. An option that stays, or is corrected to a label that no other has, keeps its id, and a new one never gets an id that the kit has used. If a kit lists no option twice, ignoring case and how accents are stored, no edit makes it do so. | That the notice of a loss is shown, and its counts. That an option or a setting that you type is added |
+| Each has its own file name | Two different shots of a kit never get the same name, and one of their words differs even when case and the way that accents are stored are ignored. No name has a capital from A to Z, an ASCII space or control character, or any of `/ \ : * ? " < > \|`. None is one that Windows keeps for a device, such as aux.png. That holds for a kit from any file. | That whole names differ on a disk that ignores case in other alphabets. That nothing you type puts an invisible character in a name. The warning about a name that's too long |
+| After a skip, the instructions start from the settings that you have | A skip changes only the settings that you said you'd switched. The instructions go from the recorded settings to the shot, with none missing and none needless. Only a capture, a skip or your correction puts a setting on an option, so Undo, an edit or opening a file can at most make one unknown. Abandoning a shot makes unknown just the settings that you were told to switch. | That Undo, Bring back and Untick every shot abandon the shot that's up. That following the instructions on a simulated device sets up the shot, as long as you don't leave the Capture screen partway through them. Which version Undo goes back to |
 | Each step leaves the rest alone | Retaking, bringing back and ticking off change just the shots that they're given, and no setting. Correcting a setting changes no other, and neither that nor choosing a goal changes a tick or a skip. After each of these, the next route is planned with the recorded settings. | Which shots the buttons give them |
-| A shortened run names any valid pair that it leaves uncovered | The list names a pair, by its own options, exactly when some possible shot has it and none that you've captured or will be asked for does. A run of every pair only loses one if you've skipped every shot that has it. | That no pair is listed twice, the grid, that the run is short, and that it fits a time limit |
+| A shortened run names any valid pair that it leaves uncovered | The list names a pair, by its own options, exactly when some possible shot has it and none that you've captured or will be asked for does. A run of every pair only loses one if you've skipped every shot that has it. | That no pair is listed twice, the grid, and that the run is short. That a timed run fits its limit, shows no fewer pairs than the start of a full run would, and shows every pair if that run would fit |
 | The folder check finds the gaps | A shot is reported missing exactly when it's wanted and its name isn't among the files. A full run wants every possible shot, and a shortened one those that are captured or to come. A file is unexpected exactly when it's no possible shot's. | Finding the names in a pasted listing, and guessing what an unexpected file was meant to be |
 
 One rule is checked at run time. Each word that's made from a label or from the kit's name is checked to be only letters, digits and hyphens, and the page stops that step with an error if it isn't. A test puts every Unicode character through that.
@@ -32,14 +41,15 @@ Two tests run whole sessions on a simulated device, with Undo, edits of the kit 
 
 ## Worth knowing
 
-- The page can't see your device. "Your settings now" shows what it believes, and you can correct that. After Undo, or after opening a file, it gives the doubtful settings in full.
+- The page can't see your device. "Your settings now" shows what it believes, and you can correct that. After Undo, Bring back, Untick every shot or opening a file, it gives the doubtful settings in full. Those include any that it had just told you to switch.
 - Times come from your own estimates, and so does a time limit. No clock runs.
 - A shot that you ask to retake stays in a shortened run, even past its time limit.
-- Correcting an option keeps its ticks and rules, and changes its file names. Adding or removing a setting makes every shot a new one. Removing a setting that you've just added brings the earlier ticks back.
+- Correcting an option keeps its ticks and rules, and changes its file names. Correcting it to another option's label removes it. Adding or removing a setting makes every shot a new one. Removing a setting that you've just added brings the earlier ticks back.
 - Removing an option takes it out of your rules, and a rule goes when it loses all that it names of some setting. A notice says so. If you type the option again, it's a new one with no rules or ticks, so use Undo to get those back.
 - If a saved file has a word that a disk would refuse, or take for another of that setting, it's spelled afresh from its label.
-- A file only counts if its name is exactly right, including its case. The folder that it's in is ignored.
-- A kit may have up to 20,000 combinations before its rules apply. At that size, planning takes about a second.
+- An emoji is left out of a file name. A word that was saved with an emoji's invisible mark keeps it until you correct that option. A name that Windows keeps for a device gets an underscore, as in aux_.png.
+- A file only counts if its name is exactly right, including its case. The folder that it's in is ignored. A listing doesn't always show where a name ends, so "a.png alias" and "latest.png -> a.png" both count as a.png. Nor does it show where one begins, so "notes.txt, a.png" doesn't count.
+- A kit may have up to 20,000 combinations before its rules apply. At that size, planning takes a second or two.
 
 ## Working on it
 
