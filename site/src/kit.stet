@@ -237,16 +237,7 @@ pub fn Kit.set_options(edit self, id: SettingId, labels: [Text]) {
   }
 
   @keep_options(at, labels)
-  for label in added {
-    invariant only_changes(old self, self, at)
-    invariant if has_distinct_labels(options) { has_distinct_labels(@settings[at].options) }
-
-    invariant every option in @settings[at].options {
-      labels.has(option.label) and (options.has(option) or option.id >= old @next_id)
-    }
-
-    @add_option(at, label)
-  }
+  for label in added { @add_option(at, label) }
 
   @rules = tidied(@rules, @settings)
 }
