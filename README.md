@@ -13,7 +13,7 @@ A first visit opens an example. The Kit menu starts your own, and saves or opens
 
 The spec doesn't settle these, and each can do harm as it stands.
 
-- **Should leaving the Capture screen make a setting unknown?** Say that you switch to Arabic as you're told, and then ask for a retake on the Plan screen. The page still believes English, and says nothing of the language. So it is after choosing a goal, editing the kit or using the folder check's buttons. Doubting the setting would be safer, but would add instructions, and at times a slow switch, for someone who hadn't begun.
+- **Should leaving the Capture screen make a setting unknown?** Say that you switch to Arabic as you're told, and then ask for a retake on the Plan screen. The page still believes English, and says nothing of the language. So it is after choosing a goal, editing the kit, correcting another setting or using the folder check's buttons. Doubting the setting would be safer, but would add instructions, and at times a slow switch, for someone who hadn't begun.
 - **Should a shot stay ticked when its file name changes?** It does, and only the folder check shows the gap. So replacing Light with Sepia counts as a correction, and ticks off Sepia shots that were never taken. And if two settings share a word such as "on", reordering a name's parts can give a waiting shot the name of a file that you've saved. The page could ask, or untick them.
 - **Should ticks outlast a new setting?** Adding one unticks every shot, even if it has just one option. The page could ask which option the captured shots had.
 - **Should there be a Redo?** What Undo takes back is gone for good, and a reload ends Undo's history.
@@ -28,7 +28,7 @@ The spec doesn't settle these, and each can do harm as it stands.
 | An impossible one never appears | No run, full or shortened, has a shot that one of your rules applies to. Saving a rule rules out just the shots that have a ticked option in each row that has a tick, and leaves your other rules in force. | The dialog's boxes, and the sentence and count that describe a rule |
 | Editing the kit keeps your rules and ticks | Unless you edit a rule, a shot whose options are all still there is as possible as it was. The rules stay as they are unless one has lost an option, and every such loss is detected. No edit ticks, unticks or skips a shot. An option that stays, or is corrected to a label that no other has, keeps its id, and a new one never gets an id that the kit has used. If a kit lists no option twice, ignoring case and how accents are stored, no edit makes it do so. | That the notice of a loss is shown, and its counts. That an option or a setting that you type is added |
 | Each has its own file name | Two different shots of a kit never get the same name, and one of their words differs even when case and the way that accents are stored are ignored. No name has a capital from A to Z, an ASCII space or control character, or any of `/ \ : * ? " < > \|`. None is one that Windows keeps for a device, such as aux.png. That holds for a kit from any file. | That whole names differ on a disk that ignores case in other alphabets. That nothing you type puts an invisible character in a name. The warning about a name that's too long |
-| After a skip, the instructions start from the settings that you have | A skip changes only the settings that you said you'd switched. The instructions go from the recorded settings to the shot, with none missing and none needless. Only a capture, a skip or your correction puts a setting on an option, so Undo, an edit or opening a file can at most make one unknown. Abandoning a shot makes unknown just the settings that you were told to switch. | That Undo, Bring back and Untick every shot abandon the shot that's up. That following the instructions on a simulated device sets up the shot, as long as you don't leave the Capture screen partway through them. Which version Undo goes back to |
+| After a skip, the instructions start from the settings that you have | A skip changes only the settings that you said you'd switched. The instructions go from the recorded settings to the shot, with none missing and none needless. Only a capture, a skip or your correction puts a setting on an option, so Undo, an edit or opening a file can at most make one unknown. Abandoning a shot makes unknown just the settings that you were told to switch. | That Undo, Bring back and Untick every shot abandon the shot that's up. That following the instructions on a simulated device sets up the shot, as long as you don't leave the Capture screen, or correct another setting, partway through them. Which version Undo goes back to |
 | Each step leaves the rest alone | Retaking, bringing back and ticking off change just the shots that they're given, and no setting. Correcting a setting changes no other, and neither that nor choosing a goal changes a tick or a skip. After each of these, the next route is planned with the recorded settings. | Which shots the buttons give them |
 | A shortened run names any valid pair that it leaves uncovered | The list names a pair, by its own options, exactly when some possible shot has it and none that you've captured or will be asked for does. A run of every pair only loses one if you've skipped every shot that has it. | That no pair is listed twice, the grid, and that the run is short. That a timed run fits its limit, shows no fewer pairs than the start of a full run would, and shows every pair if that run would fit |
 | The folder check finds the gaps | A shot is reported missing exactly when it's wanted and its name isn't among the files. A full run wants every possible shot, and a shortened one those that are captured or to come. A file is unexpected exactly when it's no possible shot's. | Finding the names in a pasted listing, and guessing what an unexpected file was meant to be |
