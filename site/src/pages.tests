@@ -17,6 +17,17 @@ pub fn small_project() -> Project {
   Project { kit, naming: Naming { prefix: "Shop" } }
 }
 
+// Both English shots are captured, and she's being told to switch to Arabic.
+pub fn open_shop() -> BrowserTab {
+  var kit = Kit()
+  add(edit kit, "Screen", 2, ["Home", "Cart"])
+  add(edit kit, "Language", 60, ["English", "Arabic"])
+  tab = open_project(Project { kit, naming: Naming { prefix: "Shop" } })
+  expect capture_shots(tab, 2) == ["shop_home_english.png", "shop_cart_english.png"]
+  expect instructions(tab) == ["Switch Language from English to Arabic"]
+  tab
+}
+
 pub fn open_project(project: Project = small_project()) -> BrowserTab {
   tab = open_tab("/")
   tab.store(:unsent, "project", json.encode(project))
@@ -43,6 +54,12 @@ pub fn gap_lines(tab: BrowserTab) -> List<Text> { tab.texts(css(".gaps li")) }
 pub fn enter(tab: BrowserTab, field: Str, text: Str) {
   tab.type(field, text)
   tab.press("enter")
+}
+
+pub fn relabel(tab: BrowserTab, setting: Str, from: Str, to: Str) {
+  tab.click("Set up")
+  tab.click(from)
+  enter(tab, "Options of {setting}", to)
 }
 
 // The pairs of words that these file names have, leaving out the kit's name.
