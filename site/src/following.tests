@@ -1,9 +1,9 @@
 // She works from the page's words alone, on a simulated device. This tests what the buttons pass
 // on.
 import random
-import test_tabs { BrowserTab, css }
+import test_tabs { BrowserTab, css, role }
 import ./app
-import ./pages { enter, file_name, instructions, named_pairs, open_project, word_pairs }
+import ./pages { enter, file_name, instructions, named_pairs, open_project, relabel, word_pairs }
 import ./samples { Pick }
 
 with test_tabs
@@ -29,20 +29,33 @@ type Step =
   | correct(setting: Pick, option: Pick)
   | choose(Pick)
   | add_or_remove(setting: Pick, option: Pick)
+  | replace(setting: Pick, option: Pick)
+  | slow_down(setting: Pick)
+  | ban_shot
+  | add_and_remove_setting
+  | bring_back_one
+  | tick_off
+  | lose_files
   | undo
   | abandon(made: Pick, way: Way)
+  | interrupt(made: Pick, step: Step)
 
 // A session takes seconds, so these are a few fixed ones. project.tests has many more, with no
 // page.
 test "after any steps, the instructions suit her device and the gaps are her run's" {
   set_time_limit(240s)
   var dice = random.new(each(0..16))
-  follow(List.filled_by(14, _ => {
+  follow(List.filled_by(18, _ => {
     (a, b) = (dice.below(16), dice.below(16))
     steps: List<Step> = [
       :capture, :capture, :skip(a), :skip_option(a, b), :bring_back, :retake, :correct(a, b),
       :choose(a), :add_or_remove(a, b), :undo, :undo, :abandon(a, Way.all[b % Way.all.size]),
     ]
+    others = interruptions(a, b)
+    if dice.below(4) == 0 {
+      return Step.interrupt(dice.below(16), others[dice.below(others.size)])
+    }
+
     steps[dice.below(steps.size)]
   }))
 }
@@ -67,6 +80,30 @@ test "she can make the switches and then abandon the shot, whatever brought it u
   set_time_limit(240s)
   step = each(Step.capture, Step.skip(0), Step.skip_option(1, 0), Step.choose(1), Step.undo)
   follow([Step.capture, :skip(0), :capture, step, :abandon(15, each(Way.all))])
+}
+
+test "she can make the switches and then do anything else" {
+  set_time_limit(240s)
+
+  // She's told to switch the screen, the theme or the language.
+  start = [Step.skip(0)].list() + List.filled(each(1, 3, 5), Step.capture)
+  step =
+    each(interruptions(0, 0) + [Step.correct(1, 0), :replace(1, 1), :replace(2, 1), :choose(2)])
+  follow(start + [Step.interrupt(15, step), :skip(0)])
+}
+
+test "she can make the switches and then use the folder check's buttons" {
+  set_time_limit(240s)
+  follow(List.filled(6, Step.capture) + [Step.interrupt(15, :lose_files)])
+  follow([Step.capture, :interrupt(15, :tick_off)])
+}
+
+// The folder check needs Chromium, so its steps have a test of their own.
+fn interruptions(a: Pick, b: Pick) -> List<Step> {
+  [
+    :retake, :bring_back_one, :correct(a, b), :choose((a + 1) % 3), :add_or_remove(a, b),
+    :replace(a, b), :slow_down(a), :ban_shot, :add_and_remove_setting,
+  ]
 }
 
 fn follow(steps: [Step]) {
@@ -97,6 +134,10 @@ fn follow(steps: [Step]) {
 }
 
 fn has_shot(tab: BrowserTab) -> Bool { not file_name(tab).is_empty() }
+
+fn options_of(tab: BrowserTab, setting: Str) -> List<Text> {
+  tab.texts(css("select[aria-label='{setting} now'] option"))[1..].list()
+}
 
 fn files_that_are(tab: BrowserTab, status: Str) -> List<Text> {
   (names, statuses) = (tab.texts(css("tbody .file")), tab.texts(css("tbody .badge")))
@@ -129,7 +170,7 @@ fn perform(tab: BrowserTab, edit device: Device, step: Step) {
     }
     :correct(at, pick) => {
       name = settings[at % settings.size].0
-      listed = tab.texts(css("select[aria-label='{name} now'] option"))[1..].list()
+      listed = options_of(tab, name)
       device[name] = listed[pick % listed.size]
       tab.type("{name} now", device[name])
     }
@@ -152,12 +193,69 @@ fn perform(tab: BrowserTab, edit device: Device, step: Step) {
         enter(tab, "Options of {name}", option)
       }
     }
+    :replace(at, pick) => {
+      name = settings[at % settings.size].0
+      listed = options_of(tab, name)
+      relabel(tab, name, listed[pick % listed.size], "{listed[pick % listed.size]}2")
+    }
+    :slow_down(at) => {
+      tab.click("Set up")
+      enter(tab, "Seconds to change {settings[at % settings.size].0}", "200")
+    }
+    :ban_shot if has_shot(tab) => ban_shot(tab)
+    :add_and_remove_setting => for label in ["Set up", "Add a setting", "Remove Unnamed setting"] {
+      tab.click(label)
+    }
+    :bring_back_one => {
+      tab.click("Plan")
+      if files_that_are(tab, "Skipped").first() is some(name) { tab.click("Bring back {name}") }
+    }
+    :tick_off => check_folder(tab, file_name(tab), "Tick them off")
+    :lose_files => check_folder(tab, "other.png", "Take them again")
     :undo if not tab.is_disabled("Undo") => tab.click("Undo")
     :abandon(made, way) => abandon(tab, edit device, made, way)
+    :interrupt(made, other) => interrupt(tab, edit device, made, other)
     else => {}
   }
 
   tab.click("Capture")
+}
+
+fn ban_shot(tab: BrowserTab) {
+  words = file_name(tab).replace(".png", "").split('_').map(word => Text(word))
+  labels = settings.flat_map(((name, _)) => options_of(tab, name))
+  tab.click("Set up")
+  tab.click("Add a rule")
+  for label in labels.filter(it => words.has(it.lower_ascii())) {
+    tab.click(role(:checkbox, label))
+  }
+
+  tab.click("Save the rule")
+}
+
+fn check_folder(tab: BrowserTab, listing: Str, button: Str) {
+  tab.click("Check folder")
+  tab.type("Folder listing", listing)
+  tab.click(button)
+}
+
+// If she's still told to make a switch that she has made, she takes it back, so that its "from" is
+// true again. A later step may make it once more.
+fn interrupt(tab: BrowserTab, edit device: Device, made: Int, step: Step) {
+  before = copy device
+  make(tab, edit device, made)
+  perform(tab, edit device, step)
+  for setting, was in before {
+    if instructions(tab).has("Switch {setting} from {was} to {device[setting]}") {
+      device[setting] = was
+    }
+  }
+}
+
+fn make(tab: BrowserTab, edit device: Device, made: Int) {
+  for at, (setting, option) in told(tab, device) {
+    if (made >> at) % 2 == 1 { device[setting] = option }
+  }
 }
 
 fn abandon(tab: BrowserTab, edit device: Device, made: Int, way: Way) {
@@ -168,10 +266,7 @@ fn abandon(tab: BrowserTab, edit device: Device, made: Int, way: Way) {
   }
 
   if buttons.is_empty() { return }
-  for at, (setting, option) in told(tab, device) {
-    if (made >> at) % 2 == 1 { device[setting] = option }
-  }
-
+  make(tab, edit device, made)
   for label in buttons { tab.click(label) }
 }
 
