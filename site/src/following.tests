@@ -219,6 +219,9 @@ fn perform(tab: BrowserTab, edit device: Device, step: Step) {
   }
 
   tab.click("Capture")
+
+  // Adding a setting and removing it takes two presses to undo.
+  if tab.is_visible("Give the new setting at least one option.") { tab.click("Undo") }
 }
 
 fn ban_shot(tab: BrowserTab) {

@@ -144,6 +144,16 @@ pub fn has_option(settings: [Setting], id: OptionId) -> Bool {
   settings.any(setting => setting.has(id))
 }
 
+// A label that only changes its case, and keeps its word, still means what it did.
+pub fn is_relabeled(before: Kit, after: Kit, id: OptionId) -> Bool {
+  (some(was), some(now)) = (before.option(id), after.option(id)) else return false
+  was.word != now.word or unicode.name_key(was.label) != unicode.name_key(now.label)
+}
+
+fn Kit.option(self, id: OptionId) -> Option? {
+  (try @settings.first_where(setting => setting.has(id))).option(id)
+}
+
 pub fn Kit.position(self, id: SettingId) -> Int? {
   @settings.find_where(setting => setting.id == id)
 }

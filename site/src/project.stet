@@ -1,11 +1,11 @@
 // Everything that's saved.
 import json { Json }
 import ./example { add, example_kit }
-import ./kit { Kit, SettingId }
+import ./kit { Kit, SettingId, is_relabeled }
 import ./names { Naming }
 import ./progress { Progress }
 import ./shots { Shot, is_required }
-import ./switches { Switch }
+import ./switches { Setup, Switch, switches, withdrawn }
 
 pub data Project is Json {
   kit: Kit,
@@ -60,19 +60,67 @@ pub fn Project.restored(self, current: Project) -> Project {
   project
 }
 
+// Just the settings that she was told to switch have become unknown.
+spec fn is_abandoned(before: Setup, told: [Switch], after: Setup) -> Bool {
+  every id: SettingId {
+    after.get(id) == if told.any(switch => switch.setting == id) { none } else { before.get(id) }
+  }
+}
+
 // She has left a shot without being asked which of its switches she'd made, so any of them may be
 // made. The route is left as it is, since she most likely hadn't begun.
 pub fn Project.abandon(edit self, told: [Switch]) {
-  claim every id: SettingId {
-    spec was_told = told.any(switch => switch.setting == id)
-    @progress.setup.get(id) == if was_told { none } else { (old @progress).setup.get(id) }
-  }
-
+  claim is_abandoned((old @progress).setup, told, @progress.setup)
   claim has_same_marks(@progress, old @progress) and @kit == old @kit and @naming == old @naming
 
   var untouched = copy @progress.setup
   untouched.retain((id, _) => told.all(switch => switch.setting != id))
   @progress.doubt(untouched)
+}
+
+// Whichever of the switches in `told` she has made, no setting is wrong for the shot that's up now
+// unless its instructions put that right.
+pub proof fn no_switch_is_forgotten(
+  project: Project,
+  told: [Switch],
+  shot: Shot,
+  device: Setup,
+  doubted: Setup,
+) {
+  require shot.size == project.kit.settings.size
+  require every id, option in project.progress.setup {
+    device.get(id) == option
+      or any switch in told { switch.setting == id and device.get(id) == switch.to }
+  }
+
+  claim if switches(project.kit, project.progress.setup, shot) returns now_told
+      and withdrawn(told, now_told) returns gone
+      and is_abandoned(project.progress.setup, gone, doubted)
+      and switches(project.kit, doubted, shot) returns given {
+    every at, setting in project.kit.settings {
+      device.get(setting.id) == shot[at]
+        or any switch in given { switch.setting == setting.id and switch.to == shot[at] }
+    }
+  }
+}
+
+// A new label may stand for something else, which her device isn't on. So a setting becomes unknown
+// if it was on such an option, or she was told to switch it to one.
+pub fn Project.doubt_relabeled(edit self, before: Kit, told: [Switch]) {
+  claim every id, option in (old @progress).setup {
+    spec is_doubtful = is_relabeled(before, @kit, option) or any switch in told {
+      switch.setting == id and is_relabeled(before, @kit, switch.to)
+    }
+
+    @progress.setup.has(id) == not is_doubtful
+  }
+
+  claim has_same_marks(@progress, old @progress) and @kit == old @kit and @naming == old @naming
+
+  var same = copy @progress.setup
+  same.retain((_, option) => not is_relabeled(before, @kit, option))
+  @progress.doubt(same)
+  @abandon(told.filter(switch => is_relabeled(before, @kit, switch.to)))
 }
 
 pub fn Project.edit_kit(edit self, make_change: fn(edit Kit)) {

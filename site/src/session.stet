@@ -10,7 +10,7 @@ import ./plan { Goal, plan }
 import ./project { Project, example_project }
 import ./run { Run }
 import ./shots { Obstacle, Shot }
-import ./switches { Switch, switches }
+import ./switches { Switch, switches, withdrawn }
 import ./timing { Timing }
 import ./wording
 
@@ -58,16 +58,25 @@ pub live told = if @queue.first() is some(shot) {
 }
 
 // Makes a change as one step that Undo can take back.
-fn change(make_change: pure fn(edit Project)) {
+fn record(make_change: pure fn(edit Project)) {
   before = copy @saved.value
   @saved.change(make_change)
   if @saved.value != before { @history.record(before) }
 }
 
-// Makes a change that may bring up another shot while she's partway through her switches.
+// She may be partway through her switches, so a setting becomes unknown if the change withdraws its
+// switch. That comes after the new route is planned, and so doesn't change which shot is next.
+fn change(make_change: pure fn(edit Project), believed: SettingId? = none) {
+  begun = @told.filter(switch => believed != switch.setting)
+  record(make_change)
+  doubtful = withdrawn(begun, @told)
+  if not doubtful.is_empty() { @saved.change(it => it.abandon(doubtful)) }
+}
+
+// Makes a change that leaves the shot that's up, even if some of its switches are asked for again.
 fn interrupt(make_change: pure fn(edit Project)) {
   begun = copy @told
-  change(it => {
+  record(it => {
     make_change(edit it)
     it.abandon(begun)
   })
@@ -87,9 +96,13 @@ pub fn start_over() { interrupt(it => it.progress.start_over()) }
 
 // Every edit of the kit comes through here, so none can cost her a rule without a word.
 pub fn edit_kit(make_change: pure fn(edit Kit)) {
-  rules = copy @kit.rules
-  change(it => it.edit_kit(make_change))
-  if losses(rules, @kit) is some(lost) { toasts.show(wording.losses(lost)) }
+  (before, begun) = (copy @kit, copy @told)
+  change(it => {
+    it.edit_kit(make_change)
+    it.doubt_relabeled(before, begun)
+  })
+
+  if losses(before.rules, @kit) is some(lost) { toasts.show(wording.losses(lost)) }
 }
 
 pub fn remove_rule(rule: Rule) { edit_kit(it => it.remove_rule(rule)) }
@@ -103,13 +116,13 @@ pub fn edit_naming(make_change: pure fn(edit Naming)) {
 
 pub fn choose_goal(goal: Goal) { change(it => it.progress.choose_goal(goal)) }
 
-pub fn capture(shot: Shot) { change(it => it.progress.capture(it.kit, shot)) }
+pub fn capture(shot: Shot) { record(it => it.progress.capture(it.kit, shot)) }
 
 pub fn correct(setting: SettingId, option: OptionId?) {
-  change(it => it.progress.correct(setting, option))
+  change(it => it.progress.correct(setting, option), believed: setting)
 }
 
-pub fn skip(shots: List<Shot>, made: List<Switch>) { change(it => it.progress.skip(shots, made)) }
+pub fn skip(shots: List<Shot>, made: List<Switch>) { record(it => it.progress.skip(shots, made)) }
 
 pub fn bring_back() {
   shots = copy @skipped

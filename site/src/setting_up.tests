@@ -44,7 +44,7 @@ test "captured shots stay ticked when an option is added or corrected" {
   enter(tab, "Options of Screen", "Basket")
   tab.click("Capture")
   expect tab.is_visible("Shot 3 of 15")
-  expect instructions(tab) == ["Switch Screen from Basket to Help"]
+  expect instructions(tab) == ["Set Screen to Help"]
 }
 
 test "correcting an option to another's label doesn't list that one twice" {
@@ -61,7 +61,10 @@ test "a setting whose option has been removed is no longer taken to be known" {
   tab.click("Set up")
   tab.click("Remove: Light")
   tab.click("Capture")
-  expect tab.is_visible("Shot 1 of 5") and instructions(tab) == ["Set Theme to Dark"]
+  expect tab.is_visible("Shot 1 of 5")
+
+  // She had been told to switch the screen to Cart.
+  expect instructions(tab) == ["Set Theme to Dark", "Set Screen to Home"]
 }
 
 test "removing a setting can be undone, along with its rule and the progress" {

@@ -34,6 +34,18 @@ pub fn switches(kit: Kit, setup: Setup, shot: Shot) -> List<Switch> {
   needed.sorted_by(switch => -switch.seconds)
 }
 
+// The switches of `told` that she's no longer asked for, or that now lead to another option.
+pub fn withdrawn(told: [Switch], now_told: [Switch]) -> List<Switch> {
+  claim every switch: Switch {
+    spec stands = any now in now_told { now.setting == switch.setting and now.to == switch.to }
+    result.has(switch) == (told.has(switch) and not stands)
+  }
+
+  told.filter(
+    switch => not now_told.any(now => now.setting == switch.setting and now.to == switch.to)
+  )
+}
+
 // The settings that she has once she's ready to take this shot.
 pub fn setup_for(kit: Kit, shot: Shot) -> Setup {
   require shot.size == kit.settings.size

@@ -39,7 +39,9 @@ test "a shot that's to be retaken is reached from the settings that she has" {
   tab.click("Retake shop_home_light_english.png")
   tab.click("Capture")
   expect tab.is_visible("Shot 2 of 9") and file_name(tab) == "shop_home_light_english.png"
-  expect instructions(tab) == ["Switch Screen from Cart to Home"]
+
+  // She had been told to switch the theme to Dark.
+  expect instructions(tab) == ["Set Theme to Light", "Switch Screen from Cart to Home"]
 }
 
 test "the search finds shots by their options" {
