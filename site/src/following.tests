@@ -3,7 +3,7 @@
 import random
 import test_tabs { BrowserTab, css, role }
 import ./app
-import ./pages { enter, file_name, instructions, named_pairs, open_project, relabel, word_pairs }
+import ./pages { enter, file_name, files_that_are, instructions, named_pairs, open_project, relabel, word_pairs }
 import ./samples { Pick }
 
 with test_tabs
@@ -137,11 +137,6 @@ fn has_shot(tab: BrowserTab) -> Bool { not file_name(tab).is_empty() }
 
 fn options_of(tab: BrowserTab, setting: Str) -> List<Text> {
   tab.texts(css("select[aria-label='{setting} now'] option"))[1..].list()
-}
-
-fn files_that_are(tab: BrowserTab, status: Str) -> List<Text> {
-  (names, statuses) = (tab.texts(css("tbody .file")), tab.texts(css("tbody .badge")))
-  List.filled_by(names.size, at => at).filter(at => statuses[at] == status).map(at => names[at])
 }
 
 // Each setting that she's told to change, and to what. Where it says what's on now, that's true.

@@ -48,6 +48,12 @@ pub fn capture_shots(tab: BrowserTab, count: Int) -> List<Text> {
   })
 }
 
+// This reads the table on the Plan screen.
+pub fn files_that_are(tab: BrowserTab, status: Str) -> List<Text> {
+  (names, statuses) = (tab.texts(css("tbody .file")), tab.texts(css("tbody .badge")))
+  List.filled_by(names.size, at => at).filter(at => statuses[at] == status).map(at => names[at])
+}
+
 pub fn gap_lines(tab: BrowserTab) -> List<Text> { tab.texts(css(".gaps li")) }
 
 // Types in a field, and ends the entry as a person would.
