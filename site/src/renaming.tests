@@ -1,9 +1,11 @@
 // Edits that change the file names of shots that she has captured.
-import test_tabs { BrowserTab, css }
+import test_tabs { BrowserTab, css, role }
 import ./app
 import ./example { add }
 import ./kit { Kit }
-import ./pages { capture_shots, files_that_are, finish_run, open_project, open_shop, relabel }
+import ./pages {
+  capture_shots, enter, files_that_are, finish_run, open_project, open_shop, relabel,
+}
 import ./project { Project }
 
 with test_tabs
@@ -51,4 +53,39 @@ test "a file can't be kept if another shot would get its name" {
   expect ticked(tab) == ["off_off.png"]
   tab.click("Capture")
   expect finish_run(tab).sorted() == ["off_on.png", "on_off.png", "on_on.png"]
+}
+
+type Edit = screen | language | kit_name | format | order
+
+// Each of these takes her ticks out of sight for a while.
+type Detour = direct | empty_setting | rule
+
+test "unless she keeps them, the ticks are just the files that she saved under today's names" {
+  set_time_limit(240s)
+  tab = open_shop()
+  saved = ticked(tab)
+  tab.click("Set up")
+  detour = each(Detour.all)
+  if detour == :empty_setting { tab.click("Add a setting") }
+  if detour == :rule {
+    tab.click("Add a rule")
+    tab.click(role(:checkbox, "English"))
+    tab.click("Save the rule")
+  }
+
+  match each(Edit.all) {
+    :screen => relabel(tab, "Screen", "Cart", "Basket")
+    :language => relabel(tab, "Language", "English", each("French", "ENGLISH"))
+    :kit_name => enter(tab, "Kit name", each("Store", "SHOP"))
+    :format => tab.type("Format", ".jpg")
+    :order => swap_first_parts(tab)
+  }
+
+  was_asked = question(tab) != ""
+  if was_asked { tab.click("Take them again") }
+  if detour == :empty_setting { tab.click("Remove Unnamed setting") }
+  if detour == :rule { tab.click("Remove rule 1") }
+  left = ticked(tab)
+  expect left == saved.filter(name => tab.texts(css("tbody .file")).has(name))
+  expect was_asked == (left != saved)
 }
