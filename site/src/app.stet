@@ -12,6 +12,7 @@ import ./views/capture { CaptureScreen }
 import ./views/folder { FolderScreen }
 import ./views/kit_menu { KitMenu, Welcome }
 import ./views/planning { PlanScreen }
+import ./views/renames { RenameDialogs }
 import ./views/setup { SetupScreen }
 import ./wording
 
@@ -58,6 +59,7 @@ view Page() {
       </tabs.Panel>
     </main>
     if commands.shows_help { <Help/> }
+    <RenameDialogs/>
     <dialog.ConfirmDialog/>
     <toasts.ToastList/>
     <tooltips.Tooltips/>

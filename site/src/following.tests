@@ -3,7 +3,9 @@
 import random
 import test_tabs { BrowserTab, css, role }
 import ./app
-import ./pages { enter, file_name, files_that_are, instructions, named_pairs, open_project, relabel, word_pairs }
+import ./pages {
+  enter, file_name, files_that_are, instructions, named_pairs, open_project, relabel, word_pairs,
+}
 import ./samples { Pick }
 
 with test_tabs
@@ -192,6 +194,7 @@ fn perform(tab: BrowserTab, edit device: Device, step: Step) {
       name = settings[at % settings.size].0
       listed = options_of(tab, name)
       relabel(tab, name, listed[pick % listed.size], "{listed[pick % listed.size]}2")
+      if tab.is_visible("Take them again") { tab.click("Take them again") }
     }
     :slow_down(at) => {
       tab.click("Set up")

@@ -53,6 +53,7 @@ test "if she asks, the clipboard always has the name that's showing" {
 
   tab.click("Set up")
   enter(tab, "Kit name", "Store")
+  tab.click("Keep them")
   tab.click("Capture")
   expect tab.copied() == file_name(tab) and file_name(tab).starts_with("store_")
 }

@@ -144,6 +144,10 @@ pub fn has_option(settings: [Setting], id: OptionId) -> Bool {
   settings.any(setting => setting.has(id))
 }
 
+pub fn without_empty_settings(kit: Kit) -> Kit {
+  Kit { ..kit, settings: kit.settings.filter(setting => not setting.options.is_empty()) }
+}
+
 // A label that only changes its case, and keeps its word, still means what it did.
 pub fn is_relabeled(before: Kit, after: Kit, id: OptionId) -> Bool {
   (some(was), some(now)) = (before.option(id), after.option(id)) else return false

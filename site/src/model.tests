@@ -34,6 +34,10 @@ pub fn Model.put_back(edit self, picture: Picture) {
   @skipped.swap_remove(picture)
 }
 
+pub fn Model.take_again(edit self, relabeled: Choice) {
+  for picture in @taken.filter(it => it.has(relabeled)) { @put_back(picture) }
+}
+
 // The option's ticks go for good, and so does a rule that names nothing else of its setting.
 pub fn Model.remove(edit self, gone: Choice) {
   for edit row in @rows { row.retain(choice => choice != gone) }

@@ -80,6 +80,30 @@ fn unreserved(stem: Text) -> Text {
   if devices.has(stem) { stem + "_" } else { stem }
 }
 
+pub fn Namer.has(self, shot: Shot) -> Bool {
+  claim result == is_combination(@settings, shot)
+
+  if shot.size != @settings.size { return false }
+  for at, setting in @settings {
+    if not setting.has(shot[at]) { return false }
+  }
+
+  true
+}
+
+// The combination that has this name, found without listing them, since there may be too many.
+pub fn Namer.shot_named(self, name: Str) -> Shot? {
+  stem = try (try name.strip_prefix(@start)).strip_suffix(@ending)
+  words = stem.split('_').list()
+  var shot = Shot()
+  for at, setting in @settings {
+    word = try words.get(try @positions.find(at))
+    shot.push((try setting.options.first_where(option => option.word == word)).id)
+  }
+
+  if @name(shot) == name { shot } else { none }
+}
+
 // This is none while a setting has no options.
 pub fn Namer.longest_name(self) -> Text? {
   var shot = Shot()

@@ -3,6 +3,7 @@ import json { Json }
 import ./checklist { Checklist }
 import ./kit { Kit, OptionId, SettingId }
 import ./plan { Goal, Outset, plan }
+import ./renames { Renaming, are_carried }
 import ./shots { Shot, is_required }
 import ./switches { Setup, Switch, setup_for, switches }
 
@@ -22,13 +23,13 @@ pub type Progress {
   claim every pub method except [capture, skip, correct, forget_settings, doubt, follow] {
     identical(@setup, old @setup)
   }
-  claim every pub method except [capture, mark_captured, put_back, start_over] {
+  claim every pub method except [capture, mark_captured, put_back, start_over, carry] {
     every shot: Shot { @has_captured(shot) == (old self).has_captured(shot) }
   }
-  claim every pub method except [skip, put_back, start_over] {
+  claim every pub method except [skip, put_back, start_over, carry] {
     identical(@outset.skipped, (old @outset).skipped)
   }
-  claim every pub method except [put_back, start_over] {
+  claim every pub method except [put_back, start_over, carry] {
     identical(@outset.retakes, (old @outset).retakes)
   }
   claim every pub method except [choose_goal] { @outset.goal == (old @outset).goal }
@@ -217,6 +218,24 @@ pub fn Progress.follow(edit self, kit: Kit) {
     (id, option) => kit.settings.any(setting => setting.id == id and setting.has(option))
   )
   @replan()
+}
+
+// The kit has changed, and each mark goes to what its shot has become. The others are dropped, or a
+// later edit could bring a tick back under another name.
+pub fn Progress.carry(edit self, renaming: Renaming) {
+  claim every shot: Shot {
+    @has_captured(shot) == any was: Shot {
+      (old self).has_captured(was) and renaming.carried(was) == shot
+    }
+  }
+
+  claim are_carried(renaming, (old @outset).skipped, @outset.skipped)
+  claim are_carried(renaming, (old @outset).retakes, @outset.retakes)
+
+  @replan()
+  @outset.captured = renaming.all_carried(@outset.captured)
+  @outset.skipped = renaming.all_carried(@outset.skipped)
+  @outset.retakes = renaming.all_carried(@outset.retakes)
 }
 
 // Where a route would start if she chose this goal now.

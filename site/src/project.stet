@@ -4,6 +4,7 @@ import ./example { add, example_kit }
 import ./kit { Kit, SettingId, is_relabeled }
 import ./names { Naming }
 import ./progress { Progress }
+import ./renames { Design, Renaming }
 import ./shots { Shot, is_required }
 import ./switches { Setup, Switch, switches, withdrawn }
 
@@ -106,7 +107,7 @@ pub proof fn no_switch_is_forgotten(
 
 // A new label may stand for something else, which her device isn't on. So a setting becomes unknown
 // if it was on such an option, or she was told to switch it to one.
-pub fn Project.doubt_relabeled(edit self, before: Kit, told: [Switch]) {
+fn Project.doubt_relabeled(edit self, before: Kit, told: [Switch]) {
   claim every id, option in (old @progress).setup {
     spec is_doubtful = is_relabeled(before, @kit, option) or any switch in told {
       switch.setting == id and is_relabeled(before, @kit, switch.to)
@@ -123,18 +124,25 @@ pub fn Project.doubt_relabeled(edit self, before: Kit, told: [Switch]) {
   @abandon(told.filter(switch => is_relabeled(before, @kit, switch.to)))
 }
 
-pub fn Project.edit_kit(edit self, make_change: fn(edit Kit)) {
-  claim has_same_marks(@progress, old @progress) and @naming == old @naming
+pub fn Project.design(self) -> Design { Design { kit: @kit, naming: @naming } }
+
+// Makes an edit while she's being given `told`. If she `keeps` her shots, she has said that only
+// their names have changed.
+pub fn Project.revise(edit self, edited: Design, told: [Switch], keeps: Bool) {
+  claim @kit == edited.kit and @naming == edited.naming
   claim every id, option in @progress.setup { (old @progress).setup.get(id) == option }
-  claim every setting in @kit.settings {
-    if (old @progress).setup.get(setting.id) is some(option) and setting.has(option) {
-      @progress.setup.get(setting.id) == option
-    }
+
+  before = @design()
+  if edited == before { return }
+  renaming = Renaming(before, edited)
+  if not keeps {
+    renamed = @progress.captured().keys().filter(shot => renaming.rename(shot) is not none)
+    if not renamed.is_empty() { @progress.put_back(renamed) }
   }
 
-  before = copy @kit
-  make_change(edit @kit)
-  if @kit == before { return }
+  (@kit, @naming, @is_example) = (edited.kit, edited.naming, false)
+  if @kit == before.kit { return }
+  @progress.carry(renaming)
   @progress.follow(@kit)
-  @is_example = false
+  if not keeps { @doubt_relabeled(before.kit, told) }
 }

@@ -22,7 +22,7 @@ type Step =
   | undo(times: Few)
   | add_option(setting: Pick, number: Few)
   | remove_option(Pick)
-  | relabel(option: Pick)
+  | relabel(option: Pick, keeps: Bool)
   | add_setting
   | remove_setting(Pick)
   | put_rule(boxes: List<Pick>)
@@ -50,10 +50,30 @@ test "whatever she does, the checklist is the model's, and the instructions suit
 // Random steps seldom run this long, or follow a skip with each of the others.
 test "any two steps can follow a skip" {
   steps: List<Step> = [
-    :capture(2), :skip(1), :skip_option(1, 2), :put_back(0), :put_back(1), :tick_off(1),
-    :correct(3), :unsure(0), :choose(1), :choose(2), :start_over, :reopen, :undo(1), :undo(2),
-    :add_option(0, 1), :add_option(1, 4), :remove_option(0), :remove_option(3), :relabel(1),
-    :add_setting, :remove_setting(1), :put_rule([0, 1, 4]), :remove_rule(0),
+    :capture(2),
+    :skip(1),
+    :skip_option(1, 2),
+    :put_back(0),
+    :put_back(1),
+    :tick_off(1),
+    :correct(3),
+    :unsure(0),
+    :choose(1),
+    :choose(2),
+    :start_over,
+    :reopen,
+    :undo(1),
+    :undo(2),
+    :add_option(0, 1),
+    :add_option(1, 4),
+    :remove_option(0),
+    :remove_option(3),
+    :relabel(1, true),
+    :relabel(0, false),
+    :add_setting,
+    :remove_setting(1),
+    :put_rule([0, 1, 4]),
+    :remove_rule(0),
   ]
   var kit = Kit()
   for size in [3, 2, 2] {
@@ -211,44 +231,52 @@ fn Desk.edit_kit(edit self, step: Step) {
       choice = Choice { setting: kit.settings[at].name, number: number - 1 }
       if @model.rows[at].has(choice) { return }
       labels = kit.settings[at].options.map(it => it.label) + ["{choice.number}"]
-      @project.edit_kit(it => it.set_options(kit.settings[at].id, labels))
+      @revise(it => it.set_options(kit.settings[at].id, labels))
       @model.rows[at].push(choice)
     }
     :remove_option(pick) => {
       (setting, id) = nth_option(kit, pick)
       labels = setting.options.filter(it => it.id != id).map(it => it.label)
       if labels.is_empty() { return }
-      @project.edit_kit(it => it.set_options(setting.id, labels))
+      @revise(it => it.set_options(setting.id, labels))
       @model.remove(choice_of(kit, id))
     }
-    :relabel(pick) => {
+    :relabel(pick, keeps) => {
       (setting, id) = nth_option(kit, pick)
       labels = setting.options.map(it => if it.id == id { "{it.label} again" } else { it.label })
-      @project.edit_kit(it => it.set_options(setting.id, labels))
+      @revise(it => it.set_options(setting.id, labels), keeps)
+      if not keeps { @model.take_again(choice_of(kit, id)) }
     }
     :add_setting if kit.settings.size < 4 => {
       @settings_added += 1
       name = "Added {@settings_added}"
-      @project.edit_kit(it => add(edit it, name, 5, numbered(2)))
+      @revise(it => add(edit it, name, 5, numbered(2)))
       @model.rows.push(List.filled_by(2, number => Choice { setting: name, number }))
+      @model = Model { rows: @model.rows, rules: @model.rules }
     }
     :remove_setting(pick) if kit.settings.size > 1 => {
       at = pick % kit.settings.size
-      @project.edit_kit(it => it.remove_setting(kit.settings[at].id))
+      @revise(it => it.remove_setting(kit.settings[at].id))
       for choice in copy @model.rows[at] { @model.remove(choice) }
     }
     :put_rule(boxes) if not boxes.is_empty() => {
       ticked = boxes.first_items(4).map(pick => nth_option(kit, pick).1)
-      @project.edit_kit(it => it.put_rule(ticked))
+      @revise(it => it.put_rule(ticked))
       @model.rules.push(Set.of(picture_of(kit, ticked)))
     }
     :remove_rule(pick) => {
       rule = nth(kit.rules, pick) else return
-      @project.edit_kit(it => it.remove_rule(rule))
+      @revise(it => it.remove_rule(rule))
       @model.rules.retain(boxes => boxes != Set.of(picture_of(kit, rule.conditions.flatten())))
     }
     else => {}
   }
+}
+
+fn Desk.revise(edit self, make_change: fn(edit Kit), keeps: Bool = false) {
+  var edited = @project.design()
+  make_change(edit edited.kit)
+  @project.revise(edited, [], keeps)
 }
 
 fn nth<T: Copy>(items: [T], pick: Int) -> T? { items.get(pick % max(1, items.size)) }

@@ -1,5 +1,5 @@
 // Edits that change the file names of shots that she has captured.
-import test_tabs { BrowserTab, css, role }
+import test_tabs { BrowserTab, css, open_tab, role }
 import ./app
 import ./example { add }
 import ./kit { Kit }
@@ -13,7 +13,7 @@ with test_tabs
 const about_one = "This changes the file name of 1 captured shot"
 const about_two = "This changes the file name of 2 captured shots"
 
-fn question(tab: BrowserTab) -> Text { tab.texts(css("dialog h2")).join("") }
+fn heading(tab: BrowserTab) -> Text { tab.texts(css("dialog h2")).join("") }
 
 fn ticked(tab: BrowserTab) -> List<Text> {
   tab.click("Plan")
@@ -28,12 +28,12 @@ fn swap_first_parts(tab: BrowserTab) {
 test "replacing an option doesn't tick off shots that she never took, and is one step of Undo" {
   tab = open_shop()
   relabel(tab, "Language", "English", "French")
-  expect question(tab) == about_two
+  expect heading(tab) == about_two
   tab.click("Take them again")
   tab.click("Capture")
   expect tab.is_visible("Shot 1 of 4") and tab.value("Language now") == ""
   tab.click("Undo")
-  expect question(tab) == ""
+  expect heading(tab) == ""
   expect ticked(tab) == ["shop_home_english.png", "shop_cart_english.png"]
 }
 
@@ -46,7 +46,7 @@ test "a file can't be kept if another shot would get its name" {
   expect capture_shots(tab, 2) == ["off_off.png", "on_off.png"]
   tab.click("Set up")
   swap_first_parts(tab)
-  expect question(tab) == about_one
+  expect heading(tab) == about_one
   expect tab.texts(css("dialog .alert code")) == ["on_off.png"]
   expect tab.texts(css("dialog button")) == ["Cancel", "Take them again"]
   tab.click("Take them again")
@@ -55,7 +55,73 @@ test "a file can't be kept if another shot would get its name" {
   expect finish_run(tab).sorted() == ["off_on.png", "on_off.png", "on_on.png"]
 }
 
-type Edit = screen | language | kit_name | format | order
+test "the shots that she keeps stay ticked, and her settings are still known" {
+  tab = open_shop()
+  relabel(tab, "Language", "English", "French")
+  tab.click("Keep them")
+  expect ticked(tab) == ["shop_home_french.png", "shop_cart_french.png"]
+  tab.click("Capture")
+  expect tab.is_visible("Shot 3 of 4") and tab.is_visible("Switch Language from French to")
+  tab.click("Undo")
+  expect ticked(tab) == ["shop_home_english.png", "shop_cart_english.png"]
+}
+
+test "just the shots whose names change are counted and taken again" {
+  tab = open_shop()
+  tab.click("Set up")
+  tab.type("Format", ".jpg")
+  expect heading(tab) == about_two
+  tab.click("Cancel")
+  relabel(tab, "Screen", "Cart", "Basket")
+  expect heading(tab) == about_one
+  tab.click("Take them again")
+  expect ticked(tab) == ["shop_home_english.png"]
+}
+
+test "ticks that a new setting took away don't come back under another name" {
+  tab = open_shop()
+  tab.click("Set up")
+  tab.click("Add a setting")
+  enter(tab, "Options of Unnamed setting", "Phone")
+  relabel(tab, "Language", "English", "French")
+  tab.click("Remove Unnamed setting")
+  expect ticked(tab) == []
+}
+
+test "a question goes if another tab changes the project" {
+  tab = open_shop()
+  relabel(tab, "Language", "English", "French")
+  open_tab("/").click("Captured")
+  expect heading(tab) == "" and tab.is_visible("English") and ticked(tab).size == 3
+}
+
+type Edit = screen | language | kit_name | format | order | label_case | name_case
+
+fn make(tab: BrowserTab, change: Edit) {
+  match change {
+    :screen => relabel(tab, "Screen", "Cart", "Basket")
+    :language => relabel(tab, "Language", "English", "French")
+    :kit_name => enter(tab, "Kit name", "Store")
+    :format => tab.type("Format", ".jpg")
+    :order => swap_first_parts(tab)
+    :label_case => relabel(tab, "Language", "English", "ENGLISH")
+    :name_case => enter(tab, "Kit name", "SHOP")
+  }
+}
+
+test "Cancel and Escape change nothing, and each field shows its old value" {
+  set_time_limit(240s)
+  tab = open_shop()
+  saved = tab.stored(:unsent, "project")
+  tab.click("Set up")
+  make(tab, each(Edit.language, Edit.kit_name, Edit.format, Edit.order))
+  expect heading(tab) == about_two
+  if each(false, true) { tab.click("Cancel") } else { tab.press("escape") }
+  expect heading(tab) == "" and tab.stored(:unsent, "project") == saved
+  expect tab.is_visible("English") and tab.value("Options of Language") == ""
+  expect tab.value("Kit name") == "Shop" and tab.value("Format") == "png"
+  expect tab.texts(css(".parts .dotted")) == ["Screen", "Language"]
+}
 
 // Each of these takes her ticks out of sight for a while.
 type Detour = direct | empty_setting | rule
@@ -73,15 +139,8 @@ test "unless she keeps them, the ticks are just the files that she saved under t
     tab.click("Save the rule")
   }
 
-  match each(Edit.all) {
-    :screen => relabel(tab, "Screen", "Cart", "Basket")
-    :language => relabel(tab, "Language", "English", each("French", "ENGLISH"))
-    :kit_name => enter(tab, "Kit name", each("Store", "SHOP"))
-    :format => tab.type("Format", ".jpg")
-    :order => swap_first_parts(tab)
-  }
-
-  was_asked = question(tab) != ""
+  make(tab, each(Edit.all))
+  was_asked = heading(tab) != ""
   if was_asked { tab.click("Take them again") }
   if detour == :empty_setting { tab.click("Remove Unnamed setting") }
   if detour == :rule { tab.click("Remove rule 1") }

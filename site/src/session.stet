@@ -8,17 +8,26 @@ import ./losses { losses }
 import ./names { Namer, Naming }
 import ./plan { Goal, plan }
 import ./project { Project, example_project }
+import ./renames { Design, Question, question }
 import ./run { Run }
 import ./shots { Obstacle, Shot }
 import ./switches { Switch, switches, withdrawn }
 import ./timing { Timing }
 import ./wording
 
-// Undo would erase what another tab has done, so its history ends there.
 live saved =
-  storage.slot("project", example_project(), area: :unsent, on.outside_change: @history.clear())
+  storage.slot("project", example_project(), area: :unsent, on.outside_change: yield_to_other_tab())
 
 var history = undo.History<Project>.new(max_steps: 50)
+
+// The edit that's waiting for her answer. Nothing has changed yet.
+pub var asked: Question? = none
+
+// Undo would erase what another tab has done, and so would an edit that was begun before it.
+fn yield_to_other_tab() {
+  @history.clear()
+  cancel_edit()
+}
 
 // Each part has a live value of its own, so that a capture doesn't make the page plan again.
 pub live project = @saved.value
@@ -94,24 +103,37 @@ pub fn open(opened: Project) { change(it => it = copy opened) }
 
 pub fn start_over() { interrupt(it => it.progress.start_over()) }
 
-// Every edit of the kit comes through here, so none can cost her a rule without a word.
-pub fn edit_kit(make_change: pure fn(edit Kit)) {
-  (before, begun) = (copy @kit, copy @told)
-  change(it => {
-    it.edit_kit(make_change)
-    it.doubt_relabeled(before, begun)
-  })
-
-  if losses(before.rules, @kit) is some(lost) { toasts.show(wording.losses(lost)) }
+pub fn edit_kit(make_change: fn(edit Kit)) {
+  var edited = @project.design()
+  make_change(edit edited.kit)
+  propose(edited)
 }
 
 pub fn remove_rule(rule: Rule) { edit_kit(it => it.remove_rule(rule)) }
 
-pub fn edit_naming(make_change: pure fn(edit Naming)) {
-  change(it => {
-    make_change(edit it.naming)
-    it.is_example = false
-  })
+pub fn edit_naming(make_change: fn(edit Naming)) {
+  var edited = @project.design()
+  make_change(edit edited.naming)
+  propose(edited)
+}
+
+fn propose(edited: Design) {
+  // The click that ends an entry may also press a button, behind the question that the entry
+  // raised.
+  if @asked is not none { return }
+  @asked = question(@project.design(), edited, @progress.captured())
+  if @asked is none { revise(edited, keeps: false) }
+}
+
+pub fn answer(keeps: Bool) { revise((@asked.take() else return).edited, keeps) }
+
+pub fn cancel_edit() { @asked = none }
+
+// Every edit comes through here, so none can cost her a rule without a word.
+fn revise(edited: Design, keeps: Bool) {
+  (rules, begun) = (copy @kit.rules, copy @told)
+  change(it => it.revise(edited, begun, keeps))
+  if losses(rules, @kit) is some(lost) { toasts.show(wording.losses(lost)) }
 }
 
 pub fn choose_goal(goal: Goal) { change(it => it.progress.choose_goal(goal)) }

@@ -35,16 +35,17 @@ test "the times that she gives decide the order and the estimate" {
   expect tab.is_visible("About 9 min 10 s left")
 }
 
-test "captured shots stay ticked when an option is added or corrected" {
+test "captured shots stay ticked when an option is added, or corrected and she keeps them" {
   tab = open_project()
   _ = capture_shots(tab, 2)
   tab.click("Set up")
   enter(tab, "Options of Theme", "Sepia")
   tab.click("Cart")
   enter(tab, "Options of Screen", "Basket")
+  tab.click("Keep them")
   tab.click("Capture")
   expect tab.is_visible("Shot 3 of 15")
-  expect instructions(tab) == ["Set Screen to Help"]
+  expect instructions(tab) == ["Switch Screen from Basket to Help"]
 }
 
 test "correcting an option to another's label doesn't list that one twice" {
@@ -184,9 +185,12 @@ test "the kit's name, the format and the order of the parts make the file name" 
   tab.click("Captured")
   tab.click("Set up")
   enter(tab, "Kit name", "Café UI 2")
+  tab.click("Keep them")
   tab.type("Format", ".webp")
+  tab.click("Keep them")
   tab.focus(css(".parts li:first-child button"))
   for key in ["space", "right", "right", "space"] { tab.press(key) }
+  tab.click("Keep them")
   expect tab.texts(css(".sample")) == ["cafe-ui-2_light_english_home.webp"]
   tab.click("Capture")
   expect tab.is_visible("Shot 2 of 10") and file_name(tab) == "cafe-ui-2_light_english_cart.webp"

@@ -30,8 +30,10 @@ pub fn required_shots(kit: Kit) -> List<Shot> {
   claim every shot: Shot { result.has(shot) == is_required(kit, shot) }
   claim result.all_distinct(shot => shot)
 
-  combinations(kit.settings).filter(shot => not kit.rules.any(rule => rules_out(rule, shot)))
+  combinations(kit.settings).filter(shot => not is_ruled_out(kit, shot))
 }
+
+pub fn is_ruled_out(kit: Kit, shot: Shot) -> Bool { kit.rules.any(rule => rules_out(rule, shot)) }
 
 fn rules_out(rule: Rule, shot: Shot) -> Bool {
   rule.conditions.all(condition => condition.any(id => shot.has(id)))

@@ -14,7 +14,7 @@ const new_setting_seconds = 10
 pub view SetupScreen() {
   if not session.progress.captured().is_empty() {
     <p class="alert primary">
-      "Your captured shots stay ticked as you add, correct or remove options. A setting that's added or removed makes every shot a new one. Files that you've saved keep their old names."
+      "Your captured shots stay ticked as you add or remove other options. You'll be asked before an edit changes their file names. A setting that's added or removed makes every shot a new one."
     </p>
   }
   <SettingsPanel/>

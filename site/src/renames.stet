@@ -1,0 +1,59 @@
+// What an edit does to the file names of the shots that she has captured.
+import ./kit { Kit, without_empty_settings }
+import ./names { Namer, Naming }
+import ./shots { Shot, is_ruled_out }
+
+// All that she can edit on the Set up screen.
+pub data Design { kit: Kit, naming: Naming }
+
+// A setting that has no options yet is in no shot, so her files still have the names that they had.
+pub fn Design.namer(self) -> Namer { Namer(without_empty_settings(@kit), @naming) }
+
+pub data Rename { key from: Text, to: Text, shot: Shot }
+
+pub data Renaming { before: Namer, after: Namer }
+
+pub fn Renaming.new(before: Design, after: Design) -> Renaming {
+  Renaming { before: before.namer(), after: after.namer() }
+}
+
+// What a shot becomes. It's none if the kit didn't have the shot, or no longer does.
+pub fn Renaming.carried(self, shot: Shot) -> Shot? {
+  if @before.has(shot) and @after.has(shot) { shot } else { none }
+}
+
+pub spec fn are_carried(renaming: Renaming, shots: Set<Shot>, carried: Set<Shot>) -> Bool {
+  every shot: Shot {
+    carried.has(shot) == any was: Shot { shots.has(was) and renaming.carried(was) == shot }
+  }
+}
+
+pub fn Renaming.all_carried(self, shots: Set<Shot>) -> Set<Shot> {
+  claim are_carried(self, shots, result)
+
+  Set.of(shots.filter_map(shot => @carried(shot)))
+}
+
+pub fn Renaming.rename(self, shot: Shot) -> Rename? {
+  to = @after.name(try @carried(shot))
+  from = @before.name(shot)
+  if from == to { none } else { Rename { from, to, shot } }
+}
+
+// `clash` is one of her files whose name would go to another shot, so that she can't keep them.
+pub data Question { edited: Design, renames: List<Rename>, clash: Text? }
+
+// The captured shots include any that a rule now hides, since their ticks come back if it goes.
+pub fn question(design: Design, edited: Design, captured: Set<Shot>) -> Question? {
+  renaming = Renaming(design, edited)
+  renames = captured.filter_map(shot => renaming.rename(shot))
+  if renames.is_empty() { return none }
+
+  kept = renaming.all_carried(captured)
+  clash = renames.first_where(rename => {
+    heir = renaming.after.shot_named(rename.from) else return false
+    kept.has(heir) or not is_ruled_out(edited.kit, heir)
+  })
+
+  Question { edited, renames, clash: clash?.from }
+}
