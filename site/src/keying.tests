@@ -1,6 +1,6 @@
 import test_tabs { css }
 import ./app
-import ./pages { enter, file_name, open_project }
+import ./pages { enter, file_name, keep_them, open_project }
 
 with test_tabs
 
@@ -53,7 +53,7 @@ test "if she asks, the clipboard always has the name that's showing" {
 
   tab.click("Set up")
   enter(tab, "Kit name", "Store")
-  tab.click("Keep them")
+  _ = keep_them(tab)
   tab.click("Capture")
   expect tab.copied() == file_name(tab) and file_name(tab).starts_with("store_")
 }

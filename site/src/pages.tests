@@ -68,6 +68,12 @@ pub fn relabel(tab: BrowserTab, setting: Str, from: Str, to: Str) {
   enter(tab, "Options of {setting}", to)
 }
 
+// Answers the question about file names, and returns the lines of the list that she can then copy.
+pub fn keep_them(tab: BrowserTab) -> List<Text> {
+  for label in ["Keep them", "Copy the list", "Done"] { tab.click(label) }
+  (tab.copied() else "").lines().map(line => Text(line))
+}
+
 // The pairs of words that these file names have, leaving out the kit's name.
 pub fn word_pairs(names: List<Text>) -> Set<Text> {
   var pairs = Set<Text>()

@@ -1,4 +1,5 @@
 // What an edit does to the file names of the shots that she has captured.
+import fields
 import ./kit { Kit, without_empty_settings }
 import ./names { Namer, Naming }
 import ./shots { Shot, is_ruled_out }
@@ -9,7 +10,9 @@ pub data Design { kit: Kit, naming: Naming }
 // A setting that has no options yet is in no shot, so her files still have the names that they had.
 pub fn Design.namer(self) -> Namer { Namer(without_empty_settings(@kit), @naming) }
 
-pub data Rename { key from: Text, to: Text, shot: Shot }
+pub data Rename { key from: Text, to: Text }
+
+pub Rename is fields.Fields
 
 pub data Renaming { before: Namer, after: Namer }
 
@@ -37,7 +40,7 @@ pub fn Renaming.all_carried(self, shots: Set<Shot>) -> Set<Shot> {
 pub fn Renaming.rename(self, shot: Shot) -> Rename? {
   to = @after.name(try @carried(shot))
   from = @before.name(shot)
-  if from == to { none } else { Rename { from, to, shot } }
+  if from == to { none } else { Rename { from, to } }
 }
 
 // `clash` is one of her files whose name would go to another shot, so that she can't keep them.

@@ -55,10 +55,19 @@ test "a file can't be kept if another shot would get its name" {
   expect finish_run(tab).sorted() == ["off_on.png", "on_off.png", "on_on.png"]
 }
 
-test "the shots that she keeps stay ticked, and her settings are still known" {
+test "the shots that she keeps stay ticked, and she gets a list of their old and new names" {
+  set_time_limit(120s)
   tab = open_shop()
   relabel(tab, "Language", "English", "French")
-  tab.click("Keep them")
+  tab.double_click("Keep them")
+  expect tab.texts(css("dialog td .name")) == [
+    "shop_home_english.png", "shop_home_french.png", "shop_cart_english.png",
+    "shop_cart_french.png",
+  ]
+  tab.click("Copy the list")
+  expect tab.copied()
+    == "shop_home_english.png\tshop_home_french.png\nshop_cart_english.png\tshop_cart_french.png\n"
+  tab.click("Done")
   expect ticked(tab) == ["shop_home_french.png", "shop_cart_french.png"]
   tab.click("Capture")
   expect tab.is_visible("Shot 3 of 4") and tab.is_visible("Switch Language from French to")

@@ -8,7 +8,7 @@ import ./losses { losses }
 import ./names { Namer, Naming }
 import ./plan { Goal, plan }
 import ./project { Project, example_project }
-import ./renames { Design, Question, question }
+import ./renames { Design, Question, Rename, question }
 import ./run { Run }
 import ./shots { Obstacle, Shot }
 import ./switches { Switch, switches, withdrawn }
@@ -22,6 +22,9 @@ var history = undo.History<Project>.new(max_steps: 50)
 
 // The edit that's waiting for her answer. Nothing has changed yet.
 pub var asked: Question? = none
+
+// The files of the shots that she has just kept, until she closes their list.
+pub var to_rename: List<Rename> = []
 
 // Undo would erase what another tab has done, and so would an edit that was begun before it.
 fn yield_to_other_tab() {
@@ -125,7 +128,13 @@ fn propose(edited: Design) {
   if @asked is none { revise(edited, keeps: false) }
 }
 
-pub fn answer(keeps: Bool) { revise((@asked.take() else return).edited, keeps) }
+pub fn answer(keeps: Bool) {
+  answered = @asked.take() else return
+  revise(answered.edited, keeps)
+  if keeps { @to_rename = answered.renames }
+}
+
+pub fn dismiss_renames() { @to_rename.clear() }
 
 pub fn cancel_edit() { @asked = none }
 

@@ -1,7 +1,9 @@
 import test_tabs { BrowserTab, css, role, wait }
 import ./app
 import ./example { ids_of }
-import ./pages { capture_shots, enter, file_name, instructions, open_project, small_project }
+import ./pages {
+  capture_shots, enter, file_name, instructions, keep_them, open_project, small_project,
+}
 
 with test_tabs
 
@@ -42,7 +44,7 @@ test "captured shots stay ticked when an option is added, or corrected and she k
   enter(tab, "Options of Theme", "Sepia")
   tab.click("Cart")
   enter(tab, "Options of Screen", "Basket")
-  tab.click("Keep them")
+  _ = keep_them(tab)
   tab.click("Capture")
   expect tab.is_visible("Shot 3 of 15")
   expect instructions(tab) == ["Switch Screen from Basket to Help"]
@@ -185,12 +187,12 @@ test "the kit's name, the format and the order of the parts make the file name" 
   tab.click("Captured")
   tab.click("Set up")
   enter(tab, "Kit name", "Café UI 2")
-  tab.click("Keep them")
+  _ = keep_them(tab)
   tab.type("Format", ".webp")
-  tab.click("Keep them")
+  expect keep_them(tab) == ["cafe-ui-2_home_light_english.png\tcafe-ui-2_home_light_english.webp"]
   tab.focus(css(".parts li:first-child button"))
   for key in ["space", "right", "right", "space"] { tab.press(key) }
-  tab.click("Keep them")
+  _ = keep_them(tab)
   expect tab.texts(css(".sample")) == ["cafe-ui-2_light_english_home.webp"]
   tab.click("Capture")
   expect tab.is_visible("Shot 2 of 10") and file_name(tab) == "cafe-ui-2_light_english_cart.webp"

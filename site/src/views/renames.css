@@ -3,5 +3,9 @@
   max-width: none;
 
   > p { margin-top: 0.75rem }
-  code { font-family: var(--mono); overflow-wrap: anywhere }
+  footer p { flex: 1; align-self: center }
+  .name { font-size: 0.8rem; white-space: normal }
+  code, .name { font-family: var(--mono); overflow-wrap: anywhere }
 }
+
+.listed { width: min(56rem, 100vw - 2rem) }

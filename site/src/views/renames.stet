@@ -1,10 +1,13 @@
 // The page can't tell whether an edit corrects her captured shots or replaces them, so it asks.
+import icons { Icon }
+import extra/data_table
 import widgets/dialog
-import ../renames { Question }
+import ../renames { Question, Rename }
 import ../session
 
 pub view RenameDialogs() {
   if session.asked is some(question) { <QuestionDialog question={question}/> }
+  if not session.to_rename.is_empty() { <ListDialog renames={session.to_rename}/> }
 }
 
 view QuestionDialog(question: Question) {
@@ -39,6 +42,38 @@ view QuestionDialog(question: Question) {
       if question.clash is none {
         <button on.click={session.answer(keeps: true)}>"Keep them"</button>
       }
+    </footer>
+  </dialog.AlertDialog>
+}
+
+view ListDialog(renames: List<Rename>) {
+  var copy_notice = ""
+
+  live columns = [data_table.column("from", "Old name"), data_table.column("to", "New name")]
+  live table = data_table.table(renames, rename => rename.from, @columns, is_paged: false)
+
+  action copy_list() {
+    restart if running
+
+    lines = renames.map(rename => "{rename.from}\t{rename.to}\n")
+    @copy_notice = if await Clipboard.write(lines.join("")) {
+      "Copied"
+    } else {
+      "This browser wouldn't copy the list. Select it and copy it yourself."
+    }
+  }
+
+  <dialog.AlertDialog aria-label="Files to rename" class="renaming listed" on.close={session.dismiss_renames()}>
+    <h2>"Rename {renames.size.with_noun("file", "files")} in your folder"</h2>
+    <data_table.Table table={@table} label="Old and new names" style.max-height="50vh">
+      view cell(rename, field) { <span class="name">{@table.cell_text(rename, field)}</span> }
+    </data_table.Table>
+    <footer>
+      <p class="muted" role="status">{@copy_notice}</p>
+      <button on.click={session.dismiss_renames()}>"Done"</button>
+      <button class="primary" autofocus on.click={copy_list()}>
+        <Icon name={icons.clipboard}/>"Copy the list"
+      </button>
     </footer>
   </dialog.AlertDialog>
 }
