@@ -9,15 +9,6 @@ A checklist for taking hundreds of preview images of an interface kit. It leads 
 
 A first visit opens an example. The Kit menu starts your own, and saves or opens one as a file.
 
-## Open questions
-
-The spec doesn't settle these, and each can do harm as it stands.
-
-- **Should leaving the Capture screen make a setting unknown?** Say that you switch to Arabic as you're told, and then ask for a retake on the Plan screen. The page still believes English, and says nothing of the language. So it is after choosing a goal, editing the kit, correcting another setting or using the folder check's buttons. Doubting the setting would be safer, but would add instructions, and at times a slow switch, for someone who hadn't begun.
-- **Should a shot stay ticked when its file name changes?** It does, and only the folder check shows the gap. So replacing Light with Sepia counts as a correction, and ticks off Sepia shots that were never taken. And if two settings share a word such as "on", reordering a name's parts can give a waiting shot the name of a file that you've saved. The page could ask, or untick them.
-- **Should ticks outlast a new setting?** Adding one unticks every shot, even if it has just one option. The page could ask which option the captured shots had.
-- **Should there be a Redo?** What Undo takes back is gone for good, and a reload ends Undo's history.
-
 ## The rules that it keeps
 
 "Proved" means that Stet's prover has checked it for every input on which the code returns. The proofs stop at the page. None covers what's drawn, which values a button passes on, how session.stet joins the proved functions together, or saving. Page tests read those back.
@@ -39,13 +30,32 @@ The order is a search, and its quality is only tested. On a full run, the slowes
 
 Two tests run whole sessions on a simulated device, with Undo, edits of the kit and skips of a whole option. project.tests compares each step with a plain model, and following.tests goes by the page's own words.
 
+### When a switch is withdrawn
+
+You may already have made the switch that's showing. So when anything but Captured or Skip withdraws it, or changes the option that it leads to, that setting becomes "Not sure" and is given in full. That includes retakes, goals, edits of the kit, the folder check's buttons and correcting another setting. A switch that still stands is left as it is, and a setting that you correct yourself is believed. The doubt doesn't change which shot comes next.
+
+A new label may stand for something else. So unless you keep your shots, relabeling an option makes its setting "Not sure" if it was on that option or being switched to it, even when nothing is asked. A change of case alone doesn't.
+
+### When an edit changes file names
+
+The page asks before any edit that changes a captured shot's file name: an option's label, the kit's name, the format, the order of the parts, a new setting's first option, or removing a setting that has one option. It says how many shots that affects, counting any that a rule now hides.
+
+- **Keep them** leaves them ticked, and then lists each old name beside its new one. You can copy that list, which has a tab between the names, until you close it. Keeping isn't offered if a possible or captured shot would get the present name of a different captured one, and the page names one such file.
+- **Take them again** unticks just the shots whose names change. They're retakes, so they stay in a shortened run.
+- **Cancel** or Escape changes nothing. A reload, or a change in another tab, cancels too.
+
+Your choice doesn't affect your rules. The edit and your choice are one step of Undo, which asks nothing. Nor does an edit that changes no captured shot's name.
+
+For a new setting, keeping means that your captured and skipped shots had its first option. Keeping also carries ticks and skips over when you remove a setting that has one option. If you don't keep them, or have captured nothing and so aren't asked, the skipped shots come up again. Removing a setting that has several options unticks every shot, and removing one that has none loses nothing.
+
 ## Worth knowing
 
 - The page can't see your device. "Your settings now" shows what it believes, and you can correct that. After Undo, Bring back, Untick every shot or opening a file, it gives the doubtful settings in full. Those include any that it had just told you to switch.
 - Times come from your own estimates, and so does a time limit. No clock runs.
 - A shot that you ask to retake stays in a shortened run, even past its time limit.
-- Correcting an option keeps its ticks and rules, and changes its file names. Correcting it to another option's label removes it. Adding or removing a setting makes every shot a new one. Removing a setting that you've just added brings the earlier ticks back.
-- Removing an option takes it out of your rules, and a rule goes when it loses all that it names of some setting. A notice says so. If you type the option again, it's a new one with no rules or ticks, so use Undo to get those back.
+- Correcting an option keeps its rules. Correcting it to another option's label removes it.
+- There's no Redo. What Undo takes back is gone for good, and a reload ends Undo's history.
+- Removing an option takes it out of your rules, and a rule goes when it loses all that it names of some setting. So it is when you remove a setting, even if you keep your shots. A notice says so. If you type the option again, it's a new one with no rules or ticks, so use Undo to get those back.
 - If a saved file has a word that a disk would refuse, or take for another of that setting, it's spelled afresh from its label.
 - An emoji is left out of a file name. A word that was saved with an emoji's invisible mark keeps it until you correct that option. A name that Windows keeps for a device gets an underscore, as in aux_.png.
 - A file only counts if its name is exactly right, including its case. The folder that it's in is ignored. A listing doesn't always show where a name ends, so "a.png alias" and "latest.png -> a.png" both count as a.png. Nor does it show where one begins, so "notes.txt, a.png" doesn't count.
