@@ -38,6 +38,22 @@ pub fn Model.take_again(edit self, relabeled: Choice) {
   for picture in @taken.filter(it => it.has(relabeled)) { @put_back(picture) }
 }
 
+pub fn Model.add_setting(edit self, row: List<Choice>, keeps: Bool) {
+  @rows.push(row)
+  @taken = Set.of(@taken.filter(_ => keeps).map(picture => picture + [copy row[0]]))
+  @skipped = Set.of(@skipped.filter(_ => keeps).map(picture => picture + [copy row[0]]))
+}
+
+pub fn Model.remove_setting(edit self, at: Int, keeps: Bool) {
+  row = copy @rows[at]
+  if keeps and row is [only] {
+    @taken = Set.of(@taken.map(picture => picture.filter(choice => choice != only)))
+    @skipped = Set.of(@skipped.map(picture => picture.filter(choice => choice != only)))
+  }
+
+  for choice in row { @remove(choice) }
+}
+
 // The option's ticks go for good, and so does a rule that names nothing else of its setting.
 pub fn Model.remove(edit self, gone: Choice) {
   for edit row in @rows { row.retain(choice => choice != gone) }

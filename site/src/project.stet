@@ -126,6 +126,12 @@ fn Project.doubt_relabeled(edit self, before: Kit, told: [Switch]) {
 
 pub fn Project.design(self) -> Design { Design { kit: @kit, naming: @naming } }
 
+// Unless she keeps them, a tick doesn't outlast its file name, or a skip its combination.
+fn to_take_again(progress: Progress, renaming: Renaming) -> List<Shot> {
+  progress.captured().keys().filter(shot => renaming.rename(shot) is not none)
+    + progress.outset.skipped.keys().filter(shot => renaming.carried(shot) != shot)
+}
+
 // Makes an edit while she's being given `told`. If she `keeps` her shots, she has said that only
 // their names have changed.
 pub fn Project.revise(edit self, edited: Design, told: [Switch], keeps: Bool) {
@@ -136,8 +142,8 @@ pub fn Project.revise(edit self, edited: Design, told: [Switch], keeps: Bool) {
   if edited == before { return }
   renaming = Renaming(before, edited)
   if not keeps {
-    renamed = @progress.captured().keys().filter(shot => renaming.rename(shot) is not none)
-    if not renamed.is_empty() { @progress.put_back(renamed) }
+    again = to_take_again(@progress, renaming)
+    if not again.is_empty() { @progress.put_back(again) }
   }
 
   (@kit, @naming, @is_example) = (edited.kit, edited.naming, false)

@@ -23,8 +23,8 @@ type Step =
   | add_option(setting: Pick, number: Few)
   | remove_option(Pick)
   | relabel(option: Pick, keeps: Bool)
-  | add_setting
-  | remove_setting(Pick)
+  | add_setting(size: Few, keeps: Bool)
+  | remove_setting(setting: Pick, keeps: Bool)
   | put_rule(boxes: List<Pick>)
   | remove_rule(Pick)
 
@@ -70,8 +70,8 @@ test "any two steps can follow a skip" {
     :remove_option(3),
     :relabel(1, true),
     :relabel(0, false),
-    :add_setting,
-    :remove_setting(1),
+    :add_setting(1, true), :add_setting(2, false),
+    :remove_setting(1, true), :remove_setting(3, true), :remove_setting(3, false),
     :put_rule([0, 1, 4]),
     :remove_rule(0),
   ]
@@ -247,17 +247,16 @@ fn Desk.edit_kit(edit self, step: Step) {
       @revise(it => it.set_options(setting.id, labels), keeps)
       if not keeps { @model.take_again(choice_of(kit, id)) }
     }
-    :add_setting if kit.settings.size < 4 => {
+    :add_setting(size, keeps) if kit.settings.size < 4 => {
       @settings_added += 1
       name = "Added {@settings_added}"
-      @revise(it => add(edit it, name, 5, numbered(2)))
-      @model.rows.push(List.filled_by(2, number => Choice { setting: name, number }))
-      @model = Model { rows: @model.rows, rules: @model.rules }
+      @revise(it => add(edit it, name, 5, numbered(size)), keeps)
+      @model.add_setting(List.filled_by(size, number => Choice { setting: name, number }), keeps)
     }
-    :remove_setting(pick) if kit.settings.size > 1 => {
+    :remove_setting(pick, keeps) if kit.settings.size > 1 => {
       at = pick % kit.settings.size
-      @revise(it => it.remove_setting(kit.settings[at].id))
-      for choice in copy @model.rows[at] { @model.remove(choice) }
+      @revise(it => it.remove_setting(kit.settings[at].id), keeps)
+      @model.remove_setting(at, keeps)
     }
     :put_rule(boxes) if not boxes.is_empty() => {
       ticked = boxes.first_items(4).map(pick => nth_option(kit, pick).1)

@@ -1,6 +1,6 @@
 // What an edit does to the file names of the shots that she has captured.
 import fields
-import ./kit { Kit, without_empty_settings }
+import ./kit { Kit, Setting, without_empty_settings }
 import ./names { Namer, Naming }
 import ./shots { Shot, is_ruled_out }
 
@@ -14,15 +14,36 @@ pub data Rename { key from: Text, to: Text }
 
 pub Rename is fields.Fields
 
-pub data Renaming { before: Namer, after: Namer }
+// `kit` is the edited one.
+pub data Renaming { before: Namer, after: Namer, kit: Kit }
 
 pub fn Renaming.new(before: Design, after: Design) -> Renaming {
-  Renaming { before: before.namer(), after: after.namer() }
+  Renaming { before: before.namer(), after: after.namer(), kit: after.kit }
 }
 
-// What a shot becomes. It's none if the kit didn't have the shot, or no longer does.
+// What a shot becomes. It gains a new setting's first option, and can lose a setting that had just
+// one. It's none if the kit didn't have the shot, or if it loses any other option.
 pub fn Renaming.carried(self, shot: Shot) -> Shot? {
-  if @before.has(shot) and @after.has(shot) { shot } else { none }
+  if not @before.has(shot) or @after.settings.is_empty() { return none }
+  for at, was in @before.settings {
+    lasts = if @kit.position(was.id) is some(now) {
+      @kit.settings[now].has(shot[at])
+    } else {
+      was.options.size == 1
+    }
+
+    if not lasts { return none }
+  }
+
+  @after.settings.map(setting => if @old_position(setting) is some(at) {
+    shot[at]
+  } else {
+    setting.options[0].id
+  })
+}
+
+fn Renaming.old_position(self, setting: Setting) -> Int? {
+  @before.settings.find_where(was => was.id == setting.id)
 }
 
 pub spec fn are_carried(renaming: Renaming, shots: Set<Shot>, carried: Set<Shot>) -> Bool {
@@ -44,7 +65,8 @@ pub fn Renaming.rename(self, shot: Shot) -> Rename? {
 }
 
 // `clash` is one of her files whose name would go to another shot, so that she can't keep them.
-pub data Question { edited: Design, renames: List<Rename>, clash: Text? }
+// `added` is a setting that's getting its first option.
+pub data Question { edited: Design, renames: List<Rename>, clash: Text?, added: Setting? }
 
 // The captured shots include any that a rule now hides, since their ticks come back if it goes.
 pub fn question(design: Design, edited: Design, captured: Set<Shot>) -> Question? {
@@ -58,5 +80,6 @@ pub fn question(design: Design, edited: Design, captured: Set<Shot>) -> Question
     kept.has(heir) or not is_ruled_out(edited.kit, heir)
   })
 
-  Question { edited, renames, clash: clash?.from }
+  added = renaming.after.settings.first_where(setting => renaming.old_position(setting) is none)
+  Question { edited, renames, clash: clash?.from, added }
 }

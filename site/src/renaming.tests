@@ -4,7 +4,7 @@ import ./app
 import ./example { add }
 import ./kit { Kit }
 import ./pages {
-  capture_shots, enter, files_that_are, finish_run, open_project, open_shop, relabel,
+  capture_shots, enter, files_that_are, finish_run, keep_them, open_project, open_shop, relabel,
 }
 import ./project { Project }
 
@@ -87,13 +87,60 @@ test "just the shots whose names change are counted and taken again" {
   expect ticked(tab) == ["shop_home_english.png"]
 }
 
-test "ticks that a new setting took away don't come back under another name" {
-  tab = open_shop()
+fn add_setting(tab: BrowserTab, name: Str) {
   tab.click("Set up")
   tab.click("Add a setting")
-  enter(tab, "Options of Unnamed setting", "Phone")
+  enter(tab, "Name of setting {tab.count(css(".setting .name"))}", name)
+}
+
+test "she can keep her shots when a setting is added, and when it's removed with one option" {
+  set_time_limit(120s)
+  tab = open_shop()
+  add_setting(tab, "Device")
+  enter(tab, "Options of Device", "Phone")
+  expect heading(tab) == about_two and tab.texts(css("dialog b")) == ["Device: Phone"]
+  expect keep_them(tab)[0] == "shop_home_english.png\tshop_home_english_phone.png"
+  expect ticked(tab) == ["shop_home_english_phone.png", "shop_cart_english_phone.png"]
+  tab.click("Capture")
+  expect tab.is_visible("Shot 3 of 4")
+  tab.click("Set up")
+  if each(false, true) {
+    enter(tab, "Options of Device", "Tablet")
+    tab.click("Capture")
+    expect tab.is_visible("Shot 3 of 8")
+    for label in ["Set up", "Remove Device", "Capture"] { tab.click(label) }
+    expect tab.is_visible("Shot 1 of 4")
+  } else {
+    tab.click("Remove Device")
+    expect heading(tab) == about_two and keep_them(tab).size == 2
+    expect ticked(tab) == ["shop_home_english.png", "shop_cart_english.png"]
+    tab.click("Capture")
+    expect tab.is_visible("Shot 3 of 4")
+  }
+}
+
+test "her captured and skipped shots had the first of the options that she pastes" {
+  set_time_limit(120s)
+  tab = open_shop()
+  for label in ["Skip", "Skip 1 shot"] { tab.click(label) }
+  for name in ["Theme", "Device"] { add_setting(tab, name) }
+  tab.paste("Options of Device", "Phone, Tablet, Watch")
+  expect heading(tab) == about_two and tab.texts(css("dialog b")) == ["Device: Phone"]
+  _ = keep_them(tab)
+  enter(tab, "Options of Theme", "Light")
+  _ = keep_them(tab)
+  expect ticked(tab) == ["shop_home_english_light_phone.png", "shop_cart_english_light_phone.png"]
+  expect files_that_are(tab, "Skipped") == ["shop_cart_arabic_light_phone.png"]
+  expect files_that_are(tab, "To take").size == 9
+}
+
+test "ticks that a new setting took away don't come back under another name" {
+  tab = open_shop()
+  add_setting(tab, "Device")
+  enter(tab, "Options of Device", "Phone")
+  tab.click("Take them again")
   relabel(tab, "Language", "English", "French")
-  tab.click("Remove Unnamed setting")
+  tab.click("Remove Device")
   expect ticked(tab) == []
 }
 

@@ -4,6 +4,7 @@ import extra/data_table
 import widgets/dialog
 import ../renames { Question, Rename }
 import ../session
+import ../wording
 
 pub view RenameDialogs() {
   if session.asked is some(question) { <QuestionDialog question={question}/> }
@@ -34,6 +35,12 @@ view QuestionDialog(question: Question) {
       </p>
     } else {
       <p>"If you keep them, they stay ticked, and you'll get a list of the files to rename."</p>
+      if question.added is some(setting) {
+        <p>
+          "That means that your captured and skipped shots had "
+          <b>"{wording.title(setting)}: {setting.options[0].label}"</b>"."
+        </p>
+      }
     }
     <footer>
       // The Enter that ended her edit may still be down, and mustn't choose for her.
@@ -63,10 +70,16 @@ view ListDialog(renames: List<Rename>) {
     }
   }
 
-  <dialog.AlertDialog aria-label="Files to rename" class="renaming listed" on.close={session.dismiss_renames()}>
+  <dialog.AlertDialog
+    aria-label="Files to rename"
+    class="renaming listed"
+    on.close={session.dismiss_renames()}
+  >
     <h2>"Rename {renames.size.with_noun("file", "files")} in your folder"</h2>
     <data_table.Table table={@table} label="Old and new names" style.max-height="50vh">
-      view cell(rename, field) { <span class="name">{@table.cell_text(rename, field)}</span> }
+      view cell(rename, field) {
+        <span class="name">{@table.cell_text(rename, field)}</span>
+      }
     </data_table.Table>
     <footer>
       <p class="muted" role="status">{@copy_notice}</p>

@@ -14,7 +14,7 @@ const new_setting_seconds = 10
 pub view SetupScreen() {
   if not session.progress.captured().is_empty() {
     <p class="alert primary">
-      "Your captured shots stay ticked as you add or remove other options. You'll be asked before an edit changes their file names. A setting that's added or removed makes every shot a new one."
+      "Your captured shots stay ticked as you add or remove other options. You'll be asked before an edit changes their file names, as adding a setting does, or removing one that has one option. Removing a setting that has several unticks every shot."
     </p>
   }
   <SettingsPanel/>
