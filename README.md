@@ -17,9 +17,10 @@ A first visit opens an example. The Kit menu starts your own, and saves or opens
 |-|-|-|
 | Every required combination appears exactly once | On a full run, each possible combination is captured, skipped or waiting. No run has a shot twice, whether captured or waiting. | The table and the download that list them |
 | An impossible one never appears | No run, full or shortened, has a shot that one of your rules applies to. Saving a rule rules out just the shots that have a ticked option in each row that has a tick, and leaves your other rules in force. | The dialog's boxes, and the sentence and count that describe a rule |
-| Editing the kit keeps your rules and ticks | Unless you edit a rule, a shot whose options are all still there is as possible as it was. The rules stay as they are unless one has lost an option, and every such loss is detected. No edit ticks, unticks or skips a shot. An option that stays, or is corrected to a label that no other has, keeps its id, and a new one never gets an id that the kit has used. If a kit lists no option twice, ignoring case and how accents are stored, no edit makes it do so. | That the notice of a loss is shown, and its counts. That an option or a setting that you type is added |
+| Editing the kit keeps your rules | Unless you edit a rule, a shot whose options are all still there is as possible as it was. The rules stay as they are unless one has lost an option, and every such loss is detected. An option that stays, or is corrected to a label that no other has, keeps its id, and a new one never gets an id that the kit has used. If a kit lists no option twice, ignoring case and how accents are stored, no edit makes it do so. | That the notice of a loss is shown, and its counts. That an option or a setting that you type is added |
+| No edit leaves a shot ticked under a new name unless you keep it | There's a question exactly when a captured shot's name differs from that of the shot that it becomes. | The rule itself, and that the other ticks, skips and retakes last. What a shot becomes when a setting is added or removed. The count, the list of names, and finding a name that another shot would get |
 | Each has its own file name | Two different shots of a kit never get the same name, and one of their words differs even when case and the way that accents are stored are ignored. No name has a capital from A to Z, an ASCII space or control character, or any of `/ \ : * ? " < > \|`. None is one that Windows keeps for a device, such as aux.png. That holds for a kit from any file. | That whole names differ on a disk that ignores case in other alphabets. That nothing you type puts an invisible character in a name. The warning about a name that's too long |
-| After a skip, the instructions start from the settings that you have | A skip changes only the settings that you said you'd switched. The instructions go from the recorded settings to the shot, with none missing and none needless. Only a capture, a skip or your correction puts a setting on an option, so Undo, an edit or opening a file can at most make one unknown. Abandoning a shot makes unknown just the settings that you were told to switch. | That Undo, Bring back and Untick every shot abandon the shot that's up. That following the instructions on a simulated device sets up the shot, as long as you don't leave the Capture screen, or correct another setting, partway through them. Which version Undo goes back to |
+| After a skip, the instructions start from the settings that you have | A skip changes only the settings that you said you'd switched. The instructions go from the recorded settings to the shot, with none missing and none needless. Only a capture, a skip or your correction puts a setting on an option, so Undo, an edit or opening a file can at most make one unknown. Abandoning a shot makes unknown just the settings that you were told to switch. Once the withdrawn switches are doubted, the new instructions set up their shot, whichever of the old switches you'd made. | That Undo, Bring back and Untick every shot abandon the shot that's up. That following the instructions on a simulated device sets up the shot, even if you do something else partway through them. That an edit leaves your other settings known. Which version Undo goes back to |
 | Each step leaves the rest alone | Retaking, bringing back and ticking off change just the shots that they're given, and no setting. Correcting a setting changes no other, and neither that nor choosing a goal changes a tick or a skip. After each of these, the next route is planned with the recorded settings. | Which shots the buttons give them |
 | A shortened run names any valid pair that it leaves uncovered | The list names a pair, by its own options, exactly when some possible shot has it and none that you've captured or will be asked for does. A run of every pair only loses one if you've skipped every shot that has it. | That no pair is listed twice, the grid, and that the run is short. That a timed run fits its limit, shows no fewer pairs than the start of a full run would, and shows every pair if that run would fit |
 | The folder check finds the gaps | A shot is reported missing exactly when it's wanted and its name isn't among the files. A full run wants every possible shot, and a shortened one those that are captured or to come. A file is unexpected exactly when it's no possible shot's. | Finding the names in a pasted listing, and guessing what an unexpected file was meant to be |
@@ -59,7 +60,7 @@ For a new setting, keeping means that your captured and skipped shots had its fi
 - If a saved file has a word that a disk would refuse, or take for another of that setting, it's spelled afresh from its label.
 - An emoji is left out of a file name. A word that was saved with an emoji's invisible mark keeps it until you correct that option. A name that Windows keeps for a device gets an underscore, as in aux_.png.
 - A file only counts if its name is exactly right, including its case. The folder that it's in is ignored. A listing doesn't always show where a name ends, so "a.png alias" and "latest.png -> a.png" both count as a.png. Nor does it show where one begins, so "notes.txt, a.png" doesn't count.
-- A kit may have up to 20,000 combinations before its rules apply. At that size, planning takes a second or two.
+- A kit may have up to 20,000 combinations before its rules apply. At that size, planning takes a second or two, and each edit of the kit plans again to see which switches still stand.
 
 ## Working on it
 
@@ -77,6 +78,7 @@ The code is in site/src.
 | kit, ruling, losses | A kit, its rules, and what an edit does to them |
 | shots, checklist, words, names | The shots that a kit needs, and their file names |
 | switches, timing, ordering, pairs, covering, plan | Routes. The searches in ordering and covering only propose, and proved code decides |
+| renames | What an edit does to captured shots and their names |
 | progress, project, run | What's saved, and the run that follows from it |
 | listing, audit | The folder check |
 | gaps, ribbon, shot_list, wording | What the views show, as plain values |

@@ -116,6 +116,7 @@ fn Project.doubt_relabeled(edit self, before: Kit, told: [Switch]) {
     @progress.setup.has(id) == not is_doubtful
   }
 
+  claim every id, option in @progress.setup { (old @progress).setup.get(id) == option }
   claim has_same_marks(@progress, old @progress) and @kit == old @kit and @naming == old @naming
 
   var same = copy @progress.setup
@@ -127,9 +128,27 @@ fn Project.doubt_relabeled(edit self, before: Kit, told: [Switch]) {
 pub fn Project.design(self) -> Design { Design { kit: @kit, naming: @naming } }
 
 // Unless she keeps them, a tick doesn't outlast its file name, or a skip its combination.
-fn to_take_again(progress: Progress, renaming: Renaming) -> List<Shot> {
-  progress.captured().keys().filter(shot => renaming.rename(shot) is not none)
-    + progress.outset.skipped.keys().filter(shot => renaming.carried(shot) != shot)
+fn Project.take_again(edit self, renaming: Renaming) {
+  spec was = old @progress
+  tested claim every shot: Shot {
+    spec is_wanted = (was.has_captured(shot) and renaming.rename(shot) is not none)
+      or (was.has_skipped(shot) and renaming.carried(shot) != shot)
+    @progress.has_captured(shot) == (was.has_captured(shot) and not is_wanted)
+      and @progress.outset.skipped.has(shot) == (was.outset.skipped.has(shot) and not is_wanted)
+  }
+
+  claim every shot in was.outset.retakes { @progress.outset.retakes.has(shot) }
+  claim identical(@progress.setup, was.setup) and @progress.outset.goal == was.outset.goal
+
+  wanted = @progress.captured().union(@progress.outset.skipped).keys().filter(shot => {
+    if @progress.has_captured(shot) {
+      renaming.rename(shot) is not none
+    } else {
+      renaming.carried(shot) != shot
+    }
+  })
+
+  if not wanted.is_empty() { @progress.put_back(wanted) }
 }
 
 // Makes an edit while she's being given `told`. If she `keeps` her shots, she has said that only
@@ -138,13 +157,68 @@ pub fn Project.revise(edit self, edited: Design, told: [Switch], keeps: Bool) {
   claim @kit == edited.kit and @naming == edited.naming
   claim every id, option in @progress.setup { (old @progress).setup.get(id) == option }
 
+  // A setting stays known if its option is still there, and still means what it did.
+  tested claim every setting in @kit.settings {
+    if (old @progress).setup.get(setting.id) is some(option)
+        and setting.has(option)
+        and (keeps or not is_relabeled(old @kit, @kit, option))
+        and (keeps or every switch in told {
+          switch.setting != setting.id or not is_relabeled(old @kit, @kit, switch.to)
+        }) {
+      @progress.setup.get(setting.id) == option
+    }
+  }
+
+  // Unless she keeps them, each ticked shot has a name under which she has saved a file.
+  spec names = Renaming((old self).design(), edited)
+  tested claim every shot: Shot {
+    if not keeps and names.after.has(shot) and @progress.has_captured(shot) {
+      any was: Shot {
+        (old @progress).has_captured(was)
+          and names.carried(was) == shot
+          and names.before.name(was) == names.after.name(shot)
+      }
+    }
+  }
+
+  // A tick is carried over if she keeps it or its name is the same, and so is a skip if she keeps
+  // it or its shot is the same.
+  tested claim every was: Shot {
+    if names.carried(was) is some(shot) {
+      spec is_kept = keeps or names.rename(was) is none
+      (if is_kept and (old @progress).has_captured(was) { @progress.has_captured(shot) })
+        and if (keeps or was == shot) and (old @progress).has_skipped(was) {
+          @progress.outset.skipped.has(shot)
+        }
+    }
+  }
+
+  // No mark comes from nowhere.
+  tested claim every shot: Shot {
+    if names.after.has(shot) {
+      (if @progress.has_captured(shot) {
+        any was: Shot {
+          (old @progress).has_captured(was) and names.carried(was) == shot
+        }
+      })
+        and if @progress.outset.skipped.has(shot) {
+          any was: Shot {
+            (old @progress).outset.skipped.has(was) and names.carried(was) == shot
+          }
+        }
+    }
+  }
+
+  tested claim every was in (old @progress).outset.retakes {
+    if names.carried(was) is some(shot) { @progress.outset.retakes.has(shot) }
+  }
+
+  claim @progress.outset.goal == (old @progress).outset.goal
+
   before = @design()
   if edited == before { return }
   renaming = Renaming(before, edited)
-  if not keeps {
-    again = to_take_again(@progress, renaming)
-    if not again.is_empty() { @progress.put_back(again) }
-  }
+  if not keeps { @take_again(renaming) }
 
   (@kit, @naming, @is_example) = (edited.kit, edited.naming, false)
   if @kit == before.kit { return }

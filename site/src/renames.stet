@@ -24,7 +24,11 @@ pub fn Renaming.new(before: Design, after: Design) -> Renaming {
 // What a shot becomes. It gains a new setting's first option, and can lose a setting that had just
 // one. It's none if the kit didn't have the shot, or if it loses any other option.
 pub fn Renaming.carried(self, shot: Shot) -> Shot? {
-  if not @before.has(shot) or @after.settings.is_empty() { return none }
+  claim if @before.has(shot) { result == shot or not @after.has(shot) } else { result is none }
+
+  if not @before.has(shot) { return none }
+  if @after.has(shot) { return shot }
+  if @after.settings.is_empty() { return none }
   for at, was in @before.settings {
     lasts = if @kit.position(was.id) is some(now) {
       @kit.settings[now].has(shot[at])
@@ -59,6 +63,9 @@ pub fn Renaming.all_carried(self, shots: Set<Shot>) -> Set<Shot> {
 }
 
 pub fn Renaming.rename(self, shot: Shot) -> Rename? {
+  claim (result is none)
+    == if @carried(shot) is some(now) { @before.name(shot) == @after.name(now) } else { true }
+
   to = @after.name(try @carried(shot))
   from = @before.name(shot)
   if from == to { none } else { Rename { from, to } }
@@ -70,6 +77,8 @@ pub data Question { edited: Design, renames: List<Rename>, clash: Text?, added: 
 
 // The captured shots include any that a rule now hides, since their ticks come back if it goes.
 pub fn question(design: Design, edited: Design, captured: Set<Shot>) -> Question? {
+  claim (result is none) == every shot in captured { Renaming(design, edited).rename(shot) is none }
+
   renaming = Renaming(design, edited)
   renames = captured.filter_map(shot => renaming.rename(shot))
   if renames.is_empty() { return none }
@@ -80,6 +89,7 @@ pub fn question(design: Design, edited: Design, captured: Set<Shot>) -> Question
     kept.has(heir) or not is_ruled_out(edited.kit, heir)
   })
 
-  added = renaming.after.settings.first_where(setting => renaming.old_position(setting) is none)
+  added: read Setting? =
+    renaming.after.settings.first_where(setting => renaming.old_position(setting) is none)
   Question { edited, renames, clash: clash?.from, added }
 }
