@@ -5,7 +5,7 @@ A checklist for taking hundreds of preview images of an interface kit. It leads 
 1. **Set up.** List your settings, their options and how long each takes to change. Add the combinations that are impossible, and choose how files are named.
 2. **Plan.** Choose every combination, every pair of options, or as many pairs as it can fit in a time limit. Each choice shows what it takes and what it misses.
 3. **Capture.** Make the switch that it shows, save the picture under the name that it gives, and press Captured (D). Skip (S) asks which switches you'd already made, and can skip a whole option.
-4. **Check folder.** Paste the output of `ls`, `dir` or `tree`, or drop the files. It lists what's missing, misnamed or unexpected, and can bring the checklist into line.
+4. **Check folder.** Paste the output of `ls`, `dir` or `tree`, or drop the files. It lists what's missing, misnamed or unexpected, and can bring the checklist into line. If you let your screenshot tool name the pictures, it gives you a script that renames them.
 
 A first visit opens an example. The Kit menu starts your own, and saves or opens one as a file.
 
@@ -41,13 +41,28 @@ A new label may stand for something else. So unless you keep your shots, relabel
 
 The page asks before any edit that changes a captured shot's file name: an option's label, the kit's name, the format, the order of the parts, a new setting's first option, or removing a setting that has one option. It says how many shots that affects, counting any that a rule now hides.
 
-- **Keep them** leaves them ticked, and then lists each old name beside its new one. You can copy that list, which has a tab between the names, until you close it. Keeping isn't offered if a possible or captured shot would get the present name of a different captured one, and the page names one such file.
+- **Keep them** leaves them ticked, and then lists each old name beside its new one. Until you close that list, you can copy it, with a tab between the names, or download a script that renames the files. If the format changed, it says instead that the pictures need converting. Keeping isn't offered if a possible or captured shot would get the present name of a different captured one, and the page names one such file.
 - **Take them again** unticks just the shots whose names change. They're retakes, so they stay in a shortened run.
 - **Cancel** or Escape changes nothing. A reload, or a change in another tab, cancels too.
 
 Your choice doesn't affect your rules. The edit and your choice are one step of Undo, which asks nothing. Nor does an edit that changes no captured shot's name.
 
 For a new setting, keeping means that your captured and skipped shots had its first option. Keeping also carries ticks and skips over when you remove a setting that has one option. If you don't keep them, or have captured nothing and so aren't asked, the skipped shots come up again. Removing a setting that has several options unticks every shot, and removing one that has none loses nothing.
+
+### Naming your pictures afterward
+
+You can shoot first, and leave the names to Check folder. Nothing there that names pictures changes a tick, a setting or what the check finds.
+
+- The **waiting shots** are the captured ones that have no file in the listing, exact or misnamed, in the order that you last ticked them. That order survives edits, Undo, reloads and saved files.
+- The **pictures** are the unexpected files that the page has no guess for, and whose ending is the kit's format, in any case and with .jpeg as .jpg.
+- If every picture's name has a date, year first, and a time, they go **by time**, minding AM and PM, with "(2)" after its plain twin. Otherwise, if the names differ only in one number, they go **by number**. There too "a (1).png" follows "a.png". Otherwise they keep **the listing's order**. The page says which it used.
+- A table pairs them, first with first. If you dropped or chose the files, it shows each picture, which you can enlarge.
+- A captured shot that a rule now hides keeps its place as "No longer needed", and its picture isn't renamed. If a file is already named for it, exactly or nearly, it isn't waiting, and that file is left alone.
+- Misnamed files in the kit's format come last in the table, with their guessed names. While several of those resemble one shot, none of them is renamed.
+- You can leave out any file or shot in the table, or all that are above it, and put them back. The rest are matched as if those weren't there, until the listing changes. So if you leave out a shot's only misnamed file, that shot waits for a picture.
+- If there are both pictures and waiting shots, and their counts differ, you get both counts and the table, but no script. Whenever pictures are left over, the page names the shots that you've retaken whose files are listed, since you have to move the old versions away first.
+
+The **script** is for Mac and Linux, or for Windows, and you run it in the pictures' folder. It skips and names any file that's absent, or whose new name something else has, and says how many it renamed. It takes every character of a name literally. It never overwrites or deletes a file, never gives a picture another format's ending, and changes nothing but the names that you were shown.
 
 ## Worth knowing
 
