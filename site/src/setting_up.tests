@@ -58,6 +58,22 @@ test "correcting an option to another's label doesn't list that one twice" {
   expect summary(tab) == "8 combinations − 2 impossible = 6 shots"
 }
 
+test "an option that she has already isn't announced as added, but its case can be corrected" {
+  tab = open_project()
+  tab.click("Set up")
+  enter(tab, "Options of Screen", "HOME")
+  expect announced(tab) == ""
+  enter(tab, "Options of Screen", "Feed")
+  expect announced(tab) == "Added: Feed"
+  tab.click("Home")
+  tab.type("Options of Screen", "HOME,")
+  expect tab.texts(css(".chip"))[..4] == ["HOME ×", "Cart ×", "Help ×", "Feed ×"]
+  enter(tab, "Options of Screen", "cart")
+  expect announced(tab) == "Added: HOME"
+}
+
+fn announced(tab: BrowserTab) -> Text { tab.texts(css(".multi-select [role=status]")).join("") }
+
 test "a setting whose option has been removed is no longer taken to be known" {
   tab = open_project()
   tab.click("Captured")

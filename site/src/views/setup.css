@@ -43,7 +43,7 @@
 @media (max-width: 44rem) {
   .headings { display: none }
   .setting { grid-template-columns: minmax(0, 1fr) 5rem 2.25rem; padding-bottom: 0.5rem }
-  .setting > :global(.multi-select) { grid-area: 2 / 1 / 3 / -1 }
+  .options { grid-area: 2 / 1 / 3 / -1 }
   .last button { grid-column: 1 / -1 }
   .last label { justify-self: start }
 }

@@ -62,6 +62,11 @@ view SettingsPanel() {
 }
 
 view SettingRow(setting: Setting) {
+  // The field only fills itself when she begins to correct an option, and empties itself when she's
+  // done. Her own typing, which `on.input` hears just afterward, does neither.
+  var is_correcting = false
+  var was_correcting = false
+
   live at = session.kit.position(setting.id) else 0
   live title = wording.title(setting)
   live chips =
@@ -77,16 +82,22 @@ view SettingRow(setting: Setting) {
         on.change={session.edit_kit(kit => kit.rename_setting(setting.id, value))}
       />
     </div>
-    <combobox.MultiSelect
-      aria-label="Options of {@title}"
-      placeholder="Add…"
-      allows_custom={true}
-      options={[]}
-      chosen={@chips}
-      on.change={session.edit_kit(
-        kit => kit.set_options(setting.id, value.map(chip => chip.label))
-      )}
-    />
+    <div class="options" on.input={@is_correcting = @was_correcting}>
+      // It announces "Added" unless it finds what she typed among `options`, where it ignores case.
+      // That would also keep her from correcting an option's case.
+      <combobox.MultiSelect
+        aria-label="Options of {@title}"
+        placeholder="Add…"
+        allows_custom={true}
+        options={if @is_correcting { [] } else { @chips }}
+        chosen={@chips}
+        on.search={(@was_correcting, @is_correcting) = (@is_correcting, not value.is_empty())}
+        on.change={
+          (@was_correcting, @is_correcting) = (false, false)
+          session.edit_kit(kit => kit.set_options(setting.id, value.map(chip => chip.label)))
+        }
+      />
+    </div>
     <div class="input">
       <input
         aria-label="Seconds to change {@title}"
