@@ -46,6 +46,10 @@ html, body { background: light-dark(var(--muted), var(--sidebar)) }
   .top [role=tablist] { order: 1; flex-basis: 100%; justify-content: space-between }
 }
 
+@media (max-height: 34rem) {
+  .top { row-gap: 0; padding-block: 0.25rem }
+}
+
 .panel {
   display: flex;
   flex-direction: column;

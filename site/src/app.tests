@@ -103,6 +103,16 @@ test "every screen fits a phone" {
   }
 }
 
+test "a shot with one switch shows Captured in a small window, without scrolling" {
+  set_time_limit(120s)
+  tab = open_tab("/")
+  tab.resize(420, 380)
+  tab.press("d")
+  expect instructions(tab).size == 1 and tab.bounding_box(css(".top")).y == 0.0
+  button = tab.bounding_box("Captured")
+  expect button.y + button.height <= 380.0 and not tab.overflows_horizontally(css("html"))
+}
+
 test "no clicking and typing at random breaks the page" {
   set_time_limit(240s)
   for screen in ["Set up", "Plan", "Capture", "Check folder"] {

@@ -120,3 +120,17 @@ kbd::before { content: attr(data-letter) }
   .file-name code { font-size: 0.9rem }
   .auto-copy { flex-basis: 100% }
 }
+
+/* She may keep this in a small window beside what she's shooting, with Captured in view. */
+@media (max-height: 34rem) {
+  .viewfinder { gap: 0.5rem; min-height: 0; padding: 0.85rem 1.1rem }
+  .viewfinder::before { inset: 0.4rem }
+  .viewfinder > header { flex-direction: row }
+  .viewfinder > header h2, .time-left { font-size: 0.8rem }
+  .viewfinder > footer button { height: 2.4rem }
+  .instructions { gap: 0.4rem }
+  .instruction .verb { font-size: 1rem }
+  .instruction strong, .no-switch { font-size: 1.6rem }
+  .file-name { flex-direction: row; align-items: center; padding: 0.35rem 0.35rem 0.35rem 0.75rem }
+  .file-name code { font-size: 0.8rem }
+}

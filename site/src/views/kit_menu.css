@@ -10,3 +10,7 @@
 
   button { background: var(--card); box-shadow: 0 0 0 1px var(--border) }
 }
+
+@media (max-height: 34rem) {
+  .welcome { order: 1 }
+}
