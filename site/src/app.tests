@@ -113,6 +113,17 @@ test "a shot with one switch shows Captured in a small window, without scrolling
   expect button.y + button.height <= 380.0 and not tab.overflows_horizontally(css("html"))
 }
 
+test "the tags of a step to come stay beside its number when they wrap" {
+  set_time_limit(120s)
+  tab = open_tab("/")
+  tab.resize(1200, 800)
+  for step in ["Plan", "Every pair", "Capture"] { tab.click(step) }
+  number = tab.bounding_box(css(".up-next li:first-child .number"))
+  tags = tab.bounding_boxes(css(".up-next .tag"))
+  expect Set.of(tags.map(tag => "{tag.y}")).size > tab.count(css(".up-next li"))
+  expect tags.all(tag => tag.x >= number.x + number.width)
+}
+
 test "no clicking and typing at random breaks the page" {
   set_time_limit(240s)
   for screen in ["Set up", "Plan", "Capture", "Check folder"] {

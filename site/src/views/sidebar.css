@@ -12,6 +12,7 @@
   margin: 0;
   padding: 0;
 
-  li { display: flex; flex-wrap: wrap; align-items: center; gap: 0.25rem; margin: 0 }
-  .number { min-width: 2rem; font: 0.8rem var(--mono); text-align: start }
+  li { display: flex; align-items: baseline; gap: 0.25rem; margin: 0 }
+  .tags { display: flex; flex-wrap: wrap; gap: 0.25rem; min-width: 0 }
+  .number { flex: none; min-width: 2rem; font: 0.8rem var(--mono); text-align: start }
 }

@@ -38,13 +38,15 @@ pub view UpNext() {
       for index in 1..@ahead.size {
         <li>
           <span class="number muted">"{session.captured.size + index + 1} "</span>
-          for switch in switches(
-            session.kit,
-            setup_for(session.kit, @ahead[index - 1]),
-            @ahead[index],
-          ) {
-            <Tag setting={switch.setting} labels={wording.labels(session.kit, [switch.to])}/>" "
-          }
+          <span class="tags">
+            for switch in switches(
+              session.kit,
+              setup_for(session.kit, @ahead[index - 1]),
+              @ahead[index],
+            ) {
+              <Tag setting={switch.setting} labels={wording.labels(session.kit, [switch.to])}/>" "
+            }
+          </span>
         </li>
       }
     </ol>
