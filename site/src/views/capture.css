@@ -126,7 +126,7 @@ kbd::before { content: attr(data-letter) }
   .viewfinder { gap: 0.5rem; min-height: 0; padding: 0.85rem 1.1rem }
   .viewfinder::before { inset: 0.4rem }
   .viewfinder > header { flex-direction: row }
-  .viewfinder > header h2, .time-left { font-size: 0.8rem }
+  .viewfinder > header :is(h2, .time-left) { font-size: 0.8rem }
   .viewfinder > footer button { height: 2.4rem }
   .instructions { gap: 0.4rem }
   .instruction .verb { font-size: 1rem }
