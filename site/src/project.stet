@@ -130,23 +130,31 @@ pub fn Project.design(self) -> Design { Design { kit: @kit, naming: @naming } }
 // Unless she keeps them, a tick doesn't outlast its file name, or a skip its combination.
 fn Project.take_again(edit self, renaming: Renaming) {
   spec was = old @progress
-  tested claim every shot: Shot {
+  claim every shot: Shot {
     spec is_wanted = (was.has_captured(shot) and renaming.rename(shot) is not none)
       or (was.has_skipped(shot) and renaming.carried(shot) != shot)
     @progress.has_captured(shot) == (was.has_captured(shot) and not is_wanted)
       and @progress.outset.skipped.has(shot) == (was.outset.skipped.has(shot) and not is_wanted)
   }
 
+  claim every shot: Shot {
+    if @progress.has_captured(shot) and renaming.carried(shot) is some(now) {
+      renaming.before.name(shot) == renaming.after.name(now)
+    }
+  }
+
   claim every shot in was.outset.retakes { @progress.outset.retakes.has(shot) }
   claim identical(@progress.setup, was.setup) and @progress.outset.goal == was.outset.goal
 
-  wanted = @progress.captured().union(@progress.outset.skipped).keys().filter(shot => {
-    if @progress.has_captured(shot) {
-      renaming.rename(shot) is not none
-    } else {
-      renaming.carried(shot) != shot
-    }
-  })
+  renamed = @progress.captured().keys().filter(shot => renaming.rename(shot) is not none)
+  changed = @progress.outset.skipped.keys()
+    .filter(shot => @progress.has_skipped(shot) and renaming.carried(shot) != shot)
+  wanted = renamed + changed
+  prove every shot: Shot {
+    wanted.has(shot)
+      == ((was.has_captured(shot) and renaming.rename(shot) is not none)
+        or (was.has_skipped(shot) and renaming.carried(shot) != shot))
+  }
 
   if not wanted.is_empty() { @progress.put_back(wanted) }
 }
@@ -158,7 +166,7 @@ pub fn Project.revise(edit self, edited: Design, told: [Switch], keeps: Bool) {
   claim every id, option in @progress.setup { (old @progress).setup.get(id) == option }
 
   // A setting stays known if its option is still there, and still means what it did.
-  tested claim every setting in @kit.settings {
+  claim every setting in @kit.settings {
     if (old @progress).setup.get(setting.id) is some(option)
         and setting.has(option)
         and (keeps or not is_relabeled(old @kit, @kit, option))
@@ -171,7 +179,7 @@ pub fn Project.revise(edit self, edited: Design, told: [Switch], keeps: Bool) {
 
   // Unless she keeps them, each ticked shot has a name under which she has saved a file.
   spec names = Renaming((old self).design(), edited)
-  tested claim every shot: Shot {
+  claim every shot: Shot {
     if not keeps and names.after.has(shot) and @progress.has_captured(shot) {
       any was: Shot {
         (old @progress).has_captured(was)
@@ -183,7 +191,7 @@ pub fn Project.revise(edit self, edited: Design, told: [Switch], keeps: Bool) {
 
   // A tick is carried over if she keeps it or its name is the same, and so is a skip if she keeps
   // it or its shot is the same.
-  tested claim every was: Shot {
+  claim every was: Shot {
     if names.carried(was) is some(shot) {
       spec is_kept = keeps or names.rename(was) is none
       (if is_kept and (old @progress).has_captured(was) { @progress.has_captured(shot) })
@@ -194,7 +202,7 @@ pub fn Project.revise(edit self, edited: Design, told: [Switch], keeps: Bool) {
   }
 
   // No mark comes from nowhere.
-  tested claim every shot: Shot {
+  claim every shot: Shot {
     if names.after.has(shot) {
       (if @progress.has_captured(shot) {
         any was: Shot {
@@ -209,20 +217,39 @@ pub fn Project.revise(edit self, edited: Design, told: [Switch], keeps: Bool) {
     }
   }
 
-  tested claim every was in (old @progress).outset.retakes {
+  claim every was in (old @progress).outset.retakes {
     if names.carried(was) is some(shot) { @progress.outset.retakes.has(shot) }
   }
 
   claim @progress.outset.goal == (old @progress).outset.goal
 
   before = @design()
-  if edited == before { return }
   renaming = Renaming(before, edited)
+  prove identical(renaming, names)
+  prove if edited == before { identical(renaming.before, renaming.after) }
+  prove if edited.kit == before.kit {
+    every shot: Shot { renaming.before.has(shot) == renaming.after.has(shot) }
+  }
+
+  prove if edited.kit == before.kit {
+    every shot: Shot {
+      renaming.carried(shot) == if renaming.after.has(shot) { some(shot) } else { none }
+    }
+  }
+
+  if edited == before { return }
   if not keeps { @take_again(renaming) }
+  prove identical(@progress.setup, (old @progress).setup)
 
   (@kit, @naming, @is_example) = (edited.kit, edited.naming, false)
   if @kit == before.kit { return }
   @progress.carry(renaming)
   @progress.follow(@kit)
+  prove every setting in @kit.settings {
+    if (old @progress).setup.get(setting.id) is some(option) and setting.has(option) {
+      @progress.setup.get(setting.id) == option
+    }
+  }
+
   if not keeps { @doubt_relabeled(before.kit, told) }
 }

@@ -26,9 +26,30 @@ pub fn Renaming.new(before: Design, after: Design) -> Renaming {
 pub fn Renaming.carried(self, shot: Shot) -> Shot? {
   claim if @before.has(shot) { result == shot or not @after.has(shot) } else { result is none }
 
+  // It remains if each of its options does, or was the only one of a setting that has gone.
+  claim if @before.has(shot) and @has_shots() and every at, was in @before.settings {
+    (any setting in @kit.settings { setting.id == was.id and setting.has(shot[at]) })
+      or (was.options.size == 1 and every setting in @kit.settings { setting.id != was.id })
+  } {
+    result is not none
+  }
+
+  claim if result is some(now) and not @after.has(shot) {
+    now.size == @after.settings.size and every at, setting in @after.settings {
+      if @before.settings.all(was => was.id != setting.id) {
+        setting.options.first()?.id == now[at]
+      } else {
+        any from, was in @before.settings { was.id == setting.id and shot.get(from) == now[at] }
+      }
+    }
+  }
+
+  // The proofs about an edit need this to return.
+  claim never panics
+
   if not @before.has(shot) { return none }
   if @after.has(shot) { return shot }
-  if @after.settings.is_empty() { return none }
+  if not @has_shots() { return none }
   for at, was in @before.settings {
     lasts = if @kit.position(was.id) is some(now) {
       @kit.settings[now].has(shot[at])
@@ -44,6 +65,10 @@ pub fn Renaming.carried(self, shot: Shot) -> Shot? {
   } else {
     setting.options[0].id
   })
+}
+
+fn Renaming.has_shots(self) -> Bool {
+  not @after.settings.is_empty() and @after.settings.all(setting => not setting.options.is_empty())
 }
 
 fn Renaming.old_position(self, setting: Setting) -> Int? {
