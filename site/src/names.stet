@@ -9,6 +9,12 @@ pub const max_name_bytes = 255
 
 pub type Format is Json = png | jpg | webp
 
+// The format that a file's ending says it has.
+pub fn format_of(name: Str) -> Format? {
+  ending = (try name.cut_last('.').1).lower_ascii()
+  if ending == "jpeg" { :jpg } else { Format.from_name(ending) }
+}
+
 // `order` is the order of the settings in a name. Any that it leaves out come last.
 pub data Naming is Json { prefix: Text = "", order: List<SettingId> = [], format: Format = :png }
 
