@@ -1,6 +1,7 @@
 // What the page tests share.
 import json
-import test_tabs { BrowserTab, css, open_tab }
+import shlex
+import test_tabs { BrowserTab, css, open_tab, wait }
 import ./example { add, ids_of }
 import ./kit { Kit }
 import ./names { Naming }
@@ -27,6 +28,32 @@ pub fn open_shop() -> BrowserTab {
   expect instructions(tab) == ["Switch Language from English to Arabic"]
   tab
 }
+
+pub const shot_a: Text = "shop_home_english.png"
+pub const shot_b: Text = "shop_cart_english.png"
+pub const shot_c: Text = "shop_cart_arabic.png"
+pub const shot_d: Text = "shop_home_arabic.png"
+
+// All four shots are captured, from A to D.
+pub fn open_finished_shop() -> BrowserTab {
+  tab = open_shop()
+  expect capture_shots(tab, 2) == [shot_c, shot_d]
+  tab
+}
+
+// Downloads the script for Mac and Linux, and returns the old and new name in each of its renames.
+pub fn scripted(tab: BrowserTab) -> List<(Text, Text)> {
+  tab.click("Script for Mac and Linux")
+  wait(2s)
+  file = tab.downloads().last() else panic("nothing was downloaded")
+  expect file.name == "rename-pictures.sh" and tab.is_visible("sh rename-pictures.sh")
+  file.body.utf8_lossy().lines().filter_map(line => {
+    words = try shlex.split(try line.strip_prefix("rename_picture "))
+    (words[0], words[1])
+  })
+}
+
+pub fn has_script(tab: BrowserTab) -> Bool { tab.count(css(".script")) > 0 }
 
 pub fn open_project(project: Project = small_project()) -> BrowserTab {
   tab = open_tab("/")

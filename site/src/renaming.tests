@@ -4,7 +4,8 @@ import ./app
 import ./example { add }
 import ./kit { Kit }
 import ./pages {
-  capture_shots, enter, files_that_are, finish_run, keep_them, open_project, open_shop, relabel,
+  capture_shots, enter, files_that_are, finish_run, has_script, keep_them, open_finished_shop,
+  scripted, open_project, open_shop, relabel,
 }
 import ./project { Project }
 
@@ -73,6 +74,34 @@ test "the shots that she keeps stay ticked, and she gets a list of their old and
   expect tab.is_visible("Shot 3 of 4") and tab.is_visible("Switch Language from French to")
   tab.click("Undo")
   expect ticked(tab) == ["shop_home_english.png", "shop_cart_english.png"]
+}
+
+test "the list offers a script for each system" {
+  set_time_limit(120s)
+  tab = open_finished_shop()
+  tab.click("Set up")
+  enter(tab, "Kit name", "Store")
+  tab.click("Keep them")
+  expect has_script(tab)
+    and scripted(tab) == [
+      ("shop_home_english.png", "store_home_english.png"),
+      ("shop_cart_english.png", "store_cart_english.png"),
+      ("shop_cart_arabic.png", "store_cart_arabic.png"),
+      ("shop_home_arabic.png", "store_home_arabic.png"),
+    ]
+  tab.click("Script for Windows")
+  file = tab.downloads()[1]
+  expect file.name == "rename-pictures.ps1" and file.body.starts_with([0xef, 0xbb, 0xbf, '#'])
+  expect file.body.contains("\nRename-Picture 'shop_cart_arabic.png' 'store_cart_arabic.png'\n")
+}
+
+test "after a change of format, the pictures need converting, and there's no script" {
+  set_time_limit(120s)
+  tab = open_finished_shop()
+  tab.click("Set up")
+  tab.type("Format", ".jpg")
+  tab.click("Keep them")
+  expect not has_script(tab) and tab.has_text(css("dialog"), "the pictures need converting")
 }
 
 test "just the shots whose names change are counted and taken again" {

@@ -5,6 +5,7 @@ import widgets/dialog
 import ../renames { Question, Rename }
 import ../session
 import ../wording
+import ./script_offer { ScriptOffer }
 
 pub view RenameDialogs() {
   if session.asked is some(question) { <QuestionDialog question={question}/> }
@@ -76,11 +77,12 @@ view ListDialog(renames: List<Rename>) {
     on.close={session.dismiss_renames()}
   >
     <h2>"Rename {renames.size.with_noun("file", "files")} in your folder"</h2>
-    <data_table.Table table={@table} label="Old and new names" style.max-height="50vh">
+    <data_table.Table table={@table} label="Old and new names" style.max-height="40vh">
       view cell(rename, field) {
         <span class="name">{@table.cell_text(rename, field)}</span>
       }
     </data_table.Table>
+    <div class="offer"><ScriptOffer renames={renames}/></div>
     <footer>
       <p class="muted" role="status">{@copy_notice}</p>
       <button on.click={session.dismiss_renames()}>"Done"</button>
