@@ -74,7 +74,7 @@ fn guess(namer: Namer, name: Str, possible: Set<Shot>, found: Map<Shot, Int>) ->
   if found.has(shot) { :second_copy(namer.name(shot)) } else { :misnamed(namer.name(shot)) }
 }
 
-fn resembled_shot(namer: Namer, name: Str) -> Shot? {
+pub fn resembled_shot(namer: Namer, name: Str) -> Shot? {
   // The kit's own name may have an option's word in it, as "Dark Matter" does.
   spelled = slug(name)
   words = "-{spelled.strip_prefix(namer.start.replace("_", "-")) else spelled}-"

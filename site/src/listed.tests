@@ -1,0 +1,42 @@
+import ./audit { audit }
+import ./example { add, ids_of }
+import ./kit { Kit }
+import ./names { Naming }
+import ./shots { required_shots }
+
+fn sorted_out(kit: Kit, format: Format, hidden: List<Shot>, files: List<Text>) -> List<Listed> {
+  namer = Namer(kit, Naming { format })
+  checked = audit(namer, required_shots(kit), [], files.map(name => unicode.nfc(name)))
+  sort_out(namer, format, hidden, files, checked)
+}
+
+test "a picture has the kit's format and no guess, and keeps its spelling" {
+  var kit = Kit()
+  add(edit kit, "Screen", 1, ["Home", "Cart", "Help", "Feed"])
+  kit.put_rule(ids_of(kit, ["Feed"]))
+  [home, cart, help, feed] =
+    ["Home", "Cart", "Help", "Feed"].map(it => ids_of(kit, [it])) else return
+  files: List<Text> = [
+    "home.jpg", "e\u{301}cran.JPEG", "logo.png", "home 2.jpg", "Cart.jpeg", "help.png", "Feed.jpg",
+    "1.jpg", "1.jpg",
+  ]
+  expect sorted_out(kit, :jpg, [], files).map(file => (file.name, file.kind)) == [
+    ("home.jpg", :settled(home)),
+    ("e\u{301}cran.JPEG", :picture),
+    ("home 2.jpg", :settled(home)),
+    ("Cart.jpeg", :misnamed(cart)),
+    ("help.png", :settled(help)),
+    ("Feed.jpg", :settled(feed)),
+    ("1.jpg", :picture),
+  ]
+}
+
+test "a hidden shot's own file is never taken for a picture" {
+  var kit = Kit()
+  add(edit kit, "Grid", 1, ["Off", "On"])
+  add(edit kit, "Labels", 1, ["Off", "On"])
+  hidden = required_shots(kit)[1]
+  kit.put_rule(hidden)
+  expect sorted_out(kit, :png, [hidden], ["off_on.png"])
+    == [Listed { name: "off_on.png", kind: :settled(hidden) }]
+}
