@@ -8,14 +8,17 @@ const extensions = [
 
 const name_endings = ascii_set(" \t\r\"'`,;*@")
 
-pub fn file_names(listing: Str) -> List<Text> {
+pub fn file_names(listing: Str) -> List<Text> { written_names(listing).map(name => unicode.nfc(name)) }
+
+// These have their accents stored as the listing does.
+pub fn written_names(listing: Str) -> List<Text> {
   var names = List<Text>()
   for line in listing.lines() {
     for entry in entries(line) {
       name = without_marks(without_folders(without_columns(entry.trim())))
 
       // A hidden file, such as the "._a.png" that a Mac leaves on a stick, isn't one of hers.
-      if not name.starts_with(".") { names.push(unicode.nfc(name)) }
+      if not name.starts_with(".") { names.push(name) }
     }
   }
 

@@ -91,6 +91,7 @@
 }
 
 .auto-copy { align-items: center; margin-inline-start: auto; color: var(--muted-foreground); font-weight: 400 }
+.afterward { font-size: 0.85rem; color: var(--muted-foreground) }
 
 kbd {
   padding: 0 0.35rem;

@@ -1,25 +1,19 @@
 // The screen on which she checks her folder for gaps.
 import icons { Icon }
 import uploads
-import ../audit { Audit, Stray, audit }
+import ../audit { Audit, Stray }
 import ../checklist { Checklist }
-import ../listing { file_names }
+import ../folder
 import ../session
 import ../shots { Shot }
 import ./gap_list { GapList }
-
-// This is kept while she's on another screen.
-var listing = ""
+import ./pairing { PairingPanel }
 
 pub view FolderScreen(checklist: Checklist) {
-  live files = file_names(@listing)
-  live wanted = session.standing.wanted(session.outset.goal)
-  live checked = audit(session.namer, session.required, @wanted, @files)
-
   <div class="folder">
     <uploads.DropZone
       class="panel"
-      on.files={@listing = value.map(file => Files.name(file)).join("\n")}
+      on.files={folder.paste(value.map(file => Files.name(file)).join("\n"))}
     >
       <hgroup>
         <h2>"What's in your folder?"</h2>
@@ -34,23 +28,24 @@ pub view FolderScreen(checklist: Checklist) {
         placeholder={session.required.first_items(3)
           .map(shot => session.namer.name(shot))
           .join("\n")}
-        value={edit @listing}
+        value={folder.pasted}
+        on.input={folder.paste(value)}
       ></textarea>
       <div class="row">
-        <uploads.FileButton on.files={@listing = value.map(file => Files.name(file)).join("\n")}>
+        <uploads.FileButton on.files={folder.paste(value.map(file => Files.name(file)).join("\n"))}>
           <Icon name={icons.folder_open}/>"Choose the files"
         </uploads.FileButton>
-        <button class="ghost" disabled={@listing.is_empty()} on.click={@listing = ""}>
+        <button class="ghost" disabled={folder.pasted.is_empty()} on.click={folder.paste("")}>
           "Clear"
         </button>
       </div>
     </uploads.DropZone>
     <div class="findings" tabindex="-1">
-      if @files.is_empty() {
+      if folder.files.is_empty() {
         <div class="panel empty">
           <Icon name={icons.folder_search}/>
           <p>
-            if @listing.is_blank() {
+            if folder.pasted.is_blank() {
               "Missing, misnamed and unexpected files will be listed here."
             } else {
               "There are no pictures' names in that. Each needs its ending, such as .png."
@@ -58,14 +53,15 @@ pub view FolderScreen(checklist: Checklist) {
           </p>
         </div>
       } else {
-        <Verdict checked={@checked} wanted_count={@wanted.size}/>
-        <Missing shots={@checked.missing}/>
-        <Strays strays={@checked.strays}/>
+        <Verdict checked={folder.checked} wanted_count={folder.wanted.size}/>
+        <Missing shots={folder.checked.missing}/>
+        <Strays strays={folder.checked.strays}/>
         if session.outset.goal != :everything {
-          <MissingPairs checklist={checklist} found={@checked.found}/>
+          <MissingPairs checklist={checklist} found={folder.checked.found}/>
         }
       }
     </div>
+    if not folder.rows.is_empty() { <PairingPanel/> }
   </div>
 }
 
@@ -86,6 +82,12 @@ view Verdict(checked: Audit, wanted_count: Int) {
         "The folder has {(wanted_count - checked.missing.size).with_commas()} of this run's {wanted_count.with_noun("file", "files")}."
       </p>
     </hgroup>
+    if not folder.rows.is_empty() {
+      <div class="offer">
+        <p>"Some pictures aren't named yet."</p>
+        <button class="primary" on.click={Window.focus("pairing")}>"Name them"</button>
+      </div>
+    }
     if not @lost.is_empty() {
       <div class="offer">
         <p>"Ticked off, but not in the folder: {@lost.size.with_commas()}"</p>

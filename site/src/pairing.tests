@@ -1,0 +1,157 @@
+// Naming her pictures afterward. The four shots were captured from A to D.
+import test_tabs { BrowserTab, css }
+import ./app
+import ./pages {
+  has_script, open_finished_shop, open_shop, scripted, shot_a, shot_b, shot_c, shot_d,
+}
+
+with test_tabs
+
+const a_to_d: List<Text> = [shot_a, shot_b, shot_c, shot_d]
+
+fn list(tab: BrowserTab, names: List<Text>) {
+  tab.click("Check folder")
+  tab.click("Folder listing")
+  tab.press("ctrl+a")
+  tab.paste("Folder listing", names.join("\n"))
+}
+
+fn numbered(first: Int, last: Int, ending: Str = "png") -> List<Text> {
+  List.filled_by(last - first + 1, n => "IMG_{first + n}.{ending}")
+}
+
+fn zipped(old_names: List<Text>, new_names: List<Text>) -> List<(Text, Text)> {
+  expect old_names.size == new_names.size
+  List.filled_by(old_names.size, at => (old_names[at], new_names[at]))
+}
+
+fn shown(tab: BrowserTab) -> List<(Text, Text)> {
+  zipped(tab.texts(css(".pairing .old")), tab.texts(css(".pairing .new")))
+}
+
+// The table has just these pairs, and so does the script.
+fn renames(tab: BrowserTab, old_names: List<Text>, new_names: List<Text> = a_to_d) -> Bool {
+  expect shown(tab) == zipped(old_names, new_names)
+  scripted(tab) == shown(tab)
+}
+
+fn basis(tab: BrowserTab) -> Text { tab.texts(css(".basis")).join("") }
+
+const by_time = "The pictures go by the time in their names."
+const by_number = "The pictures go by the number in their names."
+const by_listing = "The pictures keep the listing's order."
+
+fn mac_names(space: Str) -> List<Text> {
+  ["9.58.01 AM", "11.59.30 AM", "12.00.05 PM", "1.02.11 PM"].map(
+    time => "Screenshot 2027-01-09 at {time.replace(" ", space)}.png"
+  )
+}
+
+test "Capture says that she can name everything afterward" {
+  expect open_shop().has_text(css(".viewfinder"), "name everything afterward in Check folder")
+}
+
+test "a Mac's pictures go by time, and nothing is missing once they're renamed" {
+  set_time_limit(120s)
+  tab = open_finished_shop()
+  saved = tab.stored(:unsent, "project")
+  names = mac_names(each(" ", "\u{202f}"))
+  list(tab, [names[3], names[1], names[2], names[0]])
+  expect basis(tab) == by_time and scripted(tab) == zipped(names, a_to_d)
+  expect tab.texts(css(".pairing .shot"))
+    == ["Home, English", "Cart, English", "Cart, Arabic", "Home, Arabic"]
+  expect tab.is_visible("4 missing") and tab.is_visible("4 unexpected files")
+  tab.click("Name them")
+  expect tab.is_focused(css(".pairing")) and tab.stored(:unsent, "project") == saved
+  list(tab, a_to_d)
+  expect tab.is_visible("Nothing is missing") and tab.count(css(".pairing")) == 0
+}
+
+test "different tools' pictures go by time, and numbered ones by number" {
+  set_time_limit(120s)
+  tab = open_finished_shop()
+  names: List<Text> = [
+    "Simulator Screenshot - iPad - 2027-01-10 at 08.00.00.png",
+    "Screenshot_20270109-101503.png",
+    "Screenshot 2027-01-09 101502.png",
+    "Screenshot from 2027-01-09 10-15-01.png",
+  ]
+  list(tab, names)
+  expect basis(tab) == by_time and renames(tab, names.reversed())
+  list(tab, [10, 11, 8, 9].map(n => "Screenshot ({n}).png"))
+  expect basis(tab) == by_number and renames(tab, [8, 9, 10, 11].map(n => "Screenshot ({n}).png"))
+}
+
+test "other names keep the listing's order, and reach the script as they're written" {
+  set_time_limit(120s)
+  tab = open_finished_shop()
+  names: List<Text> = ["-n.png", "it's $(touch x).png", "d.png", each("c.png", "e\u{301}cran.png")]
+  list(tab, names)
+  expect basis(tab) == by_listing and renames(tab, names)
+}
+
+test "there's no script while the counts differ, even for a misnamed file" {
+  set_time_limit(120s)
+  tab = open_finished_shop()
+  list(tab, numbered(1, 5, ending: "PNG") + ["logo.svg"])
+  expect tab.has_text(css(".outcome"), "You have 5 pictures for 4 shots,") and not has_script(tab)
+  expect shown(tab) == zipped(numbered(1, 5, ending: "PNG"), a_to_d + ["Not renamed"])
+  list(tab, ["IMG_1.png", "Shop Cart Arabic.png"])
+  expect tab.has_text(css(".outcome"), "You have 1 picture for 3 shots,") and not has_script(tab)
+  expect shown(tab) == zipped(
+    ["IMG_1.png", "No picture", "No picture", "Shop Cart Arabic.png"],
+    [shot_a, shot_b, shot_d, shot_c],
+  )
+}
+
+fn retake_a(tab: BrowserTab) {
+  for label in ["Plan", "Retake {shot_a}", "Capture", "Captured"] { tab.click(label) }
+}
+
+test "a retaken shot comes last, and is named if its old file is in the way" {
+  set_time_limit(120s)
+  tab = open_finished_shop()
+  retake_a(tab)
+  tab.reload()
+  list(tab, numbered(2, 5))
+  expect renames(tab, numbered(2, 5), [shot_b, shot_c, shot_d, shot_a])
+  list(tab, a_to_d + ["IMG_5.png"])
+  expect tab.is_visible("There's nothing to rename.") and not has_script(tab)
+  expect tab.texts(css(".retaken li")) == [shot_a]
+  list(tab, numbered(2, 5) + ["Shop Home English.png"])
+  expect tab.texts(css(".retaken li")) == ["{shot_a}, listed as Shop Home English.png"]
+  list(tab, numbered(2, 4) + [shot_a])
+  expect tab.count(css(".retaken")) == 0 and has_script(tab)
+}
+
+const mixed: List<Text> = [shot_a, "Shop Cart Arabic.png", "IMG_1.png", "IMG_2.png"]
+
+test "a misnamed file is renamed too, unless another resembles its shot" {
+  set_time_limit(120s)
+  tab = open_finished_shop()
+  list(tab, mixed)
+  expect renames(tab, ["IMG_1.png", "IMG_2.png", "Shop Cart Arabic.png"], [shot_b, shot_d, shot_c])
+  list(tab, mixed + ["shop_cart_arabic@2x.png"])
+  expect scripted(tab) == [("IMG_1.png", shot_b), ("IMG_2.png", shot_d)]
+  expect tab.count(css(".contested")) == 2
+}
+
+fn rule_out_b(tab: BrowserTab) {
+  for label in ["Set up", "Add a rule"] { tab.click(label) }
+  for label in ["Cart", "English"] { tab.click(test_tabs.role(:checkbox, label)) }
+  tab.click("Save the rule")
+}
+
+test "a shot that a rule hides keeps its place, and its name is nowhere" {
+  set_time_limit(120s)
+  tab = open_finished_shop()
+  rule_out_b(tab)
+  list(tab, numbered(1, 4))
+  expect shown(tab) == zipped(numbered(1, 4), [shot_a, "Not renamed", shot_c, shot_d])
+  expect tab.texts(css(".pairing .shot"))[1] == "No longer needed"
+  expect scripted(tab) == [("IMG_1.png", shot_a), ("IMG_3.png", shot_c), ("IMG_4.png", shot_d)]
+  expect not tab.screen().contains(shot_b) and not tab.screen().contains("Cart, English")
+  expect not tab.downloads()[0].body.contains(shot_b)
+  list(tab, numbered(1, 3) + [shot_b])
+  expect renames(tab, numbered(1, 3), [shot_a, shot_c, shot_d])
+}

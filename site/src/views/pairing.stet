@@ -1,0 +1,120 @@
+// Her pictures beside the shots that they're taken to show, and the script that names them.
+import fields
+import extra/data_table
+import ../folder
+import ../matching { Row }
+import ../sequence { Basis }
+import ../session
+import ../shots { Shot, is_ruled_out }
+import ../wording
+import ./script_offer { ScriptOffer }
+
+pub view PairingPanel() {
+  live renames = folder.matched.renames(session.kit, session.namer)
+  live picture_count = folder.matched.pictures.names.size
+
+  <section id="pairing" class="panel pairing" tabindex="-1">
+    <hgroup>
+      <h2>"Name your pictures"</h2>
+      if @picture_count > 0 {
+        <p>
+          <b class="basis">{basis_sentence(folder.matched.pictures.basis)}</b>
+          " The shots are in the order that you ticked them. The page can't recognize a picture, so check the pairs."
+        </p>
+      }
+    </hgroup>
+    <div class="outcome" role="status">
+      if folder.matched.counts_differ() {
+        <p class="alert warning">
+          "You have {@picture_count.with_noun("picture", "pictures")} for {folder.matched.waiting.size.with_noun("shot", "shots")}, so there's no script yet. Leave out files or shots until they match."
+        </p>
+      } else if @renames.is_empty() {
+        <p>"There's nothing to rename."</p>
+      }
+    </div>
+    if folder.matched.has_spare_pictures() { <Retaken/> }
+    if not folder.rows.is_empty() { <Pairs/> }
+    if not @renames.is_empty() { <ScriptOffer renames={@renames}/> }
+  </section>
+}
+
+table basis_sentence(basis: Basis) -> Str {
+  :time    => "The pictures go by the time in their names."
+  :number  => "The pictures go by the number in their names."
+  :listing => "The pictures keep the listing's order."
+}
+
+view Retaken() {
+  if folder.matched.retaken.is_empty() { return }
+
+  <p>
+    "You retook these shots, and their files are listed. If one is the old version, move it out of the folder first, and list the folder again."
+  </p>
+  <ul class="names retaken" tabindex="0" aria-label="Retaken shots">
+    for file in folder.matched.retaken key file.name row_height 24 {
+      name = session.namer.name(file.shot() else panic("it's a retaken shot's"))
+      <li>
+        <code>{name}</code>
+        if file.name != name { ", listed as " <code>{file.name}</code> }
+      </li>
+    }
+  </ul>
+}
+
+data Line { at: Int, row: Row }
+
+Line is fields.Fields
+
+const columns: List<data_table.Column> = [
+  data_table.column("file", "Old name", cell_class: "wrap", has_data: false),
+  data_table.column("shot", "Shot", cell_class: "wrap", has_data: false),
+  data_table.column("name", "New name", cell_class: "wrap", has_data: false),
+]
+
+view Pairs() {
+  live lines = List.filled_by(folder.rows.size, at => Line { at, row: folder.rows[at] })
+  live table = data_table.table(@lines, line => "{line.at}", columns, is_paged: false)
+
+  <data_table.Table table={@table} label="Pictures and their shots" style.max-height="70vh">
+    view cell(line, field) {
+      match field {
+        "file" => <FileCell line={line}/>
+        "shot" => <ShotCell line={line}/>
+        else => <NameCell row={line.row}/>
+      }
+    }
+  </data_table.Table>
+}
+
+view FileCell(line: Line) {
+  if line.row.file is some(name) {
+    <span class="name old">{name}</span>
+  } else {
+    <span class="muted old">"No picture"</span>
+  }
+}
+
+view ShotCell(line: Line) {
+  if line.row.shot is some(shot) {
+    <span class="shot" class.muted={line.row.status == :no_longer_needed}>{described(shot)}</span>
+  } else {
+    <span class="muted shot">"No shot is waiting"</span>
+  }
+}
+
+// An impossible combination never appears, even one that she has captured.
+fn described(shot: Shot) -> Text {
+  if is_ruled_out(session.kit, shot) { return "No longer needed" }
+  wording.labels(session.kit, shot).join(", ")
+}
+
+view NameCell(row: Row) {
+  if row.shot is some(shot) and row.status != :no_longer_needed {
+    <span class="name new">{session.namer.name(shot)}</span>
+    if row.status == :contested {
+      <small class="warning contested">"Not renamed while another file resembles this shot"</small>
+    }
+  } else {
+    <span class="muted new">"Not renamed"</span>
+  }
+}
