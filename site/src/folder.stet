@@ -4,10 +4,25 @@ import ./audit { audit }
 import ./listed { sort_out }
 import ./listing { file_names, written_names }
 import ./matching { LeftOut, Matching }
+import ./renames { Design, Renaming }
 import ./session
-import ./shots { is_ruled_out }
+import ./shots { Shot, is_ruled_out }
 
 pub var pasted = ""
+
+var left_files = Set<Text>()
+
+// These are kept with the design that they were shots of, so that they can follow an edit.
+var left_shots: (Design, Set<Shot>)? = none
+
+pub live left_out = LeftOut {
+  files: @left_files,
+  shots: if @left_shots is some((design, shots)) {
+    Renaming(design, session.project.design()).all_carried(shots)
+  } else {
+    Set()
+  },
+}
 
 pub live files = file_names(@pasted)
 pub live wanted = session.standing.wanted(session.outset.goal)
@@ -23,7 +38,30 @@ live listed = if @checked.strays.is_empty() {
   sort_out(session.namer, session.naming.format, hidden, written_names(@pasted), @checked)
 }
 
-pub live matched = Matching(@listed, @captured, @retakes, LeftOut {})
+pub live matched = Matching(@listed, @captured, @retakes, @left_out)
 pub live rows = @matched.rows(session.kit)
 
-pub fn paste(text: Str) { @pasted = text }
+pub live has_pairing =
+  not @rows.is_empty() or not @left_out.files.is_empty() or not @left_out.shots.is_empty()
+
+pub fn paste(text: Str) {
+  if text != @pasted { put_all_back() }
+  @pasted = text
+}
+
+// These two leave out what the table has in the rows from `start` up to `end`.
+pub fn leave_out_files(start: Int, end: Int) {
+  @left_files.extend(@rows[start..end].filter_map(row => row.file))
+}
+
+pub fn leave_out_shots(start: Int, end: Int) {
+  set_left_shots(@left_out.shots.union(Set.of(@rows[start..end].filter_map(row => row.shot))))
+}
+
+pub fn put_file_back(name: Str) { @left_files.retain(other => other != name) }
+
+pub fn put_shot_back(shot: Shot) { set_left_shots(@left_out.shots.filter(other => other != shot)) }
+
+pub fn put_all_back() { (@left_files, @left_shots) = (Set(), none) }
+
+fn set_left_shots(shots: Set<Shot>) { @left_shots = (session.project.design(), shots) }

@@ -2,7 +2,8 @@
 import test_tabs { BrowserTab, css }
 import ./app
 import ./pages {
-  has_script, open_finished_shop, open_shop, scripted, shot_a, shot_b, shot_c, shot_d,
+  enter, has_script, keep_them, open_finished_shop, open_shop, scripted, shot_a, shot_b, shot_c,
+  shot_d,
 }
 
 with test_tabs
@@ -154,4 +155,77 @@ test "a shot that a rule hides keeps its place, and its name is nowhere" {
   expect not tab.downloads()[0].body.contains(shot_b)
   list(tab, numbered(1, 3) + [shot_b])
   expect renames(tab, numbered(1, 3), [shot_a, shot_c, shot_d])
+}
+
+test "the rest are ordered as if a file that she leaves out weren't there" {
+  set_time_limit(120s)
+  tab = open_finished_shop()
+  list(tab, [10, 11, 8, 9].map(n => "Screenshot ({n}).png") + ["logo.png"])
+  expect basis(tab) == by_listing and not has_script(tab)
+  tab.click("Leave out logo.png")
+  expect basis(tab) == by_number and renames(tab, [8, 9, 10, 11].map(n => "Screenshot ({n}).png"))
+  expect tab.is_visible("5 unexpected files")
+}
+
+test "a file stays left out until she puts it back or the listing changes" {
+  set_time_limit(120s)
+  tab = open_finished_shop()
+  names = numbered(1, 5, ending: "PNG")
+  list(tab, names + ["logo.svg"])
+  tab.double_click("Leave out IMG_2.PNG")
+  for screen in ["Capture", "Check folder"] { tab.click(screen) }
+  expect renames(tab, [names[0], names[2], names[3], names[4]])
+  tab.click("Put back IMG_2.PNG")
+  expect not has_script(tab)
+  tab.click("Leave out all files before IMG_3.PNG")
+  expect tab.texts(css(".left-out .name")) == names[..2]
+  expect tab.has_text(css(".outcome"), "You have 3 pictures for 4 shots,")
+  list(tab, names)
+  expect tab.has_text(css(".outcome"), "You have 5 pictures for 4 shots,")
+}
+
+test "the shots that she leaves out stay ticked, and stay out when the kit is edited" {
+  set_time_limit(120s)
+  tab = open_finished_shop()
+  saved = tab.stored(:unsent, "project")
+  names = numbered(1, 2, ending: "PNG")
+  list(tab, names)
+  tab.click("Leave out all shots before shot 3: Cart, Arabic")
+  expect renames(tab, names, [shot_c, shot_d]) and tab.stored(:unsent, "project") == saved
+  tab.click("Put back Home, English")
+  tab.click("Leave out shot 2: Cart, Arabic")
+  expect renames(tab, names, [shot_a, shot_d])
+
+  for label in ["Set up", "Add a setting"] { tab.click(label) }
+  enter(tab, "Options of Unnamed setting", "Phone")
+  _ = keep_them(tab)
+  tab.click("Check folder")
+  expect renames(tab, names, ["shop_home_english_phone.png", "shop_home_arabic_phone.png"])
+  tab.click("Put them all back")
+  expect tab.has_text(css(".outcome"), "You have 2 pictures for 4 shots,")
+}
+
+test "leaving out one lookalike lets the other be renamed, and leaving out both makes its shot wait" {
+  set_time_limit(120s)
+  tab = open_finished_shop()
+  list(tab, mixed + ["shop_cart_arabic@2x.png"])
+  tab.click("Leave out Shop Cart Arabic.png")
+  expect renames(
+    tab,
+    ["IMG_1.png", "IMG_2.png", "shop_cart_arabic@2x.png"],
+    [shot_b, shot_d, shot_c],
+  )
+  tab.click("Leave out shop_cart_arabic@2x.png")
+  expect tab.has_text(css(".outcome"), "You have 2 pictures for 3 shots,")
+}
+
+test "she can put back the only picture, or a shot that's no longer needed" {
+  set_time_limit(120s)
+  tab = open_finished_shop()
+  rule_out_b(tab)
+  list(tab, numbered(1, 1))
+  for label in ["Leave out shot 2: No longer needed", "Leave out IMG_1.png"] { tab.click(label) }
+  expect tab.texts(css(".left-out .name")) == ["IMG_1.png", "No longer needed"]
+  for label in ["Put back IMG_1.png", "Put back No longer needed"] { tab.click(label) }
+  expect tab.has_text(css(".outcome"), "You have 1 picture for 4 shots,")
 }

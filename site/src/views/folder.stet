@@ -61,7 +61,7 @@ pub view FolderScreen(checklist: Checklist) {
         }
       }
     </div>
-    if not folder.rows.is_empty() { <PairingPanel/> }
+    if folder.has_pairing { <PairingPanel/> }
   </div>
 }
 

@@ -34,6 +34,7 @@ pub view PairingPanel() {
     </div>
     if folder.matched.has_spare_pictures() { <Retaken/> }
     if not folder.rows.is_empty() { <Pairs/> }
+    <LeftOutList/>
     if not @renames.is_empty() { <ScriptOffer renames={@renames}/> }
   </section>
 }
@@ -89,6 +90,7 @@ view Pairs() {
 view FileCell(line: Line) {
   if line.row.file is some(name) {
     <span class="name old">{name}</span>
+    <LeaveOut at={line.at} noun="files" label={name} on.leave={folder.leave_out_files(value.0, value.1)}/>
   } else {
     <span class="muted old">"No picture"</span>
   }
@@ -97,9 +99,66 @@ view FileCell(line: Line) {
 view ShotCell(line: Line) {
   if line.row.shot is some(shot) {
     <span class="shot" class.muted={line.row.status == :no_longer_needed}>{described(shot)}</span>
+    <LeaveOut
+      at={line.at}
+      noun="shots"
+      label="shot {line.at + 1}: {described(shot)}"
+      on.leave={folder.leave_out_shots(value.0, value.1)}
+    />
   } else {
     <span class="muted shot">"No shot is waiting"</span>
   }
+}
+
+// `on.leave` gets the range of rows. Another row takes this one's place, and mustn't get the second
+// half of a double click.
+view LeaveOut(at: Int, noun: Str, label: Str, on.leave: (Int, Int)) {
+  <div class="leave">
+    <button
+      class="link"
+      aria-label="Leave out {label}"
+      on.click={if event.click_count < 2 { on.leave((at, at + 1)) }}
+    >
+      "Leave out"
+    </button>
+    if at > 0 {
+      <button
+        class="link"
+        aria-label="Leave out all {noun} before {label}"
+        on.click={if event.click_count < 2 { on.leave((0, at)) }}
+      >
+        "Leave out all {noun} before"
+      </button>
+    }
+  </div>
+}
+
+view LeftOutList() {
+  live count = folder.left_out.files.size + folder.left_out.shots.size
+
+  if @count == 0 { return }
+
+  <div class="row">
+    <h3>"Left out: {@count.with_commas()}"</h3>
+    <button class="small" on.click={folder.put_all_back()}>"Put them all back"</button>
+  </div>
+  <div class="names left-out" tabindex="0" role="group" aria-label="Left out">
+    for name in folder.left_out.files.keys() row_height 24 {
+      <PutBack label={name} on.press={folder.put_file_back(name)}/>
+    }
+    for shot in folder.left_out.shots.keys() key shot row_height 24 {
+      <PutBack label={described(shot)} on.press={folder.put_shot_back(shot)}/>
+    }
+  </div>
+}
+
+view PutBack(label: Str, on.press) {
+  <p>
+    <button class="link" aria-label="Put back {label}" on.click={if event.click_count < 2 { on.press() }}>
+      "Put back"
+    </button>
+    " "<span class="name">{label}</span>
+  </p>
 }
 
 // An impossible combination never appears, even one that she has captured.
