@@ -1,5 +1,6 @@
 // What she has said of her folder, and how its pictures would be named. This is kept while she's on
 // another screen, and none of it is saved.
+import unicode
 import ./audit { audit }
 import ./listed { sort_out }
 import ./listing { file_names, written_names }
@@ -9,6 +10,9 @@ import ./session
 import ./shots { Shot, is_ruled_out }
 
 pub var pasted = ""
+
+// The files that she dropped or chose, by name, until she changes their listing by hand.
+pub var dropped = Map<Text, File>()
 
 var left_files = Set<Text>()
 
@@ -31,11 +35,23 @@ pub live checked = audit(session.namer, session.required, @wanted, @files)
 live captured = session.progress.captured().keys().filter(shot => session.namer.has(shot))
 live retakes = session.outset.retakes.filter(shot => not is_ruled_out(session.kit, shot))
 
-live listed = if @checked.strays.is_empty() {
+// A listing doesn't always show where a name begins and ends, but a dropped file's is known.
+live disk_names = if @dropped.is_empty() {
+  written_names(@pasted)
+} else {
+  @dropped.keys().filter(name => not name.starts_with(".") and not file_names(name).is_empty())
+}
+
+live disk_checked = {
+  names = @disk_names.map(name => unicode.nfc(name))
+  if names == @files { @checked } else { audit(session.namer, session.required, [], names) }
+}
+
+live listed = if @disk_checked.strays.is_empty() {
   []
 } else {
   hidden = @captured.filter(shot => is_ruled_out(session.kit, shot))
-  sort_out(session.namer, session.naming.format, hidden, written_names(@pasted), @checked)
+  sort_out(session.namer, session.naming.format, hidden, @disk_names, @disk_checked)
 }
 
 pub live matched = Matching(@listed, @captured, @retakes, @left_out)
@@ -47,6 +63,12 @@ pub live has_pairing =
 pub fn paste(text: Str) {
   if text != @pasted { put_all_back() }
   @pasted = text
+  @dropped.clear()
+}
+
+pub fn drop(chosen: List<File>) {
+  paste(chosen.map(file => Files.name(file)).join("\n"))
+  for file in chosen { @dropped[Files.name(file)] = file }
 }
 
 // These two leave out what the table has in the rows from `start` up to `end`.

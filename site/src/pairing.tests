@@ -1,5 +1,5 @@
 // Naming her pictures afterward. The four shots were captured from A to D.
-import test_tabs { BrowserTab, css }
+import test_tabs { BrowserTab, css, role, wait }
 import ./app
 import ./pages {
   enter, has_script, keep_them, open_finished_shop, open_shop, scripted, shot_a, shot_b, shot_c,
@@ -139,7 +139,7 @@ test "a misnamed file is renamed too, unless another resembles its shot" {
 
 fn rule_out_b(tab: BrowserTab) {
   for label in ["Set up", "Add a rule"] { tab.click(label) }
-  for label in ["Cart", "English"] { tab.click(test_tabs.role(:checkbox, label)) }
+  for label in ["Cart", "English"] { tab.click(role(:checkbox, label)) }
   tab.click("Save the rule")
 }
 
@@ -228,4 +228,56 @@ test "she can put back the only picture, or a shot that's no longer needed" {
   expect tab.texts(css(".left-out .name")) == ["IMG_1.png", "No longer needed"]
   for label in ["Put back IMG_1.png", "Put back No longer needed"] { tab.click(label) }
   expect tab.has_text(css(".outcome"), "You have 1 picture for 4 shots,")
+}
+
+// A black bitmap that's 256 pixels high. The width has to be a multiple of 4.
+fn bitmap(width: u32) -> List<u8> {
+  var bytes = "BM".bytes.list()
+  for field in [26 + width * 768, 0, 26, 12, width | (256 << 16), 1 | (24 << 16)] {
+    bytes.put_le32(field)
+  }
+
+  bytes + List.filled(width * 768, u8(0))
+}
+
+// Each file is a picture of the given width, by which a test can tell it.
+fn drop(tab: BrowserTab, files: List<(Text, u32)>) {
+  for (name, width) in files { tab.add_file(name, "image/bmp", bitmap(width)) }
+  tab.click("Check folder")
+  tab.drop_files(css(".drop-zone h2"), files.map(((name, _)) => name[..]))
+}
+
+test "each row shows the picture that she dropped, which she can enlarge" {
+  set_time_limit(120s)
+  tab = open_finished_shop()
+  tab.resize(1200, 1600)
+  names = mac_names("\u{202f}")
+  drop(tab, [(names[3], 256), (names[1], 128), (names[2], 192), (names[0], 64)])
+  expect scripted(tab) == zipped(names, a_to_d)
+  expect tab.bounding_boxes(css(".thumbnail img")).map(it => it.width) == [16.0, 32.0, 48.0, 64.0]
+
+  tab.click("Enlarge {names[1]}")
+  expect tab.texts(css("dialog h2")) == ["Cart, English"]
+  wait(1s)
+  enlarged = tab.bounding_box(css("dialog img"))
+  expect (enlarged.width, enlarged.height) == (128.0, 256.0)
+  tab.click("Close")
+  list(tab, names)
+  expect tab.count(css(".pairing img")) == 0 and has_script(tab)
+}
+
+test "a dropped file's name is taken whole, even if a listing would be cut there" {
+  set_time_limit(120s)
+  tab = open_finished_shop()
+  names: List<Text> = ["a  x.png", "b  x.png", "c\\x.png", "d.png e.png"]
+  drop(tab, (names + ["._a  x.png", "Shop Cart Arabic.txt"]).map(name => (name, 20)))
+  expect scripted(tab) == zipped(names, a_to_d)
+}
+
+test "the table fits a phone" {
+  set_time_limit(120s)
+  tab = open_finished_shop()
+  tab.resize(360, 740)
+  drop(tab, mac_names(" ").map(name => (name, 20)))
+  expect has_script(tab) and not tab.overflows_horizontally(css("html"))
 }

@@ -13,12 +13,12 @@ pub view FolderScreen(checklist: Checklist) {
   <div class="folder">
     <uploads.DropZone
       class="panel"
-      on.files={folder.paste(value.map(file => Files.name(file)).join("\n"))}
+      on.files={folder.drop(value)}
     >
       <hgroup>
         <h2>"What's in your folder?"</h2>
         <p>
-          "Paste the output of ls, dir or tree, or paths from your file manager. You can also drop the files here. Only their names are read."
+          "Paste the output of ls, dir or tree, or paths from your file manager. You can also drop the files here, to see them as you name them. They stay on your computer."
         </p>
       </hgroup>
       <textarea
@@ -32,7 +32,7 @@ pub view FolderScreen(checklist: Checklist) {
         on.input={folder.paste(value)}
       ></textarea>
       <div class="row">
-        <uploads.FileButton on.files={folder.paste(value.map(file => Files.name(file)).join("\n"))}>
+        <uploads.FileButton on.files={folder.drop(value)}>
           <Icon name={icons.folder_open}/>"Choose the files"
         </uploads.FileButton>
         <button class="ghost" disabled={folder.pasted.is_empty()} on.click={folder.paste("")}>

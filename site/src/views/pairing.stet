@@ -1,6 +1,8 @@
 // Her pictures beside the shots that they're taken to show, and the script that names them.
 import fields
 import extra/data_table
+import extra/zoomable { Zoomable }
+import widgets/dialog
 import ../folder
 import ../matching { Row }
 import ../sequence { Basis }
@@ -73,24 +75,51 @@ const columns: List<data_table.Column> = [
 ]
 
 view Pairs() {
+  var enlarged: Text? = none
+
   live lines = List.filled_by(folder.rows.size, at => Line { at, row: folder.rows[at] })
   live table = data_table.table(@lines, line => "{line.at}", columns, is_paged: false)
 
   <data_table.Table table={@table} label="Pictures and their shots" style.max-height="70vh">
     view cell(line, field) {
       match field {
-        "file" => <FileCell line={line}/>
+        "file" => <FileCell line={line} on.enlarge={@enlarged = value}/>
         "shot" => <ShotCell line={line}/>
         else => <NameCell row={line.row}/>
       }
     }
   </data_table.Table>
+  if @enlarged is some(name) { <Enlarged name={name} on.close={@enlarged = none}/> }
 }
 
-view FileCell(line: Line) {
+view Enlarged(name: Text, on.close) {
+  live row = folder.rows.first_where(row => row.file == name)
+
+  file = folder.dropped.get(name) else return
+
+  <dialog.Dialog aria-label="Enlarged picture" class="enlarged" on.close={on.close()}>
+    <hgroup>
+      <h2>if @row?.shot is some(shot) { {described(shot)} } else { "No shot is waiting" }</h2>
+      <p class="name">{name}</p>
+    </hgroup>
+    <div class="frame"><Zoomable label={name} fills><img file={file} alt={name}/></Zoomable></div>
+    <footer><button autofocus on.click={on.close()}>"Close"</button></footer>
+  </dialog.Dialog>
+}
+
+view FileCell(line: Line, on.enlarge: Text) {
   if line.row.file is some(name) {
-    <span class="name old">{name}</span>
-    <LeaveOut at={line.at} noun="files" label={name} on.leave={folder.leave_out_files(value.0, value.1)}/>
+    <div class="pictured">
+      if folder.dropped.get(name) is some(file) {
+        <button class="plain thumbnail" aria-label="Enlarge {name}" on.click={on.enlarge(name)}>
+          <img file={file} alt=""/>
+        </button>
+      }
+      <div>
+        <span class="name old">{name}</span>
+        <LeaveOut at={line.at} noun="files" label={name} on.leave={folder.leave_out_files(value.0, value.1)}/>
+      </div>
+    </div>
   } else {
     <span class="muted old">"No picture"</span>
   }
