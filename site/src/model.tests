@@ -4,7 +4,7 @@
 pub data Choice { setting: Text, number: Int }
 pub type Picture = List<Choice>
 
-// Each rule is the boxes that she ticked.
+// Each rule is the boxes that she ticked. `taken` is in the order that she last ticked them.
 pub data Model {
   rows: List<List<Choice>> = [],
   rules: List<Set<Choice>> = [],
@@ -30,7 +30,7 @@ pub fn Model.owed(self) -> List<Picture> {
 }
 
 pub fn Model.put_back(edit self, picture: Picture) {
-  @taken.swap_remove(picture)
+  @taken.retain(other => other != picture)
   @skipped.swap_remove(picture)
 }
 

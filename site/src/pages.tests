@@ -133,3 +133,14 @@ pub fn finish_run(tab: BrowserTab) -> List<Text> {
   while not tab.is_visible("That's a wrap") { names.append(capture_shots(tab, 1)) }
   names
 }
+
+pub fn choose(tab: BrowserTab, item: Str) {
+  tab.click("Kit")
+  tab.click(item)
+}
+
+pub fn open_file(tab: BrowserTab, contents: [u8]) {
+  choose(tab, "Open a file…")
+  tab.add_file("kit.json", "application/json", contents)
+  tab.drop_files(css(".drop-zone p"), ["kit.json"])
+}

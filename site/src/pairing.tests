@@ -1,9 +1,9 @@
 // Naming her pictures afterward. The four shots were captured from A to D.
-import test_tabs { BrowserTab, css, role, wait }
+import test_tabs { BrowserTab, css, open_tab, role, wait }
 import ./app
 import ./pages {
-  enter, has_script, keep_them, open_finished_shop, open_shop, scripted, shot_a, shot_b, shot_c,
-  shot_d,
+  choose, open_file, relabel, enter, has_script, keep_them, open_finished_shop, open_shop, scripted,
+  shot_a, shot_b, shot_c, shot_d,
 }
 
 with test_tabs
@@ -280,4 +280,53 @@ test "the table fits a phone" {
   tab.resize(360, 740)
   drop(tab, mac_names(" ").map(name => (name, 20)))
   expect has_script(tab) and not tab.overflows_horizontally(css("html"))
+}
+
+fn waiting(tab: BrowserTab) -> List<Text> {
+  list(tab, numbered(1, 1))
+  tab.texts(css(".pairing .shot"))
+}
+
+fn saved_file(tab: BrowserTab) -> List<u8> {
+  choose(tab, "Save to a file")
+  tab.downloads().last()?.body else panic("nothing was downloaded")
+}
+
+test "the order of her ticks survives edits, Undo, a reload and a saved file" {
+  set_time_limit(120s)
+  tab = open_finished_shop()
+  retake_a(tab)
+  retaken: List<Text> = ["Cart, English", "Cart, Arabic", "Home, Arabic", "Home, English"]
+  relabel(tab, "Screen", "Cart", "Basket")
+  _ = keep_them(tab)
+  enter(tab, "Options of Language", "Hebrew")
+  expect waiting(tab) == retaken.map(it => it.replace("Cart", "Basket"))
+  for _ in 0..2 { tab.click("Undo") }
+  expect waiting(tab) == retaken
+
+  other = open_tab("/", browser: "laptop")
+  open_file(other, saved_file(tab))
+  other.reload()
+  expect waiting(other) == retaken
+  for _ in 0..2 { tab.click("Undo") }
+  expect waiting(tab) == retaken[3..] + retaken[..3]
+}
+
+// Two sets are equal whatever their order, so the page could take this for no change.
+test "a file that differs only in the order of its ticks is opened, and that can be undone" {
+  set_time_limit(120s)
+  tab = open_finished_shop()
+  file = saved_file(tab).utf8_lossy()
+  swapped = file.replace("[2,5],[3,5]", "[3,5],[2,5]")
+  expect swapped != file
+  for contents in [swapped, file] {
+    open_file(tab, contents)
+    tab.click("Replace it")
+    expect waiting(tab)[0] == if contents == file { "Home, English" } else { "Cart, English" }
+  }
+
+  second = open_tab("/")
+  expect waiting(second)[0] == "Home, English"
+  tab.click("Undo")
+  expect waiting(tab)[0] == "Cart, English" and waiting(second)[0] == "Cart, English"
 }

@@ -116,6 +116,9 @@ fn Desk.compare(self) {
       == (@model.skipped.has(picture_of(kit, shot)) and not is_taken)
   }
 
+  // Her pictures are named by this order, which takes in the shots that a rule hides.
+  expect progress.captured().map(shot => picture_of(kit, shot)) == @model.taken.keys()
+
   (queue, owed) = (@queue().map(shot => picture_of(kit, shot)), @model.owed())
   expect Set.of(queue).size == queue.size and queue.all(picture => owed.has(picture))
   expect progress.outset.goal != :everything or queue.size == owed.size

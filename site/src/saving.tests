@@ -1,20 +1,11 @@
 import json
-import test_tabs { BrowserTab, css, open_tab }
+import test_tabs { css, open_tab }
 import ./app
-import ./pages { capture_shots, enter, file_name, instructions, open_project, small_project }
+import ./pages {
+  capture_shots, choose, open_file, enter, file_name, instructions, open_project, small_project,
+}
 
 with test_tabs
-
-fn choose(tab: BrowserTab, item: Str) {
-  tab.click("Kit")
-  tab.click(item)
-}
-
-fn open_file(tab: BrowserTab, contents: [u8]) {
-  choose(tab, "Open a file…")
-  tab.add_file("kit.json", "application/json", contents)
-  tab.drop_files(css(".drop-zone p"), ["kit.json"])
-}
 
 test "a newcomer goes from the example to the first shot of her own kit" {
   tab = open_tab("/")

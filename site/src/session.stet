@@ -73,7 +73,11 @@ pub live told = if @queue.first() is some(shot) {
 fn record(make_change: pure fn(edit Project)) {
   before = copy @saved.value
   @saved.change(make_change)
-  if @saved.value != before { @history.record(before) }
+
+  // `==` ignores the order of her ticks, which her pictures are named by.
+  if @saved.value != before or @progress.captured().keys() != before.progress.captured().keys() {
+    @history.record(before)
+  }
 }
 
 // She may be partway through her switches, so a setting becomes unknown if the change withdraws its
