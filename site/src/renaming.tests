@@ -102,6 +102,7 @@ test "after a change of format, the pictures need converting, and there's no scr
   tab.type("Format", ".jpg")
   tab.click("Keep them")
   expect not has_script(tab) and tab.has_text(css("dialog"), "the pictures need converting")
+  expect heading(tab) == "Convert 4 files in your folder"
 }
 
 test "just the shots whose names change are counted and taken again" {

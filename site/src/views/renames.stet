@@ -3,6 +3,7 @@ import icons { Icon }
 import extra/data_table
 import widgets/dialog
 import ../renames { Question, Rename }
+import ../script { Script }
 import ../session
 import ../wording
 import ./script_offer { ScriptOffer }
@@ -57,6 +58,7 @@ view QuestionDialog(question: Question) {
 view ListDialog(renames: List<Rename>) {
   var copy_notice = ""
 
+  live verb = if Script.of(renames) is none { "Convert" } else { "Rename" }
   live columns = [data_table.column("from", "Old name"), data_table.column("to", "New name")]
   live table = data_table.table(renames, rename => rename.from, @columns, is_paged: false)
 
@@ -76,7 +78,7 @@ view ListDialog(renames: List<Rename>) {
     class="renaming listed"
     on.close={session.dismiss_renames()}
   >
-    <h2>"Rename {renames.size.with_noun("file", "files")} in your folder"</h2>
+    <h2>"{@verb} {renames.size.with_noun("file", "files")} in your folder"</h2>
     <data_table.Table table={@table} label="Old and new names" style.max-height="40vh">
       view cell(rename, field) {
         <span class="name">{@table.cell_text(rename, field)}</span>
