@@ -82,7 +82,9 @@ pub fn leave_out_shots(start: Int, end: Int) {
 
 pub fn put_file_back(name: Str) { @left_files.retain(other => other != name) }
 
-pub fn put_shot_back(shot: Shot) { set_left_shots(@left_out.shots.filter(other => other != shot)) }
+pub fn put_shot_back(shot: Shot) {
+  set_left_shots(@left_out.shots.filter(other => other != shot))
+}
 
 pub fn put_all_back() { (@left_files, @left_shots) = (Set(), none) }
 

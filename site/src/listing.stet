@@ -8,7 +8,9 @@ const extensions = [
 
 const name_endings = ascii_set(" \t\r\"'`,;*@")
 
-pub fn file_names(listing: Str) -> List<Text> { written_names(listing).map(name => unicode.nfc(name)) }
+pub fn file_names(listing: Str) -> List<Text> {
+  written_names(listing).map(name => unicode.nfc(name))
+}
 
 // These have their accents stored as the listing does.
 pub fn written_names(listing: Str) -> List<Text> {

@@ -32,7 +32,8 @@ pub fn Script.text(self, system: System) -> Text {
     :windows => "Rename-Picture {windows_word(rename.from)} {windows_word(rename.to)}\n"
   })
 
-  summary = "echo \"Renamed $renamed of {@renames.size.with_noun("file", "files")}.\"\n"
+  noun = if @renames.size == 1 { "file" } else { "files" }
+  summary = "echo \"Renamed $renamed of {@renames.size} {noun}.\"\n"
 
   // Without a byte-order mark, Windows PowerShell doesn't read a script as UTF-8.
   start: Text = if system == :unix { unix_start } else { "\u{feff}{windows_start}" }

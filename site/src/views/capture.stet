@@ -116,7 +116,9 @@ view NextShot(shot: Shot) {
       "Copy each name for me"
     </label>
   </footer>
-  <p class="afterward">"You can also shoot first, and name everything afterward in Check folder."</p>
+  <p class="afterward">
+    "You can also shoot first, and name everything afterward in Check folder."
+  </p>
 }
 
 view Key(letter: Str) { <kbd aria-hidden="true" data-letter={letter}></kbd> }

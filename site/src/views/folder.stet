@@ -11,10 +11,7 @@ import ./pairing { PairingPanel }
 
 pub view FolderScreen(checklist: Checklist) {
   <div class="folder">
-    <uploads.DropZone
-      class="panel"
-      on.files={folder.drop(value)}
-    >
+    <uploads.DropZone class="panel" on.files={folder.drop(value)}>
       <hgroup>
         <h2>"What's in your folder?"</h2>
         <p>

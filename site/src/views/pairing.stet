@@ -99,7 +99,9 @@ view Enlarged(name: Text, on.close) {
 
   <dialog.Dialog aria-label="Enlarged picture" class="enlarged" on.close={on.close()}>
     <hgroup>
-      <h2>if @row?.shot is some(shot) { {described(shot)} } else { "No shot is waiting" }</h2>
+      <h2>
+        if @row?.shot is some(shot) { {described(shot)} } else { "No shot is waiting" }
+      </h2>
       <p class="name">{name}</p>
     </hgroup>
     <div class="frame"><Zoomable label={name} fills><img file={file} alt={name}/></Zoomable></div>
@@ -117,7 +119,12 @@ view FileCell(line: Line, on.enlarge: Text) {
       }
       <div>
         <span class="name old">{name}</span>
-        <LeaveOut at={line.at} noun="files" label={name} on.leave={folder.leave_out_files(value.0, value.1)}/>
+        <LeaveOut
+          at={line.at}
+          noun="files"
+          label={name}
+          on.leave={folder.leave_out_files(value.0, value.1)}
+        />
       </div>
     </div>
   } else {
@@ -183,7 +190,11 @@ view LeftOutList() {
 
 view PutBack(label: Str, on.press) {
   <p>
-    <button class="link" aria-label="Put back {label}" on.click={if event.click_count < 2 { on.press() }}>
+    <button
+      class="link"
+      aria-label="Put back {label}"
+      on.click={if event.click_count < 2 { on.press() }}
+    >
       "Put back"
     </button>
     " "<span class="name">{label}</span>
