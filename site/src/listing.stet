@@ -9,15 +9,18 @@ const extensions = [
 const name_endings = ascii_set(" \t\r\"'`,;*@")
 
 pub fn file_names(listing: Str) -> List<Text> {
-  written_names(listing).map(name => unicode.nfc(name))
+  names_in(listing, keeps_times: false).map(name => unicode.nfc(name))
 }
 
-// These have their accents stored as the listing does.
-pub fn written_names(listing: Str) -> List<Text> {
+// The names as a script needs them. Their accents are stored as the listing's are, and a
+// screenshot's own time isn't taken for a column.
+pub fn written_names(listing: Str) -> List<Text> { names_in(listing, keeps_times: true) }
+
+fn names_in(listing: Str, keeps_times: Bool) -> List<Text> {
   var names = List<Text>()
   for line in listing.lines() {
     for entry in entries(line) {
-      name = without_marks(without_folders(without_columns(entry.trim())))
+      name = without_marks(without_folders(without_columns(entry.trim(), keeps_times)))
 
       // A hidden file, such as the "._a.png" that a Mac leaves on a stick, isn't one of hers.
       if not name.starts_with(".") { names.push(name) }
@@ -48,12 +51,23 @@ fn has_picture_extension(text: [u8]) -> Bool {
 
 // A long listing has a date and a size before the name. Those end at a wide gap or at a time of
 // day, which may still have a number after it.
-fn without_columns(entry: Str) -> Text {
+fn without_columns(entry: Str, keeps_times: Bool) -> Text {
   words = entry.replace("\t", "  ").split(' ').map(word => Text(word))
-  last = words.find_last_where(word => word.is_empty() or is_time(word)) else return entry
+  end = if keeps_times { own_time(words) else words.size } else { words.size }
+  last = words[..end].find_last_where(word => word.is_empty() or is_time(word)) else return entry
   after = words[last + 1..]
   rest = after[leading_count(after, word => word == "AM" or word == "PM" or is_time_zone(word))..]
   rest[last_column_size(words[..=last], rest)..].join(" ")
+}
+
+// The position of the time in a name that ends as "1:02:11 PM (2).png" does.
+fn own_time(words: [Text]) -> Int? {
+  at = try words.find_last_where(word => is_time(word))
+  is_own = words[at].split(':').list().size == 3 and words[at + 1..].all(word => {
+    word.cut('.').0.lower_ascii() is "am" | "pm" or word.starts_with("(")
+  })
+
+  if is_own { at } else { none }
 }
 
 // How many of the remaining words are a size or a year. Any other number is part of the name.

@@ -50,8 +50,18 @@ test "a name that's nearly right is kept as it is" {
   expect file_names("a.png.bak").is_empty()
 }
 
+test "a screenshot's own time stays in the name that a script gets" {
+  before = each(columns + local_columns())
+  for ending in ["10:15:01.png", "1:02:11 PM.png", "10:15:01 (2).png", "1:02:11 am (2).png"] {
+    expect written_names("{before}Shot 2027-01-09 {ending}") == ["Shot 2027-01-09 {ending}"]
+  }
+
+  expect written_names("{before}a.png") == ["a.png"]
+}
+
 test "any text can be pasted" (text: Text) {
   _ = file_names("{text}.png {text}")
+  _ = written_names("{text}.png {text}")
   expect file_names("{text}\na_b.png").last() == "a_b.png"
 }
 
