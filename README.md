@@ -18,12 +18,15 @@ A first visit opens an example. The Kit menu starts your own, and saves or opens
 | Every required combination appears exactly once | On a full run, each possible combination is captured, skipped or waiting. No run has a shot twice, whether captured or waiting. | The table and the download that list them |
 | An impossible one never appears | No run, full or shortened, has a shot that one of your rules applies to. Saving a rule rules out just the shots that have a ticked option in each row that has a tick, and leaves your other rules in force. | The dialog's boxes, and the sentence and count that describe a rule |
 | Editing the kit keeps your rules | Unless you edit a rule, a shot whose options are all still there is as possible as it was. The rules stay as they are unless one has lost an option, and every such loss is detected. An option that stays, or is corrected to a label that no other has, keeps its id, and a new one never gets an id that the kit has used. If a kit lists no option twice, ignoring case and how accents are stored, no edit makes it do so. | That the notice of a loss is shown, and its counts. That an option or a setting that you type is added |
-| No edit leaves a shot ticked under a new name unless you keep it | There's a question exactly when a captured shot's name differs from that of the shot that it becomes. | The rule itself, and that the other ticks, skips and retakes last. What a shot becomes when a setting is added or removed. The count, the list of names, and finding a name that another shot would get |
+| No edit leaves a shot ticked under a new name unless you keep it | Unless you keep them, each shot that's ticked after an edit was ticked before it under the same name. There's a question exactly when a captured shot's name differs from that of the shot that it becomes. | The count, the list of names, and finding a name that another shot would get |
+| An edit keeps your other settings, ticks and skips | A known setting stays known if its option is still there, unless that option, or the one that it was being switched to, is relabeled and you don't keep your shots. A shot remains if each of its options does, or was the only one of a removed setting, and it gains a new setting's first option. A remaining shot keeps its tick if its name is the same or you keep it, and its skip if its options are the same or you keep it. A retake stays one, and no tick or skip comes from nowhere. | What counts as relabeling. That the page then doubts just the settings whose switches the edit withdrew |
 | Each has its own file name | Two different shots of a kit never get the same name, and one of their words differs even when case and the way that accents are stored are ignored. No name has a capital from A to Z, an ASCII space or control character, or any of `/ \ : * ? " < > \|`. None is one that Windows keeps for a device, such as aux.png. That holds for a kit from any file. | That whole names differ on a disk that ignores case in other alphabets. That nothing you type puts an invisible character in a name. The warning about a name that's too long |
-| After a skip, the instructions start from the settings that you have | A skip changes only the settings that you said you'd switched. The instructions go from the recorded settings to the shot, with none missing and none needless. Only a capture, a skip or your correction puts a setting on an option, so Undo, an edit or opening a file can at most make one unknown. Abandoning a shot makes unknown just the settings that you were told to switch. Once the withdrawn switches are doubted, the new instructions set up their shot, whichever of the old switches you'd made. | That Undo, Bring back and Untick every shot abandon the shot that's up. That following the instructions on a simulated device sets up the shot, even if you do something else partway through them. That an edit leaves your other settings known. Which version Undo goes back to |
+| After a skip, the instructions start from the settings that you have | A skip changes only the settings that you said you'd switched. The instructions go from the recorded settings to the shot, with none missing and none needless. Only a capture, a skip or your correction puts a setting on an option, so Undo, an edit or opening a file can at most make one unknown. Abandoning a shot makes unknown just the settings that you were told to switch. Once the withdrawn switches are doubted, the new instructions set up their shot, whichever of the old switches you'd made. | That Undo, Bring back and Untick every shot abandon the shot that's up. That following the instructions on a simulated device sets up the shot, even if you do something else partway through them. Which version Undo goes back to |
 | Each step leaves the rest alone | Retaking, bringing back and ticking off change just the shots that they're given, and no setting. Correcting a setting changes no other, and neither that nor choosing a goal changes a tick or a skip. After each of these, the next route is planned with the recorded settings. | Which shots the buttons give them |
 | A shortened run names any valid pair that it leaves uncovered | The list names a pair, by its own options, exactly when some possible shot has it and none that you've captured or will be asked for does. A run of every pair only loses one if you've skipped every shot that has it. | That no pair is listed twice, the grid, and that the run is short. That a timed run fits its limit, shows no fewer pairs than the start of a full run would, and shows every pair if that run would fit |
 | The folder check finds the gaps | A shot is reported missing exactly when it's wanted and its name isn't among the files. A full run wants every possible shot, and a shortened one those that are captured or to come. A file is unexpected exactly when it's no possible shot's. | Finding the names in a pasted listing, and guessing what an unexpected file was meant to be |
+| No picture gets another shot's name | The waiting shots are the captured ones that no file was found for, in the order of your ticks, less any that you left out. Ordering loses no picture and repeats none. They go by time exactly when a time was read from every name, and are then sorted by what was read, as they are by number. The script has just the table's pairs, first with first, and none while the counts differ. It gives no shot's name to two files, and no file an impossible shot's. | Reading times and numbers from names, and when they go by number. Which files are pictures, and which are a shot's. That the order of your ticks lasts. The retaken shots that are named |
+| A script does no harm | None is made that would change a file's format, going by its ending. That's checked as each one is made. | Reading an ending. All that the script does when it's run: see its limits, below |
 
 One rule is checked at run time. Each word that's made from a label or from the kit's name is checked to be only letters, digits and hyphens, and the page stops that step with an error if it isn't. A test puts every Unicode character through that.
 
@@ -64,6 +67,14 @@ You can shoot first, and leave the names to Check folder. Nothing there that nam
 
 The **script** is for Mac and Linux, or for Windows, and you run it in the pictures' folder. It skips and names any file that's absent, or whose new name something else has, and says how many it renamed. It takes every character of a name literally. It never overwrites or deletes a file, never gives a picture another format's ending, and changes nothing but the names that you were shown.
 
+These are the limits.
+
+- **The page trusts the order, and can't recognize a picture.** If you took one shot twice and missed another, the counts agree and the names between them are wrong. So they may be if the clock changed as you shot, if your tool reused a number, or if you ticked shots out of order. Drop the files and look before you run the script.
+- It knows AM and PM in English, Chinese, Japanese and Korean. It reads any other time as on a 24-hour clock.
+- **The script for Mac and Linux has only been run on Linux,** with dash and bash, by test/scripts.stet. A change of case alone has been tried once by hand, on an imitation of a disk that ignores case. There the file briefly ends in ".moving".
+- **The script for Windows has never been run.** Tests only read its text and check its quoting.
+- A script doesn't look in other folders. A pasted name that has a backslash or two spaces in a row is cut short, so the script won't find it. Dropped files keep their whole names.
+
 ## Worth knowing
 
 - The page can't see your device. "Your settings now" shows what it believes, and you can correct that. After Undo, Bring back, Untick every shot or opening a file, it gives the doubtful settings in full. Those include any that it had just told you to switch.
@@ -75,7 +86,7 @@ The **script** is for Mac and Linux, or for Windows, and you run it in the pictu
 - If a saved file has a word that a disk would refuse, or take for another of that setting, it's spelled afresh from its label.
 - An emoji is left out of a file name. A word that was saved with an emoji's invisible mark keeps it until you correct that option. A name that Windows keeps for a device gets an underscore, as in aux_.png.
 - A file only counts if its name is exactly right, including its case. The folder that it's in is ignored. A listing doesn't always show where a name ends, so "a.png alias" and "latest.png -> a.png" both count as a.png. Nor does it show where one begins, so "notes.txt, a.png" doesn't count.
-- A kit may have up to 20,000 combinations before its rules apply. At that size, planning takes a second or two, and each edit of the kit plans again to see which switches still stand.
+- A kit may have up to 20,000 combinations before its rules apply. At that size, planning takes a second or two, and each edit of the kit plans again to see which switches still stand. Pairing that many pictures takes about half a second.
 
 ## Working on it
 
@@ -83,6 +94,7 @@ The page is written in Stet, whose pages are experimental. It has only been trie
 
     stet run --watch    # serves it at http://127.0.0.1:8080
     stet test           # runs the tests, some of them in Chromium
+    stet test --scripts # also runs the rename script on real files
     stet prove          # proves the claims
     stet release        # writes the site to site/dist
 
@@ -96,8 +108,10 @@ The code is in site/src.
 | renames | What an edit does to captured shots and their names |
 | progress, project, run | What's saved, and the run that follows from it |
 | listing, audit | The folder check |
+| listed, sequence, matching | Which files are her pictures, their order, and their shots |
+| script | The rename script. Its fixed parts are script.sh and script.ps1 |
 | gaps, ribbon, shot_list, wording | What the views show, as plain values |
-| session, shooting, screens, commands | The page's state |
+| session, shooting, folder, screens, commands | The page's state |
 | app, views/ | The views, with their styles beside them |
 
-It uses Stet's look, icons, tabs, dialogs, menus, toasts, tooltips, shortcuts, MultiSelect, uploads, data_table, sortable and undo. Two parts that might have fit were left out. The grid of pairs is a triangular picture with no rows to sort, so it isn't a data_table. A rule is made with checkboxes and not a MultiSelect, so that each setting's options stay in a row of their own.
+It uses Stet's look, icons, tabs, dialogs, menus, toasts, tooltips, shortcuts, MultiSelect, uploads, data_table, sortable, zoomable and undo. Two parts that might have fit were left out. The grid of pairs is a triangular picture with no rows to sort, so it isn't a data_table. A rule is made with checkboxes and not a MultiSelect, so that each setting's options stay in a row of their own.
