@@ -25,8 +25,8 @@ A first visit opens an example. The Kit menu starts your own, and saves or opens
 | Each step leaves the rest alone | Retaking, bringing back and ticking off change just the shots that they're given, and no setting. Correcting a setting changes no other, and neither that nor choosing a goal changes a tick or a skip. After each of these, the next route is planned with the recorded settings. | Which shots the buttons give them |
 | A shortened run names any valid pair that it leaves uncovered | The list names a pair, by its own options, exactly when some possible shot has it and none that you've captured or will be asked for does. A run of every pair only loses one if you've skipped every shot that has it. | That no pair is listed twice, the grid, and that the run is short. That a timed run fits its limit, shows no fewer pairs than the start of a full run would, and shows every pair if that run would fit |
 | The folder check finds the gaps | A shot is reported missing exactly when it's wanted and its name isn't among the files. A full run wants every possible shot, and a shortened one those that are captured or to come. A file is unexpected exactly when it's no possible shot's. | Finding the names in a pasted listing, and guessing what an unexpected file was meant to be |
-| No picture gets another shot's name | The waiting shots are the captured ones that no file was found for, in the order of your ticks, less any that you left out. Ordering loses no picture and repeats none. They go by time exactly when a time was read from every name, and are then sorted by what was read, as they are by number. The script has just the table's pairs, first with first, and none while the counts differ. It gives no shot's name to two files, and no file an impossible shot's. | Reading times and numbers from names, and when they go by number. Which files are pictures, and which are a shot's. That the order of your ticks lasts. The retaken shots that are named |
-| A script does no harm | None is made that would change a file's format, going by its ending. That's checked as each one is made. | Reading an ending. All that the script does when it's run: see its limits, below |
+| No picture gets another shot's name | The waiting shots are the captured ones that no file was found for, in the order of your ticks, less any that you left out. Ordering loses no picture and repeats none. They go by time exactly when a time was read from every name, and are then sorted by what was read, as they are by number. The table pairs them first with first. The list that the script is written from has just those pairs and the misnamed files that have no rival, and is empty while the counts are found to differ. It gives no shot's name to two files, and no file an impossible shot's. | Reading times and numbers from names, and when they go by number. Which files are pictures, and which are a shot's. Comparing the counts. That the order of your ticks lasts. The retaken shots that are named |
+| A script does no harm | None is made that would change a file's format, going by its ending. That's checked as each one is made. | Reading an ending. The script's text, and all that it does when it's run: see its limits, below |
 
 One rule is checked at run time. Each word that's made from a label or from the kit's name is checked to be only letters, digits and hyphens, and the page stops that step with an error if it isn't. A test puts every Unicode character through that.
 

@@ -226,6 +226,8 @@ pub fn Project.revise(edit self, edited: Design, told: [Switch], keeps: Bool) {
   before = @design()
   renaming = Renaming(before, edited)
   prove identical(renaming, names)
+
+  // If the kit is the same, each shot becomes itself, so there's nothing to carry.
   prove if edited == before { identical(renaming.before, renaming.after) }
   prove if edited.kit == before.kit {
     every shot: Shot { renaming.before.has(shot) == renaming.after.has(shot) }
