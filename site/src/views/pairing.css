@@ -1,4 +1,4 @@
-.pairing { grid-column: 1 / -1; outline: none }
+.pairing { --background: var(--card); grid-column: 1 / -1; outline: none }
 .basis { color: var(--foreground); font-weight: 600 }
 .outcome:not(:has(p)) { margin-bottom: -0.75rem }
 
