@@ -40,17 +40,28 @@ You may already have made the switch that's showing. So when anything but Captur
 
 A new label may stand for something else. So unless you keep your shots, relabeling an option makes its setting "Not sure" if it was on that option or being switched to it, even when nothing is asked. A change of case alone doesn't.
 
+### Leaving the usual option out
+
+Under File names in Set up, you can mark one option of each setting as its **usual** one. Its word and its underscore are then left out of every file name that's shown, copied, downloaded or put in a script, so shop_home_english.png becomes shop_home.png. Instructions and lists of options still give its label. No setting has one until you choose it. The choice is saved with the kit, outlasts a correction of the option's label, and goes if you remove the option.
+
+Every shot still needs a name of its own, so a shot **keeps its full name** in two cases. Set up says how many do, and why.
+
+- Another combination would get the same short name, even one that a rule hides. If Grid and Labels are both Off or On, and Off is usual for both, two shots would be shop_on.png. They stay shop_on_off.png and shop_off_on.png, while shop.png is still short.
+- Nothing would be left, because the kit has no name and all of the shot's options are usual.
+
+Check folder goes by the shorter names, and takes a shot's old, longer name for a near miss. A file that doesn't mention some setting is taken to have its usual option only if the rest of its name is accounted for: the kit's name or an earlier one, the options' words, and marks such as @2x, (1), v2 and "copy". So shop_home@2x.png is a misnamed shop_home.png, but IMG_1.png, shop_home_french.png and a name that has a date are pictures.
+
 ### When an edit changes file names
 
-The page asks before any edit that changes a captured shot's file name: an option's label, the kit's name, the format, the order of the parts, a new setting's first option, or removing a setting that has one option. It says how many shots that affects, counting any that a rule now hides.
+The page asks before any edit that changes a captured shot's file name: an option's label, the kit's name, the format, the order of the parts, a usual option, a new setting's first option, or removing a setting that has one option. It says how many shots that affects, counting any that a rule now hides.
 
 - **Keep them** leaves them ticked, and then lists each old name beside its new one. Until you close that list, you can copy it, with a tab between the names, or download a script that renames the files. If the format changed, it says instead that the pictures need converting. Keeping isn't offered if a possible or captured shot would get the present name of a different captured one, and the page names one such file.
 - **Take them again** unticks just the shots whose names change. They're retakes, so they stay in a shortened run.
 - **Cancel** or Escape changes nothing. A reload, or a change in another tab, cancels too.
 
-Your choice doesn't affect your rules. The edit and your choice are one step of Undo, which asks nothing. Nor does an edit that changes no captured shot's name.
+Your choice doesn't affect your rules. The edit and your choice are one step of Undo, which asks nothing. Nor does an edit that changes no captured shot's name. So correcting a usual option's label leaves its shots ticked, unless they have their full names.
 
-For a new setting, keeping means that your captured and skipped shots had its first option. Keeping also carries ticks and skips over when you remove a setting that has one option. If you don't keep them, or have captured nothing and so aren't asked, the skipped shots come up again. Removing a setting that has several options unticks every shot, and removing one that has none loses nothing.
+For a new setting, keeping means that your captured and skipped shots had its first option. Keeping also carries ticks and skips over when you remove a setting that has one option. If you don't keep them, or aren't asked since no captured shot's name changes, the skipped shots come up again. Removing a setting that has several options unticks every shot, and removing one that has none loses nothing.
 
 ### Naming your pictures afterward
 
