@@ -76,8 +76,8 @@ fn guess(namer: Namer, name: Str, possible: Set<Shot>, found: Map<Shot, Int>) ->
 
 pub fn resembled_shot(namer: Namer, name: Str) -> Shot? {
   // The kit's own name may have an option's word in it, as "Dark Matter" does.
-  spelled = slug(name)
-  words = "-{spelled.strip_prefix(namer.start.replace("_", "-")) else spelled}-"
+  (spelled, start) = (slug(name), namer.start.map(word => "{word}-").join(""))
+  words = "-{spelled.strip_prefix(start) else spelled}-"
   var shot = Shot()
   for setting in namer.settings { shot.push(try mentioned_option(setting, words)) }
   shot

@@ -1,6 +1,7 @@
 // The file name of each shot, as in "aurora_sign-in_dark_phone.png".
 import json { Json }
-import ./kit { Kit, Setting, SettingId, has_fit_words }
+import ./kit { Kit, OptionId, Setting, SettingId, has_fit_words }
+import ./readings { Part, Reading, readings }
 import ./shots { Shot, is_combination }
 import ./words { FitWord, Word, is_fit, on_disk, slug }
 
@@ -15,20 +16,33 @@ pub fn format_of(name: Str) -> Format? {
   if ending == "jpeg" { :jpg } else { Format.from_name(ending) }
 }
 
-// `order` is the order of the settings in a name. Any that it leaves out come last.
-pub data Naming is Json { prefix: Text = "", order: List<SettingId> = [], format: Format = :png }
+// `order` is the order of the settings in a name. Any that it leaves out come last. `usual` may
+// have an option that she has since removed, whose id is never used again.
+pub data Naming is Json {
+  prefix: Text = "",
+  order: List<SettingId> = [],
+  format: Format = :png,
+  usual: Map<SettingId, OptionId> = Map(),
+}
 
-// What all of a kit's names have in common. `positions` says which setting each word comes from.
+pub fn Naming.set_usual(edit self, setting: SettingId, option: OptionId?) {
+  if option is some(id) { @usual[setting] = id } else { @usual.swap_remove(setting) }
+}
+
+// What all of a kit's names have in common. `positions` says which setting each part comes from,
+// and `start` has the kit's own word, if it has one.
 pub type Namer {
   pub readonly settings: List<Setting>,
   pub readonly positions: List<Int>,
-  pub readonly start: Text,
+  pub readonly parts: List<Part>,
+  pub readonly start: List<Word>,
+  usual: Map<SettingId, OptionId>,
   ending: Text,
 }
   claim every at in @positions { 0 <= at < @settings.size }
   claim every at in 0..@settings.size { @positions.has(at) }
   claim every setting in @settings { has_fit_words(setting.options) }
-  claim is_plain(@start) and is_plain(@ending)
+  claim (every word in @start { is_fit(word) }) and is_plain(@ending)
 
 // A space, a control character and these signs are refused by some disk, or make a name a path.
 // A capital would let two names be one file on a disk that ignores case.
@@ -56,29 +70,69 @@ pub fn Namer.new(kit: Kit, naming: Naming) -> Namer {
 
   spelled = slug(naming.prefix)
   prefix: FitWord? = if spelled.is_empty() { none } else { spelled }
-  positions = List.filled_by(kit.settings.size, at => at)
+  settings = kit.settings.map(setting => setting.respelled())
+  positions = List
+    .filled_by(settings.size, at => at)
+    .sorted_by(at => naming.order.find(settings[at].id) else naming.order.size)
   Namer {
-    settings: kit.settings.map(setting => setting.respelled()),
-    positions: positions.sorted_by(
-      at => naming.order.find(kit.settings[at].id) else naming.order.size
-    ),
-    start: if prefix is some(word) { "{word}_" } else { "" },
+    parts: positions.map(at => Part(settings[at], naming.usual.get(settings[at].id))),
+    settings,
+    positions,
+    start: if prefix is some(word) { [word] } else { [] },
+    usual: naming.usual,
     ending: ".{naming.format.name}",
   }
 }
 
 pub fn Namer.name(self, shot: Shot) -> Text {
   claim any words: List<Word> {
+    spec stem = joined(@start + words)
     @spells(words, shot)
-      and (result == @start + joined(words) + @ending
-        or (words.size <= 1 and result == @start + joined(words) + "_" + @ending))
+      and (result == stem + @ending
+        or (@start.size + words.size == 1 and result == stem + "_" + @ending))
   }
 
   claim is_plain(result)
   claim every device in devices { result != device + @ending }
 
-  words = @positions.map(at => @settings[at].option(shot[at]).word)
-  unreserved(@start + joined(words)) + @ending
+  words = if @has_usual(shot) and @hindrance(shot) is none {
+    @short_words(shot)
+  } else {
+    @positions.map(at => @word(at, shot))
+  }
+
+  unreserved(joined(@start + words)) + @ending
+}
+
+fn Namer.word(self, at: Int, shot: Shot) -> Word { @settings[at].option(shot[at]).word }
+
+fn Namer.is_usual(self, at: Int, id: OptionId) -> Bool { @usual.get(@settings[at].id) == id }
+
+fn Namer.has_usual(self, shot: Shot) -> Bool {
+  not @usual.is_empty() and @positions.any(at => @is_usual(at, shot[at]))
+}
+
+fn Namer.short_words(self, shot: Shot) -> List<Word> {
+  @positions.filter(at => not @is_usual(at, shot[at])).map(at => @word(at, shot))
+}
+
+// Why a shot keeps its full name, though it has a usual option.
+pub type Hindrance = nothing_left | shared
+
+// A name that's shared with an impossible shot counts, so that no rule changes a file's name.
+pub fn Namer.hindrance(self, shot: Shot) -> Hindrance? {
+  if not @has_usual(shot) { return none }
+  words = @short_words(shot)
+  if @start.is_empty() and words.is_empty() { return :nothing_left }
+  if @readings_of(words).size > 1 { :shared } else { none }
+}
+
+fn Namer.readings_of(self, words: [Word]) -> List<Reading> {
+  readings(@parts, words.map(word => on_disk(word)))
+}
+
+fn Namer.shot_of(self, reading: Reading) -> Shot {
+  List.filled_by(@settings.size, at => reading[@positions.find(at) else panic("each has a part")])
 }
 
 // Only a name of one word can be a device's. No word has an underscore, so it's still its own.
@@ -99,28 +153,62 @@ pub fn Namer.has(self, shot: Shot) -> Bool {
 
 // The combination that has this name, found without listing them, since there may be too many.
 pub fn Namer.shot_named(self, name: Str) -> Shot? {
-  stem = try (try name.strip_prefix(@start)).strip_suffix(@ending)
-  words = stem.split('_').list()
-  var shot = Shot()
-  for at, setting in @settings {
-    word = try words.get(try @positions.find(at))
-    shot.push((try setting.options.first_where(option => option.word == word)).id)
-  }
-
+  words = (try name.strip_suffix(@ending)).split('_').filter(word => not word.is_empty())
+  if words.size < @start.size { return none }
+  shot = try @shot_spelled(words[@start.size..].map(word => Word(word)))
   if @name(shot) == name { shot } else { none }
 }
 
-// This is none while a setting has no options.
+// The one combination that has these words, with all of its usual ones or with none of them.
+pub fn Namer.shot_spelled(self, words: [Word]) -> Shot? {
+  if words.size != @positions.size {
+    return if @readings_of(words) is [reading] { @shot_of(reading) } else { none }
+  }
+
+  var reading = Reading()
+  for index, at in @positions {
+    reading.push((try @settings[at].options.first_where(option => option.word == words[index])).id)
+  }
+
+  @shot_of(reading)
+}
+
+// This is none while a setting has no options. A shot that keeps its full name may have a longer.
 pub fn Namer.longest_name(self) -> Text? {
   var shot = Shot()
-  for setting in @settings {
-    shot.push((try setting.options.max_by(it => it.word.size)).id)
+  for at, setting in @settings {
+    shot.push((try setting.options.max_by(it => (not @is_usual(at, it.id), it.word.size))).id)
   }
 
   @name(shot)
 }
 
+// These are the words of the shot's name, after the kit's own.
 spec fn Namer.spells(self, words: [Word], shot: Shot) -> Bool {
+  if @is_shortened(shot) { words == @unusual_words(shot) } else { @spells_in_full(words, shot) }
+}
+
+spec fn Namer.is_shortened(self, shot: Shot) -> Bool {
+  words = @unusual_words(shot)
+  words.size < @positions.size and @start.size + words.size > 0 and not @has_rival(shot)
+}
+
+spec fn Namer.unusual_words(self, shot: Shot) -> [Word] {
+  @positions
+    .filter(at => @usual.get(@settings[at].id) != shot[at])
+    .map(at => @settings[at].option(shot[at]).word)
+}
+
+// Some disk would take another combination's short name for this one's.
+spec fn Namer.has_rival(self, shot: Shot) -> Bool {
+  any other: Shot {
+    is_combination(@settings, other)
+      and other != shot
+      and @unusual_words(other).map(on_disk) == @unusual_words(shot).map(on_disk)
+  }
+}
+
+spec fn Namer.spells_in_full(self, words: [Word], shot: Shot) -> Bool {
   words.size == @positions.size and every i, at in @positions {
     any option in @settings[at].options { shot.get(at) == option.id and words[i] == option.word }
   }
@@ -155,7 +243,7 @@ pub proof fn each_shot_has_its_own_name(namer: Namer, a: Shot, b: Shot) {
 pub proof fn some_word_differs_on_any_disk(namer: Namer, a: Shot, b: Shot, x: [Word], y: [Word]) {
   require is_combination(namer.settings, a), is_combination(namer.settings, b)
   require namer.spells(x, a), namer.spells(y, b)
-  claim if every i in 0..x.size {
+  claim if x.size == y.size and every i in 0..x.size {
     on_disk(x[i]) returns key and on_disk(y[i]) returns other and key == other
   } {
     a == b

@@ -1,6 +1,7 @@
 import json
 import unicode
 import ./example { add, example_kit, ids_of }
+import ./samples { Sample, Style, with_usual, without_rules }
 import ./shots { required_shots }
 
 test "a name has the prefix, a word for each setting, and the format" {
@@ -52,8 +53,8 @@ fn kit_with_words(words: [Text]) -> Kit? {
   json.try_decode<Kit>(`{"next_id":9999,"settings":[` + setting + "]}")
 }
 
-fn names_of(kit: Kit) -> List<Text> {
-  namer = Namer(kit, Naming {})
+fn names_of(kit: Kit, naming: Naming = Naming {}) -> List<Text> {
+  namer = Namer(kit, naming)
   required_shots(kit).map(shot => namer.name(shot))
 }
 
@@ -87,4 +88,80 @@ test "typed labels whose words differ only in how they're stored get different n
   var kit = Kit()
   add(edit kit, "Setting", 1, ["하", "\u{1112}\u{301}\u{1161}"])
   expect kit.settings[0].options.map(option => unicode.nfc(option.word)) == ["하", "하-2"]
+}
+
+fn two_settings(first: List<Text>, second: List<Text>) -> Kit {
+  var kit = Kit()
+  add(edit kit, "First", 1, first)
+  add(edit kit, "Second", 1, second)
+  kit
+}
+
+test "a usual option's word is left out, along with its underscore" {
+  kit = two_settings(["Home", "Cart"], ["English", "Arabic"])
+  expect names_of(kit, with_usual(kit, ["English"]))
+    == ["shop_home.png", "shop_home_arabic.png", "shop_cart.png", "shop_cart_arabic.png"]
+  expect names_of(kit, with_usual(kit, ["Home", "English"]))
+    == ["shop.png", "shop_arabic.png", "shop_cart.png", "shop_cart_arabic.png"]
+}
+
+test "a shot keeps its full name if nothing would be left" {
+  kit = two_settings(["Home", "Cart"], ["English", "Arabic"])
+  expect names_of(kit, with_usual(kit, ["Home", "English"], prefix: each("", "🙂")))
+    == ["home_english.png", "arabic.png", "cart.png", "cart_arabic.png"]
+}
+
+test "just the shots that would share a name keep their full ones, even if a rule hides one" {
+  var kit = two_settings(["Off", "On"], ["Off", "On"])
+  var naming = with_usual(kit, ["Off"])
+  expect names_of(kit, naming)
+    == ["shop.png", "shop_off_on.png", "shop_on_off.png", "shop_on_on.png"]
+  kit.put_rule(required_shots(kit)[1])
+  expect names_of(kit, naming) == ["shop.png", "shop_on_off.png", "shop_on_on.png"]
+  naming.set_usual(kit.settings[1].id, none)
+  expect names_of(without_rules(kit), naming)
+    == ["shop_off.png", "shop_on.png", "shop_on_off.png", "shop_on_on.png"]
+}
+
+test "short names that a disk would take for one are shared too" {
+  kit = two_settings(["Plain", "하"], ["Plain", "\u{1112}\u{301}\u{1161}"])
+  expect kit.settings[0].options[1].word != kit.settings[1].options[1].word
+  expect names_of(kit, with_usual(kit, ["Plain"])).map(name => unicode.nfc(name))
+    == ["shop.png", "shop_plain_하.png", "shop_하_plain.png", "shop_하_하.png"]
+}
+
+test "no short name is one that Windows keeps for a device" {
+  kit = two_settings(["Home", "Aux"], ["Light"])
+  expect names_of(kit, with_usual(kit, ["Light"], prefix: "")) == ["home.png", "aux_.png"]
+  namer = Namer(kit, with_usual(kit, ["Home", "Light"], prefix: "Con"))
+  expect required_shots(kit).map(shot => namer.name(shot)) == ["con_.png", "con_aux.png"]
+  expect namer.shot_named("con_.png") == required_shots(kit)[0]
+}
+
+test "the longest name doesn't count a usual option" {
+  kit = two_settings(["Home", "Checkout"], ["Portuguese", "Thai"])
+  expect Namer(kit, with_usual(kit, ["Portuguese"])).longest_name() == "shop_checkout_thai.png"
+}
+
+// Every setting's options are numbered from 0, so short names are often shared.
+test "each name is a plain model's, and leads back to its shot" (sample: Sample, style: Style) {
+  (kit, naming) = (without_rules(sample.kit()), style.naming(sample.kit()))
+  (shots, namer) = (required_shots(kit), Namer(sample.kit(), naming))
+  settings = kit.settings.sorted_by(setting => not naming.order.has(setting.id))
+  options = settings.flat_map(setting => setting.options)
+  start: List<Text> = if style.has_prefix { ["shop"] } else { [] }
+  usual = naming.usual.values()
+  stems = shots.map(shot => {
+    had = options.filter(option => shot.has(option.id))
+    short = had.filter(option => not usual.has(option.id))
+    ((start + short.map(it => it.label)).join("_"), (start + had.map(it => it.label)).join("_"))
+  })
+
+  for at, (short, full) in stems {
+    is_free = not short.is_empty() and stems.count(other => other.0 == short) == 1
+    name = namer.name(shots[at])
+    expect name == "{if is_free { short } else { full }}.png"
+    expect namer.shot_named(name) == shots[at]
+    expect short == full or namer.shot_named("{if is_free { full } else { short }}.png") is none
+  }
 }

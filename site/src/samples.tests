@@ -1,6 +1,7 @@
 // Small kits for generated tests.
-import ./example { add }
+import ./example { add, ids_of }
 import ./kit { Kit }
+import ./names { Naming }
 import ./switches { Setup }
 
 pub type Few = Int where 1 <= it <= 4
@@ -37,3 +38,33 @@ pub fn Sample.setup(self) -> Setup {
 }
 
 pub fn numbered(count: Int) -> List<Text> { List.filled_by(count, n => "{n}") }
+
+// Each option that has one of these labels is its setting's usual one.
+pub fn with_usual(kit: Kit, labels: List<Text>, prefix: Str = "Shop") -> Naming {
+  var naming = Naming { prefix }
+  for setting in kit.settings {
+    naming.set_usual(setting.id, ids_of(kit, labels).first_where(id => setting.has(id)))
+  }
+
+  naming
+}
+
+// `front` is the setting that comes first in a name. Some settings get no usual option.
+pub data Style { has_prefix: Bool, front: Pick, usual: (Pick, Pick, Pick, Pick) }
+
+pub fn Style.naming(self, kit: Kit) -> Naming {
+  order = [kit.settings[@front % kit.settings.size].id]
+  var naming = Naming { prefix: if @has_prefix { "Shop" } else { "" }, order }
+  picks = [@usual.0, @usual.1, @usual.2, @usual.3]
+  for at, setting in kit.settings {
+    naming.set_usual(setting.id, setting.options.get(picks[at] % (setting.options.size + 1))?.id)
+  }
+
+  naming
+}
+
+pub fn without_rules(kit: Kit) -> Kit {
+  var unruled = copy kit
+  for rule in kit.rules { unruled.remove_rule(rule) }
+  unruled
+}
