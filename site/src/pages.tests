@@ -18,12 +18,16 @@ pub fn small_project() -> Project {
   Project { kit, naming: Naming { prefix: "Shop" } }
 }
 
-// Both English shots are captured, and she's being told to switch to Arabic.
-pub fn open_shop() -> BrowserTab {
+pub fn shop_project() -> Project {
   var kit = Kit()
   add(edit kit, "Screen", 2, ["Home", "Cart"])
   add(edit kit, "Language", 60, ["English", "Arabic"])
-  tab = open_project(Project { kit, naming: Naming { prefix: "Shop" } })
+  Project { kit, naming: Naming { prefix: "Shop" } }
+}
+
+// Both English shots are captured, and she's being told to switch to Arabic.
+pub fn open_shop() -> BrowserTab {
+  tab = open_project(shop_project())
   expect capture_shots(tab, 2) == ["shop_home_english.png", "shop_cart_english.png"]
   expect instructions(tab) == ["Switch Language from English to Arabic"]
   tab
@@ -93,6 +97,11 @@ pub fn relabel(tab: BrowserTab, setting: Str, from: Str, to: Str) {
   tab.click("Set up")
   tab.click(from)
   enter(tab, "Options of {setting}", to)
+}
+
+pub fn swap_first_parts(tab: BrowserTab) {
+  tab.focus(css(".parts li:first-child button"))
+  for key in ["space", "right", "space"] { tab.press(key) }
 }
 
 // Answers the question about file names, and returns the lines of the list that she can then copy.

@@ -5,7 +5,7 @@ import ./example { add }
 import ./kit { Kit }
 import ./pages {
   capture_shots, enter, files_that_are, finish_run, has_script, keep_them, open_finished_shop,
-  scripted, open_project, open_shop, relabel,
+  scripted, open_project, open_shop, relabel, swap_first_parts,
 }
 import ./project { Project }
 
@@ -19,11 +19,6 @@ fn heading(tab: BrowserTab) -> Text { tab.texts(css("dialog h2")).join("") }
 fn ticked(tab: BrowserTab) -> List<Text> {
   tab.click("Plan")
   files_that_are(tab, "Captured")
-}
-
-fn swap_first_parts(tab: BrowserTab) {
-  tab.focus(css(".parts li:first-child button"))
-  for key in ["space", "right", "space"] { tab.press(key) }
 }
 
 test "replacing an option doesn't tick off shots that she never took, and is one step of Undo" {

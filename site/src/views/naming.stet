@@ -1,12 +1,16 @@
 // How her files are named.
 import extra/sortable { Sortable }
-import ../names { Format, max_name_bytes }
+import ../kit { OptionId, Setting }
+import ../names { Format, Hindrance, max_name_bytes }
 import ../session
+import ../shots { Shot }
 import ../wording
 
 pub view NamingPanel() {
   live parts = session.namer.positions.map(at => session.kit.settings[at])
-  live longest = session.namer.longest_name()
+  live hindered = session.required.filter(shot => session.namer.hindrance(shot) is not none)
+  live is_too_long = (session.namer.longest_name()?.size else 0) > max_name_bytes
+    or @hindered.any(shot => session.namer.name(shot).size > max_name_bytes)
 
   fn reorder(move: sortable.Move<Int>) {
     var order = @parts.map(setting => setting.id)
@@ -54,13 +58,62 @@ pub view NamingPanel() {
         </span>
       }
     </Sortable>
+    if not @parts.is_empty() {
+      <fieldset class="usual">
+        <legend>"Usual options " <span class="muted">"are left out of names"</span></legend>
+        for at, setting in @parts {
+          <UsualChoice setting={setting} usual={session.namer.parts[at].usual}/>
+        }
+      </fieldset>
+    }
     if session.required.first() is some(shot) {
       <code class="sample">{session.namer.name(shot)}</code>
     }
-    if @longest is some(name) and name.size > max_name_bytes {
+    for hindrance in Hindrance.all {
+      <FullNames
+        hindrance={hindrance}
+        shots={@hindered.filter(shot => session.namer.hindrance(shot) == hindrance)}
+      />
+    }
+    if @is_too_long {
       <p class="alert warning">
         "Some names may be too long for a disk to take. Shorten the longest options."
       </p>
     }
   </section>
+}
+
+view UsualChoice(setting: Setting, usual: OptionId?) {
+  <label style.--hue={wording.hue(session.kit, setting.id)}>
+    <span class="dotted">{wording.title(setting)}</span>
+    <select
+      aria-label="Usual {wording.title(setting)}"
+      value={usual}
+      on.change={session.edit_naming(naming => naming.set_usual(setting.id, value))}
+    >
+      <option value="">"No usual option"</option>
+      for option in setting.options { <option value={option.id}>{option.label}</option> }
+    </select>
+  </label>
+}
+
+view FullNames(hindrance: Hindrance, shots: List<Shot>) {
+  shot = shots.first() else return
+
+  <p class="alert warning full-names">
+    <span>
+      match hindrance {
+        :nothing_left => {
+          <code>{session.namer.name(shot)}</code>
+          " keeps its full name, since nothing would be left of it. Give the kit a name to shorten it."
+        }
+        :shared => {
+          if shots.size > 1 { "{shots.size.with_commas()} shots, such as " }
+          <code>{session.namer.name(shot)}</code>
+          if shots.size > 1 { ", keep their full names" } else { " keeps its full name" }
+          ", since two combinations would have the same short one. To shorten them, relabel the options that two settings share."
+        }
+      }
+    </span>
+  </p>
 }
