@@ -2,6 +2,7 @@
 import unicode
 import ./kit { OptionId, Setting }
 import ./names { Namer }
+import ./near_miss { Mentions }
 import ./shots { Shot }
 import ./words { slug }
 
@@ -75,6 +76,14 @@ fn guess(namer: Namer, name: Str, possible: Set<Shot>, found: Map<Shot, Int>) ->
 }
 
 pub fn resembled_shot(namer: Namer, name: Str) -> Shot? {
+  if namer.has_usual_options() {
+    mentions = Mentions(namer, name)
+    if mentions.shot(namer) is some(shot) { return shot }
+
+    // Below, one word could count for two settings.
+    if mentions.words.size < namer.settings.size { return none }
+  }
+
   // The kit's own name may have an option's word in it, as "Dark Matter" does.
   (spelled, start) = (slug(name), namer.start.map(word => "{word}-").join(""))
   words = "-{spelled.strip_prefix(start) else spelled}-"

@@ -34,8 +34,8 @@ pub fn Naming.set_usual(edit self, setting: SettingId, option: OptionId?) {
 pub type Namer {
   pub readonly settings: List<Setting>,
   pub readonly positions: List<Int>,
-  pub readonly parts: List<Part>,
   pub readonly start: List<Word>,
+  parts: List<Part>,
   usual: Map<SettingId, OptionId>,
   ending: Text,
 }
@@ -105,6 +105,13 @@ pub fn Namer.name(self, shot: Shot) -> Text {
 }
 
 fn Namer.word(self, at: Int, shot: Shot) -> Word { @settings[at].option(shot[at]).word }
+
+pub fn Namer.has_usual_options(self) -> Bool { @parts.any(part => part.usual is not none) }
+
+pub fn Namer.usual_option(self, at: Int) -> OptionId? {
+  id = try @usual.get(@settings[at].id)
+  if @settings[at].has(id) { id } else { none }
+}
 
 fn Namer.is_usual(self, at: Int, id: OptionId) -> Bool { @usual.get(@settings[at].id) == id }
 

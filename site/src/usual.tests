@@ -201,3 +201,36 @@ test "the warning about long names goes by the names that the shots get" {
   make_usual(tab, "Labels", "Off")
   expect tab.screen().contains("too long")
 }
+
+fn list(tab: BrowserTab, names: List<Text>) {
+  tab.click("Check folder")
+  tab.type("Folder listing", names.join("\n"))
+}
+
+test "Check folder goes by the shorter names, and renames a near miss" {
+  set_time_limit(120s)
+  tab = open_project(shop_project())
+  make_usual(tab, "Language", "English")
+  _ = captured_to_the_end(tab)
+  near_miss: Text = each(shot_b, "shop_cart@2x.png")
+  list(tab, ["shop_home.png", near_miss, shot_c, "IMG_1.png"])
+  expect tab.is_visible("2 missing")
+  expect scripted(tab) == [("IMG_1.png", shot_d), (near_miss, "shop_cart.png")]
+  list(tab, short_names)
+  expect tab.is_visible("Nothing is missing")
+}
+
+test "a picture isn't taken for the shot that has only usual options" {
+  set_time_limit(120s)
+  tab = open_project(shop_project())
+  make_usual(tab, "Screen", "Home")
+  make_usual(tab, "Language", "English")
+  _ = captured_to_the_end(tab)
+  list(tab, [4, 3, 2, 1].map(n => "IMG_{n}.png"))
+  expect scripted(tab) == [
+    ("IMG_1.png", "shop.png"),
+    ("IMG_2.png", "shop_cart.png"),
+    ("IMG_3.png", shot_c),
+    ("IMG_4.png", "shop_arabic.png"),
+  ]
+}

@@ -61,8 +61,8 @@ pub view NamingPanel() {
     if not @parts.is_empty() {
       <fieldset class="usual">
         <legend>"Usual options " <span class="muted">"are left out of names"</span></legend>
-        for at, setting in @parts {
-          <UsualChoice setting={setting} usual={session.namer.parts[at].usual}/>
+        for at in session.namer.positions key session.kit.settings[at].id {
+          <UsualChoice setting={session.kit.settings[at]} usual={session.namer.usual_option(at)}/>
         }
       </fieldset>
     }

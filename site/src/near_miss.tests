@@ -1,0 +1,122 @@
+import ./audit { resembled_shot }
+import ./example { add }
+import ./kit { Kit }
+import ./names { Naming }
+import ./samples { Sample, Style, with_usual, without_rules }
+import ./shots { required_shots }
+
+fn guessed(rows: List<List<Text>>, usual: List<Text>, name: Str, prefix: Str = "Shop") -> Text? {
+  var kit = Kit()
+  for labels in rows { add(edit kit, "Setting", 1, labels) }
+  namer = Namer(kit, with_usual(kit, usual, prefix: prefix))
+  namer.name(try resembled_shot(namer, name))
+}
+
+fn in_shop(name: Str, prefix: Str = "Shop") -> Text? {
+  rows: List<List<Text>> = [["Home", "Sign in"], ["Phone", "iPad"], ["English", "Arabic"]]
+  guessed(rows, ["Home", "Phone", "English"], name, prefix: prefix)
+}
+
+test "a near miss is recognized, whichever of its usual words it has" {
+  expect "shop.png" == in_shop(
+    each(
+      "shop@2x.png",
+      "Shop.PNG",
+      "shop (1).png",
+      "shop.jpg",
+      "shop.png.png",
+      "shop_home.png",
+      "shop_home_phone_english.png",
+      "shop_home_phone_english_edited.png",
+    )
+  )
+  expect "shop_sign-in_arabic.png" == in_shop(
+    each(
+      "shop_sign-in_arabic@1.5x.png",
+      "Shop Sign In Arabic.png",
+      "shop_sign_in_arabic.png",
+      "shop_arabic_sign-in.png",
+      "sign-in_arabic.png",
+      "old-store_sign-in_arabic.png",
+      "shop_sign-in_phone_arabic.png",
+      "shop_sign-in_arabic copy 2.png",
+      "shop_sign-in_arabic-1.png",
+      "shop_sign-in_arabic_final_v2.png",
+      "shop_sign-in_arabic - Kopie.png",
+      "shop_sign-in arabic edited.png",
+    )
+  )
+  expect in_shop(each("ipad@2x.png", "iPad 2.png", "home_ipad.png"), prefix: "") == "ipad.png"
+}
+
+test "a tool's name, or one with a word that the kit lacks, resembles no shot" {
+  name = each(
+    "IMG_1.png",
+    "1.png",
+    "(1).png",
+    "@2x.png",
+    "logo.png",
+    "Screenshot (2).png",
+    "shop_1.png",
+    "shop_logo.png",
+    "shop_sign-in_french.png",
+    "shop_sign-in_arbic.png",
+    "shop_ipad_1024.png",
+    "ipad-hero.png",
+    "shop_ipad_phone.png",
+    "Shop 2027-01-09 at 10.00.00.png",
+    "Simulator Screenshot - iPad - 2027-01-10 at 08.00.00.png",
+    "iPad 2027-01-09 10_00_00.png",
+    "Screenshot_20270109-101503_Home.png",
+  )
+  expect in_shop(name, prefix: each("Shop", "")) is none
+  expect in_shop("iPad - 2.png") is none
+}
+
+test "a picture's number isn't taken for an option" {
+  rows: List<List<Text>> = [["1", "2"], ["Light", "Dark"]]
+  expect guessed(rows, ["1", "Light"], each("IMG_2.png", "2.png", "Screenshot (2).png")) is none
+  expect guessed(rows, ["1", "Light"], "shop_dark (2).png") == "shop_dark.png"
+  expect guessed(rows, ["1", "Light"], "shop_2@2x.png") == "shop_2.png"
+}
+
+test "no word counts for two settings" {
+  themes: List<List<Text>> = [["Home", "Dark mode"], ["Light", "Dark"]]
+  expect guessed(themes, ["Light"], each("shop_dark-mode@2x.png", "shop_dark-mode_light.png"))
+    == "shop_dark-mode.png"
+  expect guessed(themes, ["Light"], "shop_dark-mode_edited.png") is none
+  expect guessed([["Off", "On"], ["Off", "On"]], ["Off"], "shop_on.png") is none
+}
+
+// A name that mentions every setting is guessed as it is in any kit, so this leaves one out.
+test "an option in the kit's earlier name isn't taken for the shot's" {
+  expect in_shop("ipad-kit_sign-in.png") is none
+}
+
+test "an underscore parts two options that could be read as one" {
+  rows: List<List<Text>> = [["Phone", "Phone wide"], ["Narrow", "Wide"]]
+  expect guessed(rows, ["Narrow"], "shop_phone_wide@2x.png") == "shop_phone_wide.png"
+  expect guessed(rows, ["Narrow"], "shop_phone-wide@2x.png") == "shop_phone-wide.png"
+}
+
+// Every setting's options are numbered from 0, so only their order tells them apart.
+test "a shot's old name, or its new one with a mark, leads to that shot" (
+  sample: Sample,
+  style: Style,
+) {
+  kit = without_rules(sample.kit())
+  naming = style.naming(kit)
+  if naming.usual.is_empty() { return }
+  (namer, long) = (Namer(kit, naming), Namer(kit, Naming { ..naming, usual: Map() }))
+  for shot in required_shots(kit) {
+    expect resembled_shot(namer, long.name(shot)) == shot
+    for ending in ["@2x.png", " (1).png", ".jpg"] {
+      expect resembled_shot(namer, namer.name(shot).replace(".png", ending)) == shot
+    }
+  }
+}
+
+test "any file's name can be taken apart" (parts: List<Text>) {
+  name = parts.join(each("_", "-", " ipad ", "("))
+  expect in_shop("{name}_unheard-of.png") != "shop.png"
+}
