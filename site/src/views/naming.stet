@@ -8,9 +8,9 @@ import ../wording
 
 pub view NamingPanel() {
   live parts = session.namer.positions.map(at => session.kit.settings[at])
-  live hindered = session.required.filter(shot => session.namer.hindrance(shot) is not none)
+  live hindered = session.required.filter_map(shot => (copy shot, try session.namer.hindrance(shot)))
   live is_too_long = (session.namer.longest_name()?.size else 0) > max_name_bytes
-    or @hindered.any(shot => session.namer.name(shot).size > max_name_bytes)
+    or @hindered.any(((shot, _)) => session.namer.name(shot).size > max_name_bytes)
 
   fn reorder(move: sortable.Move<Int>) {
     var order = @parts.map(setting => setting.id)
@@ -72,7 +72,7 @@ pub view NamingPanel() {
     for hindrance in Hindrance.all {
       <FullNames
         hindrance={hindrance}
-        shots={@hindered.filter(shot => session.namer.hindrance(shot) == hindrance)}
+        shots={@hindered.filter(it => it.1 == hindrance).map(it => it.0)}
       />
     }
     if @is_too_long {
