@@ -1,7 +1,9 @@
 // The file name of each shot, as in "aurora_sign-in_dark_phone.png".
 import json { Json }
 import ./kit { Kit, OptionId, Setting, SettingId, has_fit_words }
-import ./readings { Part, Reading, readings }
+import ./readings {
+  Part, Reading, are_alike, has_rival, is_choice, readings, short_words, unusual_words,
+}
 import ./shots { Shot, is_combination }
 import ./words { FitWord, Word, is_fit, on_disk, slug }
 
@@ -22,11 +24,16 @@ pub data Naming is Json {
   prefix: Text = "",
   order: List<SettingId> = [],
   format: Format = :png,
-  usual: Map<SettingId, OptionId> = Map(),
+  usual: List<OptionId> = [],
 }
 
-pub fn Naming.set_usual(edit self, setting: SettingId, option: OptionId?) {
-  if option is some(id) { @usual[setting] = id } else { @usual.swap_remove(setting) }
+pub fn Naming.set_usual(edit self, setting: Setting, option: OptionId?) {
+  claim every id: OptionId {
+    @usual.has(id) == (option == id or (not setting.has(id) and (old @usual).has(id)))
+  }
+
+  @usual.retain(id => not setting.has(id))
+  if option is some(id) { @usual.push(id) }
 }
 
 // What all of a kit's names have in common. `positions` says which setting each part comes from,
@@ -35,12 +42,13 @@ pub type Namer {
   pub readonly settings: List<Setting>,
   pub readonly positions: List<Int>,
   pub readonly start: List<Word>,
-  parts: List<Part>,
-  usual: Map<SettingId, OptionId>,
+  pub readonly parts: List<Part>,
   ending: Text,
 }
   claim every at in @positions { 0 <= at < @settings.size }
-  claim every at in 0..@settings.size { @positions.has(at) }
+  claim @positions.size == @settings.size and every at in 0..@settings.size { @positions.has(at) }
+  claim @parts.size == @positions.size
+    and every index, at in @positions { @parts[index].setting == @settings[at] }
   claim every setting in @settings { has_fit_words(setting.options) }
   claim (every word in @start { is_fit(word) }) and is_plain(@ending)
 
@@ -68,6 +76,11 @@ pub fn Namer.new(kit: Kit, naming: Naming) -> Namer {
     result.settings == kit.settings
   }
 
+  claim result.parts.size == kit.settings.size
+  claim every part in result.parts {
+    part.usual == naming.usual.first_where(id => part.setting.has(id))
+  }
+
   spelled = slug(naming.prefix)
   prefix: FitWord? = if spelled.is_empty() { none } else { spelled }
   settings = kit.settings.map(setting => setting.respelled())
@@ -75,52 +88,55 @@ pub fn Namer.new(kit: Kit, naming: Naming) -> Namer {
     .filled_by(settings.size, at => at)
     .sorted_by(at => naming.order.find(settings[at].id) else naming.order.size)
   Namer {
-    parts: positions.map(at => Part(settings[at], naming.usual.get(settings[at].id))),
+    parts: positions.map(at => Part(settings[at], naming.usual)),
     settings,
     positions,
     start: if prefix is some(word) { [word] } else { [] },
-    usual: naming.usual,
     ending: ".{naming.format.name}",
   }
 }
 
 pub fn Namer.name(self, shot: Shot) -> Text {
-  claim any words: List<Word> {
-    spec stem = joined(@start + words)
-    @spells(words, shot)
-      and (result == stem + @ending
-        or (@start.size + words.size == 1 and result == stem + "_" + @ending))
-  }
+  claim @words(shot) returns _
+  claim result == joined(@words(shot)) + @ending
+    or (@words(shot).size == 1 and result == joined(@words(shot)) + "_" + @ending)
 
   claim is_plain(result)
   claim every device in devices { result != device + @ending }
 
-  words = if @has_usual(shot) and @hindrance(shot) is none {
-    @short_words(shot)
-  } else {
-    @positions.map(at => @word(at, shot))
-  }
+  // Her disk would hide a file that was just ".png".
+  claim @settings.is_empty() or result != @ending
 
-  unreserved(joined(@start + words)) + @ending
+  unreserved(joined(@words(shot))) + @ending
 }
 
-fn Namer.word(self, at: Int, shot: Shot) -> Word { @settings[at].option(shot[at]).word }
+fn Namer.words(self, shot: Shot) -> List<Word> {
+  claim result.size >= @start.size and result[..@start.size] == @start
+  claim @spells(result[@start.size..], shot) and every word in result { is_fit(word) }
+  claim if not @has_usual_options() { @spells_in_full(result[@start.size..], shot) }
+
+  words = if @has_usual(shot) and @hindrance(shot) is none {
+    short_words(@parts, @reading(shot))
+  } else {
+    @positions.map(at => @settings[at].option(shot[at]).word)
+  }
+
+  prove @spells(words, shot)
+  @start + words
+}
+
+fn Namer.reading(self, shot: Shot) -> Reading { @positions.map(at => shot[at]) }
 
 pub fn Namer.has_usual_options(self) -> Bool { @parts.any(part => part.usual is not none) }
 
-pub fn Namer.usual_option(self, at: Int) -> OptionId? {
-  id = try @usual.get(@settings[at].id)
-  if @settings[at].has(id) { id } else { none }
-}
-
-fn Namer.is_usual(self, at: Int, id: OptionId) -> Bool { @usual.get(@settings[at].id) == id }
-
 fn Namer.has_usual(self, shot: Shot) -> Bool {
-  not @usual.is_empty() and @positions.any(at => @is_usual(at, shot[at]))
-}
+  claim result == any index, part in @parts { part.usual == @ordered(shot)[index] }
 
-fn Namer.short_words(self, shot: Shot) -> List<Word> {
-  @positions.filter(at => not @is_usual(at, shot[at])).map(at => @word(at, shot))
+  for index, at in @positions {
+    if @parts[index].usual == shot[at] { return true }
+  }
+
+  false
 }
 
 // Why a shot keeps its full name, though it has a usual option.
@@ -128,17 +144,22 @@ pub type Hindrance = nothing_left | shared
 
 // A name that's shared with an impossible shot counts, so that no rule changes a file's name.
 pub fn Namer.hindrance(self, shot: Shot) -> Hindrance? {
+  claim @is_shortened(shot) == (@has_usual(shot) and result is none)
+
   if not @has_usual(shot) { return none }
-  words = @short_words(shot)
+  own = @reading(shot)
+  prove own == @ordered(shot)
+  words = short_words(@parts, own)
   if @start.is_empty() and words.is_empty() { return :nothing_left }
-  if @readings_of(words).size > 1 { :shared } else { none }
+  found = readings(@parts, words)
+
+  // One of two readings isn't its own.
+  prove if found.size > 1 { found[0] != own or found[1] != own }
+  prove has_rival(@parts, own) == (found.size > 1)
+  if found.size > 1 { :shared } else { none }
 }
 
-fn Namer.readings_of(self, words: [Word]) -> List<Reading> {
-  readings(@parts, words.map(word => on_disk(word)))
-}
-
-fn Namer.shot_of(self, reading: Reading) -> Shot {
+pub fn Namer.shot_of(self, reading: Reading) -> Shot {
   List.filled_by(@settings.size, at => reading[@positions.find(at) else panic("each has a part")])
 }
 
@@ -169,12 +190,12 @@ pub fn Namer.shot_named(self, name: Str) -> Shot? {
 // The one combination that has these words, with all of its usual ones or with none of them.
 pub fn Namer.shot_spelled(self, words: [Word]) -> Shot? {
   if words.size != @positions.size {
-    return if @readings_of(words) is [reading] { @shot_of(reading) } else { none }
+    return if readings(@parts, words) is [reading] { @shot_of(reading) } else { none }
   }
 
   var reading = Reading()
-  for index, at in @positions {
-    reading.push((try @settings[at].options.first_where(option => option.word == words[index])).id)
+  for index, part in @parts {
+    reading.push((try part.setting.options.first_where(option => option.word == words[index])).id)
   }
 
   @shot_of(reading)
@@ -182,37 +203,30 @@ pub fn Namer.shot_spelled(self, words: [Word]) -> Shot? {
 
 // This is none while a setting has no options. A shot that keeps its full name may have a longer.
 pub fn Namer.longest_name(self) -> Text? {
-  var shot = Shot()
-  for at, setting in @settings {
-    shot.push((try setting.options.max_by(it => (not @is_usual(at, it.id), it.word.size))).id)
+  var reading = Reading()
+  for part in @parts {
+    reading.push((try part.setting.options.max_by(it => (part.usual != it.id, it.word.size))).id)
   }
 
-  @name(shot)
+  @name(@shot_of(reading))
 }
+
+spec fn Namer.ordered(self, shot: Shot) -> [OptionId] { @positions.map(at => shot.get(at) else 0) }
 
 // These are the words of the shot's name, after the kit's own.
 spec fn Namer.spells(self, words: [Word], shot: Shot) -> Bool {
-  if @is_shortened(shot) { words == @unusual_words(shot) } else { @spells_in_full(words, shot) }
+  if @is_shortened(shot) {
+    words == unusual_words(@parts, @ordered(shot))
+  } else {
+    @spells_in_full(words, shot)
+  }
 }
 
 spec fn Namer.is_shortened(self, shot: Shot) -> Bool {
-  words = @unusual_words(shot)
-  words.size < @positions.size and @start.size + words.size > 0 and not @has_rival(shot)
-}
-
-spec fn Namer.unusual_words(self, shot: Shot) -> [Word] {
-  @positions
-    .filter(at => @usual.get(@settings[at].id) != shot[at])
-    .map(at => @settings[at].option(shot[at]).word)
-}
-
-// Some disk would take another combination's short name for this one's.
-spec fn Namer.has_rival(self, shot: Shot) -> Bool {
-  any other: Shot {
-    is_combination(@settings, other)
-      and other != shot
-      and @unusual_words(other).map(on_disk) == @unusual_words(shot).map(on_disk)
-  }
+  words = unusual_words(@parts, @ordered(shot))
+  words.size < @parts.size
+    and @start.size + words.size > 0
+    and not has_rival(@parts, @ordered(shot))
 }
 
 spec fn Namer.spells_in_full(self, words: [Word], shot: Shot) -> Bool {
@@ -222,7 +236,8 @@ spec fn Namer.spells_in_full(self, words: [Word], shot: Shot) -> Bool {
 }
 
 fn joined(words: [Word]) -> Text {
-  claim if every word in words { is_fit(word) } { is_plain(result) }
+  claim if every word in words { is_fit(word) } { is_plain(result) and result.bytes.last() != '_' }
+  claim if not words.is_empty() { result.size >= words[0].size }
 
   match words.size {
     0 => ""
@@ -236,13 +251,11 @@ pub proof fn each_shot_has_its_own_name(namer: Namer, a: Shot, b: Shot) {
   require is_combination(namer.settings, a), is_combination(namer.settings, b), a != b
   claim if namer.name(a) returns first and namer.name(b) returns second { first != second }
 
-  // A name gives its words back, and the words of one setting all differ.
-  prove every x: List<Word> {
-    every y: List<Word> {
-      if namer.spells(x, a) and namer.spells(y, b) { joined(x) != joined(y) }
-    }
-  } by {
+  // A name gives its words back, and no two shots have the same words.
+  if namer.words(a) returns x and namer.words(b) returns y {
+    some_word_differs_on_any_disk(namer, a, b, x[namer.start.size..], y[namer.start.size..])
     words_read_back(x, y)
+    prove joined(x) != joined(y) and joined(x) + "_" != joined(y) and joined(x) != joined(y) + "_"
   }
 }
 
@@ -256,16 +269,20 @@ pub proof fn some_word_differs_on_any_disk(namer: Namer, a: Shot, b: Shot, x: [W
     a == b
   }
 
-  prove every i, at in namer.positions {
-    if a[at] != b[at] and on_disk(x[i]) returns key and on_disk(y[i]) returns other { key != other }
+  if not namer.is_shortened(a) and not namer.is_shortened(b) {
+    prove every i, at in namer.positions {
+      if a[at] != b[at] and on_disk(x[i]) returns key and on_disk(y[i]) returns other {
+        key != other
+      }
+    }
   }
 }
 
 proof fn words_read_back(a: [Word], b: [Word]) {
-  require a.size == b.size
+  require not a.is_empty(), not b.is_empty()
   claim if joined(a) == joined(b) { a == b }
 
-  if a.size > 1 {
+  if a.size > 1 and b.size > 1 {
     // No word holds an underscore, so equal names have equal first words and equal remainders.
     joined_parts_match(a[0], joined(a[1..]), '_', b[0], joined(b[1..]))
     words_read_back(a[1..], b[1..])

@@ -118,7 +118,7 @@ test "just the shots that would share a name keep their full ones, even if a rul
     == ["shop.png", "shop_off_on.png", "shop_on_off.png", "shop_on_on.png"]
   kit.put_rule(required_shots(kit)[1])
   expect names_of(kit, naming) == ["shop.png", "shop_on_off.png", "shop_on_on.png"]
-  naming.set_usual(kit.settings[1].id, none)
+  naming.set_usual(kit.settings[1], none)
   expect names_of(without_rules(kit), naming)
     == ["shop_off.png", "shop_on.png", "shop_on_off.png", "shop_on_on.png"]
 }
@@ -150,10 +150,9 @@ test "each name is a plain model's, and leads back to its shot" (sample: Sample,
   settings = kit.settings.sorted_by(setting => not naming.order.has(setting.id))
   options = settings.flat_map(setting => setting.options)
   start: List<Text> = if style.has_prefix { ["shop"] } else { [] }
-  usual = naming.usual.values()
   stems = shots.map(shot => {
     had = options.filter(option => shot.has(option.id))
-    short = had.filter(option => not usual.has(option.id))
+    short = had.filter(option => not naming.usual.has(option.id))
     ((start + short.map(it => it.label)).join("_"), (start + had.map(it => it.label)).join("_"))
   })
 

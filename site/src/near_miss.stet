@@ -2,6 +2,7 @@
 // setting may be a short one, but it may as well be a screenshot tool's, or have an option that's
 // misspelled or gone. So every word of it has to be accounted for.
 import ./names { Namer, format_of }
+import ./readings { Reading }
 import ./shots { Shot }
 import ./words { Word, slug }
 
@@ -82,17 +83,17 @@ pub fn Mentions.shot(self, namer: Namer) -> Shot? {
   if namer.shot_spelled(@words) is some(shot) { return shot }
 
   // They may be in another order, or have only some of the usual ones. Each has to count just once.
-  var shot = Shot(), unused = copy @words
-  for at, setting in namer.settings {
-    match setting.options.filter(option => @words.has(option.word)) {
-      [] => shot.push(try namer.usual_option(at))
+  var reading = Reading(), unused = copy @words
+  for part in namer.parts {
+    match part.setting.options.filter(option => @words.has(option.word)) {
+      [] => reading.push(try part.usual)
       [option] => {
         unused.remove(try unused.find(option.word))
-        shot.push(option.id)
+        reading.push(option.id)
       }
       else => return none
     }
   }
 
-  shot
+  namer.shot_of(reading)
 }

@@ -107,7 +107,7 @@ test "a shot's old name, or its new one with a mark, leads to that shot" (
   kit = without_rules(sample.kit())
   naming = style.naming(kit)
   if naming.usual.is_empty() { return }
-  (namer, long) = (Namer(kit, naming), Namer(kit, Naming { ..naming, usual: Map() }))
+  (namer, long) = (Namer(kit, naming), Namer(kit, Naming { ..naming, usual: [] }))
   for shot in required_shots(kit) {
     expect resembled_shot(namer, long.name(shot)) == shot
     for ending in ["@2x.png", " (1).png", ".jpg"] {

@@ -41,12 +41,7 @@ pub fn numbered(count: Int) -> List<Text> { List.filled_by(count, n => "{n}") }
 
 // Each option that has one of these labels is its setting's usual one.
 pub fn with_usual(kit: Kit, labels: List<Text>, prefix: Str = "Shop") -> Naming {
-  var naming = Naming { prefix }
-  for setting in kit.settings {
-    naming.set_usual(setting.id, ids_of(kit, labels).first_where(id => setting.has(id)))
-  }
-
-  naming
+  Naming { prefix, usual: ids_of(kit, labels) }
 }
 
 // `front` is the setting that comes first in a name. Some settings get no usual option.
@@ -57,7 +52,7 @@ pub fn Style.naming(self, kit: Kit) -> Naming {
   var naming = Naming { prefix: if @has_prefix { "Shop" } else { "" }, order }
   picks = [@usual.0, @usual.1, @usual.2, @usual.3]
   for at, setting in kit.settings {
-    naming.set_usual(setting.id, setting.options.get(picks[at] % (setting.options.size + 1))?.id)
+    naming.set_usual(setting, setting.options.get(picks[at] % (setting.options.size + 1))?.id)
   }
 
   naming

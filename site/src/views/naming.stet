@@ -8,7 +8,8 @@ import ../wording
 
 pub view NamingPanel() {
   live parts = session.namer.positions.map(at => session.kit.settings[at])
-  live hindered = session.required.filter_map(shot => (copy shot, try session.namer.hindrance(shot)))
+  live hindered =
+    session.required.filter_map(shot => (copy shot, try session.namer.hindrance(shot)))
   live is_too_long = (session.namer.longest_name()?.size else 0) > max_name_bytes
     or @hindered.any(((shot, _)) => session.namer.name(shot).size > max_name_bytes)
 
@@ -61,8 +62,8 @@ pub view NamingPanel() {
     if not @parts.is_empty() {
       <fieldset class="usual">
         <legend>"Usual options " <span class="muted">"are left out of names"</span></legend>
-        for at in session.namer.positions key session.kit.settings[at].id {
-          <UsualChoice setting={session.kit.settings[at]} usual={session.namer.usual_option(at)}/>
+        for part in session.namer.parts key part.setting.id {
+          <UsualChoice setting={part.setting} usual={part.usual}/>
         }
       </fieldset>
     }
@@ -89,7 +90,7 @@ view UsualChoice(setting: Setting, usual: OptionId?) {
     <select
       aria-label="Usual {wording.title(setting)}"
       value={usual}
-      on.change={session.edit_naming(naming => naming.set_usual(setting.id, value))}
+      on.change={session.edit_naming(naming => naming.set_usual(setting, value))}
     >
       <option value="">"No usual option"</option>
       for option in setting.options { <option value={option.id}>{option.label}</option> }
