@@ -132,7 +132,7 @@ fn Project.take_again(edit self, renaming: Renaming) {
   spec was = old @progress
   claim every shot: Shot {
     spec is_wanted = (was.has_captured(shot) and renaming.rename(shot) is not none)
-      or (was.has_skipped(shot) and renaming.carried(shot) != shot)
+      or (was.has_skipped(shot) and renaming.changes(shot))
     @progress.has_captured(shot) == (was.has_captured(shot) and not is_wanted)
       and @progress.outset.skipped.has(shot) == (was.outset.skipped.has(shot) and not is_wanted)
   }
@@ -145,17 +145,23 @@ fn Project.take_again(edit self, renaming: Renaming) {
 
   claim every shot in was.outset.retakes { @progress.outset.retakes.has(shot) }
   claim identical(@progress.setup, was.setup) and @progress.outset.goal == was.outset.goal
+  claim if every shot: Shot {
+    (not was.has_captured(shot) or renaming.rename(shot) is none) and not renaming.changes(shot)
+  } {
+    identical(@progress, was)
+  }
 
   renamed = @progress.captured().keys().filter(shot => renaming.rename(shot) is not none)
   changed = @progress.outset.skipped.keys()
-    .filter(shot => @progress.has_skipped(shot) and renaming.carried(shot) != shot)
+    .filter(shot => @progress.has_skipped(shot) and renaming.changes(shot))
   wanted = renamed + changed
   prove every shot: Shot {
     wanted.has(shot)
       == ((was.has_captured(shot) and renaming.rename(shot) is not none)
-        or (was.has_skipped(shot) and renaming.carried(shot) != shot))
+        or (was.has_skipped(shot) and renaming.changes(shot)))
   }
 
+  prove wanted.is_empty() or wanted.has(wanted[0])
   if not wanted.is_empty() { @progress.put_back(wanted) }
 }
 
@@ -222,6 +228,15 @@ pub fn Project.revise(edit self, edited: Design, told: [Switch], keeps: Bool) {
   }
 
   claim @progress.outset.goal == (old @progress).outset.goal
+
+  // An edit of just the names, such as a usual option, leaves her whole run as it was, unless she
+  // chooses to take some shots again.
+  claim if edited.kit == old @kit
+      and (keeps or every shot: Shot {
+        if (old @progress).has_captured(shot) { names.rename(shot) is none }
+      }) {
+    identical(@progress, old @progress)
+  }
 
   before = @design()
   renaming = Renaming(before, edited)

@@ -94,6 +94,17 @@ test "any two steps can follow a skip" {
   }
 }
 
+test "a usual option doesn't plan a new route, even if an old save skips a shot that has gone" {
+  var project = example_project()
+  project.progress.skip([[998, 999]], [])
+  project.progress.capture(project.kit, required_shots(project.kit)[0])
+  (before, states) = (copy project.progress, copy project.kit.settings[1])
+  var edited = project.design()
+  edited.naming.set_usual(states, states.options[1].id)
+  project.revise(edited, [], keeps: false)
+  expect project.progress == before and project.naming == edited.naming
+}
+
 fn Desk.new(kit: Kit) -> Desk {
   rows = kit.settings.map(setting => setting.options.map(option => choice_of(kit, option.id)))
   rules = kit.rules.map(rule => Set.of(picture_of(kit, rule.conditions.flatten())))

@@ -67,6 +67,9 @@ pub fn Renaming.carried(self, shot: Shot) -> Shot? {
   })
 }
 
+// An old save may have a skip of a shot that the kit had already lost, which no edit changes.
+pub fn Renaming.changes(self, shot: Shot) -> Bool { @before.has(shot) and @carried(shot) != shot }
+
 fn Renaming.has_shots(self) -> Bool {
   not @after.settings.is_empty() and @after.settings.all(setting => not setting.options.is_empty())
 }
