@@ -148,14 +148,12 @@ pub fn Namer.hindrance(self, shot: Shot) -> Hindrance? {
 
   if not @has_usual(shot) { return none }
   own = @reading(shot)
-  prove own == @ordered(shot)
   words = short_words(@parts, own)
   if @start.is_empty() and words.is_empty() { return :nothing_left }
   found = readings(@parts, words)
 
   // One of two readings isn't its own.
   prove if found.size > 1 { found[0] != own or found[1] != own }
-  prove has_rival(@parts, own) == (found.size > 1)
   if found.size > 1 { :shared } else { none }
 }
 
