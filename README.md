@@ -2,7 +2,7 @@
 
 A checklist for taking hundreds of preview images of an interface kit. It leads you through every combination of screen, theme, language and device, in an order that seldom changes the slow settings. It runs in the browser with no server, and keeps your kit and your progress there.
 
-1. **Set up.** List your settings, their options and how long each takes to change. Add the combinations that are impossible, and choose how files are named.
+1. **Set up.** List your settings, their options and how long each takes to change. Add the combinations that are impossible, and choose how files are named, and which usual options are left out of their names.
 2. **Plan.** Choose every combination, every pair of options, or as many pairs as it can fit in a time limit. Each choice shows what it takes and what it misses.
 3. **Capture.** Make the switch that it shows, save the picture under the name that it gives, and press Captured (D). Skip (S) asks which switches you'd already made, and can skip a whole option.
 4. **Check folder.** Paste the output of `ls`, `dir` or `tree`, or drop the files. It lists what's missing, misnamed or unexpected, and can bring the checklist into line. If you let your screenshot tool name the pictures, it gives you a script that renames them.
@@ -20,7 +20,8 @@ A first visit opens an example. The Kit menu starts your own, and saves or opens
 | Editing the kit keeps your rules | Unless you edit a rule, a shot whose options are all still there is as possible as it was. The rules stay as they are unless one has lost an option, and every such loss is detected. An option that stays, or is corrected to a label that no other has, keeps its id, and a new one never gets an id that the kit has used. If a kit lists no option twice, ignoring case and how accents are stored, no edit makes it do so. | That the notice of a loss is shown, and its counts. That an option or a setting that you type is added |
 | No edit leaves a shot ticked under a new name unless you keep it | Unless you keep them, each shot that's ticked after an edit was ticked before it under the same name. There's a question exactly when a captured shot's name differs from that of the shot that it becomes. | The count, the list of names, and finding a name that another shot would get |
 | An edit keeps your other settings, ticks and skips | A known setting stays known if its option is still there, unless that option, or the one that it was being switched to, is relabeled and you don't keep your shots. A shot remains if each of its options does, or was the only one of a removed setting, and it gains a new setting's first option. A remaining shot keeps its tick if its name is the same or you keep it, and its skip if its options are the same or you keep it. A retake stays one, and no tick or skip comes from nowhere. | What counts as relabeling. That the page then doubts just the settings whose switches the edit withdrew |
-| Each has its own file name | Two different shots of a kit never get the same name, and one of their words differs even when case and the way that accents are stored are ignored. No name has a capital from A to Z, an ASCII space or control character, or any of `/ \ : * ? " < > \|`. None is one that Windows keeps for a device, such as aux.png. That holds for a kit from any file. | That whole names differ on a disk that ignores case in other alphabets. That nothing you type puts an invisible character in a name. The warning about a name that's too long |
+| Each has its own file name | Two different shots of a kit never get the same name, whichever options are usual. They have different numbers of words, or one word differs even when case and the way that accents are stored are ignored. No name is just an ending, such as .png. No name has a capital from A to Z, an ASCII space or control character, or any of `/ \ : * ? " < > \|`. None is one that Windows keeps for a device, such as aux.png. That holds for a kit from any file. | That whole names differ on a disk that ignores case in other alphabets. That nothing you type puts an invisible character in a name. The warning about a name that's too long |
+| A usual option is left out of names | A name has the kit's word, and then the words of the shot's other options, in the parts' order. It has every word exactly when the shot has no usual option, nothing would be left, or another combination would have the same short words. An option that has been removed is never usual. An edit of just the names leaves your ticks, skips, settings and the start of your route as they were, if you keep your shots or no captured shot's name changes. | That the parts are in the order that you chose. That your choice is saved. The notice of the shots that keep their full names. Which files are near misses |
 | After a skip, the instructions start from the settings that you have | A skip changes only the settings that you said you'd switched. The instructions go from the recorded settings to the shot, with none missing and none needless. Only a capture, a skip or your correction puts a setting on an option, so Undo, an edit or opening a file can at most make one unknown. Abandoning a shot makes unknown just the settings that you were told to switch. Once the withdrawn switches are doubted, the new instructions set up their shot, whichever of the old switches you'd made. | That Undo, Bring back and Untick every shot abandon the shot that's up. That following the instructions on a simulated device sets up the shot, even if you do something else partway through them. Which version Undo goes back to |
 | Each step leaves the rest alone | Retaking, bringing back and ticking off change just the shots that they're given, and no setting. Correcting a setting changes no other, and neither that nor choosing a goal changes a tick or a skip. After each of these, the next route is planned with the recorded settings. | Which shots the buttons give them |
 | A shortened run names any valid pair that it leaves uncovered | The list names a pair, by its own options, exactly when some possible shot has it and none that you've captured or will be asked for does. A run of every pair only loses one if you've skipped every shot that has it. | That no pair is listed twice, the grid, and that the run is short. That a timed run fits its limit, shows no fewer pairs than the start of a full run would, and shows every pair if that run would fit |
@@ -49,7 +50,9 @@ Every shot still needs a name of its own, so a shot **keeps its full name** in t
 - Another combination would get the same short name, even one that a rule hides. If Grid and Labels are both Off or On, and Off is usual for both, two shots would be shop_on.png. They stay shop_on_off.png and shop_off_on.png, while shop.png is still short.
 - Nothing would be left, because the kit has no name and all of the shot's options are usual.
 
-Check folder goes by the shorter names, and takes a shot's old, longer name for a near miss. A file that doesn't mention some setting is taken to have its usual option only if the rest of its name is accounted for: the kit's name or an earlier one, the options' words, and marks such as @2x, (1), v2 and "copy". So shop_home@2x.png is a misnamed shop_home.png, but IMG_1.png, shop_home_french.png and a name that has a date are pictures.
+Check folder goes by the shorter names, and takes a shot's old, longer name for a near miss. A file that doesn't mention some setting is taken to have its usual option only if the rest of its name is accounted for: the kit's name or an earlier one, the options' words, marks such as @2x, (1), v2 and "copy", and a remark after a space, as in "shop_home - Kopie.png". So shop_home@2x.png is a misnamed shop_home.png, but IMG_1.png, shop_home_french.png and a name that has a date are pictures. So is shop_home_edited.png, since "edited" could be an option that you've removed.
+
+If you change the usual option from English to Arabic, shop_home.png becomes the Arabic shot's name. So you can't keep your shots through that. Clear the choice first, rename your files, and then choose again.
 
 ### When an edit changes file names
 
@@ -97,7 +100,7 @@ These are the limits.
 - If a saved file has a word that a disk would refuse, or take for another of that setting, it's spelled afresh from its label.
 - An emoji is left out of a file name. A word that was saved with an emoji's invisible mark keeps it until you correct that option. A name that Windows keeps for a device gets an underscore, as in aux_.png.
 - A file only counts if its name is exactly right, including its case. The folder that it's in is ignored. A listing doesn't always show where a name ends, so "a.png alias" and "latest.png -> a.png" both count as a.png. Nor does it show where one begins, so "notes.txt, a.png" doesn't count.
-- A kit may have up to 20,000 combinations before its rules apply. At that size, planning takes a second or two, and each edit of the kit plans again to see which switches still stand. Pairing that many pictures takes about half a second.
+- A kit may have up to 20,000 combinations before its rules apply. At that size, planning takes a second or two, and each edit of the kit plans again to see which switches still stand. Pairing that many pictures takes about half a second. With usual options it can take a second or two, in a kit that has a dozen settings.
 
 ## Working on it
 
@@ -114,11 +117,11 @@ The code is in site/src.
 | Files | What they hold |
 |-|-|
 | kit, ruling, losses | A kit, its rules, and what an edit does to them |
-| shots, checklist, words, names | The shots that a kit needs, and their file names |
+| shots, checklist, words, names, readings | The shots that a kit needs, and their file names |
 | switches, timing, ordering, pairs, covering, plan | Routes. The searches in ordering and covering only propose, and proved code decides |
 | renames | What an edit does to captured shots and their names |
 | progress, project, run | What's saved, and the run that follows from it |
-| listing, audit | The folder check |
+| listing, audit, near_miss | The folder check |
 | listed, sequence, matching | Which files are her pictures, their order, and their shots |
 | script | The rename script. Its fixed parts are script.sh and script.ps1 |
 | gaps, ribbon, shot_list, wording | What the views show, as plain values |
