@@ -21,7 +21,7 @@ A first visit opens an example. The Kit menu starts your own, and saves or opens
 | No edit leaves a shot ticked under a new name unless you keep it | Unless you keep them, each shot that's ticked after an edit was ticked before it under the same name. There's a question exactly when a captured shot's name differs from that of the shot that it becomes. | The count, the list of names, and finding a name that another shot would get |
 | An edit keeps your other settings, ticks and skips | A known setting stays known if its option is still there, unless that option, or the one that it was being switched to, is relabeled and you don't keep your shots. A shot remains if each of its options does, or was the only one of a removed setting, and it gains a new setting's first option. A remaining shot keeps its tick if its name is the same or you keep it, and its skip if its options are the same or you keep it. A retake stays one, and no tick or skip comes from nowhere. | What counts as relabeling. That the page then doubts just the settings whose switches the edit withdrew |
 | Each has its own file name | Two different shots of a kit never get the same name, whichever options are usual. They have different numbers of words, or one word differs even when case and the way that accents are stored are ignored. No name is just an ending, such as .png. No name has a capital from A to Z, an ASCII space or control character, or any of `/ \ : * ? " < > \|`. None is one that Windows keeps for a device, such as aux.png. That holds for a kit from any file. | That whole names differ on a disk that ignores case in other alphabets. That nothing you type puts an invisible character in a name. The warning about a name that's too long |
-| A usual option is left out of names | A name has the kit's word, and then the words of the shot's other options, in the parts' order. It has every word exactly when the shot has no usual option, nothing would be left, or another combination would have the same short words. An option that has been removed is never usual. An edit of just the names leaves your ticks, skips, settings and the start of your route as they were, if you keep your shots or no captured shot's name changes. | That the parts are in the order that you chose. That your choice is saved. The notice of the shots that keep their full names. Which files are near misses |
+| A usual option is left out of names | A name has the kit's word, and then the words of the shot's other options, in the parts' order. It has every word exactly when the shot has no usual option, nothing would be left, or another combination would have the same short words. An option that has been removed is never usual. An edit of just the names leaves your ticks, skips, settings and the start of your route as they were, if you keep your shots or no captured shot's name changes. | The kit's word, and that the parts are in the order that you chose. That your choice is saved. The notice of the shots that keep their full names. Which files are near misses |
 | After a skip, the instructions start from the settings that you have | A skip changes only the settings that you said you'd switched. The instructions go from the recorded settings to the shot, with none missing and none needless. Only a capture, a skip or your correction puts a setting on an option, so Undo, an edit or opening a file can at most make one unknown. Abandoning a shot makes unknown just the settings that you were told to switch. Once the withdrawn switches are doubted, the new instructions set up their shot, whichever of the old switches you'd made. | That Undo, Bring back and Untick every shot abandon the shot that's up. That following the instructions on a simulated device sets up the shot, even if you do something else partway through them. Which version Undo goes back to |
 | Each step leaves the rest alone | Retaking, bringing back and ticking off change just the shots that they're given, and no setting. Correcting a setting changes no other, and neither that nor choosing a goal changes a tick or a skip. After each of these, the next route is planned with the recorded settings. | Which shots the buttons give them |
 | A shortened run names any valid pair that it leaves uncovered | The list names a pair, by its own options, exactly when some possible shot has it and none that you've captured or will be asked for does. A run of every pair only loses one if you've skipped every shot that has it. | That no pair is listed twice, the grid, and that the run is short. That a timed run fits its limit, shows no fewer pairs than the start of a full run would, and shows every pair if that run would fit |
@@ -52,7 +52,7 @@ Every shot still needs a name of its own, so a shot **keeps its full name** in t
 
 Check folder goes by the shorter names, and takes a shot's old, longer name for a near miss. A file that doesn't mention some setting is taken to have its usual option only if the rest of its name is accounted for: the kit's name or an earlier one, the options' words, marks such as @2x, (1), v2 and "copy", and a remark after a space, as in "shop_home - Kopie.png". So shop_home@2x.png is a misnamed shop_home.png, but IMG_1.png, shop_home_french.png and a name that has a date are pictures. So is shop_home_edited.png, since "edited" could be an option that you've removed.
 
-If you change the usual option from English to Arabic, shop_home.png becomes the Arabic shot's name. So you can't keep your shots through that. Clear the choice first, rename your files, and then choose again.
+If you change the usual option from English to Arabic, shop_home.png becomes the Arabic shot's name. So if you have the English one, you can't keep your shots through that. Clear the choice first, rename your files, and then choose again.
 
 ### When an edit changes file names
 
