@@ -116,7 +116,13 @@ test "a shot's old name, or its new one with a mark, leads to that shot" (
   }
 }
 
-test "any file's name can be taken apart" (parts: List<Text>) {
-  name = parts.join(each("_", "-", " ipad ", "("))
-  expect in_shop("{name}_unheard-of.png") != "shop.png"
+test "a name with an unknown part is only a near miss if it mentions every setting" (
+  parts: List<Text>,
+) {
+  name = "shop_{"q".repeat(9)}_{parts.join(each("_", "-", " ipad ", "("))}.png"
+  rows = [("home", "sign-in"), ("phone", "ipad"), ("english", "arabic")]
+  mentions_each = rows.all(((a, b)) => slug(name).contains(a) or slug(name).contains(b))
+  expect mentions_each or in_shop(name) is none
 }
+
+expect in_shop("English_Home_Phone_unheard-of.png") == "shop.png"
