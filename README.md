@@ -11,25 +11,31 @@ A first visit opens an example. The Kit menu starts your own, and saves or opens
 
 ## The rules that it keeps
 
-"Proved" means that Stet's prover has checked it for every input on which the code returns. The proofs stop at the page. None covers what's drawn, which values a button passes on, how session.stet joins the proved functions together, or saving. Page tests read those back.
+"Proved" means that Stet's prover has checked it for every input. Three gaps apply to all of the rules.
+
+- **The proofs cover the calculations, and not the page around them.** What's drawn, what a button or a key does, how one step leads to the next, saving, and which version Undo goes back to are only tested. A proof also doesn't show that a step never stops with an error.
+- **The page can't see your device or your pictures.** The proofs are about the settings that it has recorded, and about files' names.
+- **A setting can become "Not sure" even where a rule says that it stays.** That happens when a step withdraws a switch that was showing, as is described below. Which steps do so is only tested.
+
+REVIEWS.md lists the known bugs, which are all in parts that aren't proved.
 
 | Rule | Proved | Only tested |
 |-|-|-|
-| Every required combination appears exactly once | On a full run, each possible combination is captured, skipped or waiting. No run has a shot twice, whether captured or waiting. | The table and the download that list them |
-| An impossible one never appears | No run, full or shortened, has a shot that one of your rules applies to. Saving a rule rules out just the shots that have a ticked option in each row that has a tick, and leaves your other rules in force. | The dialog's boxes, and the sentence and count that describe a rule |
-| Editing the kit keeps your rules | Unless you edit a rule, a shot whose options are all still there is as possible as it was. The rules stay as they are unless one has lost an option, and every such loss is detected. An option that stays, or is corrected to a label that no other has, keeps its id, and a new one never gets an id that the kit has used. If a kit lists no option twice, ignoring case and how accents are stored, no edit makes it do so. | That the notice of a loss is shown, and its counts. That an option or a setting that you type is added |
-| No edit leaves a shot ticked under a new name unless you keep it | Unless you keep them, each shot that's ticked after an edit was ticked before it under the same name. There's a question exactly when a captured shot's name differs from that of the shot that it becomes. | The count, the list of names, and finding a name that another shot would get |
-| An edit keeps your other settings, ticks and skips | A known setting stays known if its option is still there, unless that option, or the one that it was being switched to, is relabeled and you don't keep your shots. A shot remains if each of its options does, or was the only one of a removed setting, and it gains a new setting's first option. A remaining shot keeps its tick if its name is the same or you keep it, and its skip if its options are the same or you keep it. A retake stays one, and no tick or skip comes from nowhere. | What counts as relabeling. That the page then doubts just the settings whose switches the edit withdrew |
-| Each has its own file name | Two different shots of a kit never get the same name, whichever options are usual. They have different numbers of words, or one word differs even when case and the way that accents are stored are ignored. No name is just an ending, such as .png. No name has a capital from A to Z, an ASCII space or control character, or any of `/ \ : * ? " < > \|`. None is one that Windows keeps for a device, such as aux.png. That holds for a kit from any file. | That whole names differ on a disk that ignores case in other alphabets. That nothing you type puts an invisible character in a name. The warning about a name that's too long |
-| A usual option is left out of names | A name has the kit's word, and then the words of the shot's other options, in the parts' order. It has every word exactly when the shot has no usual option, nothing would be left, or another combination would have the same short words. An option that has been removed is never usual. An edit of just the names leaves your ticks, skips, settings and the start of your route as they were, if you keep your shots or no captured shot's name changes. | The kit's word, and that the parts are in the order that you chose. That your choice is saved. The notice of the shots that keep their full names. Which files are near misses |
-| After a skip, the instructions start from the settings that you have | A skip changes only the settings that you said you'd switched. The instructions go from the recorded settings to the shot, with none missing and none needless. Only a capture, a skip or your correction puts a setting on an option, so Undo, an edit or opening a file can at most make one unknown. Abandoning a shot makes unknown just the settings that you were told to switch. Once the withdrawn switches are doubted, the new instructions set up their shot, whichever of the old switches you'd made. | That Undo, Bring back and Untick every shot abandon the shot that's up. That following the instructions on a simulated device sets up the shot, even if you do something else partway through them. Which version Undo goes back to |
-| Each step leaves the rest alone | Retaking, bringing back and ticking off change just the shots that they're given, and no setting. Correcting a setting changes no other, and neither that nor choosing a goal changes a tick or a skip. After each of these, the next route is planned with the recorded settings. | Which shots the buttons give them |
-| A shortened run names any valid pair that it leaves uncovered | The list names a pair, by its own options, exactly when some possible shot has it and none that you've captured or will be asked for does. A run of every pair only loses one if you've skipped every shot that has it. | That no pair is listed twice, the grid, and that the run is short. That a timed run fits its limit, shows no fewer pairs than the start of a full run would, and shows every pair if that run would fit |
-| The folder check finds the gaps | A shot is reported missing exactly when it's wanted and its name isn't among the files. A full run wants every possible shot, and a shortened one those that are captured or to come. A file is unexpected exactly when it's no possible shot's. | Finding the names in a pasted listing, and guessing what an unexpected file was meant to be |
-| No picture gets another shot's name | The waiting shots are the captured ones that no file was found for, in the order of your ticks, less any that you left out. Ordering loses no picture and repeats none. They go by time exactly when a time was read from every name, and are then sorted by what was read, as they are by number. The table pairs them first with first. The list that the script is written from has just those pairs and the misnamed files that have no rival, and is empty while the counts are found to differ. It gives no shot's name to two files, and no file an impossible shot's. | Reading times and numbers from names, and when they go by number. Which files are pictures, and which are a shot's. Comparing the counts. That the order of your ticks lasts. The retaken shots that are named |
-| A script does no harm | None is made that would change a file's format, going by its ending. That's checked as each one is made. | Reading an ending. The script's text, and all that it does when it's run: see its limits, below |
+| Every required combination appears exactly once | On a full run, each possible combination is captured, skipped or still to take. No run has a shot twice. | The table and the download that list them |
+| An impossible one never appears | No run, full or shortened, has a shot that one of your rules forbids. A rule forbids just the shots that match every row in which you ticked something. Saving it leaves your other rules in force. | The sentence and the count that describe a rule |
+| Editing the kit keeps your rules | Unless you edit a rule, a shot whose options are all still there stays possible or impossible, as it was. Your rules only change when one loses an option, and every such loss is noticed. An option that you correct to an unused label keeps its rules, and a new one is never mistaken for one that you removed. No edit makes a setting list an option twice. | The notice of a loss, and its counts. That an option or a setting that you type is added |
+| No edit leaves a shot ticked under a new name unless you keep it | You're asked exactly when an edit would rename a captured shot. Unless you keep them, each shot that's still ticked has the name that it had. You aren't asked about a shot that the edit removes. | The count, the list of names, and finding a name that another shot would get |
+| An edit keeps your other settings, ticks and skips | A setting stays known while its option is there, unless you relabel that option or the one that it's being switched to, and don't keep your shots. A shot stays while all of its options do, or if you remove a setting that has just one. It gains a new setting's first option. If you keep your shots, it keeps its tick and its skip. Otherwise its tick lasts if its name is the same, and its skip if its options are. A retake stays a retake, and no tick or skip comes from nowhere. | What counts as relabeling |
+| Each has its own file name | No two shots of a kit get the same name, even in a kit from a file, and whichever options are usual. Nor do their words differ only in case, or in how accents are stored. No name is just an ending, such as .png, or one that Windows reserves, such as aux.png. None has a capital from A to Z, an ASCII space or control character, or any of `/ \ : * ? " < > \|`. | How a label or the kit's name is spelled as a word, with no invisible characters. That the ending is your format's. That whole names differ on a disk that ignores case in other alphabets. The warning about a name that's too long |
+| A usual option is left out of names | Its word is left out, and the other words keep their order. The full name is kept only if nothing would be left, or another combination would get the same short one. A removed option is never usual. An edit of just the names leaves your ticks, skips and settings alone, unless you choose to take shots again. | That a name starts with the kit's, and has its parts in the order that you chose. The notice of the shots that keep their full names |
+| After a skip, the instructions start from the settings that you have | A skip changes only the settings that you said you'd switched. The instructions go from the recorded settings to the shot, with none missing and none needless. Only a capture, a skip or a correction puts a setting on an option. Undo, an edit or opening a file can at most make one "Not sure". Once the withdrawn switches are "Not sure", the new instructions set up their shot, whichever of the old ones you'd followed. | That the recorded settings stay true to a simulated device, even if you do something else partway through the instructions |
+| Each step leaves the rest alone | Retaking, bringing back and ticking off change just the shots that they're given. Correcting a setting puts no other on a new option. Neither that nor choosing a goal changes a tick or a skip. | That the next route suits the settings that you then have |
+| A shortened run names any valid pair that it leaves uncovered | A pair is named exactly when some possible shot has it, and none that's captured or still to take does. A run of every pair only misses one if you've skipped every shot that has it. | That no pair is listed twice, the grid, and that the run is short. That a timed run fits its limit, shows no fewer pairs than the start of a full run would, and shows every pair if that run would fit |
+| The folder check finds the gaps | A shot is reported missing exactly when it's wanted, and its name isn't among those read from your listing. A full run wants every possible shot, and a shortened one those that are captured or still to take. A name that was read is unexpected exactly when it's no possible shot's. | Reading the names from a listing |
+| No picture gets another shot's name | Only the pairing is proved, and not that a picture gets the right name. Sorting loses no picture and repeats none. Pictures are paired, first with first, with the captured shots that no file was found for, less any that you left out. The script is given just those pairs, and each misnamed file that's the only one for its shot. It's given no shot's name twice, no impossible shot's name, and nothing while the counts are found to differ. | **What decides a picture's name:** guessing which shot a file was meant to be, reading times and numbers from names, and keeping the order of your ticks. Also comparing the counts, and naming the retaken shots |
+| A script does no harm | Only that it never gives a file another format's ending. That's checked as each script is made. | Reading an ending. The script's text, and all that it does when it's run: see its limits, below |
 
-One rule is checked at run time. Each word that's made from a label or from the kit's name is checked to be only letters, digits and hyphens, and the page stops that step with an error if it isn't. A test puts every Unicode character through that.
+One more rule is checked at run time: each word of a name has only letters, digits and hyphens. If a label made any other, the page would stop that step with an error. A test puts every Unicode character through that.
 
 The order is a search, and its quality is only tested. On a full run, the slowest setting is put on each of its options just once. On a fresh run with no impossible combinations, no order is quicker. In other cases the route is good, but may not be the best.
 
