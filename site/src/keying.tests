@@ -1,6 +1,6 @@
-import test_tabs { css }
+import test_tabs { css, open_tab }
 import ./app
-import ./pages { enter, file_name, keep_them, open_project }
+import ./pages { enter, file_name, instructions, keep_them, open_project }
 
 with test_tabs
 
@@ -56,4 +56,24 @@ test "if she asks, the clipboard always has the name that's showing" {
   _ = keep_them(tab)
   tab.click("Capture")
   expect tab.copied() == file_name(tab) and file_name(tab).starts_with("store_")
+}
+
+test "D and S work straight after she has corrected a setting" {
+  tab = open_tab("/")
+  for _ in 0..2 { tab.press("d") }
+  tab.type("Device now", "Tablet")
+  tablet = tab.value("Device now")
+  expect tab.is_focused("Device now")
+  if each(true, false) {
+    tab.press("d")
+    expect tab.is_visible("Shot 4 of 282")
+    expect instructions(tab) == ["Switch Screen from Home to Sign in"]
+    expect file_name(tab) == "aurora_sign-in_filled_light_tablet_english.png"
+  } else {
+    tab.press("s")
+    expect tab.is_visible("Skip for now")
+    tab.press("escape")
+  }
+
+  expect tab.value("Device now") == tablet
 }
