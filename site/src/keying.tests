@@ -1,6 +1,9 @@
-import test_tabs { css, open_tab }
+import test_tabs { BrowserTab, css, open_tab }
 import ./app
+import ./example { add }
+import ./kit { Kit }
 import ./pages { enter, file_name, instructions, keep_them, open_project }
+import ./project { Project }
 
 with test_tabs
 
@@ -76,4 +79,42 @@ test "D and S work straight after she has corrected a setting" {
   }
 
   expect tab.value("Device now") == tablet
+}
+
+// A list picks the option that begins with a key, so each of a shot's keys has one here.
+fn open_initials() -> BrowserTab {
+  var kit = Kit()
+  add(edit kit, "Screen", 2, ["Home", "Dashboard", "Search", "Cart"])
+  tab = open_project(Project { kit })
+  tab.type("Screen now", "Home")
+  tab
+}
+
+test "a shot's key does the same wherever the focus is, even with Shift or held down" {
+  set_time_limit(240s)
+  (letter, has_shift) = (each("d", "s", "c"), each(false, true))
+  outcomes = ["Captured", "Screen now", "Copy each name for me"].map(focused => {
+    tab = open_initials()
+    tab.set_clipboard("")
+    tab.focus(focused)
+    if has_shift { tab.key_down("shift") }
+    tab.key_down(letter)
+    tab.key_repeat(letter)
+    tab.key_up(letter)
+    outcome = (tab.stored(:unsent, "project"), tab.is_visible("Skip for now"), tab.copied())
+    tab.close()
+    outcome
+  })
+
+  expect outcomes.all(outcome => outcome == outcomes[0])
+}
+
+test "she can correct a setting by the keys alone" {
+  set_time_limit(120s)
+  tab = open_project()
+  tab.press_in("Language now", "a")
+  tab.press_in("Theme now", "down")
+  tab.press("down")
+  expect file_name(tab) == "shop_home_dark_arabic.png"
+    and instructions(tab) == ["Set Screen to Home"]
 }
