@@ -98,6 +98,7 @@ These are the limits.
 ## Worth knowing
 
 - The page can't see your device. "Your settings now" shows what it believes, and you can correct that. After Undo, Bring back, Untick every shot or opening a file, it gives the doubtful settings in full. Those include any that it had just told you to switch.
+- D, S and C still mean Captured, Skip and Copy while the focus is in "Your settings now". To correct a setting there by keyboard, use the arrows, or any other first letter.
 - Times come from your own estimates, and so does a time limit. No clock runs.
 - A shot that you ask to retake stays in a shortened run, even past its time limit.
 - Correcting an option keeps its rules. Correcting it to another option's label removes it.

@@ -41,4 +41,14 @@ pub fn press(key: KeyEvent) {
   }
 }
 
+// A select counts as a text field, and picks the option that begins with a letter. It mustn't get a
+// shot's key, even one that's held down or has Shift, or she'd change a setting unawares.
+pub fn press_in_select(key: KeyEvent) {
+  letter = shortcuts.keys_of(KeyEvent { ..key, shift: false })
+  if not for_a_shot.any(command => letter == command.keys) { return }
+  key.prevent_default()
+  key.stop_propagation()
+  press(KeyEvent { ..key, in_text_field: false })
+}
+
 pub fn show_help(is_shown: Bool) { @shows_help = is_shown }

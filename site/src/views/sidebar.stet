@@ -1,4 +1,5 @@
 // What's beside the shot: the settings that the page thinks she has, and the next few switches.
+import ../commands
 import ../session
 import ../switches { setup_for, switches }
 import ../wording
@@ -20,6 +21,7 @@ pub view SettingsNow() {
           aria-label="{wording.title(setting)} now"
           value={now}
           on.change={session.correct(setting.id, value)}
+          on.keydown={commands.press_in_select(event)}
         >
           <option value="">"Not sure"</option>
           for option in setting.options { <option value={option.id}>{option.label}</option> }
