@@ -159,6 +159,18 @@ test "her captured and skipped shots had the first of the options that she paste
   expect files_that_are(tab, "To take").size == 9
 }
 
+test "her shots had the first of the options that she types" {
+  set_time_limit(120s)
+  tab = open_finished_shop()
+  add_setting(tab, "Theme")
+  (text, count) = each(("Light, Dark", 8), ("Light,Dark", 8), ("Light, Dark, Contrast", 12))
+  enter(tab, "Options of Theme", text)
+  expect tab.texts(css("dialog b")) == ["Theme: Light"]
+  _ = keep_them(tab)
+  expect ticked(tab).size == 4 and ticked(tab).all(name => name.ends_with("_light.png"))
+  expect tab.count(css("tbody .file")) == count
+}
+
 test "ticks that a new setting took away don't come back under another name" {
   tab = open_shop()
   add_setting(tab, "Device")
