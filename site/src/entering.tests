@@ -1,0 +1,66 @@
+// A list of options means the same whether she types it or pastes it.
+import json
+import random
+import test_tabs { css }
+import ./app
+import ./example { add, ids_of }
+import ./kit { Kit }
+import ./pages { open_project }
+import ./project { Project }
+import ./samples { with_usual }
+import ./shots { Shot, required_shots }
+
+with test_tabs
+
+// Where she enters the list. In place of a chip, it's a correction.
+type Place = new_setting | after_the_chips | in_place_of_a_chip
+
+data Entry { place: Place, text: Text, has_captured: Bool, ending: Text, answer: Text }
+
+// Adding On to Labels renames a captured shot, since Off is usual for both settings.
+fn project_for(entry: Entry) -> Project {
+  var kit = Kit()
+  add(edit kit, "Grid", 2, ["Off", "On"])
+  add(edit kit, "Labels", 30, ["Off", "Short", "Long"])
+  kit.put_rule(ids_of(kit, ["On", "Short"]))
+  var project = Project { kit, naming: with_usual(kit, ["Off"]) }
+  if entry.has_captured { project.progress.mark_captured(required_shots(kit)) }
+  project
+}
+
+// Returns what she was asked, and the kit and the ticks that she's left with.
+fn outcome(entry: Entry, is_typed: Bool) -> (List<Text>, Kit, Set<Shot>) {
+  tab = open_project(project_for(entry))
+  tab.click("Set up")
+  if entry.place == :new_setting { tab.click("Add a setting") }
+  if entry.place == :in_place_of_a_chip {
+    tab.click("Short")
+    tab.press("ctrl+a")
+  }
+
+  field = "Options of {if entry.place == :new_setting { "Unnamed setting" } else { "Labels" }}"
+  if is_typed { tab.type(field, entry.text) } else { tab.paste(field, entry.text) }
+  if is_typed or tab.count(css("dialog")) == 0 { tab.press(entry.ending) }
+  asked = tab.texts(css("dialog p"))
+  if not asked.is_empty() { tab.click(entry.answer) }
+  saved = json.decode<Project>(tab.stored(:unsent, "project") else panic("it's saved"))
+  tab.close()
+  (asked, saved.kit, saved.progress.captured())
+}
+
+test "typing a list of options gives the same question, kit and ticks as pasting it" {
+  set_time_limit(240s)
+  round = each(0..36)
+  var dice = random.new(round), labels: List<Text> = ["Big", "Tiny", "On", "Short", "long"]
+  dice.shuffle(edit labels)
+  separator = [", ", ",", "; "][dice.below(3)]
+  entry = Entry {
+    place: Place.all[round % 3],
+    text: labels[..2 + dice.below(2)].join(separator) + ["", separator][dice.below(2)],
+    has_captured: round % 4 != 0,
+    ending: ["enter", "tab"][dice.below(2)],
+    answer: ["Keep them", "Take them again", "Cancel"][dice.below(3)],
+  }
+
+  expect outcome(entry, is_typed: true) == outcome(entry, is_typed: false)
+}
