@@ -1,11 +1,11 @@
 // A list of options means the same whether she types it or pastes it.
 import json
 import random
-import test_tabs { css }
+import test_tabs { css, wait }
 import ./app
 import ./example { add, ids_of }
 import ./kit { Kit }
-import ./pages { open_project }
+import ./pages { enter, open_project, open_shop }
 import ./project { Project }
 import ./samples { with_usual }
 import ./shots { Shot, required_shots }
@@ -41,8 +41,14 @@ fn outcome(entry: Entry, is_typed: Bool) -> (List<Text>, Kit, Set<Shot>) {
   field = "Options of {if entry.place == :new_setting { "Unnamed setting" } else { "Labels" }}"
   if is_typed { tab.type(field, entry.text) } else { tab.paste(field, entry.text) }
   if is_typed or tab.count(css("dialog")) == 0 { tab.press(entry.ending) }
+  wait(100ms)
   asked = tab.texts(css("dialog p"))
-  if not asked.is_empty() { tab.click(entry.answer) }
+
+  // Keeping isn't offered if one of her files' names would go to another shot.
+  if not asked.is_empty() {
+    tab.click(if tab.is_visible(entry.answer) { entry.answer } else { "Take them again" })
+  }
+
   saved = json.decode<Project>(tab.stored(:unsent, "project") else panic("it's saved"))
   tab.close()
   (asked, saved.kit, saved.progress.captured())
@@ -63,4 +69,26 @@ test "typing a list of options gives the same question, kit and ticks as pasting
   }
 
   expect outcome(entry, is_typed: true) == outcome(entry, is_typed: false)
+}
+
+test "Enter ends a list, even after a comma or an option that's already there" {
+  tab = open_shop()
+  tab.click("Set up")
+  enter(tab, "Options of Screen", each("Feed,", "Feed, ", "Feed, home", "Feed, Feed"))
+  wait(100ms)
+  expect tab.texts(css(".summary b")) == ["6 shots"]
+}
+
+test "with nothing captured, a comma adds an option at once" {
+  tab = open_project()
+  tab.click("Set up")
+  tab.type("Options of Theme", "Sepia,")
+  expect tab.texts(css(".summary b")) == ["15 shots"]
+}
+
+test "Enter still presses a chip's button" {
+  tab = open_project()
+  tab.click("Set up")
+  tab.press_in("Remove: Dark", "enter")
+  expect tab.texts(css(".summary b")) == ["5 shots"]
 }

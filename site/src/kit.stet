@@ -197,9 +197,9 @@ pub fn Kit.remove_setting(edit self, id: SettingId) {
   @rules = tidied(@rules, @settings)
 }
 
-// Gives a setting the options that have these labels. If just one label differs, it's taken for a
-// correction, and the option keeps its rules and its captured shots. One that's corrected to
-// another option's label just goes.
+// Gives a setting the options that have these labels. If just one label has gone, the first new one
+// is taken for its correction, and the option keeps its rules and its captured shots. One that's
+// corrected to another option's label just goes.
 pub fn Kit.set_options(edit self, id: SettingId, labels: [Text]) {
   claim every at, setting in old @settings {
     if setting.id != id { @settings[at] == setting }
@@ -231,8 +231,8 @@ pub fn Kit.set_options(edit self, id: SettingId, labels: [Text]) {
       }
     }
 
-    if setting.id == id and gone_count == 1 and added_count == 1 and is_new {
-      @settings[at].options.size == setting.options.size
+    if setting.id == id and gone_count == 1 and added_count >= 1 and is_new {
+      setting.options.size <= @settings[at].options.size < setting.options.size + added_count
         and every index, option in setting.options { @settings[at].options[index].id == option.id }
     }
   }
@@ -245,13 +245,14 @@ pub fn Kit.set_options(edit self, id: SettingId, labels: [Text]) {
   prove added.size == labels.count(label => not options.any(option => option.label == label))
   prove every other, setting in @settings { setting.id != id or other == at }
   if gone is [corrected]
-      and added is [label]
+      and added is [label, ..]
       and not is_listed(options.filter(option => option.id != corrected.id), label) {
-    return @relabel_option(at, corrected.id, label)
+    @relabel_option(at, corrected.id, label)
+    return @add_options(at, added[1..])
   }
 
   @keep_options(at, labels)
-  for label in added { @add_option(at, label) }
+  @add_options(at, added)
 
   @rules = tidied(@rules, @settings)
 }
@@ -275,23 +276,25 @@ fn is_listed(options: [Option], label: Str) -> Bool {
   options.any(option => unicode.name_key(option.label) == unicode.name_key(label))
 }
 
-fn Kit.add_option(edit self, at: Int, label: Str) {
+fn Kit.add_options(edit self, at: Int, labels: [Text]) {
+  require 0 <= at < @settings.size
+  spec was = (old @settings)[at].options
   claim only_changes(old self, self, at)
-  claim if has_distinct_labels((old @settings)[at].options) {
-    has_distinct_labels(@settings[at].options)
-  }
-
-  claim every option in (old @settings)[at].options { @settings[at].options.has(option) }
+  claim if has_distinct_labels(was) { has_distinct_labels(@settings[at].options) }
+  claim was.size <= @settings[at].options.size <= was.size + labels.size
+  claim every index, option in was { @settings[at].options[index] == option }
   claim every option in @settings[at].options {
-    (old @settings)[at].options.has(option) or (option.label == label and option.id >= old @next_id)
+    was.has(option) or (labels.has(option.label) and option.id >= old @next_id)
   }
 
-  options = copy @settings[at].options
-  if is_listed(options, label) { return }
+  for label in labels {
+    options = copy @settings[at].options
+    if is_listed(options, label) { continue }
 
-  word = unused_word(label, options.map(option => option.word))
-  @settings[at].options.push(Option { id: @next_id, label, word })
-  @next_id += 1
+    word = unused_word(label, options.map(option => option.word))
+    @settings[at].options.push(Option { id: @next_id, label, word })
+    @next_id += 1
+  }
 }
 
 fn Kit.relabel_option(edit self, at: Int, id: OptionId, label: Str) {

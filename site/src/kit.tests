@@ -11,6 +11,14 @@ test "a correction keeps the option's id and its rules, and respells its word" {
   expect words_of(kit, 1) == ["filled", "no-data", "error"]
 }
 
+test "if an option is corrected to a list, the first is its correction and the rest are new" {
+  var kit = example_kit()
+  (was, rules) = (ids_of(kit, ["Empty"]), copy kit.rules)
+  kit.set_options(kit.settings[1].id, ["Filled", "No data", "Offline", "Error"])
+  expect ids_of(kit, ["No data"]) == was and kit.rules == rules
+  expect words_of(kit, 1) == ["filled", "no-data", "error", "offline"]
+}
+
 test "an option isn't listed twice, and labels that are spelled alike get their own words" {
   var kit = Kit()
   add(edit kit, "Code", 1, ["C++", "C#", "c++", "C"])

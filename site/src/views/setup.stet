@@ -62,15 +62,8 @@ view SettingsPanel() {
 }
 
 view SettingRow(setting: Setting) {
-  // The field only fills itself when she begins to correct an option, and empties itself when she's
-  // done. Her own typing, which `on.input` hears just afterward, does neither.
-  var is_correcting = false
-  var was_correcting = false
-
   live at = session.kit.position(setting.id) else 0
   live title = wording.title(setting)
-  live chips =
-    setting.options.map(option => combobox.Option { value: option.label, label: option.label })
 
   <div class="setting" style.--hue={wording.hue(session.kit, setting.id)}>
     <div class="dotted name">
@@ -82,22 +75,7 @@ view SettingRow(setting: Setting) {
         on.change={session.edit_kit(kit => kit.rename_setting(setting.id, value))}
       />
     </div>
-    <div class="options" on.input={@is_correcting = @was_correcting}>
-      // It announces "Added" unless it finds what she typed among `options`, where it ignores case.
-      // That would also keep her from correcting an option's case.
-      <combobox.MultiSelect
-        aria-label="Options of {@title}"
-        placeholder="Add…"
-        allows_custom={true}
-        options={if @is_correcting { [] } else { @chips }}
-        chosen={@chips}
-        on.search={(@was_correcting, @is_correcting) = (@is_correcting, not value.is_empty())}
-        on.change={
-          (@was_correcting, @is_correcting) = (false, false)
-          session.edit_kit(kit => kit.set_options(setting.id, value.map(chip => chip.label)))
-        }
-      />
-    </div>
+    <OptionsField setting={setting}/>
     <div class="input">
       <input
         aria-label="Seconds to change {@title}"
@@ -116,6 +94,67 @@ view SettingRow(setting: Setting) {
     >
       <Icon name={icons.trash_2}/>
     </button>
+  </div>
+}
+
+view OptionsField(setting: Setting) {
+  // The field only fills itself when she begins to correct an option, and empties itself when she's
+  // done. Her own typing, which `on.input` hears just afterward, does neither.
+  var is_correcting = false
+  var was_correcting = false
+
+  // A list that she's partway through typing, which the kit doesn't have yet.
+  var unfinished: List<Text>? = none
+  var is_typing = false
+
+  live chips = (@unfinished else setting.options.map(option => option.label))
+    .map(label => combobox.Option { value: label, label })
+
+  // A question at a comma would take her next keys, and a correction depends on the whole list. So
+  // those wait for its end, and are then one edit, as if she had pasted it.
+  fn change(labels: List<Text>) {
+    may_ask = not session.progress.captured().is_empty()
+    corrects = setting.options.any(option => not labels.has(option.label))
+    @unfinished = labels
+    if not (@is_typing and (may_ask or corrects)) { finish() }
+  }
+
+  fn finish() {
+    labels = @unfinished.take() else return
+    session.edit_kit(kit => kit.set_options(setting.id, labels))
+  }
+
+  <div
+    class="options"
+    on.beforeinput={@is_typing = true}
+    on.input={(@is_typing, @is_correcting) = (false, @was_correcting)}
+    on.keyup={@is_typing = false}
+    on.keydown.enter={
+      // Or else it would go on to press a button of the question.
+      if @unfinished is not none { event.prevent_default() }
+      finish()
+    }
+    on.focusout={finish()}
+  >
+    // It announces "Added" unless it finds what she typed among `options`, where it ignores case.
+    // That would also keep her from correcting an option's case.
+    <combobox.MultiSelect
+      aria-label="Options of {wording.title(setting)}"
+      placeholder="Add…"
+      allows_custom={true}
+      options={if @is_correcting { [] } else { @chips }}
+      chosen={@chips}
+      on.search={(@was_correcting, @is_correcting) = (@is_correcting, not value.is_empty())}
+      // It keeps an Enter that ends some text, and reports no change if that's already listed.
+      on.keydown.enter={
+        await next_draw()
+        finish()
+      }
+      on.change={
+        (@was_correcting, @is_correcting) = (false, false)
+        change(value.map(chip => chip.label))
+      }
+    />
   </div>
 }
 
