@@ -234,3 +234,14 @@ test "a picture isn't taken for the shot that has only usual options" {
     ("IMG_4.png", "shop_arabic.png"),
   ]
 }
+
+test "an icon or a document in the folder isn't taken for a shot's file" {
+  set_time_limit(120s)
+  tab = open_project(shop_project())
+  make_usual(tab, "Language", "English")
+  _ = captured_to_the_end(tab)
+  list(tab, [1, 2, 3, 4].map(n => "IMG_{n}.png") + ["cart.svg", "shop_home.pdf"])
+  expect tab.texts(css(".strays small")).all(it => it == "It isn't one of this kit's names.")
+  expect tab.is_visible("6 unexpected files")
+  expect scripted(tab) == List.filled_by(4, at => ("IMG_{at + 1}.png", short_names[at]))
+}
