@@ -107,8 +107,9 @@ view OptionsField(setting: Setting) {
   var unfinished: List<Text>? = none
   var is_typing = false
 
-  live chips = (@unfinished else setting.options.map(option => option.label))
-    .map(label => combobox.Option { value: label, label })
+  live chips = (@unfinished else setting.options.map(option => option.label)).map(
+    label => combobox.Option { value: label, label }
+  )
 
   // A question at a comma would take her next keys, and a correction depends on the whole list. So
   // those wait for its end, and are then one edit, as if she had pasted it.
