@@ -1,7 +1,7 @@
 // Compares the files in her folder with the ones that the kit needs.
 import unicode
 import ./kit { OptionId, Setting }
-import ./names { Namer }
+import ./names { Namer, format_of }
 import ./near_miss { Mentions }
 import ./shots { Shot }
 import ./words { slug }
@@ -31,6 +31,11 @@ pub fn audit(namer: Namer, required: [Shot], wanted: [Shot], files: [Text]) -> A
   claim every name: Text {
     (any stray in result.strays { stray.name == name })
       == (files.has(name) and every shot in required { listed_name(namer, shot) != name })
+  }
+
+  // An icon or a document is never taken for a shot's file, whatever it's called.
+  claim every stray in result.strays {
+    stray.guess == :unknown or format_of(stray.name) is not none
   }
 
   // So the counts that she reads are right too.
