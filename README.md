@@ -31,7 +31,7 @@ REVIEWS.md lists the known bugs, which are all in parts that aren't proved.
 | After a skip, the instructions start from the settings that you have | A skip changes only the settings that you said you'd switched. The instructions go from the recorded settings to the shot, with none missing and none needless. Only a capture, a skip or a correction puts a setting on an option. Undo, an edit or opening a file can at most make one "Not sure". Once the withdrawn switches are "Not sure", the new instructions set up their shot, whichever of the old ones you'd followed. | That the recorded settings stay true to a simulated device, even if you do something else partway through the instructions |
 | Each step leaves the rest alone | Retaking, bringing back and ticking off change just the shots that they're given. Correcting a setting puts no other on a new option. Neither that nor choosing a goal changes a tick or a skip. | That the next route suits the settings that you then have |
 | A shortened run names any valid pair that it leaves uncovered | A pair is named exactly when some possible shot has it, and none that's captured or still to take does. A run of every pair only misses one if you've skipped every shot that has it. | That no pair is listed twice, the grid, and that the run is short. That a timed run fits its limit, shows no fewer pairs than the start of a full run would, and shows every pair if that run would fit |
-| The folder check finds the gaps | A shot is reported missing exactly when it's wanted, and its name isn't among those read from your listing. A full run wants every possible shot, and a shortened one those that are captured or still to take. A name that was read is unexpected exactly when it's no possible shot's. | Reading the names from a listing |
+| The folder check finds the gaps | A shot is reported missing exactly when it's wanted, and its name isn't among those read from your listing. A full run wants every possible shot, and a shortened one those that are captured or still to take. A name that was read is unexpected exactly when it's no possible shot's. An unexpected file gets no guess unless its ending is a format that a kit can have. | Reading the names from a listing, and their endings |
 | No picture gets another shot's name | Only the pairing is proved, and not that a picture gets the right name. Sorting loses no picture and repeats none. Pictures are paired, first with first, with the captured shots that no file was found for, less any that you left out. The script is given just those pairs, and each misnamed file that's the only one for its shot. It's given no shot's name twice, no impossible shot's name, and nothing while the counts are found to differ. | **What decides a picture's name:** guessing which shot a file was meant to be, reading times and numbers from names, and keeping the order of your ticks. Also comparing the counts, and naming the retaken shots |
 | A script does no harm | Only that it never gives a file another format's ending. That's checked as each script is made. | Reading an ending. The script's text, and all that it does when it's run: see its limits, below |
 
@@ -78,6 +78,7 @@ You can shoot first, and leave the names to Check folder. Nothing there that nam
 
 - The **waiting shots** are the captured ones that have no file in the listing, exact or misnamed, in the order that you last ticked them. That order survives edits, Undo, reloads and saved files.
 - The **pictures** are the unexpected files that the page has no guess for, and whose ending is the kit's format, in any case and with .jpeg as .jpg.
+- A file that isn't a .png, .jpg, .jpeg or .webp, such as cart.svg, is never taken for a shot's. It's just unexpected.
 - If every picture's name has a date, year first, and a time, they go **by time**, minding AM and PM, with "(2)" after its plain twin. Otherwise, if the names differ only in one number, they go **by number**. There too "a (1).png" follows "a.png". Otherwise they keep **the listing's order**. The page says which it used.
 - A table pairs them, first with first. If you dropped or chose the files, it shows each picture, which you can enlarge.
 - A captured shot that a rule now hides keeps its place as "No longer needed", and its picture isn't renamed. If a file is already named for it, exactly or nearly, it isn't waiting, and that file is left alone.

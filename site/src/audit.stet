@@ -81,6 +81,7 @@ fn guess(namer: Namer, name: Str, possible: Set<Shot>, found: Map<Shot, Int>) ->
 }
 
 pub fn resembled_shot(namer: Namer, name: Str) -> Shot? {
+  if format_of(name) is none { return none }
   if namer.has_usual_options() {
     mentions = Mentions(namer, name)
     if mentions.shot(namer) is some(shot) { return shot }
