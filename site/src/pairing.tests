@@ -1,10 +1,14 @@
 // Naming her pictures afterward. The four shots were captured from A to D.
 import test_tabs { BrowserTab, css, open_tab, role, wait }
 import ./app
+import ./example { add }
+import ./kit { Kit, Seconds }
 import ./pages {
-  choose, open_file, relabel, enter, has_script, keep_them, open_finished_shop, open_shop, scripted,
-  shot_a, shot_b, shot_c, shot_d,
+  capture_shots, choose, open_file, relabel, enter, finish_run, has_script, keep_them,
+  open_finished_shop, open_project, open_shop, scripted, shot_a, shot_b, shot_c, shot_d,
 }
+import ./project { Project }
+import ./samples { with_usual }
 
 with test_tabs
 
@@ -135,6 +139,43 @@ test "a misnamed file is renamed too, unless another resembles its shot" {
   list(tab, mixed + ["shop_cart_arabic@2x.png"])
   expect scripted(tab) == [("IMG_1.png", shot_b), ("IMG_2.png", shot_d)]
   expect tab.count(css(".contested")) == 2
+}
+
+fn open_kit(settings: List<(Text, Seconds, List<Text>)>, usual: List<Text> = []) -> BrowserTab {
+  var kit = Kit()
+  for (name, seconds, labels) in settings { add(edit kit, name, seconds, labels) }
+  open_project(Project { kit, naming: with_usual(kit, usual) })
+}
+
+test "a file that spells its shot gets that shot's name, though two settings have the same words" {
+  set_time_limit(120s)
+  tab = open_kit([("Grid", 2, ["Off", "On"]), ("Labels", 60, ["Off", "On"])])
+  names = finish_run(tab).sorted()
+  marked = names.map(name => name.replace(".png", "@2x.png"))
+  list(tab, marked)
+  expect renames(tab, marked, names)
+  tab.click("Set up")
+  enter(tab, "Kit name", "Store")
+  _ = keep_them(tab)
+  list(tab, names)
+  expect renames(tab, names, names.map(name => name.replace("shop", "store")))
+}
+
+test "two options' words aren't taken for one that has them both" {
+  set_time_limit(120s)
+  tab = open_kit([("Device", 60, ["iPad", "iPad Pro"]), ("Plan", 2, ["Free", "Pro"])])
+  _ = capture_shots(tab, 2)
+  list(tab, ["shop_ipad_free.png", "shop_ipad_pro@2x.png"])
+  expect renames(tab, ["shop_ipad_pro@2x.png"], ["shop_ipad_pro.png"])
+}
+
+test "a file that has the kit's words but spells no single shot is left alone, and she's told" {
+  set_time_limit(120s)
+  tab = open_finished_shop()
+  list(tab, ["shop_cart@2x.png"] + numbered(1, 4))
+  expect tab.texts(css(".strays small"))[0]
+    == "It has this kit's words, but spells no single shot, so it's left alone."
+  expect renames(tab, numbered(1, 4))
 }
 
 fn rule_out_b(tab: BrowserTab) {
