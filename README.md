@@ -78,6 +78,8 @@ You can shoot first, and leave the names to Check folder. Nothing there that nam
 
 - The **waiting shots** are the captured ones that have no file in the listing, exact or misnamed, in the order that you last ticked them. That order survives edits, Undo, reloads and saved files.
 - The **pictures** are the unexpected files that the page has no guess for, and whose ending is the kit's format, in any case and with .jpeg as .jpg.
+- A file that **spells a shot's name** is that shot's, whatever the options are called. It may have marks such as @2x, (1), v2 and "copy", and the kit's earlier name or none. No word counts for two settings.
+- A file that has just the kit's name, one or more options' words and such marks is never a picture. If it spells no single shot, as shop_home.png doesn't while Language has no usual option, it's left alone, and the list of unexpected files says so. A copy's number of one or two digits counts as a mark there.
 - A file that isn't a .png, .jpg, .jpeg or .webp, such as cart.svg, is never taken for a shot's. It's just unexpected.
 - If every picture's name has a date, year first, and a time, they go **by time**, minding AM and PM, with "(2)" after its plain twin. Otherwise, if the names differ only in one number, they go **by number**. There too "a (1).png" follows "a.png". Otherwise they keep **the listing's order**. The page says which it used.
 - A table pairs them, first with first. If you dropped or chose the files, it shows each picture, which you can enlarge.

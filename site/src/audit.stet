@@ -1,13 +1,11 @@
 // Compares the files in her folder with the ones that the kit needs.
 import unicode
-import ./kit { OptionId, Setting }
 import ./names { Namer, format_of }
-import ./near_miss { Mentions }
+import ./near_miss { likeness }
 import ./shots { Shot }
-import ./words { slug }
 
 // What a file that has none of the kit's names seems to be, going by the words in its name.
-pub type Guess = unknown | impossible | misnamed(name: Text) | second_copy(name: Text)
+pub type Guess = unknown | unclear | impossible | misnamed(name: Text) | second_copy(name: Text)
 
 pub data Stray { key name: Text, guess: Guess }
 
@@ -75,32 +73,16 @@ pub fn audit(namer: Namer, required: [Shot], wanted: [Shot], files: [Text]) -> A
 }
 
 fn guess(namer: Namer, name: Str, possible: Set<Shot>, found: Map<Shot, Int>) -> Guess {
-  shot = resembled_shot(namer, name) else return :unknown
+  shot = match likeness(namer, name) {
+    :unlike => return :unknown
+    :unclear => return :unclear
+    :like(resembled) => resembled
+  }
+
   if not possible.has(shot) { return :impossible }
   if found.has(shot) { :second_copy(namer.name(shot)) } else { :misnamed(namer.name(shot)) }
 }
 
 pub fn resembled_shot(namer: Namer, name: Str) -> Shot? {
-  if format_of(name) is none { return none }
-  if namer.has_usual_options() {
-    mentions = Mentions(namer, name)
-    if mentions.shot(namer) is some(shot) { return shot }
-
-    // Below, one word could count for two settings.
-    if mentions.words.size < namer.settings.size { return none }
-  }
-
-  // The kit's own name may have an option's word in it, as "Dark Matter" does.
-  (spelled, start) = (slug(name), namer.start.map(word => "{word}-").join(""))
-  words = "-{spelled.strip_prefix(start) else spelled}-"
-  var shot = Shot()
-  for setting in namer.settings { shot.push(try mentioned_option(setting, words)) }
-  shot
-}
-
-// "phone-landscape" mentions "phone" too, so the longest wins. Two unrelated ones settle nothing.
-fn mentioned_option(setting: Setting, words: Str) -> OptionId? {
-  mentioned = setting.options.filter(option => words.contains("-{option.word}-"))
-  longest = try mentioned.max_by(option => option.word.size)
-  if mentioned.all(option => longest.word.contains(option.word)) { longest.id } else { none }
+  if likeness(namer, name) is :like(shot) { shot } else { none }
 }

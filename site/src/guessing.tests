@@ -90,13 +90,17 @@ test "a file that has only the kit's words is no picture, and gains no word but 
   namer = Namer(kit, naming)
   known = kit.settings.flat_map(setting => setting.options.map(option => option.word))
   words = ([first] + others.first_items(3).list()).map(pick => known[pick % known.size])
-  name = "{(namer.start + words).join("_")}{marks[mark % marks.size]}.png"
+  added = marks[mark % marks.size]
+  name = "{(namer.start + words).join("_")}{added}.png"
+
+  // If a scale is one of her settings, shop_home@2x.png says which.
+  mentioned = words + known.filter(word => word is "2x" | "copy" | "png" and added.contains(word))
   for file in sorted_out(kit, naming, [name]) {
     shot = file.shot() else panic("{name} is taken for a picture")
     chosen = List.filled_by(shot.size, at => kit.settings[at].option(shot[at]))
     for option in chosen.filter(it => not naming.usual.has(it.id)) {
       count = chosen.count(it => it.word == option.word and not naming.usual.has(it.id))
-      expect count <= words.count(word => word == option.word)
+      expect count <= mentioned.count(word => word == option.word)
     }
   }
 }

@@ -35,7 +35,7 @@ pub fn sort_out(
 
   guesses = Map.of(checked.strays, stray => (stray.name, stray.guess))
 
-  // A guess may miss one of these, as when two settings have the same words.
+  // These go by their exact names, and not by a guess.
   hidden_by_name = Map.of(hidden, shot => (listed_name(namer, shot), shot))
 
   var listed = checked.found.map(shot => Listed { name: namer.name(shot), kind: :settled(shot) })
@@ -45,11 +45,11 @@ pub fn sort_out(
     has_format = format_of(name) == format
     if hidden_by_name.get(composed) is some(shot) {
       listed.push(Listed { name, kind: :settled(shot) })
-    } else if guess != :unknown {
+    } else if guess is not (:unknown | :unclear) {
       shot = resembled_shot(namer, composed) else panic("that's how it got its guess")
       is_misnamed = has_format and guess is :misnamed(_)
       listed.push(Listed { name, kind: if is_misnamed { :misnamed(shot) } else { :settled(shot) } })
-    } else if has_format {
+    } else if has_format and guess == :unknown {
       listed.push(Listed { name, kind: :picture })
     }
   }

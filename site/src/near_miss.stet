@@ -1,16 +1,44 @@
-// Which shot a file was meant to be, in a kit that has usual options. A name that doesn't mention a
-// setting may be a short one, but it may as well be a screenshot tool's, or have an option that's
-// misspelled or gone. So every word of it has to be accounted for.
+// Which shot a file was meant to be. A name that doesn't mention a setting may be a short one, but
+// it may as well be a screenshot tool's, or have an option that's misspelled or gone. So every word
+// of such a name has to be accounted for.
 import ./names { Namer, format_of }
 import ./readings { Reading }
 import ./shots { Shot }
+import ./spelling { is_earlier_name, is_mark, is_number, spelled_words }
 import ./words { Word, slug }
 
-// A file's name, taken apart. `words` are options' words, and `others` are what nothing explains.
-pub data Mentions { has_kit_name: Bool, words: List<Word>, others: List<Text> }
+// An `unclear` name is made of the kit's words, so no tool gave it, but it spells no single shot.
+pub type Likeness = unlike | unclear | like(Shot)
 
-pub fn Mentions.new(namer: Namer, name: Str) -> Mentions {
-  stem = without_copy_number(name.cut_last('.').0)
+pub fn likeness(namer: Namer, name: Str) -> Likeness {
+  if format_of(name) is none { return :unlike }
+  stem = name.cut_last('.').0
+  if spelled_words(namer, stem) is some(words) { return spelled(namer, words) }
+
+  mentions = Mentions(namer, stem)
+  if mentions.shot(namer) is some(shot) { return :like(shot) }
+  if mentions.is_hers { return :unclear }
+
+  // A shot's full name may stand among other words, as in "old shop_on_off".
+  inner =
+    stem.split(' ').filter(part => part.has('_')).filter_map(part => spelled_words(namer, part))
+  match inner.filter(words => words.size == namer.settings.size) {
+    [] => :unlike
+    [words] => spelled(namer, words)
+    else => :unclear
+  }
+}
+
+fn spelled(namer: Namer, words: [Word]) -> Likeness {
+  :like(namer.shot_spelled(words) else panic("they were found to spell one"))
+}
+
+// A file's name, taken apart. `words` are options' words, and `others` are what nothing explains.
+// It `is_hers` if it has the kit's name and some words, and otherwise at most a copy's number.
+data Mentions { has_kit_name: Bool, words: List<Word>, others: List<Text>, is_hers: Bool }
+
+fn Mentions.new(namer: Namer, name: Str) -> Mentions {
+  stem = without_copy_number(name)
   text = stem.split('_').map(part => "{slug(part)}_").join("")
   dashed = text.replace("_", "-")
   start = namer.start.map(word => "{word}-").join("")
@@ -25,8 +53,10 @@ pub fn Mentions.new(namer: Namer, name: Str) -> Mentions {
   remark = slug(if has_kit_name and head.has('_') { tail else "" } else { "" })
   excused = remark.split('-').filter(word => not is_number(word))
 
-  var mentions = Mentions { has_kit_name, words: [], others: [] }
-  var at = if has_kit_name { start.size } else { earlier_name_size(text.cut('_').0, known) }
+  first = text.cut('_').0
+  has_earlier_name = not has_kit_name and is_earlier_name(first, known)
+  var words = List<Word>(), others = List<Text>()
+  var at = if has_kit_name { start.size } else if has_earlier_name { first.size + 1 } else { 0 }
   while at < text.size {
     // "phone-landscape" is one word if it can be, but "phone_landscape" is two if it can be.
     longest = known
@@ -34,21 +64,24 @@ pub fn Mentions.new(namer: Namer, name: Str) -> Mentions {
       .max_by(word => (word == text[at..].cut('_').0, word.size))
     word = longest else dashed[at..].cut('-').0
     if longest is some(found) {
-      mentions.words.push(found)
+      words.push(found)
     } else if not (word.is_empty() or is_mark(word) or excused.has(word)) {
-      mentions.others.push(word)
+      others.push(word)
     }
 
     at += word.size + 1
   }
 
-  mentions
-}
+  // The kit's name needn't come first.
+  unexplained = others.filter(word => not is_copy_number(word)).map(word => "{word}-").join("")
+  is_hers = not words.is_empty()
+    and if has_kit_name {
+      unexplained.is_empty()
+    } else {
+      not has_earlier_name and unexplained == start
+    }
 
-// A first part that has no option and no number may be a name that the kit once had.
-fn earlier_name_size(first: Str, known: [Word]) -> Int {
-  has_option = known.any(word => "-{first}-".contains("-{word}-"))
-  if has_option or first.split('-').any(word => is_number(word)) { 0 } else { first.size + 1 }
+  Mentions { has_kit_name, words, others, is_hers }
 }
 
 fn without_copy_number(stem: Str) -> Str {
@@ -56,17 +89,7 @@ fn without_copy_number(stem: Str) -> Str {
   if is_number(number) { before } else { stem }
 }
 
-fn is_number(word: Str) -> Bool {
-  not word.is_empty() and word.bytes.all(byte => byte.is_digit())
-}
-
-// What people and tools add to a name that's otherwise right, which may be a second ending.
-fn is_mark(word: Str) -> Bool {
-  word is "copy" | "final"
-    or is_number(word.strip_suffix("x") else "")
-    or is_number(word.strip_prefix("v") else "")
-    or format_of(".{word}") is not none
-}
+fn is_copy_number(word: Str) -> Bool { is_number(word) and word.size <= 2 }
 
 // "shop_home-2" is a copy, but "shop_2", "IMG_2" and "Desktop - 2" are how tools number pictures.
 fn Mentions.are_convincing(self, namer: Namer) -> Bool {
@@ -75,18 +98,19 @@ fn Mentions.are_convincing(self, namer: Namer) -> Bool {
   }
 
   if @words.is_empty() { return @others.is_empty() and not namer.start.is_empty() }
-  @others.all(word => is_number(word) and word.size <= 2)
+  @others.all(is_copy_number)
 }
 
-pub fn Mentions.shot(self, namer: Namer) -> Shot? {
-  if not @are_convincing(namer) { return none }
+fn Mentions.shot(self, namer: Namer) -> Shot? {
+  may_be_short = @are_convincing(namer)
+  if not may_be_short and @words.size < namer.settings.size { return none }
   if namer.shot_spelled(@words) is some(shot) { return shot }
 
   // They may be in another order, or have only some of the usual ones. Each has to count just once.
   var reading = Reading(), unused = copy @words
   for part in namer.parts {
     match part.setting.options.filter(option => @words.has(option.word)) {
-      [] => reading.push(try part.usual)
+      [] if may_be_short => reading.push(try part.usual)
       [option] => {
         unused.remove(try unused.find(option.word))
         reading.push(option.id)
@@ -95,5 +119,6 @@ pub fn Mentions.shot(self, namer: Namer) -> Shot? {
     }
   }
 
-  namer.shot_of(reading)
+  // A page's title may repeat a word, but a name of her own that does is no shot's.
+  if @is_hers and not unused.is_empty() { none } else { namer.shot_of(reading) }
 }

@@ -93,6 +93,34 @@ test "an option in the kit's earlier name isn't taken for the shot's" {
   expect in_shop("ipad-kit_sign-in.png") is none
 }
 
+test "a full name among other words is still its shot's" {
+  rows: List<List<Text>> = [["Light", "Dark"], ["Light", "Dark"]]
+  name = each("old dark-ui_light_dark.png", "Dark-UI Light Dark.png", "light_dark edited.png")
+  expect guessed(rows, [], name, prefix: "Dark UI") == "dark-ui_light_dark.png"
+}
+
+test "a name of the kit's words is unclear if it has too few, too many or a shared one" {
+  var kit = Kit()
+  for labels in [["Home", "Cart"], ["Off", "On"], ["Off", "On"]] {
+    add(edit kit, "Setting", 1, labels.map(label => Text(label)))
+  }
+
+  namer = Namer(kit, Naming { prefix: "Shop" })
+  unclear = each(
+    "shop_home.png",
+    "Shop Home (2).jpg",
+    "Home - Shop.png",
+    "shop_home_on-1.png",
+    "shop_home_on_on_on.png",
+    "shop_home_cart_on_off@2x.png",
+    "shop_on_off_home.png",
+  )
+  expect likeness(namer, unclear) == :unclear
+  for picture in ["shop.png", "Home.png", "shop_home_french.png", "localhost_shop_home.png"] {
+    expect likeness(namer, picture) == :unlike
+  }
+}
+
 test "an underscore parts two options that could be read as one" {
   rows: List<List<Text>> = [["Phone", "Phone wide"], ["Narrow", "Wide"]]
   expect guessed(rows, ["Narrow"], "shop_phone_wide@2x.png") == "shop_phone_wide.png"
@@ -125,4 +153,5 @@ test "a name with an unknown part is only a near miss if it mentions every setti
   expect mentions_each or in_shop(name) is none
 }
 
+expect in_shop("shop_unheard-of_ ipad shop_.png") is none
 expect in_shop("English_Home_Phone_unheard-of.png") == "shop.png"

@@ -138,6 +138,7 @@ view Strays(strays: List<Stray>) {
               :misnamed(name) => { "It may need renaming to " <code>{name}</code> }
               :second_copy(name) => { "It may be a second copy of " <code>{name}</code> }
               :impossible => "It seems to be an impossible combination."
+              :unclear => "It has this kit's words, but spells no single shot, so it's left alone."
               :unknown => "It isn't one of this kit's names."
             }
           </small>

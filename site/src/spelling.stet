@@ -1,0 +1,66 @@
+// A shot's name, letter for letter, in the name of a file. A file that has one is that shot's,
+// even if a mark after it or the kit's earlier name is also some option's word.
+import ./names { Namer, format_of }
+import ./words { Word, is_fit }
+
+// The options' words of the shot's name that `stem` is, apart from any marks.
+pub fn spelled_words(namer: Namer, stem: Str) -> List<Word>? {
+  var rest = stem.strip_prefix("Copy of ") else stem
+  loop {
+    if exact_words(namer, rest) is some(words) { return words }
+    rest = try without_last_mark(namer, rest)
+  }
+}
+
+// The name may be short or full, and may begin with the kit's name, an earlier one or neither.
+fn exact_words(namer: Namer, stem: Str) -> List<Word>? {
+  if not is_fit(stem.replace("_", "")) { return none }
+  words = stem.split('_').filter(word => not word.is_empty()).map(word => Word(word))
+  first = try words.first()
+  rest = words[1..]
+  if namer.start.has(first) and namer.shot_spelled(rest) is not none { return rest }
+
+  // Without the kit's name, a lone number is a tool's counter.
+  is_counter = rest.is_empty() and is_number(first) and not namer.start.is_empty()
+  if not is_counter and namer.shot_spelled(words) is not none { return words }
+  if rest.is_empty() or namer.shot_spelled(rest) is none { return none }
+
+  // An option in the first part may be one that the rest leaves out.
+  known = namer.settings.flat_map(setting => setting.options.map(option => option.word))
+  is_full = rest.size == namer.settings.size
+  if is_earlier_name(first, known) or (is_full and not known.has(first)) { rest } else { none }
+}
+
+// A first part that has no option and no number may be a name that the kit once had.
+pub fn is_earlier_name(first: Str, known: [Word]) -> Bool {
+  not known.any(word => "-{first}-".contains("-{word}-"))
+    and not first.split('-').any(word => is_number(word))
+}
+
+fn without_last_mark(namer: Namer, stem: Str) -> Str? {
+  at = try stem.bytes.find_last_where(byte => byte is ' ' | '_' | '-' | '@' | '(' | '.')
+  (before, last) = (stem[..at].trim(), stem[at + 1..].replace(")", "").lower_ascii())
+
+  // "shop_home 2" is a copy, but "shop 2" is how tools number pictures.
+  may_be_copy = before.has('_') or before.has(' ') or namer.start.is_empty()
+  is_counted = is_number(last) and match stem[at] {
+    '(' | '@' => true
+    ' ' => may_be_copy and last.size <= 2
+    '-' => may_be_copy and last.size == 1
+    else => false
+  }
+
+  if is_counted or is_mark(last) or last.is_empty() { before } else { none }
+}
+
+pub fn is_number(word: Str) -> Bool {
+  not word.is_empty() and word.bytes.all(byte => byte.is_digit())
+}
+
+// What people and tools add to a name that's otherwise right, which may be a second ending.
+pub fn is_mark(word: Str) -> Bool {
+  word is "copy" | "final"
+    or is_number(word.strip_suffix("x") else "")
+    or is_number(word.strip_prefix("v") else "")
+    or format_of(".{word}") is not none
+}
