@@ -178,6 +178,42 @@ test "a file that has the kit's words but spells no single shot is left alone, a
   expect renames(tab, numbered(1, 4))
 }
 
+test "the time in a picture's name isn't taken for an option that's a number" {
+  set_time_limit(120s)
+  usual: List<Text> = each([], ["18"])
+  tab = open_kit(
+    [("Device", 60, ["iPhone 15", "iPad Air"]), ("iOS", 20, ["18", "17"])],
+    usual: usual,
+  )
+  _ = finish_run(tab)
+  names = [
+    ("iPhone 15", "15.02"), ("iPhone 15", "15.40"), ("iPad Air", "16.31"), ("iPad Air", "17.05"),
+  ].map(((device, time)) => "Simulator Screenshot - {device} - 2027-01-09 at 10.{time}.png")
+  latest = if usual.is_empty() { "_18" } else { "" }
+  list(tab, names.sorted())
+  expect basis(tab) == by_time and renames(tab, names, [
+    "shop_iphone-15{latest}.png",
+    "shop_iphone-15_17.png",
+    "shop_ipad-air_17.png",
+    "shop_ipad-air{latest}.png",
+  ])
+}
+
+test "nor is a counter or a date, but a number after the kit's name is" {
+  set_time_limit(120s)
+  tab = open_kit([("Step", 2, ["1", "2", "3", "4"])])
+  steps = finish_run(tab)
+  expect steps == ["shop_1.png", "shop_2.png", "shop_3.png", "shop_4.png"]
+  timed = [20, 21, 22, 23].map(minute => "Screenshot 2027-01-02 at 10.{minute}.45.png")
+  for names in [numbered(2, 5), timed] {
+    list(tab, names)
+    expect renames(tab, names, steps)
+  }
+
+  list(tab, ["shop_2@2x.png"])
+  expect renames(tab, ["shop_2@2x.png"], ["shop_2.png"])
+}
+
 fn rule_out_b(tab: BrowserTab) {
   for label in ["Set up", "Add a rule"] { tab.click(label) }
   for label in ["Cart", "English"] { tab.click(role(:checkbox, label)) }
