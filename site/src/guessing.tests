@@ -104,3 +104,57 @@ test "a file that has only the kit's words is no picture, and gains no word but 
     }
   }
 }
+
+// A date, a time or a counter could be taken for any of these.
+const timely: List<Text> = [
+  "1", "2", "01", "02", "10", "11", "12", "15", "2027", "1.01", "iPad 10", "iPad 12", "AM", "PM",
+  "AT", "M",
+]
+
+type Count = Int where 2 <= it <= 16
+
+// Some tools begin with the name of her kit or her device.
+fn tools_names(count: Count, minute: Pick, second: Pick) -> List<Text> {
+  time = ["{count}", minute.zero_pad(2), second.zero_pad(2)]
+  [
+    "IMG_{count}",
+    "img_{count}",
+    "{count} Screenshot",
+    "Screenshot ({count})",
+    "Screenshot - iPhone - {count}",
+    "Shop Screenshot {count}",
+    "iPad ({count}) Screenshot",
+    "Screenshot 2027-01-09 at {time.join(".")} AM",
+    "Captura 2027-01-09 a las {time.join(".")} p.m.",
+    "Simulator Screenshot - iPad - 2027-01-09 at {time.join(".")}",
+    "screencapture-localhost-2027-01-09-{time.join("_")}",
+    "Screenshot 2027-01-09 {time.join("_")}",
+    "Screenshot_20270109-{time.join("")} PM",
+    "Shop 2027-01-09 {time.join(".")}",
+    "Shop 09-01-2027 {time.join("-")}",
+    "Shop iPad {time.join(".")}",
+    "Shop {time[..2].join(".")}",
+    "Screenshot iPad {time.join("-")}",
+    "Screenshot_iPad_{time.join("_")}",
+  ].map(stem => "{stem}.png")
+}
+
+test "a tool's date, time or counter never chooses an option" (
+  first: Row,
+  others: List<Row>,
+  style: Style,
+  has_devices: Bool,
+  count: Count,
+  minute: Pick,
+  second: Pick,
+) {
+  var kit = Kit()
+  if has_devices { add(edit kit, "Device", 1, ["iPad", "iPhone"]) }
+  for (a, b, c) in [first] + others.first_items(2).list() {
+    add(edit kit, "Setting", 1, [a, b, c].map(at => timely[at]))
+  }
+
+  files = tools_names(count, minute, second)
+  pictures = sorted_out(kit, style.naming(kit), files).filter(file => file.kind == :picture)
+  expect files.filter(name => not pictures.any(file => file.name == name)) == []
+}
