@@ -80,6 +80,7 @@ You can shoot first, and leave the names to Check folder. Nothing there that nam
 - The **pictures** are the unexpected files that the page has no guess for, and whose ending is the kit's format, in any case and with .jpeg as .jpg.
 - A file that **spells a shot's name** is that shot's, whatever the options are called. It may have marks such as @2x, (1), v2 and "copy", and the kit's earlier name or none. No word counts for two settings.
 - A file that has just the kit's name, one or more options' words and such marks is never a picture. If it spells no single shot, as shop_home.png doesn't while Language has no usual option, it's left alone, and the list of unexpected files says so. A copy's number of one or two digits counts as a mark there.
+- **A number** only stands for an option if nothing but the kit's name and other options comes before it, as in "Shop iPad Air 17.png", or in a shot's name that's spelled letter for letter. Any other is taken for a tool's counter. Nor is any part of a date or a time an option, be it a number or a word such as "at" or "PM".
 - A file that isn't a .png, .jpg, .jpeg or .webp, such as cart.svg, is never taken for a shot's. It's just unexpected.
 - If every picture's name has a date, year first, and a time, they go **by time**, minding AM and PM, with "(2)" after its plain twin. Otherwise, if the names differ only in one number, they go **by number**. There too "a (1).png" follows "a.png". Otherwise they keep **the listing's order**. The page says which it used.
 - A table pairs them, first with first. If you dropped or chose the files, it shows each picture, which you can enlarge.
@@ -93,6 +94,7 @@ The **script** is for Mac and Linux, or for Windows, and you run it in the pictu
 These are the limits.
 
 - **The page trusts the order, and can't recognize a picture.** If you took one shot twice and missed another, the counts agree and the names between them are wrong. So they may be if the clock changed as you shot, if your tool reused a number, or if you ticked shots out of order. Drop the files and look before you run the script.
+- **A name can't always show whether a number is an option.** If your tool begins with the kit's name, the counter in "Shop 2.png" is taken for an option 2, and so is that in home_2.png if it spells a shot. The other way round, "iPad Air iOS 17.png" is a picture, and so is shop_2.png once the kit has another name, since it looks like img_2.png.
 - It knows AM and PM in English, Chinese, Japanese and Korean. It reads any other time as on a 24-hour clock.
 - **The script for Mac and Linux has only been run on Linux,** with dash and bash, by test/scripts.stet. A change of case alone has been tried once by hand, on an imitation of a disk that ignores case. There the file briefly ends in ".moving".
 - **The script for Windows has never been run.** Tests only read its text and check its quoting.

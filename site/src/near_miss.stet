@@ -3,6 +3,7 @@
 // of such a name has to be accounted for.
 import ./names { Namer, format_of }
 import ./readings { Reading }
+import ./sequence { cut_inside_numbers }
 import ./shots { Shot }
 import ./spelling { is_earlier_name, is_mark, is_number, spelled_words }
 import ./words { Word, slug }
@@ -20,8 +21,9 @@ pub fn likeness(namer: Namer, name: Str) -> Likeness {
   if mentions.is_hers { return :unclear }
 
   // A shot's full name may stand among other words, as in "old shop_on_off".
-  inner =
-    stem.split(' ').filter(part => part.has('_')).filter_map(part => spelled_words(namer, part))
+  inner = stem.split(' ')
+    .filter(part => part.has('_') and not is_number(part.replace("_", "")))
+    .filter_map(part => spelled_words(namer, part))
   match inner.filter(words => words.size == namer.settings.size) {
     [] => :unlike
     [words] => spelled(namer, words)
@@ -34,13 +36,37 @@ fn spelled(namer: Namer, words: [Word]) -> Likeness {
 }
 
 // A file's name, taken apart. `words` are options' words, and `others` are what nothing explains.
-// It `is_hers` if it has the kit's name and some words, and otherwise at most a copy's number.
-data Mentions { has_kit_name: Bool, words: List<Word>, others: List<Text>, is_hers: Bool }
+// `doubted` are options' words that may just be part of a date, a time or a counter. It `is_hers`
+// if it has the kit's name and some words, and nothing unexplained but a copy's number.
+data Mentions {
+  has_kit_name: Bool,
+  words: List<Word> = [],
+  doubted: List<Word> = [],
+  others: List<Text> = [],
+  is_hers: Bool = false,
+}
 
 fn Mentions.new(namer: Namer, name: Str) -> Mentions {
-  stem = without_copy_number(name)
-  text = stem.split('_').map(part => "{slug(part)}_").join("")
-  dashed = text.replace("_", "-")
+  stem = without_copy_numbers(name)
+  mentions = Mentions.read(namer, stem, finds_stamps: true)
+  if not mentions.has_kit_name or not mentions.others.any(word => word.has('.')) { return mentions }
+
+  // Options can look like a time, as in "Shop-iPhone-15-17-24". Then they explain all of it.
+  plain = Mentions.read(namer, stem, finds_stamps: false)
+  unexplained = mentions.others + mentions.doubted
+  if (plain.others + plain.doubted).all(word => unexplained.has(word)) { plain } else { mentions }
+}
+
+// Spells a name as words are, with underscores kept, and a dot wherever a number mustn't be split.
+fn outline(stem: Str, finds_stamps: Bool) -> Text {
+  pieces = cut_inside_numbers(stem, cuts_stamps: finds_stamps)
+  pieces.map(piece => piece.split('_').map(slug).join("_")).join(".") + "_"
+}
+
+fn Mentions.read(namer: Namer, stem: Str, finds_stamps: Bool) -> Mentions {
+  text = outline(stem, finds_stamps)
+  terms = text.replace("_", "-")
+  dashed = terms.replace(".", "-")
   start = namer.start.map(word => "{word}-").join("")
   has_kit_name = dashed.starts_with(start)
 
@@ -48,55 +74,82 @@ fn Mentions.new(namer: Namer, name: Str) -> Mentions {
     setting.options.filter(option => dashed.contains(option.word)).map(option => option.word)
   })
 
-  // What's added to "shop_home" after a space is a remark, as in "shop_home - Kopie".
-  (head, tail) = stem.cut(' ')
-  remark = slug(if has_kit_name and head.has('_') { tail else "" } else { "" })
-  excused = remark.split('-').filter(word => not is_number(word))
-
-  first = text.cut('_').0
+  excused = if has_kit_name { remark_words(stem, finds_stamps) } else { [] }
+  first = dashed[..text.cut('_').0.size]
   has_earlier_name = not has_kit_name and is_earlier_name(first, known)
-  var words = List<Word>(), others = List<Text>()
   var at = if has_kit_name { start.size } else if has_earlier_name { first.size + 1 } else { 0 }
+
+  // A number is only an option if it follows the kit's name or options, and nothing else. So it is
+  // with a short word just after a date or a time, such as "at" or "PM".
+  var takes_numbers = has_kit_name and not (at == 0 and is_number(terms.cut('-').0))
+  var follows_stamp = false
+  var mentions = Mentions { has_kit_name }
   while at < text.size {
     // "phone-landscape" is one word if it can be, but "phone_landscape" is two if it can be.
     longest = known
-      .filter(word => dashed[at..].starts_with("{word}-"))
+      .filter(word => dashed[at..].starts_with("{word}-") and text[at + word.size] != '.')
       .max_by(word => (word == text[at..].cut('_').0, word.size))
-    word = longest else dashed[at..].cut('-').0
-    if longest is some(found) {
-      words.push(found)
-    } else if not (word.is_empty() or is_mark(word) or excused.has(word)) {
-      others.push(word)
+    word = longest else terms[at..].cut('-').0
+    at += word.size + 1
+    if word.is_empty() { continue }
+
+    is_in_stamp = follows_stamp and word.char_count() <= 2
+    if longest is some(found) and (takes_numbers or not (is_number(word) or is_in_stamp)) {
+      mentions.words.push(found)
+      follows_stamp = false
+
+      // "copy 2" counts copies, even in a kit that has those options.
+      if word == "copy" and text[at - 1] != '_' { takes_numbers = false }
+      continue
     }
 
-    at += word.size + 1
+    takes_numbers = false
+    follows_stamp = is_in_stamp or word.has('.') or (is_number(word) and word.size >= 5)
+    if longest is some(found) {
+      mentions.doubted.push(found)
+    } else if not (is_mark(word) or excused.has(word)) {
+      mentions.others.push(word)
+    }
   }
 
   // The kit's name needn't come first.
-  unexplained = others.filter(word => not is_copy_number(word)).map(word => "{word}-").join("")
-  is_hers = not words.is_empty()
-    and if has_kit_name {
-      unexplained.is_empty()
-    } else {
-      not has_earlier_name and unexplained == start
-    }
-
-  Mentions { has_kit_name, words, others, is_hers }
+  unexplained = mentions.others.filter(word => not is_copy_number(word)).map(word => "{word}-")
+  mentions.is_hers = not mentions.words.is_empty()
+    and not has_earlier_name
+    and unexplained.join("") == if has_kit_name { "" } else { start }
+  mentions
 }
 
-fn without_copy_number(stem: Str) -> Str {
-  (before, some(number)) = (stem.strip_suffix(")") else return stem).cut_last('(') else return stem
-  if is_number(number) { before } else { stem }
+// What's added to "shop_home" after a space is a remark, as in "shop_home - Kopie". That may be the
+// time that a Mac adds to a name that's taken, but any other number may be a tool's.
+fn remark_words(stem: Str, finds_stamps: Bool) -> List<Text> {
+  (head, some(remark)) = stem.cut(' ') else return []
+  if not head.has('_') { return [] }
+  outline(remark, finds_stamps)
+    .replace("_", "-")
+    .split('-')
+    .map(word => Text(word))
+    .filter(word => {
+      not is_number(word) or (word.has('.') and word.split('.').all(is_copy_number))
+    })
+}
+
+// A longer number in brackets is more likely a year, as in "iPhone SE (2022)".
+fn without_copy_numbers(stem: Str) -> Text {
+  stem.split('(')
+    .map(part => match part.cut(')') {
+      (number, some(after)) if is_number(number) and number.size <= 3 => Text(after)
+      else => Text(part)
+    })
+    .join(" ")
 }
 
 fn is_copy_number(word: Str) -> Bool { is_number(word) and word.size <= 2 }
 
 // "shop_home-2" is a copy, but "shop_2", "IMG_2" and "Desktop - 2" are how tools number pictures.
 fn Mentions.are_convincing(self, namer: Namer) -> Bool {
-  if not @has_kit_name {
-    return @others.is_empty() and @words.any(word => not is_number(word))
-  }
-
+  if not @doubted.is_empty() { return false }
+  if not @has_kit_name { return @others.is_empty() and not @words.is_empty() }
   if @words.is_empty() { return @others.is_empty() and not namer.start.is_empty() }
   @others.all(is_copy_number)
 }

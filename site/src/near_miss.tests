@@ -76,8 +76,41 @@ test "a tool's name, or one with a word that the kit lacks, resembles no shot" {
 test "a picture's number isn't taken for an option" {
   rows: List<List<Text>> = [["1", "2"], ["Light", "Dark"]]
   expect guessed(rows, ["1", "Light"], each("IMG_2.png", "2.png", "Screenshot (2).png")) is none
+  expect guessed([["AM", "PM"]], [], "Screenshot_20270109-20000 PM.png") is none
+  expect guessed([["1", "2"], ["Copy", "Paste"]], [], "Shop copy 2.png") is none
+  expect guessed([["Copy", "Paste"], ["1", "2"]], [], "Shop_Copy_2.png") == "shop_copy_2.png"
   expect guessed(rows, ["1", "Light"], "shop_dark (2).png") == "shop_dark.png"
   expect guessed(rows, ["1", "Light"], "shop_2@2x.png") == "shop_2.png"
+}
+
+test "a number is an option after the kit's name and other options, or in a shot's own name" {
+  rows: List<List<Text>> = [["iPhone 15", "iPad 12.9"], ["18", "17"], ["16", "24"]]
+  name = each(
+    "Shop iPhone 15 17 24.png",
+    "Shop-iPhone-15-17-24.png",
+    "Shop-iPhone-15-17-24 copy 2.png",
+    "shop_iphone-15_17_24_edited.png",
+    "shop_iphone-15_17_24 18.png",
+    "shop_iphone-15_17_24 10.18.16.png",
+    "shop_iphone-15_17_24 2027-01-09 at 10.18.16.png",
+    "store_iphone-15_17_24 - Kopie.png",
+    "old shop_iphone-15_17_24.png",
+  )
+  expect guessed(rows, [], name) == "shop_iphone-15_17_24.png"
+  expect guessed(rows, ["18", "16"], "Shop iPad 12.9.png") == "shop_ipad-12-9.png"
+  expect guessed(rows, ["18", "16"], "shop_iphone-15 10.17.24 AM.png") == "shop_iphone-15.png"
+  expect guessed(rows, ["18", "16"], "shop_iphone-15 iOS 17.png") is none
+}
+
+test "the kit's name isn't taken for an option, or an option for a mark" {
+  expect guessed([["Off", "Shop"], ["Off", "On"]], ["Off"], "shop_off@2x.png") is none
+  expect guessed([["Draft", "Final"], ["Draft", "Final"]], ["Draft"], "shop_final.png") is none
+  expect guessed([["Off", "iPad 2"], ["On", "iPad"]], [], "shop_off_ipad-2.png") is none
+}
+
+test "any name can be read" (parts: List<Text>) {
+  name = parts.join(each("_", " 10.", "-12-", "(1)", "@", " home_", "é"))
+  _ = in_shop("{each("", "shop_")}{name}.png", prefix: each("Shop", ""))
 }
 
 test "no word counts for two settings" {

@@ -38,16 +38,19 @@ fn values_of(name: Str) -> Text { Parts(name).values().join("") }
 type Parts { gaps: List<Text> = [""], numbers: List<Text> = [], twin: Text = "" }
 
 fn Parts.new(name: Str) -> Parts {
-  var stem = unicode.nfc(name.cut_last('.').0), parts = Parts {}
+  stem = unicode.nfc(name.cut_last('.').0)
   if stem.cut_last('(') is (before, some(inside))
       and inside.cut(')') is (digits, some(after))
       and not digits.is_empty()
       and digits.bytes.all(byte => byte.is_digit()) {
-    parts.twin = copy digits
-    stem = "{before.trim()}{after}"
+    return Parts { ..Parts.of_stem("{before.trim()}{after}"), twin: digits }
   }
 
-  var is_in_number = false
+  Parts.of_stem(stem)
+}
+
+fn Parts.of_stem(stem: Str) -> Parts {
+  var parts = Parts {}, is_in_number = false
   for c in stem.chars {
     if c is '0'..='9' and not is_in_number {
       parts.numbers.push("")
@@ -143,6 +146,30 @@ fn Parts.are_alike(self, at: Int) -> Bool {
   gaps = @gaps[at..at + 2]
   gaps.all(gap => gap.char_count() <= 2)
     and (gaps[0] == gaps[1] or gaps.all(gap => gap.chars.any(c => unicode.is_letter(c))))
+}
+
+// Whether three numbers from here on look like a time, or like a date in any order.
+fn Parts.has_stamp_shape(self, at: Int) -> Bool {
+  [a, b, c, ..] = @numbers[at..] else return false
+  (a.size, b.size, c.size) is (1 | 2, 2, 2) | (4, 1 | 2, 1 | 2) | (1 | 2, 1 | 2, 4)
+    and @are_alike(at + 1)
+    and @gaps[at + 1] != " "
+}
+
+// Cuts a name at the gaps that are inside a number such as 10.15 or 10:15, and if `cuts_stamps`,
+// inside any date or time too.
+pub fn cut_inside_numbers(stem: Str, cuts_stamps: Bool) -> List<Text> {
+  parts = Parts.of_stem(stem)
+  var pieces: List<Text> = [parts.gaps[0]]
+  for at, number in parts.numbers {
+    gap = parts.gaps[at + 1]
+    is_inside = (gap is "." | ":" and at + 1 < parts.numbers.size)
+      or (cuts_stamps and (parts.has_stamp_shape(at) or (at > 0 and parts.has_stamp_shape(at - 1))))
+    pieces[pieces.size - 1] += number
+    if is_inside { pieces.push("") } else { pieces[pieces.size - 1] += gap }
+  }
+
+  pieces
 }
 
 // A time with no seconds only counts just after the date, since it looks like much else.

@@ -18,18 +18,31 @@ fn exact_words(namer: Namer, stem: Str) -> List<Word>? {
   words = stem.split('_').filter(word => not word.is_empty()).map(word => Word(word))
   first = try words.first()
   rest = words[1..]
-  if namer.start.has(first) and namer.shot_spelled(rest) is not none { return rest }
+  if namer.start.has(first) {
+    return if namer.shot_spelled(rest) is none { none } else { rest }
+  }
 
-  // Without the kit's name, a lone number is a tool's counter.
-  is_counter = rest.is_empty() and is_number(first) and not namer.start.is_empty()
-  if not is_counter and namer.shot_spelled(words) is not none { return words }
-  if rest.is_empty() or namer.shot_spelled(rest) is none { return none }
+  if (namer.start.is_empty() or not is_counter(words)) and namer.shot_spelled(words) is not none {
+    return words
+  }
+
+  if rest.is_empty() or is_counter(rest) or namer.shot_spelled(rest) is none { return none }
+
+  // A time may go on from the first part, as in "2027-01-09-10_15_02".
+  if is_number(first.split('-').list().last() else "") and is_number(rest[0]) { return none }
 
   // An option in the first part may be one that the rest leaves out.
-  known = namer.settings.flat_map(setting => setting.options.map(option => option.word))
+  known = all_words(namer)
   is_full = rest.size == namer.settings.size
   if is_earlier_name(first, known) or (is_full and not known.has(first)) { rest } else { none }
 }
+
+fn all_words(namer: Namer) -> List<Word> {
+  namer.settings.flat_map(setting => setting.options.map(option => option.word))
+}
+
+// Without the kit's name, nothing tells a lone number from a tool's counter.
+fn is_counter(words: [Word]) -> Bool { words is [word] and is_number(word) }
 
 // A first part that has no option and no number may be a name that the kit once had.
 pub fn is_earlier_name(first: Str, known: [Word]) -> Bool {
@@ -50,11 +63,16 @@ fn without_last_mark(namer: Namer, stem: Str) -> Str? {
     else => false
   }
 
-  if is_counted or is_mark(last) or last.is_empty() { before } else { none }
+  if not (is_counted or last.is_empty() or is_mark(last)) { return none }
+
+  // It's no mark if it ends an option's word, as it may in "shop_final" or "shop_ipad-2".
+  last_part = stem.cut_last('_').1 else stem
+  if all_words(namer).any(word => word == last_part) { none } else { before }
 }
 
+// It may have several parts, as 12.9 and its word "12-9" do.
 pub fn is_number(word: Str) -> Bool {
-  not word.is_empty() and word.bytes.all(byte => byte.is_digit())
+  not word.is_empty() and word.bytes.all(byte => byte is '0'..='9' | '.' | '-')
 }
 
 // What people and tools add to a name that's otherwise right, which may be a second ending.
