@@ -87,6 +87,29 @@ test "different tools' pictures go by time, and numbered ones by number" {
   expect basis(tab) == by_number and renames(tab, [8, 9, 10, 11].map(n => "Screenshot ({n}).png"))
 }
 
+test "Chinese times in the evening, or after midnight, go by time" {
+  set_time_limit(120s)
+  tab = open_finished_shop()
+  names = each(
+    ["下午6.58.10", "下午6.59.20", "晚上7.00.30", "晚上7.01.40"],
+    ["凌晨12.58.10", "凌晨12.59.20", "凌晨1.00.30", "凌晨1.01.40"],
+  ).map(time => "截圖 2027-01-09 {time}.png")
+  list(tab, names.sorted())
+  expect basis(tab) == by_time and renames(tab, names)
+  expect tab.count(css(".doubt")) == 0
+}
+
+test "she's told that the order is in doubt if a time may have been misread" {
+  set_time_limit(120s)
+  tab = open_finished_shop()
+  times = ["11.58.00 SA", "11.59.00 SA", "1.00.00 CH", "1.01.00 CH"]
+  list(tab, times.map(time => "Ảnh màn hình 2027-01-09 lúc {time}.png"))
+  expect not tab.screen().contains(by_time) and has_script(tab)
+  expect tab.has_text(css(".doubt"), "The order of the pictures is in doubt")
+  list(tab, times.map(time => "Capture 09-01-2027 {time}.png"))
+  expect basis(tab) == by_listing and tab.count(css(".doubt")) == 1
+}
+
 test "other names keep the listing's order, and reach the script as they're written" {
   set_time_limit(120s)
   tab = open_finished_shop()
