@@ -3,7 +3,8 @@ import unicode
 
 pub type Basis = time | number | listing
 
-pub data Sequence { basis: Basis, names: List<Text> }
+// The order `is_in_doubt` if some name has a time, and any may have been misread or missed.
+pub data Sequence { basis: Basis, names: List<Text>, is_in_doubt: Bool = false }
 
 pub fn sequence(names: [Text]) -> Sequence {
   claim is_permutation(result.names, names)

@@ -92,6 +92,61 @@ test "pictures come out as she took them, whenever and with whichever tools" (
   expect go_by(:time, names)
 }
 
+// A way to write the time of day. Each word holds from its hour until the next one's.
+data Clock12 { words: List<(Int, Text)>, is_before: Bool = false, is_known: Bool = false }
+
+fn leading(words: List<(Int, Text)>) -> Clock12 {
+  Clock12 { words, is_before: true, is_known: true }
+}
+
+const clocks: List<Clock12> = [
+  leading([(0, "凌晨"), (5, "清晨"), (8, "上午"), (12, "中午"), (13, "下午"), (19, "晚上")]),
+  leading([
+    (0, "午夜"), (1, "凌晨"), (5, "早上"), (11, "中午"), (14, "下午"), (17, "傍晚"), (19, "晚上"),
+  ]),
+  leading([(0, "午前"), (12, "午後")]),
+  leading([(0, "오전 "), (12, "오후 ")]),
+  Clock12 { words: [(0, " AM"), (12, " PM")], is_known: true },
+  Clock12 { words: [(0, " SA"), (12, " CH")] },
+  Clock12 { words: [(0, " π.μ."), (12, " μ.μ.")] },
+  Clock12 { words: [(0, " ص"), (12, " م")] },
+  Clock12 { words: [(0, " da manhã"), (12, " da tarde")] },
+  Clock12 { words: [(0, "ÖÖ "), (12, "ÖS ")], is_before: true },
+  Clock12 { words: [(0, "새벽 "), (6, "오전 "), (12, "오후 "), (21, "밤 ")], is_before: true },
+]
+
+// What comes before the time. A size or a page's own date could be taken for the picture's.
+type Lead = dashes | chinese | korean | with_size | after_address
+
+type SecondOfDay = Int where 0 <= it < 86_400
+
+fn local_name(second: Int, clock: Clock12, lead: Lead) -> Text {
+  hour = second / 3600
+  time = "{(hour + 11) % 12 + 1}.{(second / 60 % 60).zero_pad(2)}.{(second % 60).zero_pad(2)}"
+  word = clock.words.last_where(((from, _)) => from <= hour)?.1 else panic("one begins at 0")
+  date = match lead {
+    :dashes => "2027-01-09 "
+    :chinese => "2027年1月9日"
+    :korean => "2027년 1월 9일 "
+    :with_size => "2027-01-09 {["1440x900", "1024x768"][second % 2]} "
+    :after_address => "blog-{["2026-11-05", "2026-03-02"][second % 2]}-2027-01-09 "
+  }
+
+  "Shot {date}{if clock.is_before { word + time } else { time + word }}.png"
+}
+
+test "in any language, pictures come out as she took them, or the order is in doubt" (
+  hours: List<(u8, SecondOfDay)>,
+  lead: Lead,
+) {
+  clock = each(clocks)
+  seconds = Set.of(hours.map(((hour, second)) => (Int(hour) * 3600 + second) % 86_400)).keys()
+  names = seconds.sorted().map(second => local_name(second, clock, lead))
+  found = sequence(names.reversed())
+  expect found.is_in_doubt or found.names == names
+  if clock.is_known and lead != :after_address { expect not found.is_in_doubt }
+}
+
 test "any names can be put in order" (names: List<Text>, numbers: List<u32>, gap: Text) {
   _ = sequence(names)
   _ = sequence(["2027-01-09{gap}{numbers.map(n => "{n}").join(gap)}.png"])
