@@ -83,6 +83,7 @@ You can shoot first, and leave the names to Check folder. Nothing there that nam
 - **A number** only stands for an option if nothing but the kit's name and other options comes before it, as in "Shop iPad Air 17.png", or in a shot's name that's spelled letter for letter. Any other is taken for a tool's counter. Nor is any part of a date or a time an option, be it a number or a word such as "at" or "PM".
 - A file that isn't a .png, .jpg, .jpeg or .webp, such as cart.svg, is never taken for a shot's. It's just unexpected.
 - If every picture's name has a date, year first, and a time, they go **by time**, minding AM and PM, with "(2)" after its plain twin. Otherwise, if the names differ only in one number, they go **by number**. There too "a (1).png" follows "a.png". Otherwise they keep **the listing's order**. The page says which it used.
+- If it may have misread or missed a time, it says that **the order is in doubt**, and not that they go by time. You still get the table and the script. That's when a name has a second date or time, when some names have times and not all can be read, or when a time from 1 to 12 o'clock has a word beside it that the page doesn't know. Such a word is let pass if every picture has it, and 12 o'clock isn't mixed with an earlier number.
 - A table pairs them, first with first. If you dropped or chose the files, it shows each picture, which you can enlarge.
 - A captured shot that a rule now hides keeps its place as "No longer needed", and its picture isn't renamed. If a file is already named for it, exactly or nearly, it isn't waiting, and that file is left alone.
 - Misnamed files in the kit's format come last in the table, with their guessed names. While several of those resemble one shot, none of them is renamed.
@@ -95,7 +96,7 @@ These are the limits.
 
 - **The page trusts the order, and can't recognize a picture.** If you took one shot twice and missed another, the counts agree and the names between them are wrong. So they may be if the clock changed as you shot, if your tool reused a number, or if you ticked shots out of order. Drop the files and look before you run the script.
 - **A name can't always show whether a number is an option.** If your tool begins with the kit's name, the counter in "Shop 2.png" is taken for an option 2, and so is that in home_2.png if it spells a shot. The other way round, "iPad Air iOS 17.png" is a picture, and so is shop_2.png once the kit has another name, since it looks like img_2.png.
-- It knows AM and PM in English, Chinese, Japanese and Korean. It reads any other time as on a 24-hour clock.
+- It knows AM and PM in English, Chinese, Japanese and Korean, and the Chinese parts of the day, such as 凌晨, 中午 and 晚上. It reads any other time as on a 24-hour clock. **So a 12-hour clock raises no doubt if it has no word for AM or PM,** or has one in mixed case after the time, which is taken for a page's title. A 24-hour clock may raise a needless one, as "um 11.58" and "um 12.01" do.
 - **The script for Mac and Linux has only been run on Linux,** with dash and bash, by test/scripts.stet. A change of case alone has been tried once by hand, on an imitation of a disk that ignores case. There the file briefly ends in ".moving".
 - **The script for Windows has never been run.** Tests only read its text and check its quoting.
 - A script doesn't look in other folders. A pasted name that has a backslash or two spaces in a row is cut short, so the script won't find it. Dropped files keep their whole names.

@@ -22,13 +22,29 @@ pub fn sequence(names: [Text]) -> Sequence {
     }
   }
 
+  is_in_doubt = names.size > 1 and may_be_misread(names)
   if names.all(name => stamp_of(name) is not none) {
     by_time = names.sorted_by(name => stamp_of(name) else panic("every name has one"))
-    return Sequence { basis: :time, names: by_time }
+    return Sequence { basis: :time, names: by_time, is_in_doubt }
   }
 
-  if not differ_in_one_number(names) { return Sequence { basis: :listing, names } }
-  Sequence { basis: :number, names: names.sorted_by(name => values_of(name)) }
+  if not differ_in_one_number(names) { return Sequence { basis: :listing, names, is_in_doubt } }
+  Sequence { basis: :number, names: names.sorted_by(name => values_of(name)), is_in_doubt }
+}
+
+fn may_be_misread(names: [Text]) -> Bool {
+  dated = names.filter_map(name => dated_of(name))
+  if dated.size < names.size {
+    return not dated.is_empty() or names.any(name => Parts(name).has_clock_shape())
+  }
+
+  if dated.any(it => it.has_rival) { return true }
+
+  // An unknown word may mean AM or PM. If they all have it, that can only move 12 before the rest.
+  unsure = dated.map(it => it.time).filter(time => 1 <= time.hour() <= 12 and time.unknown != "")
+  first = unsure.first() else return false
+  dated.any(it => it.time.unknown != first.unknown)
+    or unsure.any(time => (time.hour() == 12) != (first.hour() == 12))
 }
 
 // This sorts as the name's numbers do, from the first on.
@@ -96,7 +112,21 @@ type TimeOfDay = (Int, Text)
 // The date as in 20270109, the time, and all of the name's numbers, which settle a tie.
 type Stamp = (Int, TimeOfDay, Text)
 
+// `end` is the position of the number after it. `unknown` has the words beside it that could mean
+// AM or PM, if none that does was found.
+type Time { of_day: TimeOfDay, end: Int, unknown: Text }
+
+fn Time.hour(self) -> Int { @of_day.0 / 3600 }
+
+// It `has_rival` if something else in the name could be its date or its time.
+type Dated { date: Int, time: Time, has_rival: Bool }
+
 fn stamp_of(name: Str) -> Stamp? {
+  dated = try dated_of(name)
+  (dated.date, dated.time.of_day, values_of(name))
+}
+
+fn dated_of(name: Str) -> Dated? {
   var parts = Parts(name)
 
   // A tool may write the date and the time as one number.
@@ -109,16 +139,18 @@ fn stamp_of(name: Str) -> Stamp? {
 
   for start in 0..parts.numbers.size {
     (date, end) = parts.date_at(start) else continue
-    for at in end..parts.numbers.size {
-      if parts.time_at(at, follows_date: at == end) is some(time) {
-        return (date, time, values_of(name))
-      }
-    }
 
-    for at in 0..start {
-      if parts.time_at(at, follows_date: false) is some(time) {
-        return (date, time, values_of(name))
-      }
+    // The time is looked for after the date first.
+    places = List
+      .filled_by(parts.numbers.size, at => (end + at) % parts.numbers.size)
+      .filter(at => at < start or at >= end)
+    for at in places {
+      time = parts.time_at(at, follows_date: at == end) else continue
+      has_rival = places.filter(other => other < at or other >= time.end).any(other => {
+        parts.date_at(other) is not none or parts.time_at(other, follows_date: false) is not none
+      })
+
+      return Dated { date, time, has_rival }
     }
   }
 
@@ -173,12 +205,20 @@ pub fn cut_inside_numbers(stem: Str, cuts_stamps: Bool) -> List<Text> {
   pieces
 }
 
-// A time with no seconds only counts just after the date, since it looks like much else.
-fn Parts.time_at(self, at: Int, follows_date: Bool) -> TimeOfDay? {
+fn Parts.has_clock_shape(self) -> Bool {
+  any at in 0..@numbers.size {
+    @has_stamp_shape(at) and @numbers[at..at + 3].all(it => it.size <= 2)
+  }
+}
+
+// A time with no seconds only counts just after the date, since it looks like much else, such as
+// the size 1440x900.
+fn Parts.time_at(self, at: Int, follows_date: Bool) -> Time? {
   var (digits, end) = match @numbers[at..] {
     [packed, ..] if packed.size >= 6 => (copy packed, at + 1)
     [packed, ..] if packed.size == 5 => ("0{packed}", at + 1)
-    [packed, ..] if packed.size == 4 and follows_date => ("{packed}00", at + 1)
+    [packed, ..] if packed.size == 4 and follows_date and @gaps[at + 1] != "x" =>
+      ("{packed}00", at + 1)
     [hour, minute, second, ..]
       if hour.size <= 2 and minute.size == 2 and second.size == 2 and @are_alike(at + 1) =>
         ("{hour.pad_start(2, '0')}{minute}{second}", at + 3)
@@ -200,21 +240,50 @@ fn Parts.time_at(self, at: Int, follows_date: Bool) -> TimeOfDay? {
   var hour = clock / 10_000
   (minute, second) = (clock / 100 % 100, clock % 100)
   if hour > 23 or minute > 59 or second > 59 { return none }
-  if hour <= 12 and (hours_added(@gaps[end]) else hours_added(@gaps[at])) is some(added) {
-    hour = hour % 12 + added
-  }
 
-  (hour * 3600 + minute * 60 + second, digits[6..])
+  (before, after) = (words_in(@gaps[at]), words_in(@gaps[end]))
+  start = period_start(after) else period_start(before) else closing_period_start(before)
+  if hour <= 12 and start is some(from) { hour = (from + (hour - from).floor_mod(12)) % 24 }
+
+  // A word in mixed case begins a title, as in "12-15-01 Amazon".
+  is_title =
+    after.first() is some(word) and word != unicode.lower(word) and word != unicode.upper(word)
+  beside = if is_title { before } else { before + after }
+  unknown = beside.filter(word => start is none and word is not ("at" | "T" | "Z" | "s"))
+  Time {
+    of_day: (hour * 3600 + minute * 60 + second, digits[6..]),
+    end,
+    unknown: unknown.join(" "),
+  }
 }
 
-// Reads AM or PM from the start of a gap. Chinese, Japanese and Korean put theirs before the time.
-fn hours_added(gap: Str) -> Int? {
-  words = unicode
-    .split_where(gap.lower_ascii(), c => not unicode.is_letter(c))
+fn words_in(gap: Str) -> List<Text> {
+  unicode
+    .split_where(gap, c => not unicode.is_letter(c))
     .filter(word => not word.is_empty())
-  match words {
-    ["am" | "上午" | "午前" | "오전", ..] | ["a", "m", ..] => 0
-    ["pm" | "下午" | "午後" | "오후", ..] | ["p", "m", ..] => 12
-    else => none
+    .map(word => Text(word))
+}
+
+// Each of these words means a time in the twelve hours from its own. So 晚上7 is 19:00, and 晚上12
+// is midnight.
+const periods: List<(Text, Int)> = [
+  ("凌晨", 0), ("清晨", 0), ("早上", 0), ("早晨", 0), ("上午", 0), ("中午", 6), ("下午", 12),
+  ("傍晚", 12), ("晚上", 17), ("午夜", 18), ("半夜", 18), ("深夜", 18), ("午前", 0), ("午後", 12),
+  ("오전", 0), ("오후", 12),
+]
+
+// Reads AM, PM or the like from the first of these words.
+fn period_start(words: [Text]) -> Int? {
+  match words.first_items(2).map(word => word.lower_ascii()) {
+    ["am", ..] | ["a", "m"] => 0
+    ["pm", ..] | ["p", "m"] => 12
+    [first, ..] => periods.first_where(((word, _)) => word == first)?.1
+    [] => none
   }
+}
+
+// Chinese, Japanese and Korean put theirs just before the time, as in 9日下午1.00.30.
+fn closing_period_start(words: [Text]) -> Int? {
+  last = try words.last()
+  periods.first_where(((word, _)) => last.ends_with(word))?.1
 }

@@ -49,16 +49,30 @@ test "names that differ in one number go by it" {
 }
 
 test "any other names keep the listing's order" {
+  names: List<Text> =
+    each(["IMG_2.png", "IMG_1.png", "logo.png"], ["b 2.png", "a 1.png"], ["2-1.png", "1-2.png"])
+  expect sequence(names) == Sequence { basis: :listing, names }
+}
+
+test "so do names whose times can't all be read, and that order is in doubt" {
   names: List<Text> = each(
-    ["IMG_2.png", "IMG_1.png", "logo.png"],
-    ["b 2.png", "a 1.png"],
-    ["2-1.png", "1-2.png"],
     ["2027-01-09 10.15.02.png", "2027-01-09 10.15.01.png", "2027-01-08.png"],
     ["10-01-2027 10.11.12.png", "09-01-2027 10.11.13.png"],
     ["2027-13-10 10.15.02.png", "2027-13-09 10.15.01.png"],
     ["2027-01-10 25.15.02.png", "2027-01-09 25.15.01.png"],
   )
-  expect sequence(names) == Sequence { basis: :listing, names }
+  expect sequence(names) == Sequence { basis: :listing, names, is_in_doubt: true }
+}
+
+test "a word that can't change the order raises no doubt" {
+  times: List<Text> = each(
+    ["um 09.15.02", "um 11.59.00", "um 14.00.00"],
+    ["à 12.15.02", "à 13.00.00"],
+    ["at 11.59.00", "at 12.00.05", "at 13.00.00"],
+    ["lúc 1.00.00 CH", "lúc 2.00.00 CH"],
+    ["at 10-15-01 Sign in", "at 10-15-02 Cart"],
+  )
+  expect go_by(:time, times.map(time => "Screenshot 2027-01-09 {time}.png"))
 }
 
 type Tool = mac | simulator | windows | gnome | android

@@ -20,12 +20,19 @@ pub view PairingPanel() {
       <h2>"Name your pictures"</h2>
       if @picture_count > 0 {
         <p>
-          <b class="basis">{basis_sentence(folder.matched.pictures.basis)}</b>
+          <b class="basis">
+            {basis_sentence(folder.matched.pictures.basis, folder.matched.pictures.is_in_doubt)}
+          </b>
           " The shots are in the order that you ticked them. The page can't recognize a picture, so check the pairs."
         </p>
       }
     </hgroup>
     <div class="outcome" role="status">
+      if folder.matched.pictures.is_in_doubt {
+        <p class="alert warning doubt">
+          "The order of the pictures is in doubt, since the page can't be sure of the time in every name. Check each pair before you run the script."
+        </p>
+      }
       if folder.matched.counts_differ() {
         <p class="alert warning">
           "You have {@picture_count.with_noun("picture", "pictures")} for {folder.matched.waiting.size.with_noun("shot", "shots")}, so there's no script yet. Leave out files or shots until they match."
@@ -41,10 +48,11 @@ pub view PairingPanel() {
   </section>
 }
 
-table basis_sentence(basis: Basis) -> Str {
-  :time    => "The pictures go by the time in their names."
-  :number  => "The pictures go by the number in their names."
-  :listing => "The pictures keep the listing's order."
+table basis_sentence(basis: Basis, is_in_doubt: Bool) -> Str {
+  :time    | false => "The pictures go by the time in their names."
+  :time    | true  => "The order of the pictures is a guess."
+  :number  | _     => "The pictures go by the number in their names."
+  :listing | _     => "The pictures keep the listing's order."
 }
 
 view Retaken() {
