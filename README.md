@@ -80,7 +80,7 @@ You can shoot first, and leave the names to Check folder. Nothing there that nam
 - The **pictures** are the unexpected files that the page has no guess for, and whose ending is the kit's format, in any case and with .jpeg as .jpg.
 - A file that **spells a shot's name** is that shot's, whatever the options are called. It may have marks such as @2x, (1), v2 and "copy", and the kit's earlier name or none. No word counts for two settings.
 - A file that has just the kit's name, one or more options' words and such marks is never a picture. If it spells no single shot, as shop_home.png doesn't while Language has no usual option, it's left alone, and the list of unexpected files says so. A copy's number of one or two digits counts as a mark there.
-- **A number** only stands for an option if nothing but the kit's name and other options comes before it, as in "Shop iPad Air 17.png", or in a shot's name that's spelled letter for letter. Any other is taken for a tool's counter. Nor is any part of a date or a time an option, be it a number or a word such as "at" or "PM".
+- **A number** only stands for an option in a shot's name that's spelled letter for letter, or after the kit's name with only options and settings' names between, as in "Shop iPad Air iOS 17.png". If the kit has no name, an option has to come first. Any other is taken for a tool's counter. Nor is any part of a date or a time an option, be it a number or a word such as "at" or "PM".
 - A file that isn't a .png, .jpg, .jpeg or .webp, such as cart.svg, is never taken for a shot's. It's just unexpected.
 - If every picture's name has a date, year first, and a time, they go **by time**, minding AM and PM, with "(2)" after its plain twin. Otherwise, if the names differ only in one number, they go **by number**. There too "a (1).png" follows "a.png". Otherwise they keep **the listing's order**. The page says which it used.
 - If it may have misread or missed a time, it says that **the order is in doubt**, and not that they go by time. You still get the table and the script. That's when a name has a second date or time, when some names have times and not all can be read, or when a time from 1 to 12 o'clock has a word beside it that the page doesn't know. Such a word is let pass if every picture has it, and 12 o'clock isn't mixed with an earlier number.
@@ -95,7 +95,7 @@ The **script** is for Mac and Linux, or for Windows, and you run it in the pictu
 These are the limits.
 
 - **The page trusts the order, and can't recognize a picture.** If you took one shot twice and missed another, the counts agree and the names between them are wrong. So they may be if the clock changed as you shot, if your tool reused a number, or if you ticked shots out of order. Drop the files and look before you run the script.
-- **A name can't always show whether a number is an option.** If your tool begins with the kit's name, the counter in "Shop 2.png" is taken for an option 2, and so is that in home_2.png if it spells a shot. The other way round, "iPad Air iOS 17.png" is a picture, and so is shop_2.png once the kit has another name, since it looks like img_2.png.
+- **A name can't always show whether a number is an option.** If your tool begins with the kit's name, the counter in "Shop 2.png" is taken for an option 2, and so is that in home_2.png if it spells a shot. The other way round, "iPad Air iOS 17.png" is a picture, and so is shop_2.png once the kit has another name, since it looks like img_2.png. A name such as "shop_ipad 17.png" is left alone if it could be either a copy of one shot or another shot.
 - It knows AM and PM in English, Chinese, Japanese and Korean, and the Chinese parts of the day, such as 凌晨, 中午 and 晚上. It reads any other time as on a 24-hour clock. **So a 12-hour clock raises no doubt if it has no word for AM or PM,** or has one in mixed case after the time, which is taken for a page's title. A 24-hour clock may raise a needless one, as "um 11.58" and "um 12.01" do.
 - **The script for Mac and Linux has only been run on Linux,** with dash and bash, by test/scripts.stet. A change of case alone has been tried once by hand, on an imitation of a disk that ignores case. There the file briefly ends in ".moving".
 - **The script for Windows has never been run.** Tests only read its text and check its quoting.
@@ -104,7 +104,7 @@ These are the limits.
 ## Worth knowing
 
 - The page can't see your device. "Your settings now" shows what it believes, and you can correct that. After Undo, Bring back, Untick every shot or opening a file, it gives the doubtful settings in full. Those include any that it had just told you to switch.
-- D, S and C still mean Captured, Skip and Copy while the focus is in "Your settings now". To correct a setting there by keyboard, use the arrows, or any other first letter.
+- D, S and C still mean Captured, Skip and Copy while the focus is in "Your settings now". To correct a setting there by keyboard, use the arrows, or any other first letter or digit. So 1 to 4 don't change the screen from there. While one of those lists is dropped down, the browser keeps every key for it.
 - Times come from your own estimates, and so does a time limit. No clock runs.
 - A shot that you ask to retake stays in a shortened run, even past its time limit.
 - Correcting an option keeps its rules. Correcting it to another option's label removes it. If you correct it to a list, the first new label is its correction, and the rest are added.

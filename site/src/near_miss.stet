@@ -14,7 +14,15 @@ pub type Likeness = unlike | unclear | like(Shot)
 pub fn likeness(namer: Namer, name: Str) -> Likeness {
   if format_of(name) is none { return :unlike }
   stem = name.cut_last('.').0
-  if spelled_words(namer, stem) is some(words) { return spelled(namer, words) }
+  if spelled_words(namer, stem) is some(words) {
+    found = spelled(namer, words)
+    if not ends_in_number(stem) { return found }
+
+    // "shop_ipad 17" may be a copy of shop_ipad.png, or the shot that has 17.
+    numbered = Mentions(namer, stem)
+    is_either = numbered.is_hers and numbered.shot(namer) is some(other) and found != :like(other)
+    return if is_either { :unclear } else { found }
+  }
 
   mentions = Mentions(namer, stem)
   if mentions.shot(namer) is some(shot) { return :like(shot) }
@@ -33,6 +41,11 @@ pub fn likeness(namer: Namer, name: Str) -> Likeness {
 
 fn spelled(namer: Namer, words: [Word]) -> Likeness {
   :like(namer.shot_spelled(words) else panic("they were found to spell one"))
+}
+
+// Whether a bare number is all that was added to a name.
+fn ends_in_number(stem: Str) -> Bool {
+  is_number(stem.cut(' ').1 else stem.cut_last('-').1 else "")
 }
 
 // A file's name, taken apart. `words` are options' words, and `others` are what nothing explains.
@@ -79,8 +92,8 @@ fn Mentions.read(namer: Namer, stem: Str, finds_stamps: Bool) -> Mentions {
   has_earlier_name = not has_kit_name and is_earlier_name(first, known)
   var at = if has_kit_name { start.size } else if has_earlier_name { first.size + 1 } else { 0 }
 
-  // A number is only an option if it follows the kit's name or options, and nothing else. So it is
-  // with a short word just after a date or a time, such as "at" or "PM".
+  // A number is only an option if it follows nothing but the kit's name, options and settings'
+  // names. So it is with a short word just after a date or a time, such as "at" or "PM".
   var takes_numbers = has_kit_name and not (at == 0 and is_number(terms.cut('-').0))
   var follows_stamp = false
   var mentions = Mentions { has_kit_name }
@@ -103,7 +116,7 @@ fn Mentions.read(namer: Namer, stem: Str, finds_stamps: Bool) -> Mentions {
       continue
     }
 
-    takes_numbers = false
+    takes_numbers = takes_numbers and names_a_setting(namer, word)
     follows_stamp = is_in_stamp or word.has('.') or (is_number(word) and word.size >= 5)
     if longest is some(found) {
       mentions.doubted.push(found)
@@ -118,6 +131,10 @@ fn Mentions.read(namer: Namer, stem: Str, finds_stamps: Bool) -> Mentions {
     and not has_earlier_name
     and unexplained.join("") == if has_kit_name { "" } else { start }
   mentions
+}
+
+fn names_a_setting(namer: Namer, word: Str) -> Bool {
+  namer.settings.any(setting => slug(setting.name).split('-').any(part => part == word))
 }
 
 // What's added to "shop_home" after a space is a remark, as in "shop_home - Kopie". That may be the

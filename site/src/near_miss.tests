@@ -1,5 +1,5 @@
 import ./audit { resembled_shot }
-import ./example { add }
+import ./example { add, ids_of }
 import ./kit { Kit }
 import ./names { Naming }
 import ./samples { Sample, Style, with_usual, without_rules }
@@ -100,6 +100,19 @@ test "a number is an option after the kit's name and other options, or in a shot
   expect guessed(rows, ["18", "16"], "Shop iPad 12.9.png") == "shop_ipad-12-9.png"
   expect guessed(rows, ["18", "16"], "shop_iphone-15 10.17.24 AM.png") == "shop_iphone-15.png"
   expect guessed(rows, ["18", "16"], "shop_iphone-15 iOS 17.png") is none
+}
+
+test "a number may follow its setting's name, and is unclear if it could be a copy's" {
+  var kit = Kit()
+  add(edit kit, "Device", 1, ["iPhone", "iPad"])
+  add(edit kit, "iOS", 1, ["18", "17", "9"])
+  namer = Namer(kit, with_usual(kit, ["18"]))
+  for name in ["shop_ipad_ios-17.png", "Shop iPad iOS 17.png"] {
+    expect resembled_shot(namer, name) == ids_of(kit, ["iPad", "17"])
+  }
+
+  expect likeness(namer, each("shop_ipad 17.png", "shop_ipad-9.png")) == :unclear
+  expect resembled_shot(namer, "shop_ipad 2.png") == ids_of(kit, ["iPad", "18"])
 }
 
 test "the kit's name isn't taken for an option, or an option for a mark" {
