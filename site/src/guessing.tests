@@ -72,7 +72,7 @@ test "a file that spells a shot's name, short or in full, just loses its marks" 
 test "a file that spells a shot under the kit's earlier name gets that shot's" (drawn: Confusing) {
   (kit, naming) = (drawn.kit(), drawn.naming())
   if naming.prefix.is_empty() { return }
-  earlier = Namer(kit, Naming { ..naming, prefix: each("Store", "Pro Kit"), usual: [] })
+  earlier = Namer(kit, Naming { ..naming, prefix: each("Store", "Pro Kit", "Pro"), usual: [] })
 
   // No name can settle whether store_2.png has an option or a counter.
   if kit.settings.size == 1 { return }

@@ -31,10 +31,12 @@ fn exact_words(namer: Namer, stem: Str) -> List<Word>? {
   // A time may go on from the first part, as in "2027-01-09-10_15_02".
   if is_number(first.split('-').list().last() else "") and is_number(rest[0]) { return none }
 
-  // An option in the first part may be one that the rest leaves out.
+  // An option in the first part may be one that a short name leaves out. In a kit with no name, or
+  // just one setting, one that's the whole part is as likely to be meant as the others.
   known = all_words(namer)
   is_full = rest.size == namer.settings.size
-  if is_earlier_name(first, known) or (is_full and not known.has(first)) { rest } else { none }
+  is_spare = known.has(first) and (namer.start.is_empty() or rest.size == 1)
+  if is_earlier_name(first, known) or (is_full and not is_spare) { rest } else { none }
 }
 
 fn all_words(namer: Namer) -> List<Word> {
