@@ -17,13 +17,13 @@ A first visit opens an example. The Kit menu starts your own, and saves or opens
 - **The page can't see your device or your pictures.** The proofs are about the settings that it has recorded, and about files' names.
 - **A setting can become "Not sure" even where a rule says that it stays.** That happens when a step withdraws a switch that was showing, as is described below. Which steps do so is only tested.
 
-REVIEWS.md lists the known bugs, which are all in parts that aren't proved.
+REVIEWS.md begins with the known bugs, which are all in parts that aren't proved.
 
 | Rule | Proved | Only tested |
 |-|-|-|
 | Every required combination appears exactly once | On a full run, each possible combination is captured, skipped or still to take. No run has a shot twice. | The table and the download that list them |
 | An impossible one never appears | No run, full or shortened, has a shot that one of your rules forbids. A rule forbids just the shots that match every row in which you ticked something. Saving it leaves your other rules in force. | The sentence and the count that describe a rule |
-| Editing the kit keeps your rules | Unless you edit a rule, a shot whose options are all still there stays possible or impossible, as it was. Your rules only change when one loses an option, and every such loss is noticed. An option that you correct to an unused label keeps its rules, and a new one is never mistaken for one that you removed. No edit makes a setting list an option twice. | The notice of a loss, and its counts. That an option or a setting that you type is added |
+| Editing the kit keeps your rules | Unless you edit a rule, a shot whose options are all still there stays possible or impossible, as it was. Your rules only change when one loses an option, and every such loss is noticed. An option that you correct to an unused label keeps its rules, and a new one is never mistaken for one that you removed. No edit makes a setting list an option twice. | The notice of a loss, and its counts. That an option or a setting that you type is added, and that typing a list does what pasting it does |
 | No edit leaves a shot ticked under a new name unless you keep it | You're asked exactly when an edit would rename a captured shot. Unless you keep them, each shot that's still ticked has the name that it had. You aren't asked about a shot that the edit removes. | The count, the list of names, and finding a name that another shot would get |
 | An edit keeps your other settings, ticks and skips | A setting stays known while its option is there, unless you relabel that option or the one that it's being switched to, and don't keep your shots. A shot stays while all of its options do, or if you remove a setting that has just one. It gains a new setting's first option. If you keep your shots, it keeps its tick and its skip. Otherwise its tick lasts if its name is the same, and its skip if its options are. A retake stays a retake, and no tick or skip comes from nowhere. | What counts as relabeling |
 | Each has its own file name | No two shots of a kit get the same name, even in a kit from a file, and whichever options are usual. Nor do their words differ only in case, or in how accents are stored. No name is just an ending, such as .png, or one that Windows reserves, such as aux.png. None has a capital from A to Z, an ASCII space or control character, or any of `/ \ : * ? " < > \|`. | How a label or the kit's name is spelled as a word, with no invisible characters. That the ending is your format's. That whole names differ on a disk that ignores case in other alphabets. The warning about a name that's too long |
@@ -32,14 +32,14 @@ REVIEWS.md lists the known bugs, which are all in parts that aren't proved.
 | Each step leaves the rest alone | Retaking, bringing back and ticking off change just the shots that they're given. Correcting a setting puts no other on a new option. Neither that nor choosing a goal changes a tick or a skip. | That the next route suits the settings that you then have |
 | A shortened run names any valid pair that it leaves uncovered | A pair is named exactly when some possible shot has it, and none that's captured or still to take does. A run of every pair only misses one if you've skipped every shot that has it. | That no pair is listed twice, the grid, and that the run is short. That a timed run fits its limit, shows no fewer pairs than the start of a full run would, and shows every pair if that run would fit |
 | The folder check finds the gaps | A shot is reported missing exactly when it's wanted, and its name isn't among those read from your listing. A full run wants every possible shot, and a shortened one those that are captured or still to take. A name that was read is unexpected exactly when it's no possible shot's. An unexpected file gets no guess unless its ending is a format that a kit can have. | Reading the names from a listing, and their endings |
-| No picture gets another shot's name | Only the pairing is proved, and not that a picture gets the right name. Sorting loses no picture and repeats none. Pictures are paired, first with first, with the captured shots that no file was found for, less any that you left out. The script is given just those pairs, and each misnamed file that's the only one for its shot. It's given no shot's name twice, no impossible shot's name, and nothing while the counts are found to differ. | **What decides a picture's name:** guessing which shot a file was meant to be, reading times and numbers from names, and keeping the order of your ticks. Also comparing the counts, and naming the retaken shots |
+| No picture gets another shot's name | Only the pairing is proved, and not that a picture gets the right name. Sorting loses no picture and repeats none. Pictures are paired, first with first, with the captured shots that no file was found for, less any that you left out. The script is given just those pairs, and each misnamed file that's the only one for its shot. It's given no shot's name twice, no impossible shot's name, and nothing while the counts are found to differ. | **What decides a picture's name:** guessing which shot a file was meant to be, reading times and numbers from names, doubting their order, and keeping the order of your ticks. Also comparing the counts, and naming the retaken shots |
 | A script does no harm | Only that it never gives a file another format's ending. That's checked as each script is made. | Reading an ending. The script's text, and all that it does when it's run: see its limits, below |
 
 One more rule is checked at run time: each word of a name has only letters, digits and hyphens. If a label made any other, the page would stop that step with an error. A test puts every Unicode character through that.
 
 The order is a search, and its quality is only tested. On a full run, the slowest setting is put on each of its options just once. On a fresh run with no impossible combinations, no order is quicker. In other cases the route is good, but may not be the best.
 
-Two tests run whole sessions on a simulated device, with Undo, edits of the kit and skips of a whole option. project.tests compares each step with a plain model, and following.tests goes by the page's own words.
+Two tests run whole sessions on a simulated device, with Undo, edits of the kit and skips of a whole option. project.tests compares each step with a plain model, and following.tests goes by the page's own words. guessing.tests draws kits whose labels look like each other, or like marks, times and counters, and checks what becomes of their files.
 
 ### When a switch is withdrawn
 
@@ -56,7 +56,7 @@ Every shot still needs a name of its own, so a shot **keeps its full name** in t
 - Another combination would get the same short name, even one that a rule hides. If Grid and Labels are both Off or On, and Off is usual for both, two shots would be shop_on.png. They stay shop_on_off.png and shop_off_on.png, while shop.png is still short.
 - Nothing would be left, because the kit has no name and all of the shot's options are usual.
 
-Check folder goes by the shorter names, and takes a shot's old, longer name for a near miss. A file that doesn't mention some setting is taken to have its usual option only if the rest of its name is accounted for: the kit's name or an earlier one, the options' words, marks such as @2x, (1), v2 and "copy", and a remark after a space, as in "shop_home - Kopie.png". So shop_home@2x.png is a misnamed shop_home.png, but IMG_1.png, shop_home_french.png and a name that has a date are pictures. So is shop_home_edited.png, since "edited" could be an option that you've removed.
+Check folder goes by the shorter names, and takes a shot's old, longer name for a near miss. A file that doesn't mention some setting is taken to have its usual option only if the rest of its name is accounted for: the kit's name or an earlier one, the options' words, marks such as @2x, (1), v2 and "copy", and a remark after a space, as in "shop_home - Kopie.png". So shop_home@2x.png is a misnamed shop_home.png, but IMG_1.png, shop_home_french.png and a short name with a date are pictures. So is shop_home_edited.png, since "edited" could be an option that you've removed.
 
 If you change the usual option from English to Arabic, shop_home.png becomes the Arabic shot's name. So if you have the English one, you can't keep your shots through that. Clear the choice first, rename your files, and then choose again.
 
@@ -72,16 +72,21 @@ Your choice doesn't affect your rules. The edit and your choice are one step of 
 
 For a new setting, keeping means that your captured and skipped shots had its first option. Keeping also carries ticks and skips over when you remove a setting that has one option. If you don't keep them, or aren't asked since no captured shot's name changes, the skipped shots come up again. Removing a setting that has several options unticks every shot, and removing one that has none loses nothing.
 
+### Which shot a file was meant to be
+
+Check folder guesses from the name of each unexpected file.
+
+- A file that **spells a shot's name** is that shot's, whatever the options are called. It may have marks such as @2x, (1), v2 and "copy", and the kit's earlier name or none. No word counts for two settings.
+- A file that has just the kit's name, one or more options' words and such marks is never a picture. If it spells no single shot, as shop_home.png doesn't while Language has no usual option, it's left alone, and the list of unexpected files says so. A copy's number of one or two digits counts as a mark there.
+- **A number** only stands for an option in a shot's name that's spelled letter for letter, or after the kit's name with only options and settings' names between, as in "Shop iPad Air iOS 17.png". If the kit has no name, an option has to come first. Any other is taken for a tool's counter. Nor is any part of a date or a time an option, be it a number or a word such as "at" or "PM".
+- A file that isn't a .png, .jpg, .jpeg or .webp, such as cart.svg, is never taken for a shot's. It's just unexpected.
+
 ### Naming your pictures afterward
 
 You can shoot first, and leave the names to Check folder. Nothing there that names pictures changes a tick, a setting or what the check finds.
 
 - The **waiting shots** are the captured ones that have no file in the listing, exact or misnamed, in the order that you last ticked them. That order survives edits, Undo, reloads and saved files.
-- The **pictures** are the unexpected files that the page has no guess for, and whose ending is the kit's format, in any case and with .jpeg as .jpg.
-- A file that **spells a shot's name** is that shot's, whatever the options are called. It may have marks such as @2x, (1), v2 and "copy", and the kit's earlier name or none. No word counts for two settings.
-- A file that has just the kit's name, one or more options' words and such marks is never a picture. If it spells no single shot, as shop_home.png doesn't while Language has no usual option, it's left alone, and the list of unexpected files says so. A copy's number of one or two digits counts as a mark there.
-- **A number** only stands for an option in a shot's name that's spelled letter for letter, or after the kit's name with only options and settings' names between, as in "Shop iPad Air iOS 17.png". If the kit has no name, an option has to come first. Any other is taken for a tool's counter. Nor is any part of a date or a time an option, be it a number or a word such as "at" or "PM".
-- A file that isn't a .png, .jpg, .jpeg or .webp, such as cart.svg, is never taken for a shot's. It's just unexpected.
+- The **pictures** are the unexpected files that the page has no guess for and hasn't left alone, and whose ending is the kit's format, in any case and with .jpeg as .jpg.
 - If every picture's name has a date, year first, and a time, they go **by time**, minding AM and PM, with "(2)" after its plain twin. Otherwise, if the names differ only in one number, they go **by number**. There too "a (1).png" follows "a.png". Otherwise they keep **the listing's order**. The page says which it used.
 - If it may have misread or missed a time, it says that **the order is in doubt**, and not that they go by time. You still get the table and the script. That's when a name has a second date or time, when some names have times and not all can be read, or when a time from 1 to 12 o'clock has a word beside it that the page doesn't know. Such a word is let pass if every picture has it, and 12 o'clock isn't mixed with an earlier number.
 - A table pairs them, first with first. If you dropped or chose the files, it shows each picture, which you can enlarge.
@@ -114,7 +119,7 @@ These are the limits.
 - If a saved file has a word that a disk would refuse, or take for another of that setting, it's spelled afresh from its label.
 - An emoji is left out of a file name. A word that was saved with an emoji's invisible mark keeps it until you correct that option. A name that Windows keeps for a device gets an underscore, as in aux_.png.
 - A file only counts if its name is exactly right, including its case. The folder that it's in is ignored. A listing doesn't always show where a name ends, so "a.png alias" and "latest.png -> a.png" both count as a.png. Nor does it show where one begins, so "notes.txt, a.png" doesn't count.
-- A kit may have up to 20,000 combinations before its rules apply. At that size, planning takes a second or two, and each edit of the kit plans again to see which switches still stand. Pairing that many pictures takes about half a second. With usual options it can take a second or two, in a kit that has a dozen settings.
+- A kit may have up to 20,000 combinations before its rules apply. At that size, planning takes a second or two, and each edit of the kit plans again to see which switches still stand. Pairing that many pictures takes about a second, or two or three if one setting has thousands of options.
 
 ## Working on it
 
@@ -135,7 +140,7 @@ The code is in site/src.
 | switches, timing, ordering, pairs, covering, plan | Routes. The searches in ordering and covering only propose, and proved code decides |
 | renames | What an edit does to captured shots and their names |
 | progress, project, run | What's saved, and the run that follows from it |
-| listing, audit, near_miss | The folder check |
+| listing, audit, spelling, near_miss | The folder check, and which shot a file was meant to be |
 | listed, sequence, matching | Which files are her pictures, their order, and their shots |
 | script | The rename script. Its fixed parts are script.sh and script.ps1 |
 | gaps, ribbon, shot_list, wording | What the views show, as plain values |

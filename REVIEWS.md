@@ -1,5 +1,7 @@
 # Reviews
 
+Four of the bugs below are still open: 3 and 4 of the first review, and 4 and 7 of the second. Of the second's bug 5, an address with a date of its own still misorders the pictures, but the page now says that their order is in doubt. It says so of a 12-hour time in another language too. The other bugs are mended, and the rest of the owner's questions stand.
+
 ## 2027-01-09, at 4e1b2d9
 
 I drove the released page in Chromium, and ran its script for Mac and Linux on real files. Below, "Shop" is the kit named Shop, with Screen (2 s: Home, Cart) and Language (60 s: English, Arabic).
