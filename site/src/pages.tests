@@ -99,6 +99,12 @@ pub fn relabel(tab: BrowserTab, setting: Str, from: Str, to: Str) {
   enter(tab, "Options of {setting}", to)
 }
 
+pub fn add_setting(tab: BrowserTab, name: Str) {
+  tab.click("Set up")
+  tab.click("Add a setting")
+  enter(tab, "Name of setting {tab.count(css(".setting .name"))}", name)
+}
+
 pub fn swap_first_parts(tab: BrowserTab) {
   tab.focus(css(".parts li:first-child button"))
   for key in ["space", "right", "space"] { tab.press(key) }

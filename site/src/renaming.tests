@@ -4,7 +4,7 @@ import ./app
 import ./example { add }
 import ./kit { Kit }
 import ./pages {
-  capture_shots, enter, files_that_are, finish_run, has_script, keep_them, open_finished_shop,
+  add_setting, capture_shots, enter, files_that_are, finish_run, has_script, keep_them, open_finished_shop,
   scripted, open_project, open_shop, relabel, swap_first_parts,
 }
 import ./project { Project }
@@ -110,12 +110,6 @@ test "just the shots whose names change are counted and taken again" {
   expect heading(tab) == about_one
   tab.click("Take them again")
   expect ticked(tab) == ["shop_home_english.png"]
-}
-
-fn add_setting(tab: BrowserTab, name: Str) {
-  tab.click("Set up")
-  tab.click("Add a setting")
-  enter(tab, "Name of setting {tab.count(css(".setting .name"))}", name)
 }
 
 test "she can keep her shots when a setting is added, and when it's removed with one option" {
