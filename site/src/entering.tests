@@ -1,7 +1,7 @@
 // A list of options means the same whether she types it or pastes it.
 import json
 import random
-import test_tabs { css, wait }
+import test_tabs { BrowserTab, css, wait }
 import ./app
 import ./example { add, ids_of }
 import ./kit { Kit }
@@ -9,13 +9,20 @@ import ./pages { enter, open_project, open_shop }
 import ./project { Project }
 import ./samples { with_usual }
 import ./shots { Shot, required_shots }
+import ./wording
 
 with test_tabs
 
 // Where she enters the list. In place of a chip, it's a correction.
 type Place = new_setting | after_the_chips | in_place_of_a_chip
 
-data Entry { place: Place, text: Text, has_captured: Bool, ending: Text, answer: Text }
+// What she does after the list. The drag puts the parts of a file name in another order.
+type Ending = key(Text) | click(Text) | slow_click(Text) | tap(Text) | drag
+
+data Entry { place: Place, text: Text, has_captured: Bool, ending: Ending, answer: Text }
+
+// `undone` is the kit after one Undo.
+data Outcome { asked: List<Text>, kit: Kit, ticks: Set<Shot>, undone: Kit }
 
 // Adding On to Labels renames a captured shot, since Off is usual for both settings.
 fn project_for(entry: Entry) -> Project {
@@ -28,8 +35,26 @@ fn project_for(entry: Entry) -> Project {
   project
 }
 
-// Returns what she was asked, and the kit and the ticks that she's left with.
-fn outcome(entry: Entry, is_typed: Bool) -> (List<Text>, Kit, Set<Shot>) {
+fn end(tab: BrowserTab, ending: Ending) {
+  match ending {
+    :key(key) => tab.press(key)
+    :click(target) => tab.click(target)
+    :slow_click(target) => {
+      tab.hover(target)
+      tab.pointer_down()
+      wait(2s)
+      tab.pointer_up()
+    }
+    :tap(target) => tab.tap(target)
+    :drag => tab.drag("Move Labels", css(".parts li:first-child"))
+  }
+}
+
+fn saved(tab: BrowserTab) -> Project {
+  json.decode<Project>(tab.stored(:unsent, "project") else panic("it's saved"))
+}
+
+fn outcome(entry: Entry, is_typed: Bool) -> Outcome {
   tab = open_project(project_for(entry))
   tab.click("Set up")
   if entry.place == :new_setting { tab.click("Add a setting") }
@@ -40,7 +65,7 @@ fn outcome(entry: Entry, is_typed: Bool) -> (List<Text>, Kit, Set<Shot>) {
 
   field = "Options of {if entry.place == :new_setting { "Unnamed setting" } else { "Labels" }}"
   if is_typed { tab.type(field, entry.text) } else { tab.paste(field, entry.text) }
-  if is_typed or tab.count(css("dialog")) == 0 { tab.press(entry.ending) }
+  if is_typed or tab.count(css("dialog")) == 0 { end(tab, entry.ending) }
   wait(100ms)
   asked = tab.texts(css("dialog p"))
 
@@ -49,9 +74,24 @@ fn outcome(entry: Entry, is_typed: Bool) -> (List<Text>, Kit, Set<Shot>) {
     tab.click(if tab.is_visible(entry.answer) { entry.answer } else { "Take them again" })
   }
 
-  saved = json.decode<Project>(tab.stored(:unsent, "project") else panic("it's saved"))
+  left = saved(tab)
+  if tab.is_visible("Done") { tab.click("Done") }
+  if tab.is_enabled("Undo") { tab.click("Undo") }
+  undone = saved(tab).kit
   tab.close()
-  (asked, saved.kit, saved.progress.captured())
+  Outcome { asked, kit: left.kit, ticks: left.progress.captured(), undone }
+}
+
+fn expect_typing_to_match_pasting(entry: Entry) {
+  (typed, pasted) = (outcome(entry, is_typed: true), outcome(entry, is_typed: false))
+  expect (typed.asked, typed.kit, typed.ticks) == (pasted.asked, pasted.kit, pasted.ticks)
+  if entry.has_captured { expect typed.undone == pasted.undone }
+
+  // A rule stays with an option that's still in the list.
+  if entry.place != :in_place_of_a_chip or entry.text.contains("Short") {
+    expect typed.kit.rules.map(rule => wording.rule(typed.kit, rule))
+      == ["Never when Grid is On and Labels is Short."]
+  }
 }
 
 test "typing a list of options gives the same question, kit and ticks as pasting it" {
@@ -64,11 +104,31 @@ test "typing a list of options gives the same question, kit and ticks as pasting
     place: Place.all[round % 3],
     text: labels[..2 + dice.below(2)].join(separator) + ["", separator][dice.below(2)],
     has_captured: round % 4 != 0,
-    ending: ["enter", "tab"][dice.below(2)],
+    ending: :key(["enter", "tab"][dice.below(2)]),
     answer: ["Keep them", "Take them again", "Cancel"][dice.below(3)],
   }
 
-  expect outcome(entry, is_typed: true) == outcome(entry, is_typed: false)
+  expect_typing_to_match_pasting(entry)
+}
+
+test "so it does when she leaves the field by the pointer, whatever follows the last comma" {
+  set_time_limit(240s)
+  endings: List<Ending> = [
+    :click("Seconds to change Grid"), :click("Options of Grid"), :click("Capture"),
+    :slow_click(css("h1")), :tap("Capture"), :drag,
+  ]
+
+  // The field reports no change for the last two.
+  tails: List<Text> = ["On", "Short", "", "big"]
+  (row, column) = (each(0..endings.size), each(0..tails.size))
+  var dice = random.new(row * tails.size + column)
+  expect_typing_to_match_pasting(Entry {
+    place: Place.all[(row + column) % 3],
+    text: "Big, {["", "Tiny, "][dice.below(2)]}{tails[column]}",
+    has_captured: dice.below(4) != 0,
+    ending: endings[row],
+    answer: ["Keep them", "Take them again"][dice.below(2)],
+  })
 }
 
 test "Enter ends a list, even after a comma or an option that's already there" {

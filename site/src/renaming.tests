@@ -4,8 +4,8 @@ import ./app
 import ./example { add }
 import ./kit { Kit }
 import ./pages {
-  add_setting, capture_shots, enter, files_that_are, finish_run, has_script, keep_them, open_finished_shop,
-  scripted, open_project, open_shop, relabel, swap_first_parts,
+  add_setting, capture_shots, enter, files_that_are, finish_run, has_script, keep_them,
+  open_finished_shop, scripted, open_project, open_shop, relabel, swap_first_parts,
 }
 import ./project { Project }
 
