@@ -113,7 +113,7 @@ These are the limits.
 - Times come from your own estimates, and so does a time limit. No clock runs.
 - A shot that you ask to retake stays in a shortened run, even past its time limit.
 - Correcting an option keeps its rules. Correcting it to another option's label removes it. If you correct it to a list, the first new label is its correction, and the rest are added.
-- Typing a list of options does what pasting it does. Once a shot is captured, or if it begins with a correction, it only takes effect when you press Enter or leave the field, and any question waits until then.
+- Typing a list of options does what pasting it does. Once a shot is captured, or if it begins with a correction, it only takes effect when you press Enter or leave the field, and any question waits until then. However you leave, the whole list counts, with what follows its last comma, and it's then one step of Undo. If you leave by a click, a tap or a drag, it takes effect as you let go. If a right click opens the browser's menu, that may not be until your next click or key, and such a key doesn't change the screen.
 - There's no Redo. What Undo takes back is gone for good, and a reload ends Undo's history.
 - Removing an option takes it out of your rules, and a rule goes when it loses all that it names of some setting. So it is when you remove a setting, even if you keep your shots. A notice says so. If you type the option again, it's a new one with no rules or ticks, so use Undo to get those back.
 - If a saved file has a word that a disk would refuse, or take for another of that setting, it's spelled afresh from its label.

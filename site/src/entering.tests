@@ -1,11 +1,10 @@
 // A list of options means the same whether she types it or pastes it.
-import json
 import random
 import test_tabs { BrowserTab, css, wait }
 import ./app
 import ./example { add, ids_of }
 import ./kit { Kit }
-import ./pages { enter, open_project, open_shop }
+import ./pages { enter, open_project, open_shop, saved_project }
 import ./project { Project }
 import ./samples { with_usual }
 import ./shots { Shot, required_shots }
@@ -50,10 +49,6 @@ fn end(tab: BrowserTab, ending: Ending) {
   }
 }
 
-fn saved(tab: BrowserTab) -> Project {
-  json.decode<Project>(tab.stored(:unsent, "project") else panic("it's saved"))
-}
-
 fn outcome(entry: Entry, is_typed: Bool) -> Outcome {
   tab = open_project(project_for(entry))
   tab.click("Set up")
@@ -74,10 +69,10 @@ fn outcome(entry: Entry, is_typed: Bool) -> Outcome {
     tab.click(if tab.is_visible(entry.answer) { entry.answer } else { "Take them again" })
   }
 
-  left = saved(tab)
+  left = saved_project(tab)
   if tab.is_visible("Done") { tab.click("Done") }
   if tab.is_enabled("Undo") { tab.click("Undo") }
-  undone = saved(tab).kit
+  undone = saved_project(tab).kit
   tab.close()
   Outcome { asked, kit: left.kit, ticks: left.progress.captured(), undone }
 }

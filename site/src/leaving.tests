@@ -1,11 +1,14 @@
 // She ends a typed list of options by clicking somewhere else.
+import random
 import test_tabs { BrowserTab, css }
 import ./app
 import ./example { ids_of }
+import ./kit { Kit }
 import ./pages {
-  add_setting, files_that_are, keep_them, open_finished_shop, open_project, shop_project, shot_a,
-  shot_b, shot_c, shot_d,
+  add_setting, files_that_are, keep_them, open_finished_shop, open_project, saved_project,
+  shop_project, shot_a, shot_b, shot_c, shot_d,
 }
+import ./shots { required_shots }
 
 with test_tabs
 
@@ -122,4 +125,90 @@ test "the options that she adds are one step of Undo" {
   expect ticked == shop_files and left.size == 4
   tab.click("Undo")
   expect options(tab) == shop_options
+}
+
+test "an option that she takes back and erases isn't in the list" {
+  tab = open_finished_shop()
+  add_setting(tab, "Theme")
+  tab.type("Options of Theme", "Light, Dark, X,")
+  for _ in 0..2 { tab.press("backspace") }
+  tab.click(css("h1"))
+  _ = keep_them(tab)
+  expect options(tab) == shop_options + ["Light", "Dark"]
+}
+
+test "removing an option just after a list doesn't correct it to one of the list's" {
+  tab = open_finished_shop()
+  tab.click("Set up")
+  tab.type("Options of Screen", each("Feed, Help", "Feed, Help,", "Feed, Help, feed"))
+  tab.click("Remove: Home")
+  expect question(tab) == "" and options(tab) == ["Cart", "Feed", "Help", "English", "Arabic"]
+}
+
+// The page may hear no end of a press that opens the browser's own menu.
+test "a list goes on if she comes back to it before a press has ended" {
+  tab = open_finished_shop()
+  add_setting(tab, "Theme")
+  tab.type("Options of Theme", "Light, Dark")
+  tab.hover(css("h1"))
+  tab.pointer_down()
+  tab.press_in("Options of Theme", ",")
+  expect question(tab) == ""
+  for key in ["x", "enter"] { tab.press(key) }
+  tab.pointer_up()
+  _ = keep_them(tab)
+  expect options(tab) == shop_options + ["Light", "Dark", "x"]
+}
+
+test "a key doesn't take a list away before a press has ended" {
+  tab = open_finished_shop()
+  tab.click("Set up")
+  tab.type("Options of Screen", "Feed, Help")
+  tab.hover(css("h1"))
+  tab.pointer_down()
+  tab.press("3")
+  tab.pointer_up()
+  tab.press("3")
+  expect tab.is_visible("Shot 5 of 8")
+}
+
+test "an option that she takes back stays in the list after Escape or another comma" {
+  tab = open_finished_shop()
+  add_setting(tab, "Theme")
+  tab.type("Options of Theme", "Light, Dark,")
+  for key in ["backspace", each("escape", ",")] { tab.press(key) }
+  expect question(tab) == ""
+  tab.click(css("h1"))
+  _ = keep_them(tab)
+  expect options(tab) == shop_options + ["Light", "Dark"]
+}
+
+// She begins a list, or a correction, and then has second thoughts.
+fn kit_after(seed: Int, leave: fn(BrowserTab)) -> Kit {
+  var project = shop_project(), dice = random.new(seed)
+  project.progress.mark_captured(required_shots(project.kit))
+  tab = open_project(project)
+  tab.click("Set up")
+  if dice.below(2) == 0 { tab.click("Cart") }
+  tab.type("Options of Screen", "a,b,")
+  keys = ["a", "c", ",", ",", "space", "backspace", "backspace", "escape"]
+  for _ in 0..dice.below(6) {
+    if tab.is_focused("Options of Screen") { tab.press(keys[dice.below(keys.size)]) }
+  }
+
+  if question(tab) == "" { leave(tab) }
+  if question(tab) != "" { tab.click("Take them again") }
+  kit = saved_project(tab).kit
+
+  // A run of spaces shows as one.
+  labels = kit.settings.flat_map(setting => setting.options).map(option => option.label)
+  expect options(tab) == labels.map(label => label.words().list().join(" "))
+  tab.close()
+  kit
+}
+
+test "whatever keys she has pressed, a click ends a list as Tab does, and the kit has what's shown" {
+  set_time_limit(240s)
+  seed = each(0..24)
+  expect kit_after(seed, tab => tab.click(css("h1"))) == kit_after(seed, tab => tab.press("tab"))
 }

@@ -66,6 +66,10 @@ pub fn open_project(project: Project = small_project()) -> BrowserTab {
   tab
 }
 
+pub fn saved_project(tab: BrowserTab) -> Project {
+  json.decode<Project>(tab.stored(:unsent, "project") else panic("it's saved"))
+}
+
 pub fn instructions(tab: BrowserTab) -> List<Text> { tab.texts(css(".instruction")) }
 
 pub fn file_name(tab: BrowserTab) -> Text { tab.texts(css(".file-name code")).join("") }

@@ -1,6 +1,7 @@
 // Which of the page's screens is showing.
 import json { Json }
 import storage
+import ./session
 
 pub table Screen | title: Str {
   setup          | "Set up"
@@ -15,4 +16,7 @@ pub Screen is Json
 live chosen = storage.slot("screen", Screen.capture, area: :session)
 pub live current = @chosen.value
 
-pub fn show(screen: Screen) { @chosen.set(screen) }
+// Leaving Set up would lose an entry that its field has yet to hand over.
+pub fn show(screen: Screen) {
+  if not session.is_entry_ending { @chosen.set(screen) }
+}

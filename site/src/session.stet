@@ -26,6 +26,9 @@ pub var asked: Question? = none
 // The files of the shots that she has just kept, until she closes their list.
 pub var to_rename: List<Rename> = []
 
+// She has left a field of options by a press, and what she typed comes when she lets go.
+pub var is_entry_ending = false
+
 // Undo would erase what another tab has done, and so would an edit that was begun before it.
 fn yield_to_other_tab() {
   @history.clear()
@@ -141,6 +144,8 @@ pub fn answer(keeps: Bool) {
 pub fn dismiss_renames() { @to_rename.clear() }
 
 pub fn cancel_edit() { @asked = none }
+
+pub fn mark_entry_ending(is_ending: Bool) { @is_entry_ending = is_ending }
 
 // Every edit comes through here, so none can cost her a rule without a word.
 fn revise(edited: Design, keeps: Bool) {

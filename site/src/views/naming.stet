@@ -51,7 +51,11 @@ pub view NamingPanel() {
       label="Parts of a name"
       flow={:across}
       class="parts"
-      on.move={reorder(value)}
+      on.move={
+        // If this drag ended an entry, that goes first. A question about the order would lose it.
+        await until not session.is_entry_ending
+        reorder(value)
+      }
     >
       view row(setting) {
         <span class="dotted" style.--hue={wording.hue(session.kit, setting.id)}>

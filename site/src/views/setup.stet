@@ -98,8 +98,12 @@ view SettingRow(setting: Setting) {
 }
 
 view OptionsField(setting: Setting) {
+  // What's in the field after its chips.
+  var text = ""
+
   // The field only fills itself when she begins to correct an option, and empties itself when she's
-  // done. Her own typing, which `on.input` hears just afterward, does neither.
+  // done. Her own typing, which `on.input` hears just afterward, does neither, unless it's a comma
+  // or the like, which the field doesn't keep.
   var is_correcting = false
   var was_correcting = false
 
@@ -125,17 +129,31 @@ view OptionsField(setting: Setting) {
     session.edit_kit(kit => kit.set_options(setting.id, labels))
   }
 
+  // If she leaves by a press, the field keeps its last entry until she lets go. It then empties
+  // itself, but only reports a change if that entry makes one.
+  action leave() {
+    restart if running
+
+    session.mark_entry_ending(true)
+    on_exit(() => session.mark_entry_ending(false))
+    await until @text.is_empty() and not @is_correcting
+    finish()
+  }
+
   <div
     class="options"
     on.beforeinput={@is_typing = true}
-    on.input={(@is_typing, @is_correcting) = (false, @was_correcting)}
+    on.input={
+      @is_typing = false
+      @is_correcting = @was_correcting and @text.contains(event.text)
+    }
     on.keyup={@is_typing = false}
     on.keydown.enter={
       // Or else it would go on to press a button of the question.
       if @unfinished is not none { event.prevent_default() }
       finish()
     }
-    on.focusout={finish()}
+    on.focusout={leave()}
   >
     // It announces "Added" unless it finds what she typed among `options`, where it ignores case.
     // That would also keep her from correcting an option's case.
@@ -145,7 +163,11 @@ view OptionsField(setting: Setting) {
       allows_custom={true}
       options={if @is_correcting { [] } else { @chips }}
       chosen={@chips}
-      on.search={(@was_correcting, @is_correcting) = (@is_correcting, not value.is_empty())}
+      on.focus={leave.stop()}
+      on.search={
+        @text = value
+        (@was_correcting, @is_correcting) = (@is_correcting, not value.is_empty())
+      }
       // It keeps an Enter that ends some text, and reports no change if that's already listed.
       on.keydown.enter={
         await next_draw()
