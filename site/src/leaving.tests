@@ -212,3 +212,13 @@ test "whatever keys she has pressed, a click ends a list as Tab does, and the ki
   seed = each(0..24)
   expect kit_after(seed, tab => tab.click(css("h1"))) == kit_after(seed, tab => tab.press("tab"))
 }
+
+test "the click that raises a question doesn't undo a capture behind it" {
+  set_time_limit(120s)
+  tab = open_finished_shop()
+  for label in ["Set up", "English"] { tab.click(label) }
+  tab.type("Options of Language", each("British", "British, French"))
+  tab.click("Undo")
+  tab.click("Cancel")
+  expect files(tab) == (shop_files, [])
+}
