@@ -222,3 +222,21 @@ test "the click that raises a question doesn't undo a capture behind it" {
   tab.click("Cancel")
   expect files(tab) == (shop_files, [])
 }
+
+test "whichever button ends an entry, its question comes first, and Cancel leaves all as it was" {
+  set_time_limit(240s)
+  tab = open_project()
+  tab.click("Captured")
+  before = tab.stored(:unsent, "project")
+  for label in ["Set up", "Light"] { tab.click(label) }
+  tab.type("Options of Theme", "Day, Dusk")
+  buttons = [
+    "Add a setting", "Remove Screen", "Remove: Dark", "Remove: Cart", "Cart", "Plan the run",
+    "Remove rule 1", "Add a rule", "Change rule 1", "Undo",
+  ]
+
+  tab.click(buttons[each(0..buttons.size)])
+  expect tab.texts(css("dialog h2")) == ["This changes the file name of 1 captured shot"]
+  tab.click("Cancel")
+  expect tab.stored(:unsent, "project") == before
+}
