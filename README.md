@@ -68,6 +68,8 @@ The page asks before any edit that changes a captured shot's file name: an optio
 - **Take them again** unticks just the shots whose names change. They're retakes, so they stay in a shortened run.
 - **Cancel** or Escape changes nothing. A reload, or a change in another tab, cancels too.
 
+If the question comes from an entry that you ended with a click, that click doesn't also edit the kit, open a rule or undo anything.
+
 Your choice doesn't affect your rules. The edit and your choice are one step of Undo, which asks nothing. Nor does an edit that changes no captured shot's name. So correcting a usual option's label leaves its shots ticked, unless they have their full names.
 
 For a new setting, keeping means that your captured and skipped shots had its first option. Keeping also carries ticks and skips over when you remove a setting that has one option. If you don't keep them, or aren't asked since no captured shot's name changes, the skipped shots come up again. Removing a setting that has several options unticks every shot, and removing one that has none loses nothing.

@@ -20,7 +20,9 @@ live saved =
 
 var history = undo.History<Project>.new(max_steps: 50)
 
-// The edit that's waiting for her answer. Nothing has changed yet.
+// The edit that's waiting for her answer. Nothing has changed yet, and nothing may until she gives
+// it. The dialog alone doesn't see to that, since the click that ends an entry may also press a
+// button, behind the question that the entry raised.
 pub var asked: Question? = none
 
 // The files of the shots that she has just kept, until she closes their list.
@@ -102,6 +104,7 @@ fn interrupt(make_change: pure fn(edit Project)) {
 }
 
 pub fn take_back() {
+  if @asked is not none { return }
   var earlier = copy @saved.value
   if not @history.undo(edit earlier) { return }
   var restored = earlier.restored(@project)
@@ -128,8 +131,6 @@ pub fn edit_naming(make_change: fn(edit Naming)) {
 }
 
 fn propose(edited: Design) {
-  // The click that ends an entry may also press a button, behind the question that the entry
-  // raised.
   if @asked is not none { return }
   @asked = question(@project.design(), edited, @progress.captured())
   if @asked is none { revise(edited, keeps: false) }

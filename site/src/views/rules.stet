@@ -12,6 +12,11 @@ type Editing = new_rule | existing(Rule)
 pub view RulesPanel() {
   var editing: Editing? = none
 
+  // If her click has raised a question, the dialog would cover it, and couldn't save the rule.
+  fn begin(chosen: Editing) {
+    if session.asked is none { @editing = chosen }
+  }
+
   <section class="panel" tabindex="-1">
     <hgroup>
       <h2>"Impossible combinations"</h2>
@@ -27,7 +32,7 @@ pub view RulesPanel() {
           <button
             class="ghost icon"
             aria-label="Change rule {index + 1}"
-            on.click={@editing = :existing(rule)}
+            on.click={begin(:existing(rule))}
           >
             <Icon name={icons.pencil}/>
           </button>
@@ -44,7 +49,7 @@ pub view RulesPanel() {
     <button
       class="add"
       disabled={session.kit.settings.all(it => it.options.is_empty())}
-      on.click={@editing = :new_rule}
+      on.click={begin(:new_rule)}
     >
       <Icon name={icons.plus}/>"Add a rule"
     </button>
