@@ -115,6 +115,14 @@ test "a rule stays with an option that comes last in its own correction" {
   expect files(tab).1.size == 3 and options(tab) == shop_options
 }
 
+test "a correction is one step of Undo, even if its list goes on after the old label" {
+  tab = open_without_arabic_cart()
+  type_and_click(tab, "Screen", "Basket, Cart, Feed", :heading)
+  expect options(tab) == ["Home", "Cart", "Basket", "Feed", "English", "Arabic"]
+  tab.click("Undo")
+  expect options(tab) == shop_options
+}
+
 test "the options that she adds are one step of Undo" {
   set_time_limit(120s)
   tab = open_finished_shop()
