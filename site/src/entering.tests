@@ -80,7 +80,8 @@ fn outcome(entry: Entry, is_typed: Bool) -> Outcome {
 fn expect_typing_to_match_pasting(entry: Entry) {
   (typed, pasted) = (outcome(entry, is_typed: true), outcome(entry, is_typed: false))
   expect (typed.asked, typed.kit, typed.ticks) == (pasted.asked, pasted.kit, pasted.ticks)
-  if entry.has_captured { expect typed.undone == pasted.undone }
+  corrects = entry.place == :in_place_of_a_chip and not entry.text.starts_with("Short")
+  if entry.has_captured or corrects { expect typed.undone == pasted.undone }
 
   // A rule stays with an option that's still in the list.
   if entry.place != :in_place_of_a_chip or entry.text.contains("Short") {
@@ -123,6 +124,20 @@ test "so it does when she leaves the field by the pointer, whatever follows the 
     has_captured: dice.below(4) != 0,
     ending: endings[row],
     answer: ["Keep them", "Take them again"][dice.below(2)],
+  })
+}
+
+test "so it does for a correction with nothing captured, wherever the list has the old label" {
+  set_time_limit(240s)
+  var labels: List<Text> = [each("Big", "Long", "SHORT"), "Tiny", "On"]
+  at = each(0..=3)
+  labels.insert(at, "Short")
+  expect_typing_to_match_pasting(Entry {
+    place: :in_place_of_a_chip,
+    text: labels.join(", "),
+    has_captured: false,
+    ending: if at % 2 == 0 { :key("enter") } else { :click(css("h1")) },
+    answer: "",
   })
 }
 
