@@ -120,8 +120,9 @@ view OptionsField(setting: Setting) {
   fn change(labels: List<Text>) {
     may_ask = not session.progress.captured().is_empty()
     corrects = setting.options.any(option => not labels.has(option.label))
+    is_waiting = @unfinished is not none
     @unfinished = labels
-    if not (@is_typing and (may_ask or corrects)) { finish() }
+    if not (@is_typing and (may_ask or corrects or is_waiting)) { finish() }
   }
 
   fn finish() {
