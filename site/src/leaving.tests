@@ -115,6 +115,13 @@ test "a rule stays with an option that comes last in its own correction" {
   expect files(tab).1.size == 3 and options(tab) == shop_options
 }
 
+test "a rule stays with an option that its correction also lists in capitals" {
+  tab = open_without_arabic_cart()
+  type_and_click(tab, "Screen", "Basket, CART, Cart", :heading)
+  expect tab.texts(css(".rules .sentence span"))
+    == ["Never when Screen is Cart and Language is Arabic."]
+}
+
 test "a correction is one step of Undo, even if its list goes on after the old label" {
   tab = open_without_arabic_cart()
   type_and_click(tab, "Screen", "Basket, Cart, Feed", :heading)
