@@ -127,11 +127,13 @@ test "so it does when she leaves the field by the pointer, whatever follows the 
   })
 }
 
-test "so it does for a correction with nothing captured, wherever the list has the old label" {
+test "so it does for a correction with nothing captured, with old labels in any place or case" {
   set_time_limit(240s)
-  var labels: List<Text> = [each("Big", "Long", "SHORT"), "Tiny", "On"]
-  at = each(0..=3)
-  labels.insert(at, "Short")
+  var labels: List<Text> = [each("Big", "Long", "SHORT"), each("Tiny", "long"), "On"]
+
+  // The last place is for leaving it out.
+  at = each(0..=4)
+  if at <= labels.size { labels.insert(at, "Short") }
   expect_typing_to_match_pasting(Entry {
     place: :in_place_of_a_chip,
     text: labels.join(", "),
