@@ -23,7 +23,7 @@ REVIEWS.md begins with the known bugs, which are all in parts that aren't proved
 |-|-|-|
 | Every required combination appears exactly once | On a full run, each possible combination is captured, skipped or still to take. No run has a shot twice. | The table and the download that list them |
 | An impossible one never appears | No run, full or shortened, has a shot that one of your rules forbids. A rule forbids just the shots that match every row in which you ticked something. Saving it leaves your other rules in force. | The sentence and the count that describe a rule |
-| Editing the kit keeps your rules | Unless you edit a rule, a shot whose options are all still there stays possible or impossible, as it was. Your rules only change when one loses an option, and every such loss is noticed. An option that you correct to an unused label keeps its rules, and a new one is never mistaken for one that you removed. No edit makes a setting list an option twice. | The notice of a loss, and its counts. That an option or a setting that you type is added, and that typing a list does what pasting it does |
+| Editing the kit keeps your rules | Unless you edit a rule, a shot whose options are all still there stays possible or impossible, as it was. Your rules only change when one loses an option, and every such loss is noticed. An option that you correct to an unused label keeps its rules, and a new one is never mistaken for one that you removed. No edit makes a setting list an option twice. | The notice of a loss, and its counts. That an option or a setting that you type is added, and that typing a list does what pasting it does, however you end it |
 | No edit leaves a shot ticked under a new name unless you keep it | You're asked exactly when an edit would rename a captured shot. Unless you keep them, each shot that's still ticked has the name that it had. You aren't asked about a shot that the edit removes. | The count, the list of names, and finding a name that another shot would get |
 | An edit keeps your other settings, ticks and skips | A setting stays known while its option is there, unless you relabel that option or the one that it's being switched to, and don't keep your shots. A shot stays while all of its options do, or if you remove a setting that has just one. It gains a new setting's first option. If you keep your shots, it keeps its tick and its skip. Otherwise its tick lasts if its name is the same, and its skip if its options are. A retake stays a retake, and no tick or skip comes from nowhere. | What counts as relabeling |
 | Each has its own file name | No two shots of a kit get the same name, even in a kit from a file, and whichever options are usual. Nor do their words differ only in case, or in how accents are stored. No name is just an ending, such as .png, or one that Windows reserves, such as aux.png. None has a capital from A to Z, an ASCII space or control character, or any of `/ \ : * ? " < > \|`. | How a label or the kit's name is spelled as a word, with no invisible characters. That the ending is your format's. That whole names differ on a disk that ignores case in other alphabets. The warning about a name that's too long |
@@ -39,7 +39,7 @@ One more rule is checked at run time: each word of a name has only letters, digi
 
 The order is a search, and its quality is only tested. On a full run, the slowest setting is put on each of its options just once. On a fresh run with no impossible combinations, no order is quicker. In other cases the route is good, but may not be the best.
 
-Two tests run whole sessions on a simulated device, with Undo, edits of the kit and skips of a whole option. project.tests compares each step with a plain model, and following.tests goes by the page's own words. guessing.tests draws kits whose labels look like each other, or like marks, times and counters, and checks what becomes of their files.
+Two tests run whole sessions on a simulated device, with Undo, edits of the kit and skips of a whole option. project.tests compares each step with a plain model, and following.tests goes by the page's own words. guessing.tests draws kits whose labels look like each other, or like marks, times and counters, and checks what becomes of their files. entering.tests compares typed lists of options with pasted ones, ending them by keys, clicks, taps and drags.
 
 ### When a switch is withdrawn
 
@@ -115,7 +115,8 @@ These are the limits.
 - Times come from your own estimates, and so does a time limit. No clock runs.
 - A shot that you ask to retake stays in a shortened run, even past its time limit.
 - Correcting an option keeps its rules. Correcting it to another option's label removes it. If you correct it to a list, the first new label is its correction, and the rest are added.
-- Typing a list of options does what pasting it does. Once a shot is captured, or if it begins with a correction, it only takes effect when you press Enter or leave the field, and any question waits until then. However you leave, the whole list counts, with what follows its last comma, and it's then one step of Undo. If you leave by a click, a tap or a drag, it takes effect as you let go. If a right click opens the browser's menu, that may not be until your next click or key, and such a key doesn't change the screen.
+- Typing a list of options does what pasting it does. Once a shot is captured, or if it begins with a correction, it only takes effect when you press Enter or leave the field, and any question waits until then. Such a list is one step of Undo. A label that you open and leave as it was isn't a correction.
+- However you leave the field, the whole list counts, with what follows its last comma. After a click, a tap or a drag, it takes effect as you let go. If a right click opens the browser's menu, that may not be until your next click or key, and such a key doesn't change the screen.
 - There's no Redo. What Undo takes back is gone for good, and a reload ends Undo's history.
 - Removing an option takes it out of your rules, and a rule goes when it loses all that it names of some setting. So it is when you remove a setting, even if you keep your shots. A notice says so. If you type the option again, it's a new one with no rules or ticks, so use Undo to get those back.
 - If a saved file has a word that a disk would refuse, or take for another of that setting, it's spelled afresh from its label.

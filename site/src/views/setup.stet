@@ -1,5 +1,6 @@
 // The screen on which she describes her kit.
 import icons { Icon }
+import unicode
 import widgets/combobox
 import ../kit { Setting }
 import ../screens
@@ -162,7 +163,7 @@ view OptionsField(setting: Setting) {
       aria-label="Options of {wording.title(setting)}"
       placeholder="Add…"
       allows_custom={true}
-      options={if @is_correcting { [] } else { @chips }}
+      options={if @is_correcting { [] } else { not_to_repeat(setting, @chips) }}
       chosen={@chips}
       on.focus={leave.stop()}
       on.search={
@@ -180,6 +181,15 @@ view OptionsField(setting: Setting) {
       }
     />
   </div>
+}
+
+// The chips that the field may drop a repeat of, in any case, without changing what the whole list
+// means. Partway through a correction, a repeat could still be its new label, or its old one.
+fn not_to_repeat(setting: Setting, chips: [combobox.Option]) -> List<combobox.Option> {
+  labels = Set.of(chips.map(chip => chip.label))
+  corrected = setting.options.first_where(option => not labels.has(option.label)) else return chips
+  if chips.size < setting.options.size { return [] }
+  chips.filter(chip => unicode.name_key(chip.label) != unicode.name_key(corrected.label))
 }
 
 view Summary() {
