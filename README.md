@@ -68,7 +68,7 @@ The page asks before any edit that changes a captured shot's file name: an optio
 - **Take them again** unticks just the shots whose names change. They're retakes, so they stay in a shortened run.
 - **Cancel** or Escape changes nothing. A reload, or a change in another tab, cancels too.
 
-If the question comes from an entry that you ended with a click, that click doesn't also edit the kit, open a rule or undo anything.
+If the question comes from an entry that you ended with a click, that click doesn't also edit the kit, open a rule or undo anything. A click on Kit or Keyboard shortcuts does open that menu or dialog too, and the question waits.
 
 Your choice doesn't affect your rules. The edit and your choice are one step of Undo, which asks nothing. Nor does an edit that changes no captured shot's name. So correcting a usual option's label leaves its shots ticked, unless they have their full names.
 
@@ -114,7 +114,7 @@ These are the limits.
 - D, S and C still mean Captured, Skip and Copy while the focus is in "Your settings now". To correct a setting there by keyboard, use the arrows, or any other first letter or digit. So 1 to 4 don't change the screen from there. While one of those lists is dropped down, the browser keeps every key for it.
 - Times come from your own estimates, and so does a time limit. No clock runs.
 - A shot that you ask to retake stays in a shortened run, even past its time limit.
-- Correcting an option keeps its rules. Correcting it to another option's label removes it. If you correct it to a list, the first new label is its correction, and the rest are added.
+- Correcting an option keeps its rules. Correcting it to another option's label removes it. If you correct it to a list, the first new label is its correction, and the rest are added. Only the very same label counts as the old one, so correcting Cart to `Basket, cart`, with a small c, gives Cart's rules to Basket.
 - Typing a list of options does what pasting it does. Once a shot is captured, or if it begins with a correction, it only takes effect when you press Enter or leave the field, and any question waits until then. Such a list is one step of Undo. A label that you open and leave as it was isn't a correction.
 - However you leave the field, the whole list counts, with what follows its last comma. After a click, a tap or a drag, it takes effect as you let go. If a right click opens the browser's menu, that may not be until your next click or key, and such a key doesn't change the screen.
 - There's no Redo. What Undo takes back is gone for good, and a reload ends Undo's history.
