@@ -1,23 +1,20 @@
-import test_tabs { BrowserTab, css }
+import test_tabs { css }
 import ./app
-import ./pages { capture_shots, file_name, finish_run, gap_lines, instructions, open_project }
+import ./pages {
+  capture_shots, file_name, finish_run, gap_lines, instructions, list_files, open_project,
+}
 
 with test_tabs
-
-fn check(tab: BrowserTab, names: List<Text>) {
-  tab.click("Check folder")
-  tab.type("Folder listing", names.join("\n"))
-}
 
 test "a file that she forgot to save is found out, and can be taken again" {
   set_time_limit(120s)
   tab = open_project()
   names = capture_shots(tab, 10)
   tab.click("Check the folder")
-  check(tab, names)
+  list_files(tab, names)
   expect tab.is_visible("Nothing is missing")
 
-  check(tab, names.filter(name => name != "shop_cart_dark_english.png"))
+  list_files(tab, names.filter(name => name != "shop_cart_dark_english.png"))
   expect tab.is_visible("1 missing") and tab.is_visible("The folder has 9 of this run's 10 files.")
   expect tab.texts(css(".missing li")) == ["shop_cart_dark_english.png Ticked off"]
   tab.click("Take them again")
@@ -25,10 +22,21 @@ test "a file that she forgot to save is found out, and can be taken again" {
   expect tab.is_visible("Shot 10 of 10") and file_name(tab) == "shop_cart_dark_english.png"
 }
 
+test "a listing that she types is checked as a pasted one is" {
+  set_time_limit(120s)
+  tab = open_project()
+  names = capture_shots(tab, 2) + ["logo.png"]
+  list_files(tab, names)
+  pasted = tab.texts(css(".findings"))
+  tab.click("Clear")
+  tab.type("Folder listing", names.join("\n"))
+  expect tab.texts(css(".findings")) == pasted and tab.is_visible("8 missing")
+}
+
 test "files from an earlier day can be ticked off, which says nothing of her settings" {
   set_time_limit(120s)
   tab = open_project()
-  check(tab, [
+  list_files(tab, [
     "shop_home_light_english.png", "old/shop_home_light_english.png", "shop_cart_dark_arabic.png",
   ])
   expect tab.is_visible("8 missing") and tab.is_visible("In the folder, but not ticked off: 2")
@@ -43,7 +51,7 @@ test "a skipped shot is a gap, and unexpected files are explained" {
   tab = open_project()
   tab.click("Skip")
   tab.click("Skip 1 shot")
-  check(
+  list_files(
     tab,
     capture_shots(tab, 9) + [
       "Shop Home Light English.png",
@@ -68,9 +76,9 @@ test "a pair run only needs its own files, and the pairs that the folder lacks a
   tab.click("Every pair")
   tab.click("Capture")
   names = capture_shots(tab, 6)
-  check(tab, names)
+  list_files(tab, names)
   expect tab.is_visible("Nothing is missing") and gap_lines(tab).is_empty()
-  check(tab, names.filter(name => not name.starts_with("shop_help_dark")))
+  list_files(tab, names.filter(name => not name.starts_with("shop_help_dark")))
   expect gap_lines(tab) == ["Screen: Help with Theme: Dark"]
 }
 
@@ -82,7 +90,7 @@ test "a pair run makes up for a skipped shot, so its file isn't missing" {
   tab.click("Capture")
   tab.click("Skip")
   tab.click("Skip 1 shot")
-  check(tab, finish_run(tab))
+  list_files(tab, finish_run(tab))
   expect tab.is_visible("Nothing is missing")
 }
 
@@ -92,7 +100,7 @@ test "taking lost files again leaves a skipped shot skipped" {
   tab.click("Skip")
   tab.click("Skip 1 shot")
   names = capture_shots(tab, 9)
-  check(tab, names[1..].list())
+  list_files(tab, names[1..].list())
   expect tab.is_visible("2 missing")
   tab.click("Take them again")
   tab.click("Capture")
@@ -103,7 +111,7 @@ test "dropped files are checked by name, and text with no names isn't taken for 
   set_time_limit(120s)
   tab = open_project()
   tab.click("Captured")
-  check(tab, ["ls: no such folder"])
+  list_files(tab, ["ls: no such folder"])
   expect tab.is_visible(
     "There are no pictures' names in that. Each needs its ending, such as .png."
   )

@@ -2,11 +2,11 @@
 import random
 import test_tabs { BrowserTab, css, wait }
 import ./app
-import ./example { add, ids_of }
+import ./example { ids_of }
 import ./kit { Kit }
 import ./pages { enter, open_project, open_shop, saved_project }
 import ./project { Project }
-import ./samples { with_usual }
+import ./samples { grid_kit, with_usual }
 import ./shots { Shot, required_shots }
 import ./wording
 
@@ -25,9 +25,7 @@ data Outcome { asked: List<Text>, kit: Kit, ticks: Set<Shot>, undone: Kit }
 
 // Adding On to Labels renames a captured shot, since Off is usual for both settings.
 fn project_for(entry: Entry) -> Project {
-  var kit = Kit()
-  add(edit kit, "Grid", 2, ["Off", "On"])
-  add(edit kit, "Labels", 30, ["Off", "Short", "Long"])
+  var kit = grid_kit(labels: ["Off", "Short", "Long"])
   kit.put_rule(ids_of(kit, ["On", "Short"]))
   var project = Project { kit, naming: with_usual(kit, ["Off"]) }
   if entry.has_captured { project.progress.mark_captured(required_shots(kit)) }

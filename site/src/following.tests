@@ -4,7 +4,8 @@ import random
 import test_tabs { BrowserTab, css, role }
 import ./app
 import ./pages {
-  enter, file_name, files_that_are, instructions, named_pairs, open_project, relabel, word_pairs,
+  enter, file_name, files_that_are, instructions, list_files, named_pairs, open_project, relabel,
+  word_pairs,
 }
 import ./samples { Pick }
 
@@ -208,8 +209,14 @@ fn perform(tab: BrowserTab, edit device: Device, step: Step) {
       tab.click("Plan")
       if files_that_are(tab, "Skipped").first() is some(name) { tab.click("Bring back {name}") }
     }
-    :tick_off => check_folder(tab, file_name(tab), "Tick them off")
-    :lose_files => check_folder(tab, "other.png", "Take them again")
+    :tick_off => {
+      list_files(tab, [file_name(tab)])
+      tab.click("Tick them off")
+    }
+    :lose_files => {
+      list_files(tab, ["other.png"])
+      tab.click("Take them again")
+    }
     :undo if not tab.is_disabled("Undo") => tab.click("Undo")
     :abandon(made, way) => abandon(tab, edit device, made, way)
     :interrupt(made, other) => interrupt(tab, edit device, made, other)
@@ -232,12 +239,6 @@ fn ban_shot(tab: BrowserTab) {
   }
 
   tab.click("Save the rule")
-}
-
-fn check_folder(tab: BrowserTab, listing: Str, button: Str) {
-  tab.click("Check folder")
-  tab.type("Folder listing", listing)
-  tab.click(button)
 }
 
 // If she's still told to make a switch that she has made, she takes it back, so that its "from" is

@@ -1,8 +1,7 @@
 // What the script does with her files, in kits whose labels are easily confused.
-import ./audit { audit }
 import ./example { add }
 import ./kit { Kit }
-import ./listed { Listed, sort_out }
+import ./listed { sorted_out }
 import ./matching { LeftOut, Matching }
 import ./names { Namer, Naming }
 import ./renames { Rename }
@@ -33,11 +32,6 @@ fn Confusing.kit(self) -> Kit {
 fn Confusing.naming(self) -> Naming {
   naming = @style.naming(@kit())
   if @has_dark_name { Naming { ..naming, prefix: "Dark UI" } } else { naming }
-}
-
-fn sorted_out(kit: Kit, naming: Naming, files: List<Text>) -> List<Listed> {
-  namer = Namer(kit, naming)
-  sort_out(namer, :png, [], files, audit(namer, required_shots(kit), [], files))
 }
 
 // She has captured every shot, in the kit's order.

@@ -1,7 +1,7 @@
 // She may have made a switch by the time that something brings up another shot.
 import test_tabs { open_tab }
 import ./app
-import ./pages { enter, file_name, instructions, open_shop, relabel }
+import ./pages { enter, file_name, instructions, list_files, open_shop, relabel }
 
 with test_tabs
 
@@ -29,8 +29,7 @@ test "so does a retake that she asks for in another tab" {
 test "so does taking a lost file again" {
   set_time_limit(120s)
   tab = open_shop()
-  tab.click("Check folder")
-  tab.type("Folder listing", "shop_home_english.png")
+  list_files(tab, ["shop_home_english.png"])
   tab.click("Take them again")
   tab.click("Capture")
   expect file_name(tab) == "shop_cart_english.png"

@@ -5,8 +5,8 @@ import ./app
 import ./example { ids_of }
 import ./kit { Kit }
 import ./pages {
-  add_setting, files_that_are, keep_them, open_finished_shop, open_project, saved_project,
-  shop_project, shot_a, shot_b, shot_c, shot_d,
+  a_to_d, about_one, about_two, add_setting, dialog_heading, files_that_are, keep_them,
+  open_finished_shop, open_project, saved_project, shop_project, shot_c, shot_d,
 }
 import ./shots { required_shots }
 
@@ -23,8 +23,6 @@ fn type_and_click(tab: BrowserTab, setting: Str, text: Str, away: Away) {
   })
 }
 
-fn question(tab: BrowserTab) -> Text { tab.texts(css("dialog h2")).join("") }
-
 // The files that are ticked, and those that are still to take.
 fn files(tab: BrowserTab) -> (List<Text>, List<Text>) {
   tab.click("Plan")
@@ -37,14 +35,13 @@ fn options(tab: BrowserTab) -> List<Text> {
   tab.texts(css(".chip")).map(chip => chip.replace(" ×", ""))
 }
 
-const shop_files: List<Text> = [shot_a, shot_b, shot_c, shot_d]
 const shop_options: List<Text> = ["Home", "Cart", "English", "Arabic"]
 
 fn ask_about_theme(text: Str, away: Away) -> BrowserTab {
   tab = open_finished_shop()
   add_setting(tab, "Theme")
   type_and_click(tab, "Theme", text, away)
-  expect question(tab) == "This changes the file name of 4 captured shots"
+  expect dialog_heading(tab) == "This changes the file name of 4 captured shots"
   expect tab.texts(css("dialog b")) == ["Theme: Light"]
   tab
 }
@@ -54,9 +51,9 @@ test "a new setting gets the whole list, and the shots that she keeps had its fi
   (text, count) = each(("Light, Dark", 8), ("Light, Dark, Contrast", 12))
   tab = ask_about_theme(text, each(Away.all))
   _ = keep_them(tab)
-  expect question(tab) == ""
+  expect dialog_heading(tab) == ""
   (ticked, left) = files(tab)
-  expect ticked == shop_files.map(name => name.replace(".png", "_light.png"))
+  expect ticked == a_to_d.map(name => name.replace(".png", "_light.png"))
   expect ticked.size + left.size == count
   tab.click("Capture")
   expect tab.is_visible("Shot 5 of {count}")
@@ -76,7 +73,7 @@ test "a new setting gets none of the list if she cancels" {
   set_time_limit(120s)
   tab = ask_about_theme("Light, Dark", each(Away.all))
   tab.click("Cancel")
-  expect question(tab) == "" and options(tab) == shop_options
+  expect dialog_heading(tab) == "" and options(tab) == shop_options
 }
 
 test "correcting an option to a list adds the rest of it" {
@@ -84,13 +81,13 @@ test "correcting an option to a list adds the rest of it" {
   tab = open_finished_shop()
   for label in ["Set up", "English"] { tab.click(label) }
   type_and_click(tab, "Language", "British, French", each(Away.all))
-  expect question(tab) == "This changes the file name of 2 captured shots"
+  expect dialog_heading(tab) == about_two
   _ = keep_them(tab)
   (ticked, left) = files(tab)
   expect ticked == ["shop_home_british.png", "shop_cart_british.png", shot_c, shot_d]
   expect left == ["shop_cart_french.png", "shop_home_french.png"]
   tab.click("Undo")
-  expect files(tab) == (shop_files, [])
+  expect files(tab) == (a_to_d, [])
 }
 
 // Nothing is captured, and she has clicked Cart to correct it.
@@ -106,7 +103,7 @@ test "a rule stays with an option that comes last in its own correction" {
   set_time_limit(120s)
   tab = open_without_arabic_cart()
   type_and_click(tab, "Screen", "Basket, Cart", each(Away.all))
-  expect question(tab) == ""
+  expect dialog_heading(tab) == ""
   expect files(tab).1 == [
     "shop_basket_arabic.png", "shop_basket_english.png", "shop_cart_english.png",
     "shop_home_arabic.png", "shop_home_english.png",
@@ -135,9 +132,9 @@ test "the options that she adds are one step of Undo" {
   tab = open_finished_shop()
   tab.click("Set up")
   type_and_click(tab, "Screen", "Feed, Help", each(Away.all))
-  expect question(tab) == ""
+  expect dialog_heading(tab) == ""
   (ticked, left) = files(tab)
-  expect ticked == shop_files and left.size == 4
+  expect ticked == a_to_d and left.size == 4
   tab.click("Undo")
   expect options(tab) == shop_options
 }
@@ -157,7 +154,7 @@ test "removing an option just after a list doesn't correct it to one of the list
   tab.click("Set up")
   tab.type("Options of Screen", each("Feed, Help", "Feed, Help,", "Feed, Help, feed"))
   tab.click("Remove: Home")
-  expect question(tab) == "" and options(tab) == ["Cart", "Feed", "Help", "English", "Arabic"]
+  expect dialog_heading(tab) == "" and options(tab) == ["Cart", "Feed", "Help", "English", "Arabic"]
 }
 
 // The page may hear no end of a press that opens the browser's own menu.
@@ -168,7 +165,7 @@ test "a list goes on if she comes back to it before a press has ended" {
   tab.hover(css("h1"))
   tab.pointer_down()
   tab.press_in("Options of Theme", ",")
-  expect question(tab) == ""
+  expect dialog_heading(tab) == ""
   for key in ["x", "enter"] { tab.press(key) }
   tab.pointer_up()
   _ = keep_them(tab)
@@ -192,7 +189,7 @@ test "an option that she takes back stays in the list after Escape or another co
   add_setting(tab, "Theme")
   tab.type("Options of Theme", "Light, Dark,")
   for key in ["backspace", each("escape", ",")] { tab.press(key) }
-  expect question(tab) == ""
+  expect dialog_heading(tab) == ""
   tab.click(css("h1"))
   _ = keep_them(tab)
   expect options(tab) == shop_options + ["Light", "Dark"]
@@ -211,8 +208,8 @@ fn kit_after(seed: Int, leave: fn(BrowserTab)) -> Kit {
     if tab.is_focused("Options of Screen") { tab.press(keys[dice.below(keys.size)]) }
   }
 
-  if question(tab) == "" { leave(tab) }
-  if question(tab) != "" { tab.click("Take them again") }
+  if dialog_heading(tab) == "" { leave(tab) }
+  if dialog_heading(tab) != "" { tab.click("Take them again") }
   kit = saved_project(tab).kit
 
   // A run of spaces shows as one.
@@ -235,7 +232,7 @@ test "the click that raises a question doesn't undo a capture behind it" {
   tab.type("Options of Language", each("British", "British, French"))
   tab.click("Undo")
   tab.click("Cancel")
-  expect files(tab) == (shop_files, [])
+  expect files(tab) == (a_to_d, [])
 }
 
 test "whichever button ends an entry, its question comes first, and Cancel leaves all as it was" {
@@ -251,7 +248,7 @@ test "whichever button ends an entry, its question comes first, and Cancel leave
   ]
 
   tab.click(buttons[each(0..buttons.size)])
-  expect tab.texts(css("dialog h2")) == ["This changes the file name of 1 captured shot"]
+  expect dialog_heading(tab) == about_one
   tab.click("Cancel")
   expect tab.stored(:unsent, "project") == before
 }

@@ -2,12 +2,19 @@ import ./audit { audit }
 import ./example { add, ids_of }
 import ./kit { Kit }
 import ./names { Naming }
+import ./samples { grid_kit }
 import ./shots { required_shots }
 
-fn sorted_out(kit: Kit, format: Format, hidden: List<Shot>, files: List<Text>) -> List<Listed> {
-  namer = Namer(kit, Naming { format })
+// `hidden` has the captured shots that a rule now hides.
+pub fn sorted_out(
+  kit: Kit,
+  naming: Naming,
+  files: List<Text>,
+  hidden: List<Shot> = [],
+) -> List<Listed> {
+  namer = Namer(kit, naming)
   checked = audit(namer, required_shots(kit), [], files.map(name => unicode.nfc(name)))
-  sort_out(namer, format, hidden, files, checked)
+  sort_out(namer, naming.format, hidden, files, checked)
 }
 
 test "a picture has the kit's format and no guess, and keeps its spelling" {
@@ -20,7 +27,7 @@ test "a picture has the kit's format and no guess, and keeps its spelling" {
     "home.jpg", "e\u{301}cran.JPEG", "logo.png", "home 2.jpg", "Cart.jpeg", "help.png", "Feed.jpg",
     "1.jpg", "1.jpg",
   ]
-  expect sorted_out(kit, :jpg, [], files).map(file => (file.name, file.kind)) == [
+  expect sorted_out(kit, Naming { format: :jpg }, files).map(file => (file.name, file.kind)) == [
     ("home.jpg", :settled(home)),
     ("e\u{301}cran.JPEG", :picture),
     ("home 2.jpg", :settled(home)),
@@ -32,11 +39,9 @@ test "a picture has the kit's format and no guess, and keeps its spelling" {
 }
 
 test "a hidden shot's own file is never taken for a picture" {
-  var kit = Kit()
-  add(edit kit, "Grid", 1, ["Off", "On"])
-  add(edit kit, "Labels", 1, ["Off", "On"])
+  var kit = grid_kit()
   hidden = required_shots(kit)[1]
   kit.put_rule(hidden)
-  expect sorted_out(kit, :png, [hidden], ["off_on.png"])
+  expect sorted_out(kit, Naming {}, ["off_on.png"], hidden: [hidden])
     == [Listed { name: "off_on.png", kind: :settled(hidden) }]
 }

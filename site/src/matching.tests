@@ -1,8 +1,7 @@
-import ./audit { audit }
 import ./example { example_kit }
-import ./listed { sort_out }
+import ./listed { sorted_out }
 import ./names { Naming }
-import ./samples { Pick }
+import ./samples { Pick, without_rules }
 import ./shots { required_shots }
 
 // What became of the picture of a shot that she has captured.
@@ -13,9 +12,8 @@ test "each picture gets the name of the shot that it shows, or keeps its own if 
   session: List<(u16, Saved, Pick)>,
 ) {
   kit = example_kit()
-  var unruled = copy kit
-  for rule in kit.rules { unruled.remove_rule(rule) }
-  (all, required, namer) = (required_shots(unruled), required_shots(kit), Namer(kit, Naming {}))
+  (all, required) = (required_shots(without_rules(kit)), required_shots(kit))
+  namer = Namer(kit, Naming {})
 
   var captured = List<Shot>(), files: List<(Int, Text)> = [(3, "logo.svg")], left_out = LeftOut {}
   var expected = List<Rename>()
@@ -41,7 +39,7 @@ test "each picture gets the name of the shot that it shows, or keeps its own if 
 
   names = files.sorted_by(it => it.0).map(it => it.1)
   hidden = captured.filter(shot => not required.has(shot))
-  listed = sort_out(namer, :png, hidden, names, audit(namer, required, [], names))
+  listed = sorted_out(kit, Naming {}, names, hidden: hidden)
   renames = Matching(listed, captured, Set(), left_out).renames(kit, namer)
   expect renames.sorted_by(it => it.to) == expected.sorted_by(it => it.to)
 }

@@ -1,7 +1,7 @@
 import json
 import unicode
 import ./example { add, example_kit, ids_of }
-import ./samples { Sample, Style, with_usual, without_rules }
+import ./samples { Sample, Style, grid_kit, with_usual, without_rules }
 import ./shots { required_shots }
 
 test "a name has the prefix, a word for each setting, and the format" {
@@ -112,7 +112,7 @@ test "a shot keeps its full name if nothing would be left" {
 }
 
 test "just the shots that would share a name keep their full ones, even if a rule hides one" {
-  var kit = two_settings(["Off", "On"], ["Off", "On"])
+  var kit = grid_kit()
   var naming = with_usual(kit, ["Off"])
   expect names_of(kit, naming)
     == ["shop.png", "shop_off_on.png", "shop_on_off.png", "shop_on_on.png"]

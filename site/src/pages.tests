@@ -37,12 +37,21 @@ pub const shot_a: Text = "shop_home_english.png"
 pub const shot_b: Text = "shop_cart_english.png"
 pub const shot_c: Text = "shop_cart_arabic.png"
 pub const shot_d: Text = "shop_home_arabic.png"
+pub const a_to_d: List<Text> = [shot_a, shot_b, shot_c, shot_d]
 
 // All four shots are captured, from A to D.
 pub fn open_finished_shop() -> BrowserTab {
   tab = open_shop()
   expect capture_shots(tab, 2) == [shot_c, shot_d]
   tab
+}
+
+// Pastes a listing of these files in Check folder, in place of any that was there.
+pub fn list_files(tab: BrowserTab, names: List<Text>) {
+  tab.click("Check folder")
+  tab.click("Folder listing")
+  tab.press("ctrl+a")
+  tab.paste("Folder listing", names.join("\n"))
 }
 
 // Downloads the script for Mac and Linux, and returns the old and new name in each of its renames.
@@ -113,6 +122,13 @@ pub fn swap_first_parts(tab: BrowserTab) {
   tab.focus(css(".parts li:first-child button"))
   for key in ["space", "right", "space"] { tab.press(key) }
 }
+
+// This is empty if no dialog is open.
+pub fn dialog_heading(tab: BrowserTab) -> Text { tab.texts(css("dialog h2")).join("") }
+
+// The question's heading, by how many shots it's about.
+pub const about_one: Text = "This changes the file name of 1 captured shot"
+pub const about_two: Text = "This changes the file name of 2 captured shots"
 
 // Answers the question about file names, and returns the lines of the list that she can then copy.
 pub fn keep_them(tab: BrowserTab) -> List<Text> {

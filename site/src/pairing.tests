@@ -3,25 +3,17 @@ import test_tabs { BrowserTab, css, open_tab, role, wait }
 import ./app
 import ./example { add }
 import ./kit { Kit, Seconds }
+import ./names { Naming }
 import ./pages {
-  capture_shots, choose, open_file, relabel, enter, finish_run, has_script, keep_them,
-  open_finished_shop, open_project, open_shop, scripted, shot_a, shot_b, shot_c, shot_d,
+  a_to_d, capture_shots, choose, enter, finish_run, has_script, keep_them, list_files, open_file,
+  open_finished_shop, open_project, open_shop, relabel, scripted, shot_a, shot_b, shot_c, shot_d,
 }
 import ./project { Project }
-import ./samples { with_usual }
+import ./samples { grid_kit, with_usual }
 
 with test_tabs
 
-const a_to_d: List<Text> = [shot_a, shot_b, shot_c, shot_d]
-
-fn list(tab: BrowserTab, names: List<Text>) {
-  tab.click("Check folder")
-  tab.click("Folder listing")
-  tab.press("ctrl+a")
-  tab.paste("Folder listing", names.join("\n"))
-}
-
-fn numbered(first: Int, last: Int, ending: Str = "png") -> List<Text> {
+fn camera_names(first: Int, last: Int, ending: Str = "png") -> List<Text> {
   List.filled_by(last - first + 1, n => "IMG_{first + n}.{ending}")
 }
 
@@ -61,14 +53,14 @@ test "a Mac's pictures go by time, and nothing is missing once they're renamed" 
   tab = open_finished_shop()
   saved = tab.stored(:unsent, "project")
   names = mac_names(each(" ", "\u{202f}"))
-  list(tab, [names[3], names[1], names[2], names[0]])
+  list_files(tab, [names[3], names[1], names[2], names[0]])
   expect basis(tab) == by_time and scripted(tab) == zipped(names, a_to_d)
   expect tab.texts(css(".pairing .shot"))
     == ["Home, English", "Cart, English", "Cart, Arabic", "Home, Arabic"]
   expect tab.is_visible("4 missing") and tab.is_visible("4 unexpected files")
   tab.click("Name them")
   expect tab.is_focused(css(".pairing")) and tab.stored(:unsent, "project") == saved
-  list(tab, a_to_d)
+  list_files(tab, a_to_d)
   expect tab.is_visible("Nothing is missing") and tab.count(css(".pairing")) == 0
 }
 
@@ -81,9 +73,9 @@ test "different tools' pictures go by time, and numbered ones by number" {
     "Screenshot 2027-01-09 101502.png",
     "Screenshot from 2027-01-09 10-15-01.png",
   ]
-  list(tab, names)
+  list_files(tab, names)
   expect basis(tab) == by_time and renames(tab, names.reversed())
-  list(tab, [10, 11, 8, 9].map(n => "Screenshot ({n}).png"))
+  list_files(tab, [10, 11, 8, 9].map(n => "Screenshot ({n}).png"))
   expect basis(tab) == by_number and renames(tab, [8, 9, 10, 11].map(n => "Screenshot ({n}).png"))
 }
 
@@ -94,7 +86,7 @@ test "Chinese times in the evening, or after midnight, go by time" {
     ["下午6.58.10", "下午6.59.20", "晚上7.00.30", "晚上7.01.40"],
     ["凌晨12.58.10", "凌晨12.59.20", "凌晨1.00.30", "凌晨1.01.40"],
   ).map(time => "截圖 2027-01-09 {time}.png")
-  list(tab, names.sorted())
+  list_files(tab, names.sorted())
   expect basis(tab) == by_time and renames(tab, names)
   expect tab.count(css(".doubt")) == 0
 }
@@ -103,10 +95,10 @@ test "she's told that the order is in doubt if a time may have been misread" {
   set_time_limit(120s)
   tab = open_finished_shop()
   times = ["11.58.00 SA", "11.59.00 SA", "1.00.00 CH", "1.01.00 CH"]
-  list(tab, times.map(time => "Ảnh màn hình 2027-01-09 lúc {time}.png"))
+  list_files(tab, times.map(time => "Ảnh màn hình 2027-01-09 lúc {time}.png"))
   expect not tab.screen().contains(by_time) and has_script(tab)
   expect tab.has_text(css(".doubt"), "The order of the pictures is in doubt")
-  list(tab, times.map(time => "Capture 09-01-2027 {time}.png"))
+  list_files(tab, times.map(time => "Capture 09-01-2027 {time}.png"))
   expect basis(tab) == by_listing and tab.count(css(".doubt")) == 1
 }
 
@@ -114,17 +106,17 @@ test "other names keep the listing's order, and reach the script as they're writ
   set_time_limit(120s)
   tab = open_finished_shop()
   names: List<Text> = ["-n.png", "it's $(touch x).png", "d.png", each("c.png", "e\u{301}cran.png")]
-  list(tab, names)
+  list_files(tab, names)
   expect basis(tab) == by_listing and renames(tab, names)
 }
 
 test "there's no script while the counts differ, even for a misnamed file" {
   set_time_limit(120s)
   tab = open_finished_shop()
-  list(tab, numbered(1, 5, ending: "PNG") + ["logo.svg"])
+  list_files(tab, camera_names(1, 5, ending: "PNG") + ["logo.svg"])
   expect tab.has_text(css(".outcome"), "You have 5 pictures for 4 shots,") and not has_script(tab)
-  expect shown(tab) == zipped(numbered(1, 5, ending: "PNG"), a_to_d + ["Not renamed"])
-  list(tab, ["IMG_1.png", "Shop Cart Arabic.png"])
+  expect shown(tab) == zipped(camera_names(1, 5, ending: "PNG"), a_to_d + ["Not renamed"])
+  list_files(tab, ["IMG_1.png", "Shop Cart Arabic.png"])
   expect tab.has_text(css(".outcome"), "You have 1 picture for 3 shots,") and not has_script(tab)
   expect shown(tab) == zipped(
     ["IMG_1.png", "No picture", "No picture", "Shop Cart Arabic.png"],
@@ -141,14 +133,14 @@ test "a retaken shot comes last, and is named if its old file is in the way" {
   tab = open_finished_shop()
   retake_a(tab)
   tab.reload()
-  list(tab, numbered(2, 5))
-  expect renames(tab, numbered(2, 5), [shot_b, shot_c, shot_d, shot_a])
-  list(tab, a_to_d + ["IMG_5.png"])
+  list_files(tab, camera_names(2, 5))
+  expect renames(tab, camera_names(2, 5), [shot_b, shot_c, shot_d, shot_a])
+  list_files(tab, a_to_d + ["IMG_5.png"])
   expect tab.is_visible("There's nothing to rename.") and not has_script(tab)
   expect tab.texts(css(".retaken li")) == [shot_a]
-  list(tab, numbered(2, 5) + ["Shop Home English.png"])
+  list_files(tab, camera_names(2, 5) + ["Shop Home English.png"])
   expect tab.texts(css(".retaken li")) == ["{shot_a}, listed as Shop Home English.png"]
-  list(tab, numbered(2, 4) + [shot_a])
+  list_files(tab, camera_names(2, 4) + [shot_a])
   expect tab.count(css(".retaken")) == 0 and has_script(tab)
 }
 
@@ -157,9 +149,9 @@ const mixed: List<Text> = [shot_a, "Shop Cart Arabic.png", "IMG_1.png", "IMG_2.p
 test "a misnamed file is renamed too, unless another resembles its shot" {
   set_time_limit(120s)
   tab = open_finished_shop()
-  list(tab, mixed)
+  list_files(tab, mixed)
   expect renames(tab, ["IMG_1.png", "IMG_2.png", "Shop Cart Arabic.png"], [shot_b, shot_d, shot_c])
-  list(tab, mixed + ["shop_cart_arabic@2x.png"])
+  list_files(tab, mixed + ["shop_cart_arabic@2x.png"])
   expect scripted(tab) == [("IMG_1.png", shot_b), ("IMG_2.png", shot_d)]
   expect tab.count(css(".contested")) == 2
 }
@@ -172,15 +164,15 @@ fn open_kit(settings: List<(Text, Seconds, List<Text>)>, usual: List<Text> = [])
 
 test "a file that spells its shot gets that shot's name, though two settings have the same words" {
   set_time_limit(120s)
-  tab = open_kit([("Grid", 2, ["Off", "On"]), ("Labels", 60, ["Off", "On"])])
+  tab = open_project(Project { kit: grid_kit(), naming: Naming { prefix: "Shop" } })
   names = finish_run(tab).sorted()
   marked = names.map(name => name.replace(".png", "@2x.png"))
-  list(tab, marked)
+  list_files(tab, marked)
   expect renames(tab, marked, names)
   tab.click("Set up")
   enter(tab, "Kit name", "Store")
   _ = keep_them(tab)
-  list(tab, names)
+  list_files(tab, names)
   expect renames(tab, names, names.map(name => name.replace("shop", "store")))
 }
 
@@ -188,17 +180,17 @@ test "two options' words aren't taken for one that has them both" {
   set_time_limit(120s)
   tab = open_kit([("Device", 60, ["iPad", "iPad Pro"]), ("Plan", 2, ["Free", "Pro"])])
   _ = capture_shots(tab, 2)
-  list(tab, ["shop_ipad_free.png", "shop_ipad_pro@2x.png"])
+  list_files(tab, ["shop_ipad_free.png", "shop_ipad_pro@2x.png"])
   expect renames(tab, ["shop_ipad_pro@2x.png"], ["shop_ipad_pro.png"])
 }
 
 test "a file that has the kit's words but spells no single shot is left alone, and she's told" {
   set_time_limit(120s)
   tab = open_finished_shop()
-  list(tab, ["shop_cart@2x.png"] + numbered(1, 4))
+  list_files(tab, ["shop_cart@2x.png"] + camera_names(1, 4))
   expect tab.texts(css(".strays small"))[0]
     == "It has this kit's words, but spells no single shot, so it's left alone."
-  expect renames(tab, numbered(1, 4))
+  expect renames(tab, camera_names(1, 4))
 }
 
 test "the time in a picture's name isn't taken for an option that's a number" {
@@ -213,7 +205,7 @@ test "the time in a picture's name isn't taken for an option that's a number" {
     ("iPhone 15", "15.02"), ("iPhone 15", "15.40"), ("iPad Air", "16.31"), ("iPad Air", "17.05"),
   ].map(((device, time)) => "Simulator Screenshot - {device} - 2027-01-09 at 10.{time}.png")
   latest = if usual.is_empty() { "_18" } else { "" }
-  list(tab, names.sorted())
+  list_files(tab, names.sorted())
   expect basis(tab) == by_time and renames(tab, names, [
     "shop_iphone-15{latest}.png",
     "shop_iphone-15_17.png",
@@ -228,12 +220,12 @@ test "nor is a counter or a date, but a number after the kit's name is" {
   steps = finish_run(tab)
   expect steps == ["shop_1.png", "shop_2.png", "shop_3.png", "shop_4.png"]
   timed = [20, 21, 22, 23].map(minute => "Screenshot 2027-01-02 at 10.{minute}.45.png")
-  for names in [numbered(2, 5), timed] {
-    list(tab, names)
+  for names in [camera_names(2, 5), timed] {
+    list_files(tab, names)
     expect renames(tab, names, steps)
   }
 
-  list(tab, ["shop_2@2x.png"])
+  list_files(tab, ["shop_2@2x.png"])
   expect renames(tab, ["shop_2@2x.png"], ["shop_2.png"])
 }
 
@@ -247,20 +239,20 @@ test "a shot that a rule hides keeps its place, and its name is nowhere" {
   set_time_limit(120s)
   tab = open_finished_shop()
   rule_out_b(tab)
-  list(tab, numbered(1, 4))
-  expect shown(tab) == zipped(numbered(1, 4), [shot_a, "Not renamed", shot_c, shot_d])
+  list_files(tab, camera_names(1, 4))
+  expect shown(tab) == zipped(camera_names(1, 4), [shot_a, "Not renamed", shot_c, shot_d])
   expect tab.texts(css(".pairing .shot"))[1] == "No longer needed"
   expect scripted(tab) == [("IMG_1.png", shot_a), ("IMG_3.png", shot_c), ("IMG_4.png", shot_d)]
   expect not tab.screen().contains(shot_b) and not tab.screen().contains("Cart, English")
   expect not tab.downloads()[0].body.contains(shot_b)
-  list(tab, numbered(1, 3) + [shot_b])
-  expect renames(tab, numbered(1, 3), [shot_a, shot_c, shot_d])
+  list_files(tab, camera_names(1, 3) + [shot_b])
+  expect renames(tab, camera_names(1, 3), [shot_a, shot_c, shot_d])
 }
 
 test "the rest are ordered as if a file that she leaves out weren't there" {
   set_time_limit(120s)
   tab = open_finished_shop()
-  list(tab, [10, 11, 8, 9].map(n => "Screenshot ({n}).png") + ["logo.png"])
+  list_files(tab, [10, 11, 8, 9].map(n => "Screenshot ({n}).png") + ["logo.png"])
   expect basis(tab) == by_listing and not has_script(tab)
   tab.click("Leave out logo.png")
   expect basis(tab) == by_number and renames(tab, [8, 9, 10, 11].map(n => "Screenshot ({n}).png"))
@@ -270,8 +262,8 @@ test "the rest are ordered as if a file that she leaves out weren't there" {
 test "a file stays left out until she puts it back or the listing changes" {
   set_time_limit(120s)
   tab = open_finished_shop()
-  names = numbered(1, 5, ending: "PNG")
-  list(tab, names + ["logo.svg"])
+  names = camera_names(1, 5, ending: "PNG")
+  list_files(tab, names + ["logo.svg"])
   tab.double_click("Leave out IMG_2.PNG")
   for screen in ["Capture", "Check folder"] { tab.click(screen) }
   expect renames(tab, [names[0], names[2], names[3], names[4]])
@@ -280,7 +272,7 @@ test "a file stays left out until she puts it back or the listing changes" {
   tab.click("Leave out all files before IMG_3.PNG")
   expect tab.texts(css(".left-out .name")) == names[..2]
   expect tab.has_text(css(".outcome"), "You have 3 pictures for 4 shots,")
-  list(tab, names)
+  list_files(tab, names)
   expect tab.has_text(css(".outcome"), "You have 5 pictures for 4 shots,")
 }
 
@@ -288,8 +280,8 @@ test "the shots that she leaves out stay ticked, and stay out when the kit is ed
   set_time_limit(120s)
   tab = open_finished_shop()
   saved = tab.stored(:unsent, "project")
-  names = numbered(1, 2, ending: "PNG")
-  list(tab, names)
+  names = camera_names(1, 2, ending: "PNG")
+  list_files(tab, names)
   tab.click("Leave out all shots before shot 3: Cart, Arabic")
   expect renames(tab, names, [shot_c, shot_d]) and tab.stored(:unsent, "project") == saved
   tab.click("Put back Home, English")
@@ -308,7 +300,7 @@ test "the shots that she leaves out stay ticked, and stay out when the kit is ed
 test "leaving out one lookalike lets the other be renamed, and leaving out both makes its shot wait" {
   set_time_limit(120s)
   tab = open_finished_shop()
-  list(tab, mixed + ["shop_cart_arabic@2x.png"])
+  list_files(tab, mixed + ["shop_cart_arabic@2x.png"])
   tab.click("Leave out Shop Cart Arabic.png")
   expect renames(
     tab,
@@ -323,7 +315,7 @@ test "she can put back the only picture, or a shot that's no longer needed" {
   set_time_limit(120s)
   tab = open_finished_shop()
   rule_out_b(tab)
-  list(tab, numbered(1, 1))
+  list_files(tab, camera_names(1, 1))
   for label in ["Leave out shot 2: No longer needed", "Leave out IMG_1.png"] { tab.click(label) }
   expect tab.texts(css(".left-out .name")) == ["IMG_1.png", "No longer needed"]
   for label in ["Put back IMG_1.png", "Put back No longer needed"] { tab.click(label) }
@@ -362,7 +354,7 @@ test "each row shows the picture that she dropped, which she can enlarge" {
   enlarged = tab.bounding_box(css("dialog img"))
   expect (enlarged.width, enlarged.height) == (128.0, 256.0)
   tab.click("Close")
-  list(tab, names)
+  list_files(tab, names)
   expect tab.count(css(".pairing img")) == 0 and has_script(tab)
 }
 
@@ -383,7 +375,7 @@ test "the table fits a phone" {
 }
 
 fn waiting(tab: BrowserTab) -> List<Text> {
-  list(tab, numbered(1, 1))
+  list_files(tab, camera_names(1, 1))
   tab.texts(css(".pairing .shot"))
 }
 

@@ -2,7 +2,7 @@ import random
 import ./example { add, example_kit, ids_of }
 import ./kit { Kit }
 import ./ordering { in_order }
-import ./samples { Pick, Sample, numbered }
+import ./samples { Pick, Sample, number_labels }
 import ./switches { setup_for }
 
 test "two rules can make a pair impossible between them, and it isn't called uncovered" {
@@ -87,9 +87,9 @@ test "a kit with one setting has no pairs, so a pair run takes every option" {
 test "a short limit on a large kit is spent on the shots that need no slow switch" {
   set_time_limit(120s)
   var kit = Kit()
-  add(edit kit, "Screen", 4, numbered(30))
-  add(edit kit, "Device", 150, numbered(25))
-  add(edit kit, "Language", 200, numbered(25))
+  add(edit kit, "Screen", 4, number_labels(30))
+  add(edit kit, "Device", 150, number_labels(25))
+  add(edit kit, "Language", 200, number_labels(25))
   checklist = Checklist(kit)
   outset = Outset { goal: :time_limit(2), setup: setup_for(kit, checklist.shots[777]) }
 
@@ -102,7 +102,7 @@ test "a timed run shows no fewer pairs than the full run would in that time" {
   set_time_limit(240s)
   var dice = random.new(each(0..16)), kit = Kit()
   for _ in 0..2 + dice.below(2) {
-    add(edit kit, "Setting", dice.below(120), numbered(10 + dice.below(10)))
+    add(edit kit, "Setting", dice.below(120), number_labels(10 + dice.below(10)))
   }
 
   checklist = Checklist(kit)

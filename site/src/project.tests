@@ -4,7 +4,7 @@ import ./checklist { Checklist }
 import ./kit { OptionId, Setting }
 import ./model { Choice, Device, Model, Picture, is_showing }
 import ./plan { Goal, plan }
-import ./samples { Few, Pick, Sample, numbered }
+import ./samples { Few, Pick, Sample, number_labels }
 import ./shots { required_shots }
 import ./switches { Switch, switches }
 
@@ -77,7 +77,7 @@ test "any two steps can follow a skip" {
   ]
   var kit = Kit()
   for size in [3, 2, 2] {
-    add(edit kit, "Setting {kit.settings.size}", 10 * size, numbered(size))
+    add(edit kit, "Setting {kit.settings.size}", 10 * size, number_labels(size))
   }
 
   var desk = Desk(kit)
@@ -264,7 +264,7 @@ fn Desk.edit_kit(edit self, step: Step) {
     :add_setting(size, keeps) if kit.settings.size < 4 => {
       @settings_added += 1
       name = "Added {@settings_added}"
-      @revise(it => add(edit it, name, 5, numbered(size)), keeps)
+      @revise(it => add(edit it, name, 5, number_labels(size)), keeps)
       @model.add_setting(List.filled_by(size, number => Choice { setting: name, number }), keeps)
     }
     :remove_setting(pick, keeps) if kit.settings.size > 1 => {

@@ -1,20 +1,16 @@
 // Edits that change the file names of shots that she has captured.
 import test_tabs { BrowserTab, css, open_tab, role }
 import ./app
-import ./example { add }
 import ./kit { Kit }
 import ./pages {
-  add_setting, capture_shots, enter, files_that_are, finish_run, has_script, keep_them,
-  open_finished_shop, scripted, open_project, open_shop, relabel, swap_first_parts,
+  about_one, about_two, add_setting, capture_shots, dialog_heading, enter, files_that_are,
+  finish_run, has_script, keep_them, open_finished_shop, open_project, open_shop, relabel, scripted,
+  swap_first_parts,
 }
 import ./project { Project }
+import ./samples { grid_kit }
 
 with test_tabs
-
-const about_one = "This changes the file name of 1 captured shot"
-const about_two = "This changes the file name of 2 captured shots"
-
-fn heading(tab: BrowserTab) -> Text { tab.texts(css("dialog h2")).join("") }
 
 fn ticked(tab: BrowserTab) -> List<Text> {
   tab.click("Plan")
@@ -24,25 +20,22 @@ fn ticked(tab: BrowserTab) -> List<Text> {
 test "replacing an option doesn't tick off shots that she never took, and is one step of Undo" {
   tab = open_shop()
   relabel(tab, "Language", "English", "French")
-  expect heading(tab) == about_two
+  expect dialog_heading(tab) == about_two
   tab.click("Take them again")
   tab.click("Capture")
   expect tab.is_visible("Shot 1 of 4") and tab.value("Language now") == ""
   tab.click("Undo")
-  expect heading(tab) == ""
+  expect dialog_heading(tab) == ""
   expect ticked(tab) == ["shop_home_english.png", "shop_cart_english.png"]
 }
 
 test "a file can't be kept if another shot would get its name" {
   set_time_limit(120s)
-  var kit = Kit()
-  add(edit kit, "Grid", 2, ["Off", "On"])
-  add(edit kit, "Labels", 30, ["Off", "On"])
-  tab = open_project(Project { kit })
+  tab = open_project(Project { kit: grid_kit() })
   expect capture_shots(tab, 2) == ["off_off.png", "on_off.png"]
   tab.click("Set up")
   swap_first_parts(tab)
-  expect heading(tab) == about_one
+  expect dialog_heading(tab) == about_one
   expect tab.texts(css("dialog .alert code")) == ["on_off.png"]
   expect tab.texts(css("dialog button")) == ["Cancel", "Take them again"]
   tab.click("Take them again")
@@ -97,17 +90,17 @@ test "after a change of format, the pictures need converting, and there's no scr
   tab.type("Format", ".jpg")
   tab.click("Keep them")
   expect not has_script(tab) and tab.has_text(css("dialog"), "the pictures need converting")
-  expect heading(tab) == "Convert 4 files in your folder"
+  expect dialog_heading(tab) == "Convert 4 files in your folder"
 }
 
 test "just the shots whose names change are counted and taken again" {
   tab = open_shop()
   tab.click("Set up")
   tab.type("Format", ".jpg")
-  expect heading(tab) == about_two
+  expect dialog_heading(tab) == about_two
   tab.click("Cancel")
   relabel(tab, "Screen", "Cart", "Basket")
-  expect heading(tab) == about_one
+  expect dialog_heading(tab) == about_one
   tab.click("Take them again")
   expect ticked(tab) == ["shop_home_english.png"]
 }
@@ -117,7 +110,7 @@ test "she can keep her shots when a setting is added, and when it's removed with
   tab = open_shop()
   add_setting(tab, "Device")
   enter(tab, "Options of Device", "Phone")
-  expect heading(tab) == about_two and tab.texts(css("dialog b")) == ["Device: Phone"]
+  expect dialog_heading(tab) == about_two and tab.texts(css("dialog b")) == ["Device: Phone"]
   expect keep_them(tab)[0] == "shop_home_english.png\tshop_home_english_phone.png"
   expect ticked(tab) == ["shop_home_english_phone.png", "shop_cart_english_phone.png"]
   tab.click("Capture")
@@ -131,7 +124,7 @@ test "she can keep her shots when a setting is added, and when it's removed with
     expect tab.is_visible("Shot 1 of 4")
   } else {
     tab.click("Remove Device")
-    expect heading(tab) == about_two and keep_them(tab).size == 2
+    expect dialog_heading(tab) == about_two and keep_them(tab).size == 2
     expect ticked(tab) == ["shop_home_english.png", "shop_cart_english.png"]
     tab.click("Capture")
     expect tab.is_visible("Shot 3 of 4")
@@ -144,7 +137,7 @@ test "her captured and skipped shots had the first of the options that she paste
   for label in ["Skip", "Skip 1 shot"] { tab.click(label) }
   for name in ["Theme", "Device"] { add_setting(tab, name) }
   tab.paste("Options of Device", "Phone, Tablet, Watch")
-  expect heading(tab) == about_two and tab.texts(css("dialog b")) == ["Device: Phone"]
+  expect dialog_heading(tab) == about_two and tab.texts(css("dialog b")) == ["Device: Phone"]
   _ = keep_them(tab)
   enter(tab, "Options of Theme", "Light")
   _ = keep_them(tab)
@@ -179,7 +172,7 @@ test "a question goes if another tab changes the project" {
   tab = open_shop()
   relabel(tab, "Language", "English", "French")
   open_tab("/").click("Captured")
-  expect heading(tab) == "" and tab.is_visible("English") and ticked(tab).size == 3
+  expect dialog_heading(tab) == "" and tab.is_visible("English") and ticked(tab).size == 3
 }
 
 type Edit = screen | language | kit_name | format | order | label_case | name_case
@@ -202,9 +195,9 @@ test "Cancel and Escape change nothing, and each field shows its old value" {
   saved = tab.stored(:unsent, "project")
   tab.click("Set up")
   make(tab, each(Edit.language, Edit.kit_name, Edit.format, Edit.order))
-  expect heading(tab) == about_two
+  expect dialog_heading(tab) == about_two
   if each(false, true) { tab.click("Cancel") } else { tab.press("escape") }
-  expect heading(tab) == "" and tab.stored(:unsent, "project") == saved
+  expect dialog_heading(tab) == "" and tab.stored(:unsent, "project") == saved
   expect tab.is_visible("English") and tab.value("Options of Language") == ""
   expect tab.value("Kit name") == "Shop" and tab.value("Format") == "png"
   expect tab.texts(css(".parts .dotted")) == ["Screen", "Language"]
@@ -227,7 +220,7 @@ test "unless she keeps them, the ticks are just the files that she saved under t
   }
 
   make(tab, each(Edit.all))
-  was_asked = heading(tab) != ""
+  was_asked = dialog_heading(tab) != ""
   if was_asked { tab.click("Take them again") }
   if detour == :empty_setting { tab.click("Remove Unnamed setting") }
   if detour == :rule { tab.click("Remove rule 1") }

@@ -1,4 +1,4 @@
-// Small kits for generated tests.
+// Small kits that the tests share, most of them for generated tests.
 import ./example { add, ids_of }
 import ./kit { Kit }
 import ./names { Naming }
@@ -17,7 +17,7 @@ fn Sample.shapes(self) -> List<Shape> { [@first] + @others.first_items(3).list()
 pub fn Sample.kit(self) -> Kit {
   var kit = Kit()
   for at, shape in @shapes() {
-    add(edit kit, "Setting {at}", shape.seconds, numbered(shape.size))
+    add(edit kit, "Setting {at}", shape.seconds, number_labels(shape.size))
   }
 
   ids = kit.settings.flat_map(setting => setting.options.map(option => option.id))
@@ -37,7 +37,15 @@ pub fn Sample.setup(self) -> Setup {
   setup
 }
 
-pub fn numbered(count: Int) -> List<Text> { List.filled_by(count, n => "{n}") }
+pub fn number_labels(count: Int) -> List<Text> { List.filled_by(count, n => "{n}") }
+
+// Grid and Labels share their words, so one name is easily taken for another.
+pub fn grid_kit(grid: List<Text> = ["Off", "On"], labels: List<Text> = ["Off", "On"]) -> Kit {
+  var kit = Kit()
+  add(edit kit, "Grid", 2, grid)
+  add(edit kit, "Labels", 30, labels)
+  kit
+}
 
 // Each option that has one of these labels is its setting's usual one.
 pub fn with_usual(kit: Kit, labels: List<Text>, prefix: Str = "Shop") -> Naming {

@@ -1,5 +1,5 @@
 import ./example { add, example_kit, ids_of }
-import ./samples { Sample, numbered }
+import ./samples { Sample, number_labels }
 
 test "the example needs 282 of its 324 combinations" {
   kit = example_kit()
@@ -25,9 +25,9 @@ test "a kit that has no checklist says why" {
 
 test "the largest kit is taken, and one option more is refused" {
   var kit = Kit()
-  for size in [100, 100, 2] { add(edit kit, "Setting", 1, numbered(size)) }
+  for size in [100, 100, 2] { add(edit kit, "Setting", 1, number_labels(size)) }
   expect checked_shots(kit).size == max_combinations
-  kit.set_options(kit.settings[0].id, numbered(101))
+  kit.set_options(kit.settings[0].id, number_labels(101))
   expect checked_shots(kit) fails :too_many
 }
 

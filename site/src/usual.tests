@@ -1,27 +1,25 @@
 // Leaving the usual option out of file names.
 import test_tabs { BrowserTab, css, open_tab }
 import ./app
-import ./example { add }
 import ./kit { Kit }
 import ./names { Naming }
 import ./pages {
-  capture_shots, choose, enter, file_name, files_that_are, finish_run, instructions, open_file,
-  open_project, relabel, scripted, shop_project, shot_a, shot_b, shot_c, shot_d, swap_first_parts,
+  a_to_d, about_two, capture_shots, choose, dialog_heading, enter, file_name, files_that_are,
+  finish_run, instructions, list_files, open_file, open_project, relabel, scripted, shop_project,
+  shot_a, shot_b, shot_c, shot_d, swap_first_parts,
 }
 import ./project { Project }
+import ./samples { grid_kit }
 
 with test_tabs
 
 const no_usual = "No usual option"
-const about_two = "This changes the file name of 2 captured shots"
 const short_names: List<Text> = ["shop_home.png", "shop_cart.png", shot_c, shot_d]
 
 fn make_usual(tab: BrowserTab, setting: Str, label: Str) {
   tab.click("Set up")
   tab.type("Usual {setting}", label)
 }
-
-fn heading(tab: BrowserTab) -> Text { tab.texts(css("dialog h2")).join("") }
 
 fn planned(tab: BrowserTab) -> List<Text> {
   tab.click("Plan")
@@ -37,7 +35,7 @@ test "the shorter names are shown, copied and downloaded, and the option still h
   set_time_limit(120s)
   tab = open_project(shop_project())
   make_usual(tab, "Language", "English")
-  expect heading(tab) == "" and tab.texts(css(".sample")) == ["shop_home.png"]
+  expect dialog_heading(tab) == "" and tab.texts(css(".sample")) == ["shop_home.png"]
   expect tab.count(css(".full-names")) == 0 and planned(tab) == short_names
   tab.click("Download CSV")
   expect tab.downloads()[0].body.utf8_lossy().lines()[1..] == [
@@ -72,7 +70,7 @@ fn ask_after_three_shots() -> BrowserTab {
   tab = open_project(shop_project())
   _ = capture_shots(tab, 3)
   make_usual(tab, "Language", "English")
-  expect heading(tab) == about_two
+  expect dialog_heading(tab) == about_two
   tab
 }
 
@@ -90,7 +88,7 @@ test "keeping her shots changes only their names, and is one step of Undo" {
 test "if she cancels, the setting has no usual option" {
   tab = ask_after_three_shots()
   tab.click("Cancel")
-  expect tab.value("Usual Language") == "" and planned(tab) == [shot_a, shot_b, shot_c, shot_d]
+  expect tab.value("Usual Language") == "" and planned(tab) == a_to_d
 }
 
 test "if she takes them again, just the shot whose name is the same stays ticked" {
@@ -105,11 +103,12 @@ test "clearing her choice asks too, and a change can't give one of her files to 
   tab.click("Capture")
   _ = capture_shots(tab, 2)
   make_usual(tab, "Language", "Arabic")
-  expect heading(tab) == about_two and tab.texts(css("dialog .alert code")) == ["shop_home.png"]
+  expect dialog_heading(tab) == about_two
+    and tab.texts(css("dialog .alert code")) == ["shop_home.png"]
   expect tab.texts(css("dialog button")) == ["Cancel", "Take them again"]
   tab.click("Cancel")
   make_usual(tab, "Language", no_usual)
-  expect heading(tab) == about_two
+  expect dialog_heading(tab) == about_two
   for label in ["Keep them", "Done", "Plan"] { tab.click(label) }
   expect files_that_are(tab, "Captured") == [shot_a, shot_b]
 }
@@ -118,7 +117,7 @@ test "if she isn't asked, her settings and the next instructions stay as they we
   tab = open_project(shop_project())
   _ = capture_shots(tab, 2)
   make_usual(tab, "Language", "Arabic")
-  expect heading(tab) == ""
+  expect dialog_heading(tab) == ""
   tab.click("Capture")
   expect tab.is_visible("Shot 3 of 4") and file_name(tab) == "shop_cart.png"
   expect instructions(tab) == ["Switch Language from English to Arabic"]
@@ -148,7 +147,7 @@ test "a kit that was saved earlier has the names that it had" {
   expect saved.contains(`,"usual":[]`)
   tab.store(:unsent, "project", saved.replace(`,"usual":[]`, ""))
   tab.reload()
-  expect planned(tab) == [shot_a, shot_b, shot_c, shot_d]
+  expect planned(tab) == a_to_d
 }
 
 test "the example has no usual options, and the same shots once it has" {
@@ -171,10 +170,7 @@ test "the example has no usual options, and the same shots once it has" {
 
 test "she's told which shots keep their full names, and asked if a new option does that" {
   set_time_limit(120s)
-  var kit = Kit()
-  add(edit kit, "Grid", 2, ["Off", "On"])
-  add(edit kit, "Labels", 30, ["Off"])
-  tab = open_project(Project { kit })
+  tab = open_project(Project { kit: grid_kit(labels: ["Off"]) })
   for setting in ["Grid", "Labels"] { make_usual(tab, setting, "Off") }
   expect tab.texts(css(".full-names code")) == ["off_off.png"]
   expect tab.has_text(css(".full-names"), "nothing would be left")
@@ -190,9 +186,7 @@ test "she's told which shots keep their full names, and asked if a new option do
 
 test "the warning about long names goes by the names that the shots get" {
   long = "x".repeat(250)
-  var kit = Kit()
-  add(edit kit, "Grid", 2, [long, "On"])
-  add(edit kit, "Labels", 30, ["Off", "On"])
+  kit = grid_kit(grid: [long, "On"])
   tab = open_project(Project { kit, naming: Naming { prefix: "Shop" } })
   tab.click("Set up")
   expect tab.screen().contains("too long")
@@ -202,21 +196,16 @@ test "the warning about long names goes by the names that the shots get" {
   expect tab.screen().contains("too long")
 }
 
-fn list(tab: BrowserTab, names: List<Text>) {
-  tab.click("Check folder")
-  tab.type("Folder listing", names.join("\n"))
-}
-
 test "Check folder goes by the shorter names, and renames a near miss" {
   set_time_limit(120s)
   tab = open_project(shop_project())
   make_usual(tab, "Language", "English")
   _ = captured_to_the_end(tab)
   near_miss: Text = each(shot_b, "shop_cart@2x.png")
-  list(tab, ["shop_home.png", near_miss, shot_c, "IMG_1.png"])
+  list_files(tab, ["shop_home.png", near_miss, shot_c, "IMG_1.png"])
   expect tab.is_visible("2 missing")
   expect scripted(tab) == [("IMG_1.png", shot_d), (near_miss, "shop_cart.png")]
-  list(tab, short_names)
+  list_files(tab, short_names)
   expect tab.is_visible("Nothing is missing")
 }
 
@@ -226,7 +215,7 @@ test "a picture isn't taken for the shot that has only usual options" {
   make_usual(tab, "Screen", "Home")
   make_usual(tab, "Language", "English")
   _ = captured_to_the_end(tab)
-  list(tab, [4, 3, 2, 1].map(n => "IMG_{n}.png"))
+  list_files(tab, [4, 3, 2, 1].map(n => "IMG_{n}.png"))
   expect scripted(tab) == [
     ("IMG_1.png", "shop.png"),
     ("IMG_2.png", "shop_cart.png"),
@@ -240,7 +229,7 @@ test "an icon or a document in the folder isn't taken for a shot's file" {
   tab = open_project(shop_project())
   make_usual(tab, "Language", "English")
   _ = captured_to_the_end(tab)
-  list(tab, [1, 2, 3, 4].map(n => "IMG_{n}.png") + ["cart.svg", "shop_home.pdf"])
+  list_files(tab, [1, 2, 3, 4].map(n => "IMG_{n}.png") + ["cart.svg", "shop_home.pdf"])
   expect tab.texts(css(".strays small")).all(it => it == "It isn't one of this kit's names.")
   expect tab.is_visible("6 unexpected files")
   expect scripted(tab) == List.filled_by(4, at => ("IMG_{at + 1}.png", short_names[at]))
