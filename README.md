@@ -39,7 +39,7 @@ One more rule is checked at run time: each word of a name has only letters, digi
 
 The order is a search, and its quality is only tested. On a full run, the slowest setting is put on each of its options just once. On a fresh run with no impossible combinations, no order is quicker. In other cases the route is good, but may not be the best.
 
-Two tests run whole sessions on a simulated device, with Undo, edits of the kit and skips of a whole option. project.tests compares each step with a plain model, and following.tests goes by the page's own words. guessing.tests draws kits whose labels look like each other, or like marks, times and counters, and checks what becomes of their files. entering.tests compares typed lists of options with pasted ones, ending them by keys, clicks, taps and drags.
+Two tests run whole sessions on a simulated device, with Undo, edits of the kit and skips of a whole option. project.tests compares each step with a plain model, and following.tests goes by the page's own words. near_miss_confusing_kits.tests draws kits whose labels look like each other, or like marks, times and counters, and checks what becomes of their files. options_typed_or_pasted.tests compares typed lists of options with pasted ones, ending them by keys, clicks, taps and drags.
 
 ### When a switch is withdrawn
 

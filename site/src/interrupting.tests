@@ -18,7 +18,7 @@ test "a retake gives in full the setting that she was told to switch, even after
   expect instructions(tab) == ["Switch Language from English to Arabic"]
 }
 
-test "so does a retake that she asks for in another tab" {
+test "a retake in another tab gives in full the setting that she was told to switch" {
   tab = open_shop()
   other = open_tab("/")
   other.click("Plan")
@@ -26,7 +26,7 @@ test "so does a retake that she asks for in another tab" {
   expect instructions(tab) == ["Set Language to English"]
 }
 
-test "so does taking a lost file again" {
+test "taking a lost file again gives in full the setting that she was told to switch" {
   set_time_limit(120s)
   tab = open_shop()
   list_files(tab, ["shop_home_english.png"])
@@ -36,7 +36,7 @@ test "so does taking a lost file again" {
   expect instructions(tab) == ["Set Language to English"]
 }
 
-test "so does adding an option, and one Undo takes that back" {
+test "adding an option gives in full the setting that she was told to switch, and is one step of Undo" {
   tab = open_shop()
   tab.click("Set up")
   enter(tab, "Options of Screen", "Help")

@@ -2,53 +2,55 @@
 
 // An option keeps its number when its label is corrected.
 pub data Choice { setting: Text, number: Int }
-pub type Picture = List<Choice>
+
+// The model's own form of a shot.
+pub type Combination = List<Choice>
 
 // Each rule is the boxes that she ticked. `taken` is in the order that she last ticked them.
 pub data Model {
   rows: List<List<Choice>> = [],
   rules: List<Set<Choice>> = [],
-  taken: Set<Picture> = Set(),
-  skipped: Set<Picture> = Set(),
+  taken: Set<Combination> = Set(),
+  skipped: Set<Combination> = Set(),
 }
 
-pub fn Model.needed(self) -> List<Picture> {
-  var pictures: List<Picture> = [[]]
+pub fn Model.needed(self) -> List<Combination> {
+  var combinations: List<Combination> = [[]]
   for row in @rows {
-    pictures = pictures.flat_map(stem => row.map(choice => stem + [copy choice]))
+    combinations = combinations.flat_map(stem => row.map(choice => stem + [copy choice]))
   }
 
-  pictures.filter(picture => not @rules.any(boxes => forbids(boxes, picture)))
+  combinations.filter(combination => not @rules.any(boxes => forbids(boxes, combination)))
 }
 
-fn forbids(boxes: Set<Choice>, picture: Picture) -> Bool {
-  picture.all(choice => boxes.has(choice) or not boxes.any(box => box.setting == choice.setting))
+fn forbids(boxes: Set<Choice>, combination: Combination) -> Bool {
+  combination.all(choice => boxes.has(choice) or not boxes.any(box => box.setting == choice.setting))
 }
 
-pub fn Model.owed(self) -> List<Picture> {
-  @needed().filter(picture => not @taken.has(picture) and not @skipped.has(picture))
+pub fn Model.owed(self) -> List<Combination> {
+  @needed().filter(combination => not @taken.has(combination) and not @skipped.has(combination))
 }
 
-pub fn Model.put_back(edit self, picture: Picture) {
-  @taken.retain(other => other != picture)
-  @skipped.swap_remove(picture)
+pub fn Model.put_back(edit self, combination: Combination) {
+  @taken.retain(other => other != combination)
+  @skipped.swap_remove(combination)
 }
 
 pub fn Model.take_again(edit self, relabeled: Choice) {
-  for picture in @taken.filter(it => it.has(relabeled)) { @put_back(picture) }
+  for combination in @taken.filter(it => it.has(relabeled)) { @put_back(combination) }
 }
 
 pub fn Model.add_setting(edit self, row: List<Choice>, keeps: Bool) {
   @rows.push(row)
-  @taken = Set.of(@taken.filter(_ => keeps).map(picture => picture + [copy row[0]]))
-  @skipped = Set.of(@skipped.filter(_ => keeps).map(picture => picture + [copy row[0]]))
+  @taken = Set.of(@taken.filter(_ => keeps).map(combination => combination + [copy row[0]]))
+  @skipped = Set.of(@skipped.filter(_ => keeps).map(combination => combination + [copy row[0]]))
 }
 
 pub fn Model.remove_setting(edit self, at: Int, keeps: Bool) {
   row = copy @rows[at]
   if keeps and row is [only] {
-    @taken = Set.of(@taken.map(picture => picture.filter(choice => choice != only)))
-    @skipped = Set.of(@skipped.map(picture => picture.filter(choice => choice != only)))
+    @taken = Set.of(@taken.map(combination => combination.filter(choice => choice != only)))
+    @skipped = Set.of(@skipped.map(combination => combination.filter(choice => choice != only)))
   }
 
   for choice in row { @remove(choice) }
@@ -58,8 +60,8 @@ pub fn Model.remove_setting(edit self, at: Int, keeps: Bool) {
 pub fn Model.remove(edit self, gone: Choice) {
   for edit row in @rows { row.retain(choice => choice != gone) }
   @rows.retain(row => not row.is_empty())
-  @taken.retain(picture => not picture.has(gone))
-  @skipped.retain(picture => not picture.has(gone))
+  @taken.retain(combination => not combination.has(gone))
+  @skipped.retain(combination => not combination.has(gone))
   @rules.retain(boxes => not boxes.has(gone) or boxes.count(it => it.setting == gone.setting) > 1)
   for edit boxes in @rules { boxes.swap_remove(gone) }
 }
@@ -67,6 +69,6 @@ pub fn Model.remove(edit self, gone: Choice) {
 // What each setting is really on. It only changes when she changes it, and Undo can't reach it.
 pub type Device = Map<Text, Int>
 
-pub fn is_showing(device: Device, picture: Picture) -> Bool {
-  picture.all(choice => device.get(choice.setting) == choice.number)
+pub fn is_showing(device: Device, combination: Combination) -> Bool {
+  combination.all(choice => device.get(choice.setting) == choice.number)
 }

@@ -134,7 +134,7 @@ test "no word counts for two settings" {
   expect guessed([["Off", "On"], ["Off", "On"]], ["Off"], "shop_on.png") is none
 }
 
-// A name that mentions every setting is guessed as it is in any kit, so this leaves one out.
+// Under an earlier name, a file that spells a shot in full is that shot's, so this one is short.
 test "an option in the kit's earlier name isn't taken for the shot's" {
   expect in_shop("ipad-kit_sign-in.png") is none
 }

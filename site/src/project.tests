@@ -2,7 +2,7 @@
 import json
 import ./checklist { Checklist }
 import ./kit { OptionId, Setting }
-import ./model { Choice, Device, Model, Picture, is_showing }
+import ./model { Choice, Combination, Device, Model, is_showing }
 import ./plan { Goal, plan }
 import ./samples { Few, Pick, Sample, number_labels }
 import ./shots { required_shots }
@@ -107,7 +107,7 @@ test "a usual option doesn't plan a new route, even if an old save skips a shot 
 
 fn Desk.new(kit: Kit) -> Desk {
   rows = kit.settings.map(setting => setting.options.map(option => choice_of(kit, option.id)))
-  rules = kit.rules.map(rule => Set.of(picture_of(kit, rule.conditions.flatten())))
+  rules = kit.rules.map(rule => Set.of(combination_of(kit, rule.conditions.flatten())))
   Desk { project: Project { kit }, model: Model { rows, rules } }
 }
 
@@ -119,19 +119,19 @@ fn Desk.compare(self) {
   }
 
   shots = required_shots(kit)
-  expect shots.map(shot => picture_of(kit, shot)) == @model.needed()
+  expect shots.map(shot => combination_of(kit, shot)) == @model.needed()
   for shot in shots {
-    is_taken = @model.taken.has(picture_of(kit, shot))
+    is_taken = @model.taken.has(combination_of(kit, shot))
     expect progress.has_captured(shot) == is_taken
     expect progress.has_skipped(shot)
-      == (@model.skipped.has(picture_of(kit, shot)) and not is_taken)
+      == (@model.skipped.has(combination_of(kit, shot)) and not is_taken)
   }
 
   // Her pictures are named by this order, which takes in the shots that a rule hides.
-  expect progress.captured().map(shot => picture_of(kit, shot)) == @model.taken.keys()
+  expect progress.captured().map(shot => combination_of(kit, shot)) == @model.taken.keys()
 
-  (queue, owed) = (@queue().map(shot => picture_of(kit, shot)), @model.owed())
-  expect Set.of(queue).size == queue.size and queue.all(picture => owed.has(picture))
+  (queue, owed) = (@queue().map(shot => combination_of(kit, shot)), @model.owed())
+  expect Set.of(queue).size == queue.size and queue.all(combination => owed.has(combination))
   expect progress.outset.goal != :everything or queue.size == owed.size
 }
 
@@ -165,23 +165,23 @@ fn Desk.shoot(edit self, step: Step) {
   if step is not (:capture(_) | :skip(_) | :skip_option(_, _)) { return }
   kit = copy @project.kit
   shot = copy (@queue().first() else return)
-  picture = picture_of(kit, shot)
+  combination = combination_of(kit, shot)
   told = switches(kit, @project.progress.setup, shot)
   match step {
     :skip(made) => {
       @project.progress.skip([copy shot], @make(told.last_items(made % 4)))
-      @model.skipped.add(picture)
+      @model.skipped.add(combination)
     }
     :skip_option(setting, made) => {
       at = setting % shot.size
       shots = @project.progress.open_with(required_shots(kit), shot[at])
       switched = @make(told.first_items(made % 4))
       @project.progress.skip(shots, switched)
-      @model.skipped.extend(@model.owed().filter(other => other.has(picture[at])))
+      @model.skipped.extend(@model.owed().filter(other => other.has(combination[at])))
     }
     else => {
       _ = @make(told)
-      expect is_showing(@device, picture) and @model.taken.add(picture)
+      expect is_showing(@device, combination) and @model.taken.add(combination)
       @project.progress.capture(kit, shot)
     }
   }
@@ -205,12 +205,12 @@ fn Desk.mark(edit self, step: Step) {
       shot = nth(shots.filter(it => progress.has_captured(it) or progress.has_skipped(it)), pick)
         else return
       progress.put_back([copy shot])
-      @model.put_back(picture_of(kit, shot))
+      @model.put_back(combination_of(kit, shot))
     }
     :tick_off(pick) => {
       shot = nth(shots, pick) else return
       progress.mark_captured([copy shot])
-      @model.taken.add(picture_of(kit, shot))
+      @model.taken.add(combination_of(kit, shot))
     }
     :correct(pick) => {
       (setting, id) = nth_option(kit, pick)
@@ -275,12 +275,12 @@ fn Desk.edit_kit(edit self, step: Step) {
     :put_rule(boxes) if not boxes.is_empty() => {
       ticked = boxes.first_items(4).map(pick => nth_option(kit, pick).1)
       @revise(it => it.put_rule(ticked))
-      @model.rules.push(Set.of(picture_of(kit, ticked)))
+      @model.rules.push(Set.of(combination_of(kit, ticked)))
     }
     :remove_rule(pick) => {
       rule = nth(kit.rules, pick) else return
       @revise(it => it.remove_rule(rule))
-      @model.rules.retain(boxes => boxes != Set.of(picture_of(kit, rule.conditions.flatten())))
+      @model.rules.retain(boxes => boxes != Set.of(combination_of(kit, rule.conditions.flatten())))
     }
     else => {}
   }
@@ -305,4 +305,4 @@ fn choice_of(kit: Kit, id: OptionId) -> Choice {
   Choice { setting: setting.name, number: Int(setting.option(id).label[0] - '0') }
 }
 
-fn picture_of(kit: Kit, ids: [OptionId]) -> Picture { ids.map(id => choice_of(kit, id)) }
+fn combination_of(kit: Kit, ids: [OptionId]) -> Combination { ids.map(id => choice_of(kit, id)) }

@@ -12,7 +12,7 @@ test "a new order lists just the names that change, and clashes if another shot 
   compare(kit, picks, Naming {}, Naming { order: [kit.settings[front % kit.settings.size].id] })
 }
 
-test "so does a change of the usual options" (
+test "new usual options list just the names that change, and clash if another shot gets one" (
   sample: Sample,
   picks: List<u8>,
   was: Style,

@@ -54,7 +54,7 @@ test "any other names keep the listing's order" {
   expect sequence(names) == Sequence { basis: :listing, names }
 }
 
-test "so do names whose times can't all be read, and that order is in doubt" {
+test "names whose times can't all be read keep the listing's order, which is in doubt" {
   names: List<Text> = each(
     ["2027-01-09 10.15.02.png", "2027-01-09 10.15.01.png", "2027-01-08.png"],
     ["10-01-2027 10.11.12.png", "09-01-2027 10.11.13.png"],

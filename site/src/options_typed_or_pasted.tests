@@ -105,7 +105,7 @@ test "typing a list of options gives the same question, kit and ticks as pasting
   expect_typing_to_match_pasting(entry)
 }
 
-test "so it does when she leaves the field by the pointer, whatever follows the last comma" {
+test "a list that she ends by the pointer is as if pasted, whatever follows its last comma" {
   set_time_limit(240s)
   endings: List<Ending> = [
     :click("Seconds to change Grid"), :click("Options of Grid"), :click("Capture"),
@@ -125,7 +125,7 @@ test "so it does when she leaves the field by the pointer, whatever follows the 
   })
 }
 
-test "so it does for a correction with nothing captured, with old labels in any place or case" {
+test "with nothing captured, a typed correction is as if pasted, with old labels in any place or case" {
   set_time_limit(240s)
   var labels: List<Text> = [each("Big", "Long", "SHORT"), each("Tiny", "long"), "On"]
 

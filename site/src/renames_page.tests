@@ -1,4 +1,4 @@
-// Edits that change the file names of shots that she has captured.
+// What the page asks and offers when an edit changes the file names of captured shots.
 import test_tabs { BrowserTab, css, open_tab, role }
 import ./app
 import ./kit { Kit }
