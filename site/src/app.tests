@@ -72,6 +72,14 @@ test "Undo brings a shot back, and doesn't suppose that she has switched back" {
   expect instructions(tab) == ["Set Theme to Light", "Set Screen to Help"]
 }
 
+test "Undo keeps the last 50 steps" {
+  set_time_limit(120s)
+  tab = open_tab("/")
+  for _ in 0..55 { tab.click("Captured") }
+  for _ in 0..50 { tab.click("Undo") }
+  expect tab.is_visible("Shot 6 of 282") and tab.is_disabled("Undo")
+}
+
 test "two tabs share one checklist, and neither can undo the other's work" {
   first = open_project()
   second = open_tab("/")

@@ -2,7 +2,7 @@ import test_tabs { BrowserTab, css, open_tab }
 import ./app
 import ./example { add }
 import ./kit { Kit }
-import ./pages { enter, file_name, instructions, keep_them, open_project }
+import ./pages { enter, file_name, instructions, keep_them, open_project, steps_project }
 import ./project { Project }
 
 with test_tabs
@@ -117,4 +117,11 @@ test "she can correct a setting by the keys alone" {
   tab.press("down")
   expect file_name(tab) == "shop_home_dark_arabic.png"
     and instructions(tab) == ["Set Screen to Home"]
+}
+
+test "a digit in a setting's list picks that option, and doesn't change the screen" {
+  set_time_limit(120s)
+  tab = open_project(steps_project())
+  tab.press_in("Step now", "3")
+  expect tab.is_visible("Nothing to switch. Take the shot.") and file_name(tab) == "shop_3.png"
 }

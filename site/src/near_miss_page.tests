@@ -5,7 +5,8 @@ import ./example { add }
 import ./kit { Kit, Seconds }
 import ./names { Naming }
 import ./pages {
-  capture_shots, enter, finish_run, keep_them, list_files, open_finished_shop, open_project,
+  capture_shots, enter, finish_run, keep_them, list_files, open_finished_shop, open_project, shot_a,
+  shot_c, shot_d, steps_project,
 }
 import ./pairing_table { basis, by_time, camera_names, renames }
 import ./project { Project }
@@ -73,7 +74,7 @@ test "the time in a picture's name isn't taken for an option that's a number" {
 
 test "a counter or a date isn't taken for an option, but a number after the kit's name is" {
   set_time_limit(120s)
-  tab = open_kit([("Step", 2, ["1", "2", "3", "4"])])
+  tab = open_project(steps_project())
   steps = finish_run(tab)
   expect steps == ["shop_1.png", "shop_2.png", "shop_3.png", "shop_4.png"]
   timed = [20, 21, 22, 23].map(minute => "Screenshot 2027-01-02 at 10.{minute}.45.png")
@@ -84,4 +85,22 @@ test "a counter or a date isn't taken for an option, but a number after the kit'
 
   list_files(tab, ["shop_2@2x.png"])
   expect renames(tab, ["shop_2@2x.png"], ["shop_2.png"])
+}
+
+test "a number after the kit's name and a space is an option" {
+  set_time_limit(120s)
+  tab = open_project(steps_project())
+  _ = finish_run(tab)
+  list_files(tab, ["shop_1.png", "Shop 2.png", "shop_3.png", "shop_4.png"])
+  expect renames(tab, ["Shop 2.png"], ["shop_2.png"])
+}
+
+test "a shot's name is found among other words and marks, but half of one is left alone" {
+  set_time_limit(120s)
+  tab = open_finished_shop()
+  names: List<Text> = ["old {shot_c}", "Copy of {shot_a}", "shop_home_arabic 2.png"]
+  list_files(tab, names + ["shop_cart.png"])
+  expect renames(tab, names, [shot_c, shot_a, shot_d])
+  expect tab.texts(css(".strays li"))[3]
+    == "shop_cart.png It has this kit's words, but spells no single shot, so it's left alone."
 }

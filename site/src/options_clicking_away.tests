@@ -119,6 +119,26 @@ test "a rule stays with an option that its correction also lists in capitals" {
     == ["Never when Screen is Cart and Language is Arabic."]
 }
 
+test "a rule goes to the first new label if a correction has the old one in another case" {
+  tab = open_without_arabic_cart()
+  tab.press("ctrl+a")
+  tab.paste("Options of Screen", "Basket, cart")
+  expect options(tab) == ["Home", "Basket", "cart", "English", "Arabic"]
+  expect tab.texts(css(".rules .sentence span"))
+    == ["Never when Screen is Basket and Language is Arabic."]
+}
+
+test "with nothing captured, a list that begins with the old label adds an option at each comma" {
+  tab = open_project(shop_project())
+  for label in ["Set up", "Cart"] { tab.click(label) }
+  tab.type("Options of Screen", "Cart, Basket, Feed")
+  expect tab.texts(css(".summary b")) == ["6 shots"]
+  tab.click(css("h1"))
+  expect tab.texts(css(".summary b")) == ["8 shots"]
+  tab.click("Undo")
+  expect options(tab) == ["Home", "Cart", "Basket", "English", "Arabic"]
+}
+
 test "a correction is one step of Undo, even if its list goes on after the old label" {
   tab = open_without_arabic_cart()
   type_and_click(tab, "Screen", "Basket, Cart, Feed", :heading)
@@ -251,4 +271,16 @@ test "whichever button ends an entry, its question comes first, and Cancel leave
   expect dialog_heading(tab) == about_one
   tab.click("Cancel")
   expect tab.stored(:unsent, "project") == before
+}
+
+test "a click on Kit or Keyboard shortcuts opens that too, and the question waits" {
+  set_time_limit(120s)
+  tab = open_finished_shop()
+  for label in ["Set up", "English"] { tab.click(label) }
+  tab.type("Options of Language", "British")
+  (button, opened) =
+    each(("Kit", css("[role=menu]")), ("Keyboard shortcuts", css("dialog .shortcuts")))
+  expect tab.count(opened) == 0
+  tab.click(button)
+  expect tab.count(opened) > 0 and tab.texts(css("dialog h2")).has(about_two)
 }

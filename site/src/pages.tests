@@ -25,6 +25,12 @@ pub fn shop_project() -> Project {
   Project { kit, naming: Naming { prefix: "Shop" } }
 }
 
+pub fn steps_project() -> Project {
+  var kit = Kit()
+  add(edit kit, "Step", 2, ["1", "2", "3", "4"])
+  Project { kit, naming: Naming { prefix: "Shop" } }
+}
+
 // Both English shots are captured, and she's being told to switch to Arabic.
 pub fn open_shop() -> BrowserTab {
   tab = open_project(shop_project())

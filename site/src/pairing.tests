@@ -159,6 +159,26 @@ test "the rest are ordered as if a file that she leaves out weren't there" {
   expect tab.is_visible("5 unexpected files")
 }
 
+test "a file with no time puts the order in doubt until she leaves it out" {
+  set_time_limit(120s)
+  tab = open_finished_shop()
+  names = ["15.02", "15.40", "16.31", "17.05"].map(time => "Screenshot 2027-01-09 at 10.{time}.png")
+  list_files(tab, names + ["logo.png"])
+  expect basis(tab) == by_listing and tab.count(css(".doubt")) == 1
+  expect tab.has_text(css(".outcome"), "You have 5 pictures for 4 shots,") and not has_script(tab)
+  tab.click("Leave out logo.png")
+  expect basis(tab) == by_time and tab.count(css(".doubt")) == 0 and renames(tab, names)
+}
+
+test "a file in another format isn't renamed, though its shot then waits for no picture" {
+  set_time_limit(120s)
+  tab = open_finished_shop()
+  list_files(tab, ["shop_home_english.jpg"] + camera_names(1, 3) + ["IMG_4.webp"])
+  expect tab.is_visible("4 missing") and tab.is_visible("5 unexpected files")
+  expect tab.texts(css(".strays small"))[0] == "It may need renaming to {shot_a}"
+  expect renames(tab, camera_names(1, 3), [shot_b, shot_c, shot_d])
+}
+
 test "a file stays left out until she puts it back or the listing changes" {
   set_time_limit(120s)
   tab = open_finished_shop()
