@@ -1,9 +1,9 @@
 // Which shot a file was meant to be. A name that doesn't mention a setting may be a short one, but
 // it may as well be a screenshot tool's, or have an option that's misspelled or gone. So every word
 // of such a name has to be accounted for.
+import ./cut_name { cut_inside_numbers }
 import ./names { Namer, format_of }
 import ./readings { Reading }
-import ./sequence { cut_inside_numbers }
 import ./shots { Shot }
 import ./spelling { is_earlier_name, is_mark, is_number, spelled_words }
 import ./words { Word, slug }

@@ -1,3 +1,5 @@
+import unicode
+
 // The names are given in their right order, and tried in some others.
 fn go_by(basis: Basis, names: List<Text>) -> Bool {
   [names.reversed(), names.sorted(), names[1..] + names[..1]].all(
