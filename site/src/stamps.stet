@@ -92,50 +92,62 @@ fn has_clock_shape(cut: CutName) -> Bool {
   }
 }
 
-// A time with no seconds only counts just after the date, since it looks like much else, such as
-// the size 1440x900.
 fn time_at(cut: CutName, at: Int, follows_date: Bool) -> Time? {
-  var (digits, end) = match cut.numbers[at..] {
+  (digits, next) = try clock_digits(cut, at, follows_date)
+  has_fraction = next < cut.numbers.size and cut.gaps[next] == "."
+  end = if has_fraction { next + 1 } else { next }
+  fraction = "{digits[6..]}{cut.numbers[next..end].join("")}"
+  (hour, minute, second) = try clock_reading(digits[..6])
+
+  (before, after) = (words_in(cut.gaps[at]), words_in(cut.gaps[end]))
+  period = period_start(after) else period_start(before) else closing_period_start(before)
+  Time {
+    of_day: (hour_of_day(hour, period) * 3600 + minute * 60 + second, fraction),
+    end,
+    unknown: if period is none { unknown_words(before, after) } else { "" },
+  }
+}
+
+// Returns six or more digits, as in 091502, and the position of the number after them. A time with
+// no seconds only counts just after the date, since it looks like much else, such as 1440x900.
+fn clock_digits(cut: CutName, at: Int, follows_date: Bool) -> (Text, Int)? {
+  gap = cut.gaps[at + 1]
+  match cut.numbers[at..] {
+    // 091502, 91502 and 0915
     [packed, ..] if packed.size >= 6 => (copy packed, at + 1)
     [packed, ..] if packed.size == 5 => ("0{packed}", at + 1)
-    [packed, ..] if packed.size == 4 and follows_date and cut.gaps[at + 1] != "x" =>
-      ("{packed}00", at + 1)
+    [packed, ..] if packed.size == 4 and follows_date and gap != "x" => ("{packed}00", at + 1)
+
+    // 9.15.02 and 9.15
     [hour, minute, second, ..]
       if hour.size <= 2 and minute.size == 2 and second.size == 2 and cut.joins_three(at + 1) =>
         ("{hour.pad_start(2, '0')}{minute}{second}", at + 3)
     [hour, minute, ..]
-      if hour.size <= 2
-        and minute.size == 2
-        and follows_date
-        and cut.gaps[at + 1].char_count() == 1
-        and cut.gaps[at + 1] != " " => ("{hour.pad_start(2, '0')}{minute}00", at + 2)
-    else => return none
+      if hour.size <= 2 and minute.size == 2 and follows_date and gap.char_count() == 1 and gap != " " =>
+        ("{hour.pad_start(2, '0')}{minute}00", at + 2)
+    else => none
   }
+}
 
-  if end < cut.numbers.size and cut.gaps[end] == "." {
-    digits += cut.numbers[end]
-    end += 1
-  }
+// The hour, the minute and the second, if a clock could show them.
+fn clock_reading(digits: Str) -> (Int, Int, Int)? {
+  clock = try digits.to_int()
+  (hour, minute, second) = (clock / 10_000, clock / 100 % 100, clock % 100)
+  if hour > 23 or minute > 59 or second > 59 { none } else { (hour, minute, second) }
+}
 
-  clock = try digits[..6].to_int()
-  var hour = clock / 10_000
-  (minute, second) = (clock / 100 % 100, clock % 100)
-  if hour > 23 or minute > 59 or second > 59 { return none }
+// `period` is the hour at which the twelve hours of its AM, its PM or the like begin.
+fn hour_of_day(hour: Int, period: Int?) -> Int {
+  if hour <= 12 and period is some(from) { (from + (hour - from).floor_mod(12)) % 24 } else { hour }
+}
 
-  (before, after) = (words_in(cut.gaps[at]), words_in(cut.gaps[end]))
-  start = period_start(after) else period_start(before) else closing_period_start(before)
-  if hour <= 12 and start is some(from) { hour = (from + (hour - from).floor_mod(12)) % 24 }
-
+// The words beside a time that could mean AM or PM in some other language.
+fn unknown_words(before: List<Text>, after: List<Text>) -> Text {
   // A word in mixed case begins a title, as in "12-15-01 Amazon".
   is_title =
     after.first() is some(word) and word != unicode.lower(word) and word != unicode.upper(word)
   beside = if is_title { before } else { before + after }
-  unknown = beside.filter(word => start is none and word is not ("at" | "T" | "Z" | "s"))
-  Time {
-    of_day: (hour * 3600 + minute * 60 + second, digits[6..]),
-    end,
-    unknown: unknown.join(" "),
-  }
+  beside.filter(word => word is not ("at" | "T" | "Z" | "s")).join(" ")
 }
 
 fn words_in(gap: Str) -> List<Text> {
