@@ -2,10 +2,13 @@
 // it may as well be a screenshot tool's, or have an option that's misspelled or gone. So every word
 // of such a name has to be accounted for.
 import ./cut_name { cut_inside_numbers }
+import ./marks {
+  ends_in_bare_number, is_copy_number, is_mark, is_number, without_bracketed_copy_numbers,
+}
 import ./names { Namer, format_of }
 import ./readings { Reading }
 import ./shots { Shot }
-import ./spelling { is_earlier_name, is_mark, is_number, spelled_words }
+import ./spelling { is_earlier_name, spelled_words }
 import ./words { Word, slug }
 
 // An `unclear` name is made of the kit's words, so no tool gave it, but it spells no single shot.
@@ -16,7 +19,7 @@ pub fn likeness(namer: Namer, name: Str) -> Likeness {
   stem = name.cut_last('.').0
   if spelled_words(namer, stem) is some(words) {
     found = spelled(namer, words)
-    if not ends_in_number(stem) { return found }
+    if not ends_in_bare_number(stem) { return found }
 
     // "shop_ipad 17" may be a copy of shop_ipad.png, or the shot that has 17.
     numbered = Mentions(namer, stem)
@@ -43,11 +46,6 @@ fn spelled(namer: Namer, words: [Word]) -> Likeness {
   :like(namer.shot_spelled(words) else panic("they were found to spell one"))
 }
 
-// Whether a bare number is all that was added to a name.
-fn ends_in_number(stem: Str) -> Bool {
-  is_number(stem.cut(' ').1 else stem.cut_last('-').1 else "")
-}
-
 // A file's name, taken apart. `words` are options' words, and `others` are what nothing explains.
 // `doubted` are options' words that may just be part of a date, a time or a counter. It `is_hers`
 // if it has the kit's name and some words, and nothing unexplained but a copy's number.
@@ -60,7 +58,7 @@ data Mentions {
 }
 
 fn Mentions.new(namer: Namer, name: Str) -> Mentions {
-  stem = without_copy_numbers(name)
+  stem = without_bracketed_copy_numbers(name)
   mentions = Mentions.read(namer, stem, finds_stamps: true)
   if not mentions.has_kit_name or not mentions.others.any(word => word.has('.')) { return mentions }
 
@@ -126,7 +124,8 @@ fn Mentions.read(namer: Namer, stem: Str, finds_stamps: Bool) -> Mentions {
   }
 
   // The kit's name needn't come first.
-  unexplained = mentions.others.filter(word => not is_copy_number(word)).map(word => "{word}-")
+  unexplained =
+    mentions.others.filter(word => not is_copy_number(word, :among_words)).map(word => "{word}-")
   mentions.is_hers = not mentions.words.is_empty()
     and not has_earlier_name
     and unexplained.join("") == if has_kit_name { "" } else { start }
@@ -146,29 +145,19 @@ fn remark_words(stem: Str, finds_stamps: Bool) -> List<Text> {
     .replace("_", "-")
     .split('-')
     .map(word => Text(word))
-    .filter(word => {
-      not is_number(word) or (word.has('.') and word.split('.').all(is_copy_number))
-    })
+    .filter(word => not is_number(word) or is_dotted_time(word))
 }
 
-// A longer number in brackets is more likely a year, as in "iPhone SE (2022)".
-fn without_copy_numbers(stem: Str) -> Text {
-  stem.split('(')
-    .map(part => match part.cut(')') {
-      (number, some(after)) if is_number(number) and number.size <= 3 => Text(after)
-      else => Text(part)
-    })
-    .join(" ")
+fn is_dotted_time(word: Str) -> Bool {
+  word.has('.') and word.split('.').all(part => is_number(part) and part.size <= 2)
 }
-
-fn is_copy_number(word: Str) -> Bool { is_number(word) and word.size <= 2 }
 
 // "shop_home-2" is a copy, but "shop_2", "IMG_2" and "Desktop - 2" are how tools number pictures.
 fn Mentions.are_convincing(self, namer: Namer) -> Bool {
   if not @doubted.is_empty() { return false }
   if not @has_kit_name { return @others.is_empty() and not @words.is_empty() }
   if @words.is_empty() { return @others.is_empty() and not namer.start.is_empty() }
-  @others.all(is_copy_number)
+  @others.all(word => is_copy_number(word, :among_words))
 }
 
 fn Mentions.shot(self, namer: Namer) -> Shot? {

@@ -1,6 +1,7 @@
 // A shot's name, letter for letter, in the name of a file. A file that has one is that shot's,
 // even if a mark after it or the kit's earlier name is also some option's word.
-import ./names { Namer, format_of }
+import ./marks { is_number, without_last_mark }
+import ./names { Namer }
 import ./words { Word, is_fit }
 
 // The options' words of the shot's name that `stem` is, apart from any marks.
@@ -8,7 +9,12 @@ pub fn spelled_words(namer: Namer, stem: Str) -> List<Word>? {
   var rest = stem.strip_prefix("Copy of ") else stem
   loop {
     if exact_words(namer, rest) is some(words) { return words }
-    rest = try without_last_mark(namer, rest)
+    shorter = try without_last_mark(rest, kit_has_name: not namer.start.is_empty())
+
+    // It's no mark if it ends an option's word, as it may in "shop_final" or "shop_ipad-2".
+    last_part = rest.cut_last('_').1 else rest
+    if all_words(namer).any(word => word == last_part) { return none }
+    rest = shorter
   }
 }
 
@@ -50,37 +56,4 @@ fn is_counter(words: [Word]) -> Bool { words is [word] and is_number(word) }
 pub fn is_earlier_name(first: Str, known: [Word]) -> Bool {
   not known.any(word => "-{first}-".contains("-{word}-"))
     and not first.split('-').any(word => is_number(word))
-}
-
-fn without_last_mark(namer: Namer, stem: Str) -> Str? {
-  at = try stem.bytes.find_last_where(byte => byte is ' ' | '_' | '-' | '@' | '(' | '.')
-  (before, last) = (stem[..at].trim(), stem[at + 1..].replace(")", "").lower_ascii())
-
-  // "shop_home 2" is a copy, but "shop 2" is how tools number pictures.
-  may_be_copy = before.has('_') or before.has(' ') or namer.start.is_empty()
-  is_counted = is_number(last) and match stem[at] {
-    '(' | '@' => true
-    ' ' => may_be_copy and last.size <= 2
-    '-' => may_be_copy and last.size == 1
-    else => false
-  }
-
-  if not (is_counted or last.is_empty() or is_mark(last)) { return none }
-
-  // It's no mark if it ends an option's word, as it may in "shop_final" or "shop_ipad-2".
-  last_part = stem.cut_last('_').1 else stem
-  if all_words(namer).any(word => word == last_part) { none } else { before }
-}
-
-// It may have several parts, as 12.9 and its word "12-9" do.
-pub fn is_number(word: Str) -> Bool {
-  not word.is_empty() and word.bytes.all(byte => byte is '0'..='9' | '.' | '-')
-}
-
-// What people and tools add to a name that's otherwise right, which may be a second ending.
-pub fn is_mark(word: Str) -> Bool {
-  word is "copy" | "final"
-    or is_number(word.strip_suffix("x") else "")
-    or is_number(word.strip_prefix("v") else "")
-    or format_of(".{word}") is not none
 }
