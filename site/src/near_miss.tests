@@ -4,6 +4,7 @@ import ./kit { Kit }
 import ./names { Naming }
 import ./samples { Sample, Style, with_usual, without_rules }
 import ./shots { required_shots }
+import ./words { slug }
 
 fn guessed(rows: List<List<Text>>, usual: List<Text>, name: Str, prefix: Str = "Shop") -> Text? {
   var kit = Kit()
