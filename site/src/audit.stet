@@ -1,16 +1,13 @@
 // Compares the files in her folder with the ones that the kit needs.
 import unicode
+import ./kinds { Kind, Listed }
 import ./names { Namer, format_of }
-import ./near_miss { likeness }
+import ./near_miss { guess }
 import ./shots { Shot }
 
-// What a file that has none of the kit's names seems to be, going by the words in its name.
-pub type Guess = unknown | unclear | impossible | misnamed(name: Text) | second_copy(name: Text)
-
-pub data Stray { key name: Text, guess: Guess }
-
-// `found` is in the listing's order. `missing` has those of the wanted shots that have no file.
-pub data Audit { found: List<Shot>, missing: List<Shot>, strays: List<Stray> }
+// `found` is in the listing's order. `missing` has those of the wanted shots that have no file, and
+// `strays` has the files that have none of the kit's names.
+pub data Audit { found: List<Shot>, missing: List<Shot>, strays: List<Listed> }
 
 // A listing's names are in this form, however the disk stored their accents.
 pub fn listed_name(namer: Namer, shot: Shot) -> Text { unicode.nfc(namer.name(shot)) }
@@ -32,9 +29,7 @@ pub fn audit(namer: Namer, required: [Shot], wanted: [Shot], files: [Text]) -> A
   }
 
   // An icon or a document is never taken for a shot's file, whatever it's called.
-  claim every stray in result.strays {
-    stray.guess == :unknown or format_of(stray.name) is not none
-  }
+  claim every stray in result.strays { stray.kind == :unknown or format_of(stray.name) is not none }
 
   // So the counts that she reads are right too.
   claim result.found.all_distinct(shot => shot)
@@ -68,21 +63,14 @@ pub fn audit(namer: Namer, required: [Shot], wanted: [Shot], files: [Text]) -> A
   Audit {
     found,
     missing: wanted.filter(shot => not places.has(shot)),
-    strays: strays.map(name => Stray { name, guess: guess(namer, name, possible, places) }),
+    strays: strays.map(name => Listed { name, kind: stray_kind(namer, name, possible, places) }),
   }
 }
 
-fn guess(namer: Namer, name: Str, possible: Set<Shot>, found: Map<Shot, Int>) -> Guess {
-  shot = match likeness(namer, name) {
-    :unlike => return :unknown
-    :unclear => return :unclear
-    :like(resembled) => resembled
+fn stray_kind(namer: Namer, name: Str, possible: Set<Shot>, found: Map<Shot, Int>) -> Kind {
+  match guess(namer, name) {
+    :misnamed(shot) if not possible.has(shot) => :impossible(shot)
+    :misnamed(shot) if found.has(shot) => :second_copy(shot)
+    guessed => guessed
   }
-
-  if not possible.has(shot) { return :impossible }
-  if found.has(shot) { :second_copy(namer.name(shot)) } else { :misnamed(namer.name(shot)) }
-}
-
-pub fn resembled_shot(namer: Namer, name: Str) -> Shot? {
-  if likeness(namer, name) is :like(shot) { shot } else { none }
 }

@@ -17,11 +17,11 @@ test "a stray's name is read for what it was meant to be" {
   ]
   checked = audit(Namer(kit, Naming { prefix: "Dark UI" }), shots, shots, files)
   expect checked.found == shots[..1] and checked.missing == shots[1..]
-  expect checked.strays.map(stray => stray.guess) == [
-    :second_copy("dark-ui_phone_light.png"),
-    :misnamed("dark-ui_phone_dark.png"),
-    :misnamed("dark-ui_phone-landscape_light.png"),
-    :impossible,
+  expect checked.strays.map(stray => stray.kind) == [
+    :second_copy(ids_of(kit, ["Phone", "Light"])),
+    :misnamed(ids_of(kit, ["Phone", "Dark"])),
+    :misnamed(ids_of(kit, ["Phone landscape", "Light"])),
+    :impossible(ids_of(kit, ["Watch", "Light"])),
     :unknown,
     :unknown,
   ]
@@ -44,7 +44,7 @@ test "the shots that are found keep the listing's order, and a repeated name cou
   files: List<Text> = ["help.png", "home.png", "help.png", "logo.png", "logo.png"]
   checked = audit(Namer(kit, Naming {}), shots, shots[..2], files)
   expect checked.found == [shots[2], shots[0]] and checked.missing == [shots[1]]
-  expect checked.strays == [Stray { name: "logo.png", guess: :unknown }]
+  expect checked.strays == [Listed { name: "logo.png", kind: :unknown }]
 }
 
 test "a name is found however the disk spells its letters" (label: Text) {

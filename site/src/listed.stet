@@ -1,25 +1,13 @@
 // What each file in her folder is, when it comes to naming her pictures.
 import unicode
-import ./audit { Audit, listed_name, resembled_shot }
+import ./audit { Audit, listed_name }
+import ./kinds { Kind, Listed }
 import ./names { Format, Namer, format_of }
 import ./shots { Shot }
 
-// A picture and a misnamed file have the kit's format. A `settled` file is some shot's too, but is
-// left as it is: it has the right name, or is a second copy, in another format or impossible.
-pub type Kind = picture | misnamed(Shot) | settled(Shot)
-
-// `name` is spelled as it is on her disk, since a script has to find it there.
-pub data Listed { name: Text, kind: Kind }
-
-pub fn Listed.shot(self) -> Shot? {
-  match @kind {
-    :picture => none
-    :misnamed(shot) | :settled(shot) => shot
-  }
-}
-
 // `checked` is the check of these files, and `hidden` has the captured shots that a rule now hides.
-// The pictures and the misnamed files stay in the listing's order.
+// The pictures and the misnamed files stay in the listing's order, and are spelled as `files` has
+// them, since a script has to find them on her disk. A file that's no shot's or picture is dropped.
 pub fn sort_out(
   namer: Namer,
   format: Format,
@@ -33,26 +21,30 @@ pub fn sort_out(
     }
   }
 
-  guesses = Map.of(checked.strays, stray => (stray.name, stray.guess))
+  kinds = Map.of(checked.strays, stray => (stray.name, stray.kind))
 
   // These go by their exact names, and not by a guess.
   hidden_by_name = Map.of(hidden, shot => (listed_name(namer, shot), shot))
 
-  var listed = checked.found.map(shot => Listed { name: namer.name(shot), kind: :settled(shot) })
+  var listed = checked.found.map(shot => Listed { name: namer.name(shot), kind: :well_named(shot) })
   for name in Set.of(files) {
     composed = unicode.nfc(name)
-    guess = guesses.get(composed) else continue
-    has_format = format_of(name) == format
+    kind = kinds.get(composed) else continue
     if hidden_by_name.get(composed) is some(shot) {
-      listed.push(Listed { name, kind: :settled(shot) })
-    } else if guess is not (:unknown | :unclear) {
-      shot = resembled_shot(namer, composed) else panic("that's how it got its guess")
-      is_misnamed = has_format and guess is :misnamed(_)
-      listed.push(Listed { name, kind: if is_misnamed { :misnamed(shot) } else { :settled(shot) } })
-    } else if has_format and guess == :unknown {
-      listed.push(Listed { name, kind: :picture })
+      listed.push(Listed { name, kind: :well_named(shot) })
+    } else if minding_format(kind, has_format: format_of(name) == format) is some(minded) {
+      listed.push(Listed { name, kind: minded })
     }
   }
 
   listed
+}
+
+fn minding_format(kind: Kind, has_format: Bool) -> Kind? {
+  match kind {
+    :unknown | :picture => if has_format { :picture } else { none }
+    :unclear => none
+    :misnamed(shot) if not has_format => :in_other_format(shot)
+    else => kind
+  }
 }

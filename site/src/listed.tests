@@ -28,12 +28,12 @@ test "a picture has the kit's format and no guess, and keeps its spelling" {
     "1.jpg", "1.jpg",
   ]
   expect sorted_out(kit, Naming { format: :jpg }, files).map(file => (file.name, file.kind)) == [
-    ("home.jpg", :settled(home)),
+    ("home.jpg", :well_named(home)),
     ("e\u{301}cran.JPEG", :picture),
-    ("home 2.jpg", :settled(home)),
+    ("home 2.jpg", :second_copy(home)),
     ("Cart.jpeg", :misnamed(cart)),
-    ("help.png", :settled(help)),
-    ("Feed.jpg", :settled(feed)),
+    ("help.png", :in_other_format(help)),
+    ("Feed.jpg", :impossible(feed)),
     ("1.jpg", :picture),
   ]
 }
@@ -43,5 +43,5 @@ test "a hidden shot's own file is never taken for a picture" {
   hidden = required_shots(kit)[1]
   kit.put_rule(hidden)
   expect sorted_out(kit, Naming {}, ["off_on.png"], hidden: [hidden])
-    == [Listed { name: "off_on.png", kind: :settled(hidden) }]
+    == [Listed { name: "off_on.png", kind: :well_named(hidden) }]
 }

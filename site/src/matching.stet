@@ -1,6 +1,6 @@
 // Pairs her pictures with the shots that are waiting for one, first with first.
+import ./kinds { Listed }
 import ./kit { Kit }
-import ./listed { Listed }
 import ./names { Namer }
 import ./renames { Rename }
 import ./sequence { Sequence, sequence }

@@ -1,10 +1,11 @@
-import ./audit { resembled_shot }
 import ./example { add, ids_of }
 import ./kit { Kit }
 import ./names { Naming }
 import ./samples { Sample, Style, with_usual, without_rules }
 import ./shots { required_shots }
 import ./words { slug }
+
+fn resembled_shot(namer: Namer, name: Str) -> Shot? { guess(namer, name).shot() }
 
 fn guessed(rows: List<List<Text>>, usual: List<Text>, name: Str, prefix: Str = "Shop") -> Text? {
   var kit = Kit()
@@ -112,7 +113,7 @@ test "a number may follow its setting's name, and is unclear if it could be a co
     expect resembled_shot(namer, name) == ids_of(kit, ["iPad", "17"])
   }
 
-  expect likeness(namer, each("shop_ipad 17.png", "shop_ipad-9.png")) == :unclear
+  expect guess(namer, each("shop_ipad 17.png", "shop_ipad-9.png")) == :unclear
   expect resembled_shot(namer, "shop_ipad 2.png") == ids_of(kit, ["iPad", "18"])
 }
 
@@ -162,9 +163,9 @@ test "a name of the kit's words is unclear if it has too few, too many or a shar
     "shop_home_cart_on_off@2x.png",
     "shop_on_off_home.png",
   )
-  expect likeness(namer, unclear) == :unclear
+  expect guess(namer, unclear) == :unclear
   for picture in ["shop.png", "Home.png", "shop_home_french.png", "localhost_shop_home.png"] {
-    expect likeness(namer, picture) == :unlike
+    expect guess(namer, picture) == :unknown
   }
 }
 

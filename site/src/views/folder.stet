@@ -1,9 +1,10 @@
 // The screen on which she checks her folder for gaps.
 import icons { Icon }
 import uploads
-import ../audit { Audit, Stray }
+import ../audit { Audit }
 import ../checklist { Checklist }
 import ../folder
+import ../kinds { Listed }
 import ../session
 import ../shots { Shot }
 import ./gap_list { GapList }
@@ -124,7 +125,7 @@ view Missing(shots: List<Shot>) {
   </section>
 }
 
-view Strays(strays: List<Stray>) {
+view Strays(strays: List<Listed>) {
   if strays.is_empty() { return }
 
   <section class="panel">
@@ -134,12 +135,12 @@ view Strays(strays: List<Stray>) {
         <li class="file">
           <code>"{stray.name} "</code>
           <small>
-            match stray.guess {
-              :misnamed(name) => { "It may need renaming to " <code>{name}</code> }
-              :second_copy(name) => { "It may be a second copy of " <code>{name}</code> }
-              :impossible => "It seems to be an impossible combination."
+            match stray.kind {
+              :misnamed(shot) => { "It may need renaming to " <code>{session.namer.name(shot)}</code> }
+              :second_copy(shot) => { "It may be a second copy of " <code>{session.namer.name(shot)}</code> }
+              :impossible(_) => "It seems to be an impossible combination."
               :unclear => "It has this kit's words, but spells no single shot, so it's left alone."
-              :unknown => "It isn't one of this kit's names."
+              else => "It isn't one of this kit's names."
             }
           </small>
         </li>
