@@ -1,6 +1,6 @@
 import ./example { add, ids_of }
 import ./kit { Kit }
-import ./listing { file_names }
+import ./listing { Listing }
 import ./names { Naming }
 import ./samples { Pick, Sample }
 import ./shots { required_shots }
@@ -33,7 +33,7 @@ test "exactly the deleted files are missing" (sample: Sample, prefix: Text, dele
   gone = deleted.filter_map(index => shots.get(index))
   kept = shots.filter(shot => not gone.has(shot))
   listing = kept.map(shot => "-rw-r--r-- 1 ada ada 20 Jan  8 10:02 {namer.name(shot)}").join("\n")
-  expect audit(namer, shots, shots, file_names(listing))
+  expect audit(namer, shots, shots, Listing.of_text(listing).names)
     == Audit { found: kept, missing: shots.filter(shot => gone.has(shot)), strays: [] }
 }
 
@@ -52,5 +52,5 @@ test "a name is found however the disk spells its letters" (label: Text) {
   add(edit kit, "Language", 1, [label, "한국어", "ガイド", "हिन्दी", "العربية"])
   (shots, namer) = (required_shots(kit), Namer(kit, Naming {}))
   listing = unicode.nfd(shots.map(shot => namer.name(shot)).join("\n"))
-  expect audit(namer, shots, shots, file_names(listing)).found == shots
+  expect audit(namer, shots, shots, Listing.of_text(listing).names).found == shots
 }

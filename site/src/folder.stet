@@ -1,9 +1,8 @@
 // What she has said of her folder, and how its pictures would be named. This is kept while she's on
 // another screen, and none of it is saved.
-import unicode
 import ./audit { audit }
 import ./listed { sort_out }
-import ./listing { file_names, written_names }
+import ./listing { Listing }
 import ./matching { LeftOut, Matching }
 import ./renames { Design, Renaming }
 import ./session
@@ -28,31 +27,18 @@ pub live left_out = LeftOut {
   },
 }
 
-pub live files = file_names(@pasted)
+pub live listing =
+  if @dropped.is_empty() { Listing.of_text(@pasted) } else { Listing.of_dropped(@dropped.keys()) }
+
 pub live wanted = session.standing.wanted(session.outset.goal)
-pub live checked = audit(session.namer, session.required, @wanted, @files)
+pub live checked = audit(session.namer, session.required, @wanted, @listing.names)
 
 live captured = session.progress.captured().keys().filter(shot => session.namer.has(shot))
+live hidden = @captured.filter(shot => is_ruled_out(session.kit, shot))
 live retakes = session.outset.retakes.filter(shot => not is_ruled_out(session.kit, shot))
 
-// A listing doesn't always show where a name begins and ends, but a dropped file's is known.
-live disk_names = if @dropped.is_empty() {
-  written_names(@pasted)
-} else {
-  @dropped.keys().filter(name => not name.starts_with(".") and not file_names(name).is_empty())
-}
-
-live disk_checked = {
-  names = @disk_names.map(name => unicode.nfc(name))
-  if names == @files { @checked } else { audit(session.namer, session.required, [], names) }
-}
-
-live listed = if @disk_checked.strays.is_empty() {
-  []
-} else {
-  hidden = @captured.filter(shot => is_ruled_out(session.kit, shot))
-  sort_out(session.namer, session.naming.format, hidden, @disk_names, @disk_checked)
-}
+live listed =
+  sort_out(session.namer, session.naming.format, session.required, @hidden, @listing, @checked)
 
 pub live matched = Matching(@listed, @captured, @retakes, @left_out)
 pub live rows = @matched.rows(session.kit)

@@ -1,4 +1,3 @@
-import ./audit { audit }
 import ./example { add, ids_of }
 import ./kit { Kit }
 import ./names { Naming }
@@ -13,8 +12,9 @@ pub fn sorted_out(
   hidden: List<Shot> = [],
 ) -> List<Listed> {
   namer = Namer(kit, naming)
-  checked = audit(namer, required_shots(kit), [], files.map(name => unicode.nfc(name)))
-  sort_out(namer, naming.format, hidden, files, checked)
+  (required, listing) = (required_shots(kit), Listing.of_dropped(files))
+  checked = audit(namer, required, [], listing.names)
+  sort_out(namer, naming.format, required, hidden, listing, checked)
 }
 
 test "a picture has the kit's format and no guess, and keeps its spelling" {
@@ -44,4 +44,11 @@ test "a hidden shot's own file is never taken for a picture" {
   kit.put_rule(hidden)
   expect sorted_out(kit, Naming {}, ["off_on.png"], hidden: [hidden])
     == [Listed { name: "off_on.png", kind: :well_named(hidden) }]
+}
+
+test "a file is sorted out by its whole name, though the check cuts that short" {
+  (kit, file) = (grid_kit(), "my  off_on.png")
+  expect Listing.of_dropped([file]).names == ["off_on.png"]
+  expect sorted_out(kit, Naming {}, [file])
+    == [Listed { name: file, kind: :misnamed(required_shots(kit)[1]) }]
 }

@@ -8,26 +8,48 @@ const extensions = [
 
 const name_endings = ascii_set(" \t\r\"'`,;*@")
 
-pub fn file_names(listing: Str) -> List<Text> {
-  names_in(listing, keeps_times: false).map(name => unicode.nfc(name))
-}
+// The folder check goes by `names`. Each has its accents composed, and starts after anything that
+// could be a column, even a screenshot's own time. A script has to find the files on her disk, so
+// it goes by `whole_names`, which keep such a time, and store their accents as the listing does.
+pub data Listing { names: List<Text> = [], whole_names: List<Text> = [] }
 
-// The names as a script needs them. Their accents are stored as the listing's are, and a
-// screenshot's own time isn't taken for a column.
-pub fn written_names(listing: Str) -> List<Text> { names_in(listing, keeps_times: true) }
-
-fn names_in(listing: Str, keeps_times: Bool) -> List<Text> {
-  var names = List<Text>()
-  for line in listing.lines() {
+pub fn Listing.of_text(text: Str) -> Listing {
+  var listing = Listing {}
+  for line in text.lines() {
     for entry in entries(line) {
-      name = without_marks(without_folders(without_columns(entry.trim(), keeps_times)))
-
-      // A hidden file, such as the "._a.png" that a Mac leaves on a stick, isn't one of hers.
-      if not name.starts_with(".") { names.push(name) }
+      (name, whole) = names_in(entry.trim())
+      if not is_hidden(name) { listing.names.push(unicode.nfc(name)) }
+      if not is_hidden(whole) { listing.whole_names.push(whole) }
     }
   }
 
-  names
+  listing
+}
+
+// A text doesn't always show where a name begins and ends, but a dropped file's is known.
+pub fn Listing.of_dropped(files: [Text]) -> Listing {
+  var listing = Listing {}
+  for file in files {
+    names = Listing.of_text(file).names
+    if not names.is_empty() and not is_hidden(file) { listing.whole_names.push(file) }
+    listing.names.append(names)
+  }
+
+  listing
+}
+
+// A file such as the "._a.png" that a Mac leaves on a stick isn't one of hers.
+fn is_hidden(name: Str) -> Bool { name.starts_with(".") }
+
+// Returns the name after all that could be a column, and the whole name.
+fn names_in(entry: Str) -> (Text, Text) {
+  words = entry.replace("\t", "  ").split(' ').map(word => Text(word))
+  name = name_after(entry, words, words.size)
+  (name, if own_time(words) is some(at) { name_after(entry, words, at) } else { name })
+}
+
+fn name_after(entry: Str, words: [Text], column_limit: Int) -> Text {
+  without_marks(without_folders(without_columns(words, column_limit) else entry))
 }
 
 // A line may have several names, so this cuts it after each picture's extension.
@@ -50,11 +72,10 @@ fn has_picture_extension(text: [u8]) -> Bool {
 }
 
 // A long listing has a date and a size before the name. Those end at a wide gap or at a time of
-// day, which may still have a number after it.
-fn without_columns(entry: Str, keeps_times: Bool) -> Text {
-  words = entry.replace("\t", "  ").split(' ').map(word => Text(word))
-  end = if keeps_times { own_time(words) else words.size } else { words.size }
-  last = words[..end].find_last_where(word => word.is_empty() or is_time(word)) else return entry
+// day, which may still have a number after it. This is none if the first `limit` words have
+// neither.
+fn without_columns(words: [Text], limit: Int) -> Text? {
+  last = try words[..limit].find_last_where(word => word.is_empty() or is_time(word))
   after = words[last + 1..]
   rest = after[leading_count(after, word => word == "AM" or word == "PM" or is_time_zone(word))..]
   rest[last_column_size(words[..=last], rest)..].join(" ")

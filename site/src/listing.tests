@@ -1,3 +1,7 @@
+fn file_names(text: Str) -> List<Text> { Listing.of_text(text).names }
+
+fn whole_names(text: Str) -> List<Text> { Listing.of_text(text).whole_names }
+
 test "plain lists, columns and quotes" {
   expect file_names("a.png\r\n\r\n  b.PNG \nnotes.txt\n.DS_Store\n._a.png") == ["a.png", "b.PNG"]
   expect file_names("a.png  b.jpg\t'c d.png' e.webp*") == ["a.png", "b.jpg", "c d.png", "e.webp"]
@@ -53,15 +57,15 @@ test "a name that's nearly right is kept as it is" {
 test "a screenshot's own time stays in the name that a script gets" {
   before = each(columns + local_columns())
   for ending in ["10:15:01.png", "1:02:11 PM.png", "10:15:01 (2).png", "1:02:11 am (2).png"] {
-    expect written_names("{before}Shot 2027-01-09 {ending}") == ["Shot 2027-01-09 {ending}"]
+    expect whole_names("{before}Shot 2027-01-09 {ending}") == ["Shot 2027-01-09 {ending}"]
   }
 
-  expect written_names("{before}a.png") == ["a.png"]
+  expect whole_names("{before}a.png") == ["a.png"]
 }
 
 test "any text can be pasted" (text: Text) {
   _ = file_names("{text}.png {text}")
-  _ = written_names("{text}.png {text}")
+  _ = whole_names("{text}.png {text}")
   expect file_names("{text}\na_b.png").last() == "a_b.png"
 }
 

@@ -39,7 +39,7 @@ pub view FolderScreen(checklist: Checklist) {
       </div>
     </uploads.DropZone>
     <div class="findings" tabindex="-1">
-      if folder.files.is_empty() {
+      if folder.listing.names.is_empty() {
         <div class="panel empty">
           <Icon name={icons.folder_search}/>
           <p>
