@@ -18,17 +18,17 @@ type Place = new_setting | after_the_chips | in_place_of_a_chip
 // What she does after the list. The drag puts the parts of a file name in another order.
 type Ending = key(Text) | click(Text) | slow_click(Text) | tap(Text) | drag
 
-data Entry { place: Place, text: Text, has_captured: Bool, ending: Ending, answer: Text }
+data Trial { place: Place, text: Text, has_captured: Bool, ending: Ending, answer: Text }
 
 // `undone` is the kit after one Undo.
 data Outcome { asked: List<Text>, kit: Kit, ticks: Set<Shot>, undone: Kit }
 
 // Adding On to Labels renames a captured shot, since Off is usual for both settings.
-fn project_for(entry: Entry) -> Project {
+fn project_for(trial: Trial) -> Project {
   var kit = grid_kit(labels: ["Off", "Short", "Long"])
   kit.put_rule(ids_of(kit, ["On", "Short"]))
   var project = Project { kit, naming: with_usual(kit, ["Off"]) }
-  if entry.has_captured { project.progress.mark_captured(required_shots(kit)) }
+  if trial.has_captured { project.progress.mark_captured(required_shots(kit)) }
   project
 }
 
@@ -47,24 +47,24 @@ fn end(tab: BrowserTab, ending: Ending) {
   }
 }
 
-fn outcome(entry: Entry, is_typed: Bool) -> Outcome {
-  tab = open_project(project_for(entry))
+fn outcome(trial: Trial, is_typed: Bool) -> Outcome {
+  tab = open_project(project_for(trial))
   tab.click("Set up")
-  if entry.place == :new_setting { tab.click("Add a setting") }
-  if entry.place == :in_place_of_a_chip {
+  if trial.place == :new_setting { tab.click("Add a setting") }
+  if trial.place == :in_place_of_a_chip {
     tab.click("Short")
     tab.press("ctrl+a")
   }
 
-  field = "Options of {if entry.place == :new_setting { "Unnamed setting" } else { "Labels" }}"
-  if is_typed { tab.type(field, entry.text) } else { tab.paste(field, entry.text) }
-  if is_typed or tab.count(css("dialog")) == 0 { end(tab, entry.ending) }
+  field = "Options of {if trial.place == :new_setting { "Unnamed setting" } else { "Labels" }}"
+  if is_typed { tab.type(field, trial.text) } else { tab.paste(field, trial.text) }
+  if is_typed or tab.count(css("dialog")) == 0 { end(tab, trial.ending) }
   wait(100ms)
   asked = tab.texts(css("dialog p"))
 
   // Keeping isn't offered if one of her files' names would go to another shot.
   if not asked.is_empty() {
-    tab.click(if tab.is_visible(entry.answer) { entry.answer } else { "Take them again" })
+    tab.click(if tab.is_visible(trial.answer) { trial.answer } else { "Take them again" })
   }
 
   left = saved_project(tab)
@@ -75,14 +75,14 @@ fn outcome(entry: Entry, is_typed: Bool) -> Outcome {
   Outcome { asked, kit: left.kit, ticks: left.progress.captured(), undone }
 }
 
-fn expect_typing_to_match_pasting(entry: Entry) {
-  (typed, pasted) = (outcome(entry, is_typed: true), outcome(entry, is_typed: false))
+fn expect_typing_to_match_pasting(trial: Trial) {
+  (typed, pasted) = (outcome(trial, is_typed: true), outcome(trial, is_typed: false))
   expect (typed.asked, typed.kit, typed.ticks) == (pasted.asked, pasted.kit, pasted.ticks)
-  corrects = entry.place == :in_place_of_a_chip and not entry.text.starts_with("Short")
-  if entry.has_captured or corrects { expect typed.undone == pasted.undone }
+  corrects = trial.place == :in_place_of_a_chip and not trial.text.starts_with("Short")
+  if trial.has_captured or corrects { expect typed.undone == pasted.undone }
 
   // A rule stays with an option that's still in the list.
-  if entry.place != :in_place_of_a_chip or entry.text.contains("Short") {
+  if trial.place != :in_place_of_a_chip or trial.text.contains("Short") {
     expect typed.kit.rules.map(rule => wording.rule(typed.kit, rule))
       == ["Never when Grid is On and Labels is Short."]
   }
@@ -94,7 +94,7 @@ test "typing a list of options gives the same question, kit and ticks as pasting
   var dice = random.new(round), labels: List<Text> = ["Big", "Tiny", "On", "Short", "long"]
   dice.shuffle(edit labels)
   separator = [", ", ",", "; "][dice.below(3)]
-  entry = Entry {
+  trial = Trial {
     place: Place.all[round % 3],
     text: labels[..2 + dice.below(2)].join(separator) + ["", separator][dice.below(2)],
     has_captured: round % 4 != 0,
@@ -102,7 +102,7 @@ test "typing a list of options gives the same question, kit and ticks as pasting
     answer: ["Keep them", "Take them again", "Cancel"][dice.below(3)],
   }
 
-  expect_typing_to_match_pasting(entry)
+  expect_typing_to_match_pasting(trial)
 }
 
 test "a list that she ends by the pointer is as if pasted, whatever follows its last comma" {
@@ -116,7 +116,7 @@ test "a list that she ends by the pointer is as if pasted, whatever follows its 
   tails: List<Text> = ["On", "Short", "", "big"]
   (row, column) = (each(0..endings.size), each(0..tails.size))
   var dice = random.new(row * tails.size + column)
-  expect_typing_to_match_pasting(Entry {
+  expect_typing_to_match_pasting(Trial {
     place: Place.all[(row + column) % 3],
     text: "Big, {["", "Tiny, "][dice.below(2)]}{tails[column]}",
     has_captured: dice.below(4) != 0,
@@ -132,7 +132,7 @@ test "with nothing captured, a typed correction is as if pasted, with old labels
   // The last place is for leaving it out.
   at = each(0..=4)
   if at <= labels.size { labels.insert(at, "Short") }
-  expect_typing_to_match_pasting(Entry {
+  expect_typing_to_match_pasting(Trial {
     place: :in_place_of_a_chip,
     text: labels.join(", "),
     has_captured: false,

@@ -1,13 +1,12 @@
 // The screen on which she describes her kit.
 import icons { Icon }
-import unicode
-import widgets/combobox
 import ../kit { Setting }
 import ../screens
 import ../session
 import ../shots { combination_count }
 import ../wording
 import ./naming { NamingPanel }
+import ./options_field { OptionsField }
 import ./rules { RulesPanel }
 
 const new_setting_seconds = 10
@@ -76,7 +75,7 @@ view SettingRow(setting: Setting) {
         on.change={session.edit_kit(kit => kit.rename_setting(setting.id, value))}
       />
     </div>
-    <OptionsField setting={setting}/>
+    <OptionsField class="options" setting={setting}/>
     <div class="input">
       <input
         aria-label="Seconds to change {@title}"
@@ -96,100 +95,6 @@ view SettingRow(setting: Setting) {
       <Icon name={icons.trash_2}/>
     </button>
   </div>
-}
-
-view OptionsField(setting: Setting) {
-  // What's in the field after its chips.
-  var text = ""
-
-  // The field only fills itself when she begins to correct an option, and empties itself when she's
-  // done. Her own typing, which `on.input` hears just afterward, does neither, unless it's a comma
-  // or the like, which the field doesn't keep.
-  var is_correcting = false
-  var was_correcting = false
-
-  // A list that she's partway through typing, which the kit doesn't have yet.
-  var unfinished: List<Text>? = none
-  var is_typing = false
-
-  live chips = (@unfinished else setting.options.map(option => option.label)).map(
-    label => combobox.Option { value: label, label }
-  )
-
-  // A question at a comma would take her next keys, and a correction depends on the whole list. So
-  // those wait for its end, and are then one edit, as if she had pasted it.
-  fn change(labels: List<Text>) {
-    may_ask = not session.progress.captured().is_empty()
-    corrects = setting.options.any(option => not labels.has(option.label))
-    is_waiting = @unfinished is not none
-    @unfinished = labels
-    if not (@is_typing and (may_ask or corrects or is_waiting)) { finish() }
-  }
-
-  fn finish() {
-    labels = @unfinished.take() else return
-    session.edit_kit(kit => kit.set_options(setting.id, labels))
-  }
-
-  // If she leaves by a press, the field keeps its last entry until she lets go. It then empties
-  // itself, but only reports a change if that entry makes one.
-  action leave() {
-    restart if running
-
-    session.mark_entry_ending(true)
-    on_exit(() => session.mark_entry_ending(false))
-    await until @text.is_empty() and not @is_correcting
-    finish()
-  }
-
-  <div
-    class="options"
-    on.beforeinput={@is_typing = true}
-    on.input={
-      @is_typing = false
-      @is_correcting = @was_correcting and @text.contains(event.text)
-    }
-    on.keyup={@is_typing = false}
-    on.keydown.enter={
-      // Or else it would go on to press a button of the question.
-      if @unfinished is not none { event.prevent_default() }
-      finish()
-    }
-    on.focusout={leave()}
-  >
-    // It announces "Added" unless it finds what she typed among `options`, where it ignores case.
-    // That would also keep her from correcting an option's case.
-    <combobox.MultiSelect
-      aria-label="Options of {wording.title(setting)}"
-      placeholder="Add…"
-      allows_custom={true}
-      options={if @is_correcting { [] } else { not_to_repeat(setting, @chips) }}
-      chosen={@chips}
-      on.focus={leave.stop()}
-      on.search={
-        @text = value
-        (@was_correcting, @is_correcting) = (@is_correcting, not value.is_empty())
-      }
-      // It keeps an Enter that ends some text, and reports no change if that's already listed.
-      on.keydown.enter={
-        await next_draw()
-        finish()
-      }
-      on.change={
-        (@was_correcting, @is_correcting) = (false, false)
-        change(value.map(chip => chip.label))
-      }
-    />
-  </div>
-}
-
-// The chips that the field may drop a repeat of, in any case, without changing what the whole list
-// means. Partway through a correction, a repeat could still be its new label, or its old one.
-fn not_to_repeat(setting: Setting, chips: [combobox.Option]) -> List<combobox.Option> {
-  labels = Set.of(chips.map(chip => chip.label))
-  corrected = setting.options.first_where(option => not labels.has(option.label)) else return chips
-  if chips.size < setting.options.size { return [] }
-  chips.filter(chip => unicode.name_key(chip.label) != unicode.name_key(corrected.label))
 }
 
 view Summary() {
