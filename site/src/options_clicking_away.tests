@@ -284,3 +284,29 @@ test "a click on Kit or Keyboard shortcuts opens that too, and the question wait
   tab.click(button)
   expect tab.count(opened) > 0 and tab.texts(css("dialog h2")).has(about_two)
 }
+
+// This finds the buttons for itself, so it also tries any that's added later.
+test "no button on Set up changes anything, or opens a dialog, behind a question" {
+  set_time_limit(240s)
+  tab = open_project()
+  tab.resize(1200, 1600)
+  for label in ["Captured", "Set up"] { tab.click(label) }
+  before = tab.stored(:unsent, "project")
+  buttons = css("main button")
+  expect tab.count(buttons) >= 11
+  for at in 0..tab.count(buttons) {
+    for label in ["Set up", "Light"] { tab.click(label) }
+    tab.type("Options of Theme", "Day, Dusk")
+    (page, button) = (tab.bounding_box(css(".app")), tab.bounding_boxes(buttons)[at])
+    tab.point_at(
+      css(".app"),
+      button.x - page.x + button.width / 2.0,
+      button.y - page.y + button.height / 2.0,
+    )
+    tab.pointer_down()
+    tab.pointer_up()
+    expect dialog_heading(tab) == about_one
+    tab.click("Cancel")
+    expect tab.stored(:unsent, "project") == before
+  }
+}

@@ -1,7 +1,7 @@
 // Which of the page's screens is showing.
 import json { Json }
 import storage
-import ./session
+import ./pending
 
 pub table Screen | title: Str {
   setup          | "Set up"
@@ -16,7 +16,6 @@ pub Screen is Json
 live chosen = storage.slot("screen", Screen.capture, area: :session)
 pub live current = @chosen.value
 
-// Leaving Set up would lose an entry that its field has yet to hand over.
 pub fn show(screen: Screen) {
-  if not session.is_entry_ending { @chosen.set(screen) }
+  if pending.allows(:change_screen) { @chosen.set(screen) }
 }

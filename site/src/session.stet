@@ -6,9 +6,10 @@ import ./checklist { Checklist }
 import ./kit { Kit, OptionId, Rule, SettingId }
 import ./losses { losses }
 import ./names { Namer, Naming }
+import ./pending
 import ./plan { Goal, plan }
 import ./project { Project, example_project }
-import ./renames { Design, Question, Rename, question }
+import ./renames { Design, Rename, question }
 import ./run { Run }
 import ./shots { Obstacle, Shot }
 import ./switches { Switch, switches, withdrawn }
@@ -20,16 +21,8 @@ live saved =
 
 var history = undo.History<Project>.new(max_steps: 50)
 
-// The edit that's waiting for her answer. Nothing has changed yet, and nothing may until she gives
-// it. The dialog alone doesn't see to that, since the click that ends an entry may also press a
-// button, behind the question that the entry raised.
-pub var asked: Question? = none
-
 // The files of the shots that she has just kept, until she closes their list.
 pub var to_rename: List<Rename> = []
-
-// She has left a field of options by a press, and what she typed comes when she lets go.
-pub var is_entry_ending = false
 
 // Undo would erase what another tab has done, and so would an edit that was begun before it.
 fn yield_to_other_tab() {
@@ -74,8 +67,9 @@ pub live told = if @queue.first() is some(shot) {
   []
 }
 
-// Makes a change as one step that Undo can take back.
+// Makes a change as one step that Undo can take back. Every change but Undo comes through here.
 fn record(make_change: pure fn(edit Project)) {
+  if not pending.allows(:change_project) { return }
   before = copy @saved.value
   @saved.change(make_change)
 
@@ -104,7 +98,7 @@ fn interrupt(make_change: pure fn(edit Project)) {
 }
 
 pub fn take_back() {
-  if @asked is not none { return }
+  if not pending.allows(:change_project) { return }
   var earlier = copy @saved.value
   if not @history.undo(edit earlier) { return }
   var restored = earlier.restored(@project)
@@ -130,23 +124,28 @@ pub fn edit_naming(make_change: fn(edit Naming)) {
   propose(edited)
 }
 
+// A drag ends as she lets go, just before any entry that its press ended. The entry goes first.
+pub action reorder_parts(order: List<SettingId>) {
+  queue if running
+
+  await until pending.allows(:end_drag)
+  edit_naming(naming => naming.order = copy order)
+}
+
 fn propose(edited: Design) {
-  if @asked is not none { return }
-  @asked = question(@project.design(), edited, @progress.captured())
-  if @asked is none { revise(edited, keeps: false) }
+  pending.ask(() => question(@project.design(), edited, @progress.captured()))
+  if pending.question is none { revise(edited, keeps: false) }
 }
 
 pub fn answer(keeps: Bool) {
-  answered = @asked.take() else return
+  answered = pending.take_question() else return
   revise(answered.edited, keeps)
   if keeps { @to_rename = answered.renames }
 }
 
 pub fn dismiss_renames() { @to_rename.clear() }
 
-pub fn cancel_edit() { @asked = none }
-
-pub fn mark_entry_ending(is_ending: Bool) { @is_entry_ending = is_ending }
+pub fn cancel_edit() { _ = pending.take_question() }
 
 // Every edit comes through here, so none can cost her a rule without a word.
 fn revise(edited: Design, keeps: Bool) {

@@ -16,7 +16,7 @@ pub view NamingPanel() {
   fn reorder(move: sortable.Move<Int>) {
     var order = @parts.map(setting => setting.id)
     move.apply(edit order, id => id)
-    session.edit_naming(naming => naming.order = copy order)
+    session.reorder_parts(order)
   }
 
   <section class="panel">
@@ -51,11 +51,7 @@ pub view NamingPanel() {
       label="Parts of a name"
       flow={:across}
       class="parts"
-      on.move={
-        // If this drag ended an entry, that goes first. A question about the order would lose it.
-        await until not session.is_entry_ending
-        reorder(value)
-      }
+      on.move={reorder(value)}
     >
       view row(setting) {
         <span class="dotted" style.--hue={wording.hue(session.kit, setting.id)}>

@@ -2,6 +2,7 @@
 import widgets/combobox
 import ../entry { Entry, not_to_repeat }
 import ../kit { Setting }
+import ../pending
 import ../session
 import ../wording
 
@@ -41,8 +42,8 @@ pub view OptionsField(setting: Setting, ...div) {
   action leave() {
     restart if running
 
-    session.mark_entry_ending(true)
-    on_exit(() => session.mark_entry_ending(false))
+    pending.mark_entry_ending(true)
+    on_exit(() => pending.mark_entry_ending(false))
     await until @entry.is_handed_over()
     finish()
   }

@@ -2,6 +2,7 @@
 import icons { Icon }
 import extra/data_table
 import widgets/dialog
+import ../pending
 import ../renames { Question, Rename }
 import ../script { Script }
 import ../session
@@ -9,7 +10,7 @@ import ../wording
 import ./script_offer { ScriptOffer }
 
 pub view RenameDialogs() {
-  if session.asked is some(question) { <QuestionDialog question={question}/> }
+  if pending.question is some(question) { <QuestionDialog question={question}/> }
   if not session.to_rename.is_empty() { <ListDialog renames={session.to_rename}/> }
 }
 

@@ -6,16 +6,12 @@ import ../ruling { rule_of }
 import ../session
 import ../shots { ruled_out_count }
 import ../wording
+import ./buttons { DialogButton }
 
 type Editing = new_rule | existing(Rule)
 
 pub view RulesPanel() {
   var editing: Editing? = none
-
-  // If her click has raised a question, the dialog would cover it, and couldn't save the rule.
-  fn begin(chosen: Editing) {
-    if session.asked is none { @editing = chosen }
-  }
 
   <section class="panel" tabindex="-1">
     <hgroup>
@@ -29,13 +25,13 @@ pub view RulesPanel() {
       for index, rule in session.kit.rules key index {
         <li>
           <Sentence rule={rule}/>
-          <button
+          <DialogButton
             class="ghost icon"
             aria-label="Change rule {index + 1}"
-            on.click={begin(:existing(rule))}
+            on.press={@editing = :existing(rule)}
           >
             <Icon name={icons.pencil}/>
-          </button>
+          </DialogButton>
           <button
             class="ghost icon"
             aria-label="Remove rule {index + 1}"
@@ -46,13 +42,13 @@ pub view RulesPanel() {
         </li>
       }
     </ul>
-    <button
+    <DialogButton
       class="add"
       disabled={session.kit.settings.all(it => it.options.is_empty())}
-      on.click={begin(:new_rule)}
+      on.press={@editing = :new_rule}
     >
       <Icon name={icons.plus}/>"Add a rule"
-    </button>
+    </DialogButton>
     if @editing is some(editing) {
       <RuleDialog
         replaced={if editing is :existing(rule) { rule } else { none }}
