@@ -24,8 +24,8 @@
   .time-left { color: var(--muted-foreground) }
   progress { width: 100%; height: 4px }
   > footer { display: flex; flex-wrap: wrap; align-items: center; gap: 0.6rem 0.75rem }
-  > footer button { height: 2.9rem; font-size: 1rem }
-  > footer button:not(.ghost) { padding-inline: 1.3rem }
+  > footer :global(button) { height: 2.9rem; font-size: 1rem }
+  > footer :global(button):not(.ghost) { padding-inline: 1.3rem }
 }
 
 /* These are the corner marks of a camera's viewfinder. */
@@ -116,7 +116,7 @@ kbd::before { content: attr(data-letter) }
 
 @media (max-width: 34rem) {
   .viewfinder > header { flex-direction: column }
-  .viewfinder > footer button { flex: 1 }
+  .viewfinder > footer :global(button) { flex: 1 }
   .file-name { flex-direction: column; align-items: stretch; padding: 0.75rem }
   .file-name code { font-size: 0.9rem }
   .auto-copy { flex-basis: 100% }
@@ -128,7 +128,7 @@ kbd::before { content: attr(data-letter) }
   .viewfinder::before { inset: 0.4rem }
   .viewfinder > header { flex-direction: row }
   .viewfinder > header :is(h2, .time-left) { font-size: 0.8rem }
-  .viewfinder > footer button { height: 2.4rem }
+  .viewfinder > footer :global(button) { height: 2.4rem }
   .instructions { gap: 0.4rem }
   .instruction .verb { font-size: 1rem }
   .instruction strong, .no-switch { font-size: 1.6rem }

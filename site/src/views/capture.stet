@@ -7,6 +7,7 @@ import ../shooting
 import ../shots { Shot }
 import ../switches { Switch }
 import ../wording
+import ./buttons { OnceButton }
 import ./pair_grid { CoveragePanel }
 import ./route { RoutePanel }
 import ./sidebar { SettingsNow, UpNext }
@@ -43,40 +44,35 @@ view Wrap() {
       if not session.uncovered.is_empty() { " The pairs that are missing are named below." }
     </p>
   </div>
+
+  // These appear where Captured was.
   <footer>
     if not session.captured.is_empty() {
-      <WrapButton class="primary" on.press={screens.show(:folder)}>"Check the folder"</WrapButton>
+      <OnceButton class="primary" on.press={screens.show(:folder)}>"Check the folder"</OnceButton>
     }
     if @has_more {
       if session.outset.goal is :time_limit(minutes) and not session.uncovered.is_empty() {
         if session.progress.seconds_spent > 0 {
-          <WrapButton on.press={session.choose_goal(:time_limit(minutes))}>
+          <OnceButton on.press={session.choose_goal(:time_limit(minutes))}>
             "Another {minutes} min"
-          </WrapButton>
+          </OnceButton>
         }
-        <WrapButton on.press={session.choose_goal(:every_pair)}>"Go on to every pair"</WrapButton>
+        <OnceButton on.press={session.choose_goal(:every_pair)}>"Go on to every pair"</OnceButton>
       } else {
-        <WrapButton on.press={session.choose_goal(:everything)}>
+        <OnceButton on.press={session.choose_goal(:everything)}>
           "Go on to every combination"
-        </WrapButton>
+        </OnceButton>
       }
     }
     <BringBack/>
   </footer>
 }
 
-// This appears where Captured was, so it mustn't take the second half of a double click.
-view WrapButton(children: view(), on.press, ...button) {
-  <button on.click={if event.click_count < 2 { on.press() }} ...>
-    children()
-  </button>
-}
-
 view BringBack() {
   if not session.skipped.is_empty() {
-    <button class="ghost" on.click={if event.click_count < 2 { session.bring_back() }}>
+    <OnceButton class="ghost" on.press={session.bring_back()}>
       "Bring back {session.skipped.size.with_commas()} skipped"
-    </button>
+    </OnceButton>
   }
 }
 
@@ -94,14 +90,14 @@ view NextShot(shot: Shot) {
   </div>
   <FileName shot={shot}/>
   <footer>
-    // A double click or a held key would tick off a shot that she hasn't seen.
-    <button
+    // A held key would tick off a shot that she hasn't seen.
+    <OnceButton
       class="primary"
-      on.click={if event.click_count < 2 { shooting.capture() }}
+      on.press={shooting.capture()}
       on.keydown={if event.repeat { event.prevent_default() }}
     >
       <Icon name={icons.camera}/>"Captured"<Key letter="D"/>
-    </button>
+    </OnceButton>
     <button on.click={shooting.ask_to_skip()}>
       <Icon name={icons.skip_forward}/>"Skip"<Key letter="S"/>
     </button>

@@ -14,7 +14,7 @@ textarea { height: 22rem; field-sizing: fixed; font: 0.8rem/1.6 var(--mono) }
   padding-top: 0.75rem;
   border-top: 1px solid var(--border);
 
-  button { flex: none }
+  :global(button) { flex: none }
 }
 
 .files { max-height: 16rem; padding: 0; overflow-y: auto; list-style: none }

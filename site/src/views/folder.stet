@@ -7,6 +7,7 @@ import ../folder
 import ../kinds { Listed }
 import ../session
 import ../shots { Shot }
+import ./buttons { OnceButton }
 import ./gap_list { GapList }
 import ./pairing { PairingPanel }
 
@@ -89,17 +90,13 @@ view Verdict(checked: Audit, wanted_count: Int) {
     if not @lost.is_empty() {
       <div class="offer">
         <p>"Ticked off, but not in the folder: {@lost.size.with_commas()}"</p>
-        <button on.click={if event.click_count < 2 { session.put_back(@lost) }}>
-          "Take them again"
-        </button>
+        <OnceButton on.press={session.put_back(@lost)}>"Take them again"</OnceButton>
       </div>
     }
     if not @unticked.is_empty() {
       <div class="offer">
         <p>"In the folder, but not ticked off: {@unticked.size.with_commas()}"</p>
-        <button on.click={if event.click_count < 2 { session.mark_captured(@unticked) }}>
-          "Tick them off"
-        </button>
+        <OnceButton on.press={session.mark_captured(@unticked)}>"Tick them off"</OnceButton>
       </div>
     }
   </section>
@@ -136,8 +133,12 @@ view Strays(strays: List<Listed>) {
           <code>"{stray.name} "</code>
           <small>
             match stray.kind {
-              :misnamed(shot) => { "It may need renaming to " <code>{session.namer.name(shot)}</code> }
-              :second_copy(shot) => { "It may be a second copy of " <code>{session.namer.name(shot)}</code> }
+              :misnamed(shot) => {
+                "It may need renaming to " <code>{session.namer.name(shot)}</code>
+              }
+              :second_copy(shot) => {
+                "It may be a second copy of " <code>{session.namer.name(shot)}</code>
+              }
               :impossible(_) => "It seems to be an impossible combination."
               :unclear => "It has this kit's words, but spells no single shot, so it's left alone."
               else => "It isn't one of this kit's names."

@@ -9,6 +9,7 @@ import ../sequence { Basis }
 import ../session
 import ../shots { Shot, is_ruled_out }
 import ../wording
+import ./buttons { OnceButton }
 import ./script_offer { ScriptOffer }
 
 pub view PairingPanel() {
@@ -154,25 +155,20 @@ view ShotCell(line: Line) {
   }
 }
 
-// `on.leave` gets the range of rows. Another row takes this one's place, and mustn't get the second
-// half of a double click.
+// `on.leave` gets the range of rows.
 view LeaveOut(at: Int, noun: Str, label: Str, on.leave: (Int, Int)) {
   <div class="leave">
-    <button
-      class="link"
-      aria-label="Leave out {label}"
-      on.click={if event.click_count < 2 { on.leave((at, at + 1)) }}
-    >
+    <OnceButton class="link" aria-label="Leave out {label}" on.press={on.leave((at, at + 1))}>
       "Leave out"
-    </button>
+    </OnceButton>
     if at > 0 {
-      <button
+      <OnceButton
         class="link"
         aria-label="Leave out all {noun} before {label}"
-        on.click={if event.click_count < 2 { on.leave((0, at)) }}
+        on.press={on.leave((0, at))}
       >
         "Leave out all {noun} before"
-      </button>
+      </OnceButton>
     }
   </div>
 }
@@ -198,13 +194,9 @@ view LeftOutList() {
 
 view PutBack(label: Str, on.press) {
   <p>
-    <button
-      class="link"
-      aria-label="Put back {label}"
-      on.click={if event.click_count < 2 { on.press() }}
-    >
+    <OnceButton class="link" aria-label="Put back {label}" on.press={on.press()}>
       "Put back"
-    </button>
+    </OnceButton>
     " "<span class="name">{label}</span>
   </p>
 }

@@ -6,7 +6,7 @@ import ../ruling { rule_of }
 import ../session
 import ../shots { ruled_out_count }
 import ../wording
-import ./buttons { DialogButton }
+import ./buttons { DialogButton, OnceButton }
 
 type Editing = new_rule | existing(Rule)
 
@@ -32,13 +32,13 @@ pub view RulesPanel() {
           >
             <Icon name={icons.pencil}/>
           </DialogButton>
-          <button
+          <OnceButton
             class="ghost icon"
             aria-label="Remove rule {index + 1}"
-            on.click={if event.click_count < 2 { session.remove_rule(rule) }}
+            on.press={session.remove_rule(rule)}
           >
             <Icon name={icons.trash_2}/>
-          </button>
+          </OnceButton>
         </li>
       }
     </ul>

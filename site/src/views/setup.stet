@@ -5,6 +5,7 @@ import ../screens
 import ../session
 import ../shots { combination_count }
 import ../wording
+import ./buttons { OnceButton }
 import ./naming { NamingPanel }
 import ./options_field { OptionsField }
 import ./rules { RulesPanel }
@@ -85,15 +86,13 @@ view SettingRow(setting: Setting) {
       />
       <span>"s"</span>
     </div>
-    <button
+    <OnceButton
       class="ghost icon"
       aria-label="Remove {@title}"
-      on.click={
-        if event.click_count < 2 { session.edit_kit(kit => kit.remove_setting(setting.id)) }
-      }
+      on.press={session.edit_kit(kit => kit.remove_setting(setting.id))}
     >
       <Icon name={icons.trash_2}/>
-    </button>
+    </OnceButton>
   </div>
 }
 

@@ -5,6 +5,7 @@ import extra/data_table { DataTable, FilterOption }
 import ../session
 import ../shot_list { Row, Status, rows, to_csv }
 import ../wording
+import ./buttons { OnceButton }
 
 pub view ShotTable() {
   live listed = rows(session.namer, session.progress, session.required, session.run)
@@ -66,11 +67,11 @@ view PutBack(row: Row) {
 
   verb = if row.status == :captured { "Retake" } else { "Bring back" }
 
-  <button
+  <OnceButton
     class="small"
     aria-label="{verb} {row.file_name}"
-    on.click={if event.click_count < 2 { session.put_back([row.shot]) }}
+    on.press={session.put_back([row.shot])}
   >
     {verb}
-  </button>
+  </OnceButton>
 }
