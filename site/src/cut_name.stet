@@ -45,7 +45,8 @@ pub fn CutName.values(self) -> List<Text> { @numbers.map(value_of) + [value_of(@
 // This sorts as the name's numbers do, from the first on.
 pub fn values_of(name: Str) -> Text { CutName(name).values().join("") }
 
-// Whether this gap and the next join three numbers into one, as in 10.15.01, 10h15m01 or 2027年1月9.
+// Whether this gap and the next join three numbers into one, as in 10.15.01, 10h15m01 or
+// 2027年1月9.
 pub fn CutName.joins_three(self, at: Int) -> Bool {
   gaps = @gaps[at..at + 2]
   gaps.all(gap => gap.char_count() <= 2)

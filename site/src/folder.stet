@@ -27,8 +27,11 @@ pub live left_out = LeftOut {
   },
 }
 
-pub live listing =
-  if @dropped.is_empty() { Listing.of_text(@pasted) } else { Listing.of_dropped(@dropped.keys()) }
+pub live listing = if @dropped.is_empty() {
+  Listing.of_text(@pasted)
+} else {
+  Listing.of_dropped(@dropped.keys())
+}
 
 pub live wanted = session.standing.wanted(session.outset.goal)
 pub live checked = audit(session.namer, session.required, @wanted, @listing.names)

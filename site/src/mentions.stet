@@ -133,7 +133,7 @@ pub fn Mentions.has_only_kit_words(self, namer: Namer) -> Bool {
   not @words.is_empty() and match @opening {
     :kit_name => unexplained.is_empty()
     :earlier_name => false
-    :neither => namer.start.has(unexplained.join("-"))
+    :neither => namer.start.any(word => word == unexplained.join("-"))
   }
 }
 

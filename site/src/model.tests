@@ -24,7 +24,9 @@ pub fn Model.needed(self) -> List<Combination> {
 }
 
 fn forbids(boxes: Set<Choice>, combination: Combination) -> Bool {
-  combination.all(choice => boxes.has(choice) or not boxes.any(box => box.setting == choice.setting))
+  combination.all(
+    choice => boxes.has(choice) or not boxes.any(box => box.setting == choice.setting)
+  )
 }
 
 pub fn Model.owed(self) -> List<Combination> {

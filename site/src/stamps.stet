@@ -42,8 +42,7 @@ fn dated_of(name: Str) -> Dated? {
   var cut = CutName(name)
 
   // A tool may write the date and the time as one number.
-  if cut.numbers.find_where(it => it.size >= 12 and packed_date(it[..8]) is not none)
-      is some(at) {
+  if cut.numbers.find_where(it => it.size >= 12 and packed_date(it[..8]) is not none) is some(at) {
     cut.numbers.insert(at + 1, Text(cut.numbers[at][8..]))
     cut.numbers[at].truncate(8)
     cut.gaps.insert(at + 1, "")
@@ -123,8 +122,11 @@ fn clock_digits(cut: CutName, at: Int, follows_date: Bool) -> (Text, Int)? {
       if hour.size <= 2 and minute.size == 2 and second.size == 2 and cut.joins_three(at + 1) =>
         ("{hour.pad_start(2, '0')}{minute}{second}", at + 3)
     [hour, minute, ..]
-      if hour.size <= 2 and minute.size == 2 and follows_date and gap.char_count() == 1 and gap != " " =>
-        ("{hour.pad_start(2, '0')}{minute}00", at + 2)
+      if hour.size <= 2
+        and minute.size == 2
+        and follows_date
+        and gap.char_count() == 1
+        and gap != " " => ("{hour.pad_start(2, '0')}{minute}00", at + 2)
     else => none
   }
 }
