@@ -4,7 +4,7 @@ import json { Json }
 import unicode
 import ./ruling { is_whole, matches_ticks, rule_of, tidied }
 import ./shots { Shot, is_combination, is_impossible }
-import ./words { FitWord, Word, is_fit, on_disk, unused_word }
+import ./words { Word, is_fit, on_disk, unused_word }
 
 pub type SettingId = Int
 pub type OptionId = Int

@@ -93,7 +93,10 @@ fn own_time(words: [Text]) -> Int? {
 
 // How many of the remaining words are a size or a year. Any other number is part of the name.
 fn last_column_size(before: [Text], rest: [Text]) -> Int {
-  if not is_number(rest[0]) or not before.any(word => is_number(word) or is_time(word)) { return 0 }
+  if not is_column_number(rest[0])
+      or not before.any(word => is_column_number(word) or is_time(word)) {
+    return 0
+  }
 
   // ls has given the size already, so only a year can follow.
   if before.any(word => is_file_mode(word)) {
@@ -102,7 +105,7 @@ fn last_column_size(before: [Text], rest: [Text]) -> Int {
 
   // A size may be written as 20 481.
   if rest[0].size > 3 { return 1 }
-  1 + leading_count(rest[1..], word => word.size == 3 and is_number(word))
+  1 + leading_count(rest[1..], word => word.size == 3 and is_column_number(word))
 }
 
 fn leading_count(words: [Text], is_counted: fn(Text) -> Bool) -> Int {
@@ -113,13 +116,14 @@ fn is_file_mode(word: Str) -> Bool {
   word.size >= 10 and word.bytes[1..10].all(byte => "rwxst-".has(byte))
 }
 
-fn is_time(word: Str) -> Bool { word.has(':') and is_number(word.replace(":", "")) }
+fn is_time(word: Str) -> Bool { word.has(':') and is_column_number(word.replace(":", "")) }
 
 fn is_time_zone(word: Str) -> Bool {
   word.size == 5 and word[0] is '+' | '-' and word.bytes[1..].all(byte => byte.is_digit())
 }
 
-fn is_number(word: Str) -> Bool {
+// Such as a size, which may be written as 20,481.
+fn is_column_number(word: Str) -> Bool {
   not word.is_empty()
     and word.chars.all(c => c is '0'..='9' | ',' | '.' | '+' | '\'' | '’' | '\u{a0}' | '\u{202f}')
 }

@@ -1,9 +1,7 @@
 // The file name of each shot, as in "aurora_sign-in_dark_phone.png".
 import json { Json }
 import ./kit { Kit, OptionId, Setting, SettingId, has_fit_words }
-import ./readings {
-  Part, Reading, are_alike, has_rival, is_choice, readings, short_words, unusual_words,
-}
+import ./readings { Part, Reading, has_rival, readings, short_words, unusual_words }
 import ./shots { Shot, is_combination }
 import ./words { FitWord, Word, is_fit, on_disk, slug }
 

@@ -198,14 +198,14 @@ pub fn Progress.choose_goal(edit self, goal: Goal) {
   @replan()
 }
 
-// Undo can't put her settings back, and doesn't know whether she really changed them. So those that
-// the undone step changed become unknown, and the next instructions give them in full.
-pub fn Progress.doubt(edit self, undone: Setup) {
+// Each setting that `trusted` doesn't have on the same option becomes unknown, and the next
+// instructions give it in full. The route stays as it is.
+pub fn Progress.doubt(edit self, trusted: Setup) {
   claim every id: SettingId {
-    @setup.get(id) == if (old @setup).get(id) == undone.get(id) { undone.get(id) } else { none }
+    @setup.get(id) == if (old @setup).get(id) == trusted.get(id) { trusted.get(id) } else { none }
   }
 
-  @setup.retain((setting, option) => undone.get(setting) == option)
+  @setup.retain((setting, option) => trusted.get(setting) == option)
 }
 
 // The kit has changed. A setting whose option has gone is no longer known.

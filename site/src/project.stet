@@ -56,6 +56,7 @@ pub fn Project.restored(self, current: Project) -> Project {
   // Her device hasn't gone back, so nothing is believed of it that wasn't a moment ago.
   claim every id, option in result.progress.setup { current.progress.setup.get(id) == option }
 
+  // Undo doesn't know whether she really made the undone step's switches.
   var project = copy self
   project.progress.doubt(current.progress.setup)
   project

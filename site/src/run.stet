@@ -3,7 +3,7 @@ import ./audit { audit, listed_name }
 import ./checklist { Checklist }
 import ./gaps { gaps, is_named, is_pair_of }
 import ./names { Namer }
-import ./pairs { Pair, any_shows, shows }
+import ./pairs { Pair, shows }
 import ./plan { Goal, plan }
 import ./progress { Progress }
 import ./shots { Shot, is_combination, is_required }

@@ -27,14 +27,14 @@ pub fn slug(label: Str) -> Text {
   // An emoji often ends in a mark that can't be seen, and a mark needs a letter to sit on.
   unicode
     .split_where(folded, c => not is_kept(c) or unicode.is_default_ignorable(c))
-    .map(part => unicode.split_prefix_where(part, is_mark).1)
+    .map(part => unicode.split_prefix_where(part, is_combining).1)
     .filter(part => not part.is_empty())
     .join("-")
 }
 
-fn is_kept(c: Char) -> Bool { unicode.is_letter(c) or unicode.is_digit(c) or is_mark(c) }
+fn is_kept(c: Char) -> Bool { unicode.is_letter(c) or unicode.is_digit(c) or is_combining(c) }
 
-fn is_mark(c: Char) -> Bool { unicode.mark_category(c) is not none }
+fn is_combining(c: Char) -> Bool { unicode.mark_category(c) is not none }
 
 // Different labels can have one slug, as "C++" and "C#" do, so the later ones get a number.
 pub fn unused_word(label: Str, taken: [Word]) -> FitWord {
