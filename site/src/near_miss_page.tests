@@ -5,8 +5,8 @@ import ./example { add }
 import ./kit { Kit, Seconds }
 import ./names { Naming }
 import ./pages {
-  capture_shots, enter, finish_run, keep_them, list_files, open_finished_shop, open_project, shot_a,
-  shot_c, shot_d, steps_project,
+  capture_shots, enter, finish_run, keep_them, list_files, open_finished_shop, open_project,
+  shop_project, shot_a, shot_c, shot_d, steps_project,
 }
 import ./pairing_table { basis, by_time, camera_names, renames }
 import ./project { Project }
@@ -103,4 +103,22 @@ test "a shot's name is found among other words and marks, but half of one is lef
   expect renames(tab, names, [shot_c, shot_a, shot_d])
   expect tab.texts(css(".strays li"))[3]
     == "shop_cart.png It has this kit's words, but spells no single shot, so it's left alone."
+}
+
+test "a guess follows the kit when an edit is undone on this screen" {
+  set_time_limit(120s)
+  tab = open_project(shop_project())
+  tab.click("Set up")
+  enter(tab, "Options of Screen", "Feed")
+  enter(tab, "Kit name", "Store")
+  list_files(tab, ["shop_feed_english@2x.png"])
+  for said in [
+    "It may need renaming to store_feed_english.png",
+    "It may need renaming to shop_feed_english.png",
+  ] {
+    expect tab.texts(css(".strays small")) == [Text(said)]
+    tab.click("Undo")
+  }
+
+  expect tab.texts(css(".strays small")) == ["It isn't one of this kit's names."]
 }
