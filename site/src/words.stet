@@ -32,7 +32,9 @@ pub fn slug(label: Str) -> Text {
     .join("-")
 }
 
-fn is_kept(c: Char) -> Bool { unicode.is_letter(c) or unicode.is_digit(c) or is_combining(c) }
+fn is_kept(c: Char) -> Bool {
+  unicode.is_letter(c) or unicode.is_digit(c) or is_combining(c)
+}
 
 fn is_combining(c: Char) -> Bool { unicode.mark_category(c) is not none }
 
